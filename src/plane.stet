@@ -1,0 +1,9 @@
+// The river as seen from above. Lengths are in meters, and angles run counterclockwise from +x.
+import vectors
+
+pub type Vec = vectors.Vec2<F64>
+
+pub fn vec(x: F64, y: F64) -> Vec { vectors.vec2(x, y) }
+
+// Any survey's coordinates fit, and a position this large is still exact to a few nanometers.
+pub fn is_on_earth(point: Vec) -> Bool { point.x.abs() <= 1e7 and point.y.abs() <= 1e7 }

@@ -1,0 +1,39 @@
+// The river that the trainer supplies. Nothing in it changes during a run.
+import ./plane { Vec, is_on_earth }
+
+// The hull's time step is too coarse for faster water, and no raftable river has any.
+const max_current = 10.0
+
+// The surface current, in m/s, measured at the points of a square grid. The point in `column` and
+// `row` lies at `origin + (column, row) * spacing`, and is `velocities[row * columns + column]`.
+pub data CurrentMap { origin: Vec, spacing: F64, columns: Int, velocities: List<Vec> }
+  where is_on_earth(origin), "the map's origin must be within 10,000 km of (0, 0)",
+    0.01 <= spacing <= 10_000.0, "the map's spacing must be from 0.01 to 10,000 m",
+    1 <= columns <= velocities.size and velocities.size % columns == 0,
+    "the map's velocities must fill one or more whole rows",
+    velocities.all(velocity => velocity.length() <= max_current),
+    "no current may be faster than 10 m/s"
+
+pub data River { currents: CurrentMap }
+
+// Blends the four measurements around a point. Beyond the map, the current is that of its edge.
+pub fn River.current_at(self, point: Vec) -> Vec {
+  CurrentMap { origin, spacing, columns, velocities } = @currents
+  x = locate((point.x - origin.x) / spacing, columns)
+  y = locate((point.y - origin.y) / spacing, velocities.size / columns)
+
+  (low, high) = (y.before * columns, y.after * columns)
+  below = velocities[low + x.before].mix(velocities[low + x.after], x.fraction)
+  above = velocities[high + x.before].mix(velocities[high + x.after], x.fraction)
+  below.mix(above, y.fraction)
+}
+
+// A place on one axis of the grid, which is `fraction` of the way from one line to the next.
+type GridPlace { before: Int, after: Int, fraction: F64 }
+
+fn locate(coordinate: F64, line_count: Int) -> GridPlace {
+  last = line_count - 1
+  on_map = coordinate.clamp(0.0, F64(last))
+  before = on_map.floor().to_int() else panic("a position is always a number")
+  GridPlace { before, after: min(before + 1, last), fraction: on_map - F64(before) }
+}
