@@ -1,5 +1,5 @@
 import ./plane { vec }
-import ./rivers
+import ./samples
 
 // Three columns and two rows, 2 m apart, from (10, 20) to (14, 22).
 fn surveyed() -> River {
@@ -31,5 +31,5 @@ test "beyond the map the current is that of the nearest edge" {
 }
 
 test "a map of one point is a steady river" (x: i32, y: i32) {
-  expect rivers.steady(2.0).current_at(vec(F64(x), F64(y))) == vec(2.0, 0.0)
+  expect samples.steady(2.0).current_at(vec(F64(x), F64(y))) == vec(2.0, 0.0)
 }

@@ -1,0 +1,38 @@
+// What a raft is like when it's dry and at rest. In its own frame, +x is the bow and +y its left.
+import ./plane { Vec, vec }
+
+pub const tube_radius = 0.25
+
+// The tubes curve in to this share of the full beam at the bow and the stern.
+const end_taper = 0.65
+
+// `across` is the sign of y on that side.
+pub table Side | across: F64 {
+  left         | 1.0
+  right        | -1.0
+}
+
+// A raft's outside size in meters, and its mass in kg with its gear and without its crew. Each of
+// its `rows` has a section of tube on either side, and row 0 is the bow. A `firmness` of 1 is a
+// raft that's pumped hard, and 0.1 is one that's gone soft.
+pub data Boat { length: F64, width: F64, rows: Int, mass: F64, firmness: F64 }
+  where 3.0 <= length <= 8.0, "a raft's length must be from 3 to 8 m",
+    1.4 <= width <= 3.0, "a raft's width must be from 1.4 to 3 m",
+    3 <= rows <= 8, "a raft must have from 3 to 8 rows",
+    10.0 <= mass <= 1000.0, "a raft's mass must be from 10 to 1,000 kg",
+    0.1 <= firmness <= 1.0, "a raft's firmness must be from 0.1 to 1"
+
+// Sections are listed from bow to stern, with each row's left before its right.
+pub fn section_index(row: Int, side: Side) -> Int { row * 2 + Int(side) }
+
+pub fn Boat.section_count(self) -> Int { @rows * 2 }
+
+// The distance from the center line to the middle of a tube.
+pub fn Boat.half_beam(self) -> F64 { @width / 2.0 - tube_radius }
+
+// Where the middle of a section is, in the raft's own frame.
+pub fn Boat.rest_position(self, row: Int, side: Side) -> Vec {
+  along = 1.0 - 2.0 * F64(row) / F64(@rows - 1)
+  taper = if row == 0 or row == @rows - 1 { end_taper } else { 1.0 }
+  vec(along * (@length / 2.0 - tube_radius), side.across * taper * @half_beam())
+}

@@ -1,0 +1,162 @@
+// The raft's flexible hull, as a ladder of sections that the water pushes on one by one. Nothing
+// here computes a turn: the raft spins because its sections lie in different currents.
+import ./boat { Boat, Side, section_index }
+import ./plane { Vec, vec }
+import ./river { River }
+
+// The model moves in steps of this length, however the trainer's frames fall.
+pub const tick_ms = 10
+pub const tick_seconds = 0.01
+
+// The water that a raft drags along with it, in kg for each square meter that it covers.
+const entrained_water = 25.0
+
+// Springs are given as frequencies, in rad/s, for a section with nothing in it. That keeps the
+// lightest raft stable, so long as they stay well under 1 / tick_seconds.
+const link_frequency = 55.0
+const shape_frequency = 12.0
+const flex_damping = 12.0
+
+// A raft that's bent this far is twice as stiff, so that it bends and doesn't fold.
+const stiffening_bend = 0.15
+const max_stiffening = 40.0
+
+// Water slows a section by `creep_drag + drag * speed` of its speed each second. A raft slips
+// through the water more easily end on than sideways.
+const creep_drag = 0.1
+const end_drag = 0.13
+const side_drag = 0.3
+
+// The rigid motion that's closest to the hull's. `forward` is a unit vector toward the bow, and
+// `spin` is in rad/s.
+pub data Frame { position: Vec, forward: Vec, velocity: Vec, spin: F64 }
+
+pub fn Frame.place(self, local: Vec) -> Vec { @position + local.rotate(@forward) }
+
+fn Frame.velocity_at(self, point: Vec) -> Vec {
+  @velocity + (point - @position).perpendicular() * @spin
+}
+
+pub data Section { rest: Vec, position: Vec, velocity: Vec, mass: F64 }
+
+// A length of tube or a thwart, which holds two sections at a fixed distance.
+type Link { from: Int, to: Int, length: F64 }
+
+pub type Hull {
+  pub readonly boat: Boat,
+  pub readonly sections: List<Section>,
+  pub readonly frame: Frame,
+  links: List<Link>,
+}
+
+// Puts a hull on the river, drifting with the current at its middle.
+pub fn Hull.new(boat: Boat, river: River, position: Vec, heading: F64) -> Hull {
+  forward = vec(heading.cos(), heading.sin())
+  frame = Frame { position, forward, velocity: river.current_at(position), spin: 0.0 }
+
+  var sections = List<Section>()
+  for row in 0..boat.rows {
+    for side in Side.all {
+      rest = boat.rest_position(row, side)
+      mass = empty_section_mass(boat)
+      sections.push(Section { rest, position: frame.place(rest), velocity: frame.velocity, mass })
+    }
+  }
+
+  var links = List<Link>()
+  for row in 0..boat.rows {
+    links.push(link(sections, section_index(row, :left), section_index(row, :right)))
+    if row == 0 { continue }
+    for side in Side.all {
+      links.push(link(sections, section_index(row - 1, side), section_index(row, side)))
+    }
+  }
+
+  Hull { boat, sections, frame, links }
+}
+
+fn link(sections: [Section], from: Int, to: Int) -> Link {
+  Link { from, to, length: (sections[to].rest - sections[from].rest).length() }
+}
+
+fn empty_section_mass(boat: Boat) -> F64 {
+  (boat.mass + entrained_water * boat.length * boat.width) / F64(boat.section_count())
+}
+
+// Moves the hull on by one tick.
+pub fn Hull.step(edit self, river: River) {
+  @hold_shape()
+  @pull_links()
+  for edit section in @sections {
+    section.drag(river.current_at(section.position), @frame.forward)
+    section.position += section.velocity * tick_seconds
+  }
+
+  @frame = fit_frame(@sections)
+}
+
+fn Section.push(edit self, force: Vec) { @velocity += force * (tick_seconds / @mass) }
+
+// Draws each section toward where it would be in a rigid raft. The frame is a least-squares fit,
+// and every section has the same stiffness, so these forces can't move the raft as a whole.
+fn Hull.hold_shape(edit self) {
+  mass = empty_section_mass(@boat)
+  stiffening = min(1.0 + (@bend() / stiffening_bend).powi(2), max_stiffening)
+  stiffness = mass * shape_frequency.powi(2) * @boat.firmness * stiffening
+  for edit section in @sections {
+    offset = @frame.place(section.rest) - section.position
+    slip = @frame.velocity_at(section.position) - section.velocity
+    section.push(offset * stiffness + slip * (mass * flex_damping))
+  }
+}
+
+fn Hull.pull_links(edit self) {
+  stiffness = empty_section_mass(@boat) * link_frequency.powi(2)
+  for Link { from, to, length } in @links {
+    span = @sections[to].position - @sections[from].position
+    force = span.normalize_or_zero() * (stiffness * (span.length() - length))
+    @sections[from].push(force)
+    @sections[to].push(-force)
+  }
+}
+
+// Dividing by the drag, and not subtracting it, means that it can never overshoot the current.
+fn Section.drag(edit self, current: Vec, forward: Vec) {
+  slip = @velocity - current
+  left = forward.perpendicular()
+  along = slip.dot(forward) / (1.0 + (creep_drag + end_drag * slip.length()) * tick_seconds)
+  across = slip.dot(left) / (1.0 + (creep_drag + side_drag * slip.length()) * tick_seconds)
+  @velocity = current + forward * along + left * across
+}
+
+fn fit_frame(sections: [Section]) -> Frame {
+  var position = vec(0.0, 0.0), velocity = vec(0.0, 0.0)
+  for section in sections {
+    position += section.position
+    velocity += section.velocity
+  }
+
+  position /= F64(sections.size)
+  velocity /= F64(sections.size)
+
+  var turn = vec(0.0, 0.0), swirl = 0.0, spread = 0.0
+  for section in sections {
+    arm = section.position - position
+    turn += vec(section.rest.dot(arm), section.rest.cross(arm))
+    swirl += arm.cross(section.velocity - velocity)
+    spread += arm.length_squared()
+  }
+
+  forward = turn.normalize() else panic("the hull's springs keep it from collapsing")
+  Frame { position, forward, velocity, spin: swirl / spread }
+}
+
+// How far the sections are from their places in a rigid raft, as a root mean square.
+pub fn Hull.bend(self) -> F64 {
+  var total = 0.0
+  for section in @sections {
+    total += (section.position - @frame.place(section.rest)).length_squared()
+  }
+
+  (total / F64(@sections.size)).sqrt()
+}

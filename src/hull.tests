@@ -1,0 +1,70 @@
+import math { pi }
+import ./samples { eddy_line, paddle_raft, steady }
+
+fn Hull.drift(edit self, river: River, ms: Int) {
+  for _ in 0..ms / tick_ms { @step(river) }
+}
+
+test "a steady current carries the raft without turning or bending it" {
+  var hull = Hull.new(paddle_raft, steady(2.0), vec(0.0, 0.0), each(0.0, 1.0, pi))
+  forward = hull.frame.forward
+  hull.drift(steady(2.0), 10_000)
+
+  expect (hull.frame.position - vec(20.0, 0.0)).length() < 1e-6
+  expect (hull.frame.forward - forward).length() < 1e-6
+  expect hull.bend() < 1e-6
+}
+
+test "a raft at rest picks up the current's speed, and sooner if it lies across it" {
+  var end_on = Hull.new(paddle_raft, steady(0.0), vec(0.0, 0.0), 0.0)
+  var broadside = Hull.new(paddle_raft, steady(0.0), vec(0.0, 0.0), pi / 2.0)
+  end_on.drift(steady(3.0), 2000)
+  broadside.drift(steady(3.0), 2000)
+  expect 1.0 < end_on.frame.velocity.x < broadside.frame.velocity.x < 3.0
+
+  end_on.drift(steady(3.0), 60_000)
+  expect end_on.frame.velocity.x.is_near(3.0, 0.01)
+}
+
+test "a raft that lies across an eddy line spins, with the end in the faster water leading" {
+  for (river, turn) in [(eddy_line(3.0, 0.0), 1.0), (eddy_line(0.0, 3.0), -1.0)] {
+    var hull = Hull.new(paddle_raft, river, vec(0.0, 0.25), pi / 2.0)
+    hull.drift(river, 1500)
+    expect hull.frame.spin * turn > 0.3
+  }
+}
+
+test "a soft raft bends more than a firm one" {
+  river = eddy_line(5.0, -2.0)
+  bends = [0.1, 1.0].map(firmness => {
+    var hull = Hull.new(Boat { ..paddle_raft, firmness }, river, vec(0.0, 1.0), pi / 2.0)
+    hull.drift(river, 500)
+    hull.bend()
+  })
+
+  expect bends[0] > 2.0 * bends[1] > 0.0
+}
+
+fn dented() -> Hull {
+  var hull = Hull.new(paddle_raft, steady(0.0), vec(0.0, 0.0), 0.0)
+  hull.sections[0].position += vec(0.0, 0.5)
+  hull.frame = fit_frame(hull.sections)
+  hull
+}
+
+test "a bent raft springs back" {
+  var hull = dented()
+  hull.drift(steady(0.0), 5000)
+  expect hull.bend() < 0.001
+}
+
+// This leaves the water out, since a section that springs back pushes on it as a fin would.
+test "the hull's own springs can't move it or turn it" {
+  var hull = dented()
+  hull.hold_shape()
+  hull.pull_links()
+
+  expect hull.sections[0].velocity.length() > 1.0
+  expect fit_frame(hull.sections).velocity.length() < 1e-12
+  expect fit_frame(hull.sections).spin.abs() < 1e-12
+}

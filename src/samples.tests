@@ -1,0 +1,18 @@
+// Rivers and rafts for the tests to share.
+import ./boat { Boat }
+import ./plane { Vec, vec }
+import ./river { CurrentMap, River }
+
+pub const paddle_raft = Boat { length: 4.3, width: 2.0, rows: 4, mass: 70.0, firmness: 0.7 }
+
+// Flows along +x at the same speed everywhere.
+pub fn steady(speed: F64) -> River {
+  velocities: List<Vec> = [vec(speed, 0.0)]
+  River { currents: CurrentMap { origin: vec(0.0, 0.0), spacing: 1.0, columns: 1, velocities } }
+}
+
+// Flows along +x, at one speed below y = 0 and at another above y = 0.5.
+pub fn eddy_line(below: F64, above: F64) -> River {
+  velocities: List<Vec> = [vec(below, 0.0), vec(above, 0.0)]
+  River { currents: CurrentMap { origin: vec(0.0, 0.0), spacing: 0.5, columns: 1, velocities } }
+}
