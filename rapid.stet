@@ -6,9 +6,7 @@ import ./src/plane { Vec, is_on_earth }
 import ./src/river { River }
 
 // Where the raft begins, drifting with the current, and which way its bow points.
-pub data Launch { position: Vec, heading: F64 }
-  where is_on_earth(position), "the launch must be within 10,000 km of (0, 0)",
-    heading.abs() <= 1000.0, "the launch's heading must be from -1,000 to 1,000 radians"
+pub data Launch { position: Vec, heading: F64 } where is_on_earth(position), heading.abs() <= 1000.0
 
 // `past_longest_run` usually means that the trainer passed the time of day.
 pub type ClockError = goes_backward | past_longest_run

@@ -16,11 +16,11 @@ pub table Side | across: F64 {
 // its `rows` has a section of tube on either side, and row 0 is the bow. A `firmness` of 1 is a
 // raft that's pumped hard, and 0.1 is one that's gone soft.
 pub data Boat { length: F64, width: F64, rows: Int, mass: F64, firmness: F64 }
-  where 3.0 <= length <= 8.0, "a raft's length must be from 3 to 8 m",
-    1.4 <= width <= 3.0, "a raft's width must be from 1.4 to 3 m",
-    3 <= rows <= 8, "a raft must have from 3 to 8 rows",
-    10.0 <= mass <= 1000.0, "a raft's mass must be from 10 to 1,000 kg",
-    0.1 <= firmness <= 1.0, "a raft's firmness must be from 0.1 to 1"
+  where 3.0 <= length <= 8.0,
+    1.4 <= width <= 3.0,
+    3 <= rows <= 8,
+    10.0 <= mass <= 1000.0,
+    0.1 <= firmness <= 1.0
 
 // Sections are listed from bow to stern, with each row's left before its right.
 pub fn section_index(row: Int, side: Side) -> Int { row * 2 + Int(side) }

@@ -1,18 +1,14 @@
 // The river that the trainer supplies. Nothing in it changes during a run.
 import ./plane { Vec, is_on_earth }
 
-// The hull's time step is too coarse for faster water, and no raftable river has any.
-const max_current = 10.0
-
 // The surface current, in m/s, measured at the points of a square grid. The point in `column` and
 // `row` lies at `origin + (column, row) * spacing`, and is `velocities[row * columns + column]`.
+// The hull's time step is too coarse for water over 10 m/s, and no raftable river has any.
 pub data CurrentMap { origin: Vec, spacing: F64, columns: Int, velocities: List<Vec> }
-  where is_on_earth(origin), "the map's origin must be within 10,000 km of (0, 0)",
-    0.01 <= spacing <= 10_000.0, "the map's spacing must be from 0.01 to 10,000 m",
+  where is_on_earth(origin),
+    0.01 <= spacing <= 10_000.0,
     1 <= columns <= velocities.size and velocities.size % columns == 0,
-    "the map's velocities must fill one or more whole rows",
-    velocities.all(velocity => velocity.length() <= max_current),
-    "no current may be faster than 10 m/s"
+    velocities.all(velocity => velocity.length() <= 10.0)
 
 pub data River { currents: CurrentMap }
 
