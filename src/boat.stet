@@ -22,6 +22,11 @@ pub data Boat { length: F64, width: F64, rows: Int, mass: F64, firmness: F64 }
     10.0 <= mass <= 1000.0,
     0.1 <= firmness <= 1.0
 
+// Each section of tube has one seat.
+pub data Seat { row: Int, side: Side }
+
+pub fn Boat.has_seat(self, seat: Seat) -> Bool { 0 <= seat.row < @rows }
+
 // Sections are listed from bow to stern, with each row's left before its right.
 pub fn section_index(row: Int, side: Side) -> Int { row * 2 + Int(side) }
 

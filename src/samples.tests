@@ -1,5 +1,6 @@
-// Rivers and rafts for the tests to share.
-import ./boat { Boat }
+// Rivers, rafts and people for the tests to share.
+import ./boat { Boat, Seat, Side }
+import ./person { Person }
 import ./plane { Vec, vec }
 import ./river { CurrentMap, River }
 
@@ -15,4 +16,9 @@ pub fn steady(speed: F64) -> River {
 pub fn eddy_line(below: F64, above: F64) -> River {
   velocities: List<Vec> = [vec(below, 0.0), vec(above, 0.0)]
   River { currents: CurrentMap { origin: vec(0.0, 0.0), spacing: 0.5, columns: 1, velocities } }
+}
+
+// Someone who hears every call.
+pub fn person(row: Int, side: Side, delay_ms: Int = 500) -> Person {
+  Person { seat: Seat { row, side }, mass: 75.0, strength: 100.0, attention: 1.0, delay_ms }
 }

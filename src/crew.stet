@@ -1,0 +1,64 @@
+// The people in the raft: what they hear, and when they act on it. The crew keeps the run's clock
+// and its timeline, so that the rules that tie those to the paddlers can be stated in one place.
+import random
+
+import ./boat { Boat }
+import ./person { Person }
+import ./sitter { Sitter }
+import ./timeline { Answer, Call, Command, Event }
+
+// Each case holds the position in the crew of the person who can't be seated.
+pub type SeatingError = no_such_seat(Size) | seat_taken(Size)
+
+pub data Paddler { person: Person, sitter: Sitter = Sitter {} }
+
+pub type Crew {
+  pub readonly paddlers: List<Paddler>,
+  pub readonly timeline: List<Event> = [],
+  pub readonly now_ms: Size = 0,
+  call_count: Size = 0,
+  luck: random.Rng,
+}
+
+pub fn Crew.new(people: [Person], boat: Boat, seed: u64) -> Crew fails SeatingError {
+  for index, person in people {
+    if not boat.has_seat(person.seat) { fail :no_such_seat(index) }
+    if people[..index].any(other => other.seat == person.seat) { fail :seat_taken(index) }
+  }
+
+  Crew { paddlers: people.map(person => Paddler { person }), luck: random.new(seed) }
+}
+
+pub fn Crew.set_clock(edit self, now_ms: Size) {
+  require now_ms >= @now_ms
+
+  @now_ms = now_ms
+}
+
+// Shouts a command over the river's `noise`, and settles who heard it.
+pub fn Crew.call(edit self, command: Command, noise: F64) -> Call {
+  call = Call { number: @call_count, command, at_ms: @now_ms }
+  @call_count += 1
+  @timeline.push(Event { at_ms: @now_ms, what: :called(call) })
+
+  for index, edit paddler in @paddlers {
+    answer = Answer { paddler: index, call }
+    if @luck.float() < paddler.person.chance_to_hear(noise) {
+      paddler.sitter.waiting.push(call)
+      @timeline.push(Event { at_ms: @now_ms, what: :heard(answer) })
+    } else {
+      @timeline.push(Event { at_ms: @now_ms, what: :missed(answer) })
+    }
+  }
+
+  call
+}
+
+// Has each paddler take up the calls for which their delay has passed.
+pub fn Crew.respond(edit self) {
+  for index, edit paddler in @paddlers {
+    while paddler.sitter.respond(@now_ms, paddler.person.delay_ms) is some(call) {
+      @timeline.push(Event { at_ms: @now_ms, what: :responded(Answer { paddler: index, call }) })
+    }
+  }
+}

@@ -1,0 +1,24 @@
+// What the guide can call, and the record of what came of it. Times are on the run's clock, and a
+// paddler is known by their position in the crew that the trainer gave.
+
+// A paddler keeps to a command until they respond to another.
+pub type Command =
+  | forward
+  | back
+  | turn_left
+  | turn_right
+  | stop
+  | lean_left
+  | lean_right
+  | get_down
+
+// One shout from the guide. Calls are numbered from 0.
+pub data Call { number: Size, command: Command, at_ms: Size }
+
+pub data Answer { paddler: Size, call: Call }
+
+// Each call is followed at once by `heard` or `missed` for every paddler. `responded` is when one
+// of them begins to act on it.
+pub type Happening = called(Call) | heard(Answer) | missed(Answer) | responded(Answer)
+
+pub data Event { at_ms: Size, what: Happening }
