@@ -1,9 +1,13 @@
 // Carries a flexible raft through a rapid, while its crew answers the guide late and unevenly.
 // Lengths are in meters, masses in kg, and angles in radians, counterclockwise from +x.
-import ./src/boat { Boat }
-import ./src/hull { Hull, tick_ms }
+import ./src/boat { Boat, Seat }
+import ./src/crew { Crew, SeatingError }
+import ./src/hull { Hull }
+import ./src/person { Person }
 import ./src/plane { Vec, is_on_earth }
 import ./src/river { River }
+import ./src/tick { tick_ms }
+import ./src/timeline { Call, Command, Event }
 
 // Where the raft begins, drifting with the current, and which way its bow points.
 pub data Launch { position: Vec, heading: F64 } where is_on_earth(position), heading.abs() <= 1000.0
@@ -14,27 +18,50 @@ pub type ClockError = goes_backward | past_longest_run
 // A run may last for 24 hours, which takes seconds to work out.
 export const longest_run_ms = 86_400_000
 
+export const command_count = Command.all.size
+
 // Where the raft is and how it's moving. `heading` is from -pi to pi, and `spin` is in rad/s.
 // `bend` is how far its sections typically are from their places in a rigid raft.
 pub data Motion { position: Vec, velocity: Vec, heading: F64, spin: F64, bend: F64 }
 
-// One trip down a rapid.
-pub type Run { river: River, hull: Hull, now_ms: Size = 0 }
+// A paddler as the trainer would draw them. `position` is where their weight is, `doing` is the
+// call that they're acting on, and `strokes` counts those that they've begun.
+pub data Member { seat: Seat, position: Vec, doing: Call?, strokes: Size }
 
-export fn Run.new(river: River, boat: Boat, launch: Launch) -> Run {
-  Run { river, hull: Hull.new(boat, river, launch.position, launch.heading) }
+// One trip down a rapid.
+pub type Run { river: River, hull: Hull, crew: Crew }
+
+// The `seed` decides who misses which call, so use the same one to try a run again.
+export fn Run.new(river: River, boat: Boat, people: [Person], launch: Launch, seed: u64) -> Run
+    fails SeatingError {
+  crew = Crew.new(people, boat, seed)
+  Run { river, hull: Hull.new(boat, river, launch.position, launch.heading), crew }
 }
 
 // The run's clock, in milliseconds since the launch.
-export fn Run.now_ms(self) -> Int { @now_ms }
+export fn Run.now_ms(self) -> Int { @crew.now_ms }
 
 // Carries the run on until its clock reads `time_ms`. Call it once a frame, at any rate.
 export fn Run.advance_to(edit self, time_ms: Int) fails ClockError {
-  if time_ms < @now_ms { fail :goes_backward }
+  if time_ms < @crew.now_ms { fail :goes_backward }
   if time_ms > longest_run_ms { fail :past_longest_run }
 
-  for _ in @now_ms / tick_ms..time_ms / tick_ms { @hull.step(@river) }
-  @now_ms = time_ms
+  for tick in @crew.now_ms / tick_ms..time_ms / tick_ms { @step((tick + 1) * tick_ms) }
+  @crew.set_clock(time_ms)
+}
+
+// Works out the tick that ends at `end_ms`. The crew responds last, so that no part of the tick is
+// moved by a call whose delay only ran out at its end.
+fn Run.step(edit self, end_ms: Size) {
+  @crew.move()
+  @hull.step(@river, @crew.loads())
+  @crew.set_clock(end_ms)
+  @crew.respond()
+}
+
+// Shouts a command at the time that the run's clock shows, so advance the run first.
+export fn Run.call(edit self, command: Command) -> Call {
+  @crew.call(command, @river.noise_at(@hull.frame.position))
 }
 
 export fn Run.motion(self) -> Motion {
@@ -50,3 +77,18 @@ export fn Run.motion(self) -> Motion {
 
 // The middle of each section of tube, from bow to stern, with each row's left before its right.
 export fn Run.sections(self) -> List<Vec> { @hull.sections.map(section => section.position) }
+
+// The crew, in the order that they were given.
+export fn Run.members(self) -> List<Member> {
+  @crew.paddlers.map(paddler => {
+    seat = paddler.person.seat
+    position = @hull.point_in_row(seat.row, paddler.sitter.across)
+    Member { seat, position, doing: paddler.sitter.doing, strokes: paddler.strokes }
+  })
+}
+
+// What has happened, oldest first, without the first `skip` events. The timeline only grows, so a
+// trainer can skip those that it has already shown.
+export fn Run.timeline(self, skip: Size) -> List<Event> {
+  copy @crew.timeline[min(skip, @crew.timeline.size)..]
+}

@@ -1,10 +1,26 @@
 import ./src/plane { vec }
-import ./src/samples { eddy_line, paddle_raft, steady }
+import ./src/samples { eddy_line, paddle_raft, six_alike, steady }
 
 const bow_first = Launch { position: vec(0.0, 0.0), heading: 0.0 }
 
+fn start(river: River, launch: Launch = bow_first, people: List<Person> = six_alike()) -> Run {
+  Run.new(river, paddle_raft, people, launch, 1)
+}
+
+fn Run.snapshot(self) -> (Int, Motion, List<Vec>, List<Member>, List<Event>) {
+  (@now_ms(), @motion(), @sections(), @members(), @timeline(0))
+}
+
+// A run on still water, some time after one call.
+fn after_call(command: Command, time_ms: Int, people: List<Person> = six_alike()) -> Run {
+  var run = start(steady(0.0), people: people)
+  _ = run.call(command)
+  run.advance_to(time_ms)
+  run
+}
+
 test "the motion is that of a raft on the current" {
-  var run = Run.new(steady(2.0), paddle_raft, Launch { position: vec(5.0, 1.0), heading: 0.5 })
+  var run = start(steady(2.0), Launch { position: vec(5.0, 1.0), heading: 0.5 })
   run.advance_to(3000)
 
   expect (run.motion().position - vec(11.0, 1.0)).length() < 1e-9
@@ -13,19 +29,82 @@ test "the motion is that of a raft on the current" {
 }
 
 test "the frame rate doesn't change the run" (frames: List<u8>) {
-  var framed = Run.new(eddy_line(3.0, 0.0), paddle_raft, bow_first)
+  var framed = start(eddy_line(3.0, 0.0))
+  _ = framed.call(:turn_left)
   var at_once = copy framed
   for ms in frames { framed.advance_to(framed.now_ms() + ms) }
   at_once.advance_to(framed.now_ms())
-  expect framed == at_once
+  expect framed.snapshot() == at_once.snapshot()
 }
 
 test "a bad time is refused, and changes nothing" {
-  var run = Run.new(steady(2.0), paddle_raft, bow_first)
+  var run = start(steady(2.0))
   run.advance_to(105)
-  before = copy run
+  before = run.snapshot()
 
   expect run.advance_to(104) fails :goes_backward
   expect run.advance_to(longest_run_ms + 1) fails :past_longest_run
-  expect run == before
+  expect run.snapshot() == before
+}
+
+test "nothing moves until the crew's delay has passed" {
+  var uncalled = start(steady(0.0))
+  uncalled.advance_to(500)
+  expect after_call(:forward, 500).motion() == uncalled.motion()
+  expect after_call(:forward, 600).motion().velocity.x > 0.0
+}
+
+test "a crew paddles straight ahead or astern, at a walking pace" {
+  for (command, direction) in [(Command.forward, 1.0), (Command.back, -1.0)] {
+    motion = after_call(command, 20_000).motion()
+    expect 1.2 < motion.velocity.x * direction < 2.0
+    expect motion.position.y.abs() < 0.01
+  }
+}
+
+test "a turn spins the raft the way that was called" {
+  expect 1.0 < after_call(:turn_left, 4000).motion().heading < 2.5
+  expect -2.5 < after_call(:turn_right, 4000).motion().heading < -1.0
+}
+
+test "a raft veers toward its weaker side" {
+  people = six_alike().map(person => {
+    Person { ..person, strength: if person.seat.side == :left { 50.0 } else { 150.0 } }
+  })
+
+  expect after_call(:forward, 4000, people).motion().heading > 0.3
+}
+
+test "a crew that's told to stop takes no more strokes" {
+  var run = after_call(:forward, 3000)
+  _ = run.call(:stop)
+  run.advance_to(30_000)
+  expect run.members().all(member => member.strokes == 3)
+  expect run.motion().velocity.length() < 0.1
+}
+
+test "repeating a call adds no power" {
+  var nagged = start(steady(0.0))
+  for time_ms in 100..=5000 by 100 {
+    _ = nagged.call(:forward)
+    nagged.advance_to(time_ms)
+  }
+
+  expect nagged.motion() == after_call(:forward, 5000).motion()
+}
+
+test "the crew shifts when it's told to lean, paddle or get down" {
+  sitting = after_call(:stop, 2000).members()[2].position.y
+  expect after_call(:forward, 2000).members()[2].position.y > sitting + 0.1
+  expect after_call(:get_down, 2000).members()[2].position.y < sitting - 0.1
+
+  expect after_call(:lean_left, 2000).members().all(member => member.position.y > 0.1)
+  expect after_call(:lean_right, 2000).members().all(member => member.position.y < -0.1)
+}
+
+test "a trainer can skip the events that it has seen" {
+  run = after_call(:forward, 1000)
+  expect run.timeline(0).size == 13
+  expect run.timeline(7) == run.timeline(0)[7..]
+  expect run.timeline(each(13, 99)).is_empty()
 }

@@ -3,6 +3,7 @@
 import random
 
 import ./boat { Boat }
+import ./hull { Load }
 import ./person { Person }
 import ./sitter { Sitter }
 import ./timeline { Answer, Call, Command, Event }
@@ -10,7 +11,7 @@ import ./timeline { Answer, Call, Command, Event }
 // Each case holds the position in the crew of the person who can't be seated.
 pub type SeatingError = no_such_seat(Size) | seat_taken(Size)
 
-pub data Paddler { person: Person, sitter: Sitter = Sitter {} }
+pub data Paddler { person: Person, sitter: Sitter, strokes: Size = 0 }
 
 pub type Crew {
   pub readonly paddlers: List<Paddler>,
@@ -26,7 +27,8 @@ pub fn Crew.new(people: [Person], boat: Boat, seed: u64) -> Crew fails SeatingEr
     if people[..index].any(other => other.seat == person.seat) { fail :seat_taken(index) }
   }
 
-  Crew { paddlers: people.map(person => Paddler { person }), luck: random.new(seed) }
+  paddlers = people.map(person => Paddler { person, sitter: Sitter.new(person.seat.side) })
+  Crew { paddlers, luck: random.new(seed) }
 }
 
 pub fn Crew.set_clock(edit self, now_ms: Size) {
@@ -61,4 +63,19 @@ pub fn Crew.respond(edit self) {
       @timeline.push(Event { at_ms: @now_ms, what: :responded(Answer { paddler: index, call }) })
     }
   }
+}
+
+// Moves each paddler's body on by one tick.
+pub fn Crew.move(edit self) {
+  for edit paddler in @paddlers {
+    if paddler.sitter.move() { paddler.strokes += 1 }
+  }
+}
+
+// The weight and the strokes that the crew puts on the raft.
+pub fn Crew.loads(self) -> List<Load> { @paddlers.map(paddler => paddler.load()) }
+
+fn Paddler.load(self) -> Load {
+  thrust = @person.strength * @sitter.pull()
+  Load { seat: @person.seat, mass: @person.mass, across: @sitter.across, thrust }
 }

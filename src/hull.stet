@@ -1,12 +1,9 @@
 // The raft's flexible hull, as a ladder of sections that the water pushes on one by one. Nothing
 // here computes a turn: the raft spins because its sections lie in different currents.
-import ./boat { Boat, Side, section_index }
+import ./boat { Boat, Seat, Side, section_index }
 import ./plane { Vec, vec }
 import ./river { River }
-
-// The model moves in steps of this length, however the trainer's frames fall.
-pub const tick_ms = 10
-pub const tick_seconds = 0.01
+import ./tick { tick_seconds }
 
 // The water that a raft drags along with it, in kg for each square meter that it covers.
 const entrained_water = 25.0
@@ -26,6 +23,13 @@ const max_stiffening = 40.0
 const creep_drag = 0.1
 const end_drag = 0.13
 const side_drag = 0.3
+
+// How far outside the middle of the tube a paddle's blade goes in.
+const blade_reach = 0.55
+
+// What one person does to the raft. Their weight is at `across`, from -1 over the right tube to 1
+// over the left, and `thrust` is their paddle's pull toward the bow, in newtons.
+pub data Load { seat: Seat, mass: F64, across: F64, thrust: F64 }
 
 // The rigid motion that's closest to the hull's. `forward` is a unit vector toward the bow, and
 // `spin` is in rad/s.
@@ -84,7 +88,9 @@ fn empty_section_mass(boat: Boat) -> F64 {
 }
 
 // Moves the hull on by one tick.
-pub fn Hull.step(edit self, river: River) {
+pub fn Hull.step(edit self, river: River, loads: [Load]) {
+  @spread_weight(loads)
+  for load in loads { @pull_paddle(load) }
   @hold_shape()
   @pull_links()
   for edit section in @sections {
@@ -96,6 +102,26 @@ pub fn Hull.step(edit self, river: River) {
 }
 
 fn Section.push(edit self, force: Vec) { @velocity += force * (tick_seconds / @mass) }
+
+fn Hull.spread_weight(edit self, loads: [Load]) {
+  for edit section in @sections { section.mass = empty_section_mass(@boat) }
+  for load in loads {
+    for side in Side.all {
+      @sections[section_index(load.seat.row, side)].mass += load.mass * share(load.across, side)
+    }
+  }
+}
+
+fn Hull.pull_paddle(edit self, load: Load) {
+  Seat { row, side: own_side } = load.seat
+  blade = own_side.across * (1.0 + blade_reach / @boat.rest_position(row, :left).y)
+  for side in Side.all {
+    @sections[section_index(row, side)].push(@frame.forward * (load.thrust * share(blade, side)))
+  }
+}
+
+// How much of a weight or a force at `across` falls on one side's tube, by the law of the lever.
+fn share(across: F64, side: Side) -> F64 { (1.0 + across * side.across) / 2.0 }
 
 // Draws each section toward where it would be in a rigid raft. The frame is a least-squares fit,
 // and every section has the same stiffness, so these forces can't move the raft as a whole.
@@ -159,4 +185,10 @@ pub fn Hull.bend(self) -> F64 {
   }
 
   (total / F64(@sections.size)).sqrt()
+}
+
+// The point in a row that's at `across`, from -1 over the right tube to 1 over the left.
+pub fn Hull.point_in_row(self, row: Int, across: F64) -> Vec {
+  right = @sections[section_index(row, :right)].position
+  right.mix(@sections[section_index(row, :left)].position, share(across, :left))
 }

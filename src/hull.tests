@@ -1,8 +1,9 @@
 import math { pi }
 import ./samples { eddy_line, paddle_raft, steady }
+import ./tick { tick_ms }
 
 fn Hull.drift(edit self, river: River, ms: Int) {
-  for _ in 0..ms / tick_ms { @step(river) }
+  for _ in 0..ms / tick_ms { @step(river, []) }
 }
 
 test "a steady current carries the raft without turning or bending it" {
@@ -67,4 +68,14 @@ test "the hull's own springs can't move it or turn it" {
   expect hull.sections[0].velocity.length() > 1.0
   expect fit_frame(hull.sections).velocity.length() < 1e-12
   expect fit_frame(hull.sections).spin.abs() < 1e-12
+}
+
+test "a person's weight falls on the tubes of their own row" {
+  var hull = Hull.new(paddle_raft, steady(0.0), vec(0.0, 0.0), 0.0)
+  empty = hull.sections[0].mass
+  load = Load { seat: Seat { row: 1, side: :right }, mass: 80.0, across: 0.5, thrust: 0.0 }
+  hull.step(steady(0.0), [load])
+
+  added = hull.sections.map(section => section.mass - empty)
+  expect added == [0.0, 0.0, 60.0, 20.0, 0.0, 0.0, 0.0, 0.0]
 }

@@ -10,6 +10,8 @@ pub data CurrentMap { origin: Vec, spacing: F64, columns: Int, velocities: List<
     1 <= columns <= velocities.size and velocities.size % columns == 0,
     velocities.all(velocity => velocity.length() <= 10.0)
 
+const loud_current = 5.0
+
 pub data River { currents: CurrentMap }
 
 // Blends the four measurements around a point. Beyond the map, the current is that of its edge.
@@ -23,6 +25,9 @@ pub fn River.current_at(self, point: Vec) -> Vec {
   above = velocities[high + x.before].mix(velocities[high + x.after], x.fraction)
   below.mix(above, y.fraction)
 }
+
+// How loud the river is, from 0 on still water to about 1 in a fast chute.
+pub fn River.noise_at(self, point: Vec) -> F64 { @current_at(point).length() / loud_current }
 
 // A place on one axis of the grid, which is `fraction` of the way from one line to the next.
 type GridPlace { before: Int, after: Int, fraction: F64 }

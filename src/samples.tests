@@ -22,3 +22,6 @@ pub fn eddy_line(below: F64, above: F64) -> River {
 pub fn person(row: Int, side: Side, delay_ms: Int = 500) -> Person {
   Person { seat: Seat { row, side }, mass: 75.0, strength: 100.0, attention: 1.0, delay_ms }
 }
+
+// Six people who are all alike, in the first three rows.
+pub fn six_alike() -> List<Person> { List.filled_by(6, i => person(i / 2, Side.all[i % 2])) }

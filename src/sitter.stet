@@ -1,8 +1,54 @@
-// What a paddler has in mind while they're in their seat.
-import ./timeline { Call }
+// What a paddler has in mind while they're in their seat, and what their body is doing about it.
+import math { pi }
 
-// `waiting` has the calls that they've heard and not yet acted on, oldest first.
-pub data Sitter { waiting: List<Call> = [], doing: Call? = none }
+import ./boat { Side }
+import ./tick { tick_ms, tick_seconds }
+import ./timeline { Call, Command }
+
+// A stroke is a pull, and then a recovery with the blade in the air.
+const pull_ms = 700
+const stroke_ms = 1100
+
+// How fast someone can move their weight, in half beams per second.
+const shift_speed = 2.0
+
+// `waiting` has the calls that they've heard and not yet acted on, oldest first. Their weight is at
+// `across`, from -1 over the right tube to 1 over the left.
+pub data Sitter {
+  side: Side,
+  across: F64,
+  waiting: List<Call> = [],
+  doing: Call? = none,
+  stroke_left_ms: Int = 0,
+}
+
+pub fn Sitter.new(side: Side) -> Sitter { Sitter { side, across: weight_place(:stop, side) } }
+
+// 1 is a forward stroke, and -1 a back stroke.
+table stroke_direction(command: Command, side: Side) -> Int {
+  :forward    | _                                     => 1
+  :back       | _                                     => -1
+  :turn_left  | :left                                 => -1
+  :turn_left  | :right                                => 1
+  :turn_right | :left                                 => 1
+  :turn_right | :right                                => -1
+  :stop or :lean_left or :lean_right or :get_down | _ => 0
+}
+
+// Where a command puts someone's weight. They lean out to paddle, and can throw their weight past
+// the center line without giving up their seat.
+fn weight_place(command: Command, side: Side) -> F64 {
+  match command {
+    :forward | :back | :turn_left | :turn_right => side.across
+    :stop => 0.7 * side.across
+    :lean_left => 0.7 + 0.3 * side.across
+    :lean_right => -0.7 + 0.3 * side.across
+    :get_down => 0.2 * side.across
+  }
+}
+
+// Someone who hasn't responded to anything yet just sits.
+fn Sitter.command(self) -> Command { @doing?.command else :stop }
 
 // Takes up the oldest waiting call, if it was made at least `delay_ms` ago.
 pub fn Sitter.respond(edit self, now_ms: Size, delay_ms: Int) -> Call? {
@@ -10,4 +56,25 @@ pub fn Sitter.respond(edit self, now_ms: Size, delay_ms: Int) -> Call? {
   if now_ms - call.at_ms < delay_ms { return none }
   @doing = call
   @waiting.remove(0)
+}
+
+// Moves their body on by one tick, and returns whether they began a stroke. The stroke's rhythm
+// runs on through a new command, so that a guide can't get more power by calling more often.
+pub fn Sitter.move(edit self) -> Bool {
+  reach = shift_speed * tick_seconds
+  @across += (weight_place(@command(), @side) - @across).clamp(-reach, reach)
+
+  if @stroke_left_ms > 0 { @stroke_left_ms -= tick_ms }
+  if @stroke_left_ms > 0 or stroke_direction(@command(), @side) == 0 { return false }
+  @stroke_left_ms = stroke_ms
+  true
+}
+
+// Their paddle's pull toward the bow, as a multiple of their strength. It swells and fades as half
+// of a sine wave, whose average is 1.
+pub fn Sitter.pull(self) -> F64 {
+  elapsed_ms = stroke_ms - @stroke_left_ms
+  direction = stroke_direction(@command(), @side)
+  if direction == 0 or elapsed_ms >= pull_ms { return 0.0 }
+  F64(direction) * pi / 2.0 * (pi * F64(elapsed_ms) / F64(pull_ms)).sin()
 }

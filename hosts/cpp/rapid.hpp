@@ -5,6 +5,7 @@
 #include <cstdint>
 #include <memory>
 #include <stdexcept>
+#include <string>
 #include <vector>
 
 // Without this, rapid.h hides its structs, and g++ warns about every class that holds one.
@@ -17,6 +18,11 @@ namespace rapid {
 
 using Vec = rapid_Vec2F64;
 using Boat = rapid_Boat;
+using Person = rapid_Person;
+using Command = rapid_Command;
+using Call = rapid_Call;
+using Event = rapid_Event;
+using Member = rapid_Member;
 using Launch = rapid_Launch;
 using Motion = rapid_Motion;
 
@@ -37,16 +43,17 @@ struct River {
 // A Run can be moved but not copied, and only one thread may use it at a time.
 class Run {
  public:
-  Run(const River &river, const Boat &boat, const Launch &launch) {
+  Run(const River &river, const Boat &boat, const std::vector<Person> &people,
+      const Launch &launch, uint64_t seed) {
     const CurrentMap &map = river.currents;
     rapid_River lent = {
         {map.origin, map.spacing, map.columns, lend<rapid_Vec2F64List>(map.velocities)},
     };
-    rapid_Run made;
-    if (rapid_try_Run_new(nullptr, &lent, &boat, &launch, &made) != rapid_RETURNED) {
-      throw std::invalid_argument(rapid_stopped());
-    }
-    run_.reset(new rapid_Run(made));
+    rapid_PersonSlice crew = {people.data(), people.size()};
+    rapid_RunOrSeatingError made;
+    check(rapid_try_Run_new(nullptr, &lent, &boat, crew, &launch, seed, &made));
+    if (made.kind == rapid_RunOrSeatingError_failed) throw std::invalid_argument(explain(made.failed));
+    run_.reset(new rapid_Run(made.ok));
   }
 
   void advance_to(int64_t time_ms) {
@@ -57,6 +64,12 @@ class Run {
                                     : "a run can't last more than 24 hours");
   }
 
+  Call call(Command command) {
+    // Checked here, since a call that the library stops would lose the run.
+    if (command >= rapid_command_count) throw std::invalid_argument("there's no such command");
+    return rapid_Run_call(run_.get(), command);
+  }
+
   int64_t now_ms() const { return rapid_Run_now_ms(run_.get()); }
   Motion motion() const { return rapid_Run_motion(run_.get()); }
 
@@ -64,7 +77,30 @@ class Run {
     return collect<Vec>(rapid_Run_sections(run_.get()), rapid_drop_Vec2F64List);
   }
 
+  std::vector<Member> members() const {
+    return collect<Member>(rapid_Run_members(run_.get()), rapid_drop_MemberList);
+  }
+
+  std::vector<Event> timeline(size_t skip = 0) const {
+    rapid_EventList events;
+    check(rapid_try_Run_timeline(nullptr, run_.get(), static_cast<int64_t>(skip), &events));
+    return collect<Event>(events, rapid_drop_EventList);
+  }
+
  private:
+  // The library stops a call whose arguments are out of range, and says what the ranges are.
+  static void check(rapid_TryStatus status) {
+    if (status == rapid_OUT_OF_MEMORY) throw std::bad_alloc();
+    if (status != rapid_RETURNED) throw std::invalid_argument(rapid_stopped());
+  }
+
+  static std::string explain(const rapid_SeatingError &error) {
+    if (error.kind == rapid_SeatingError_seat_taken) {
+      return "person " + std::to_string(error.seat_taken) + "'s seat is already taken";
+    }
+    return "person " + std::to_string(error.no_such_seat) + "'s seat isn't in the raft";
+  }
+
   // A capacity of 0 tells the library that it may only read the items.
   template <class List, class Item>
   static List lend(const std::vector<Item> &items) {

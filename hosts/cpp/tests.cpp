@@ -30,10 +30,16 @@ bool is_refused(const char *words, Action action) {
 const rapid::Boat paddle_raft = {4.3, 2.0, 4, 70.0, 0.7};
 const rapid::Launch bow_first = {{0, 0}, 0};
 
+// One who hears everything and takes 400 ms, and one who hears nothing.
+const std::vector<rapid::Person> pair = {
+    {{1, rapid_Side_left}, 75, 100, 1.0, 400},
+    {{1, rapid_Side_right}, 75, 100, 0.0, 400},
+};
+
 rapid::River steady(double speed) { return {{{0, 0}, 1.0, 1, {{speed, 0}}}}; }
 
 void test_a_run_outlives_its_arguments_and_can_be_moved() {
-  rapid::Run first(steady(2), paddle_raft, bow_first);
+  rapid::Run first(steady(2), paddle_raft, pair, bow_first, 1);
   rapid::Run run = std::move(first);
   run.advance_to(5000);
   EXPECT(run.now_ms() == 5000);
@@ -43,7 +49,7 @@ void test_a_run_outlives_its_arguments_and_can_be_moved() {
 
 void test_a_bad_setup_is_refused() {
   auto refuses_river = [](const char *words, const rapid::River &river) {
-    return is_refused(words, [&] { rapid::Run(river, paddle_raft, bow_first); });
+    return is_refused(words, [&] { rapid::Run(river, paddle_raft, pair, bow_first, 1); });
   };
   EXPECT(refuses_river("CurrentMap", steady(10.1)));
   EXPECT(refuses_river("CurrentMap", steady(NAN)));
@@ -56,17 +62,46 @@ void test_a_bad_setup_is_refused() {
 
   rapid::Boat boat = paddle_raft;
   boat.rows = 0;
-  EXPECT(is_refused("Boat", [&] { rapid::Run(steady(1), boat, bow_first); }));
-  EXPECT(is_refused("Launch", [] { rapid::Run(steady(1), paddle_raft, {{0, 0}, INFINITY}); }));
+  EXPECT(is_refused("Boat", [&] { rapid::Run(steady(1), boat, pair, bow_first, 1); }));
+  EXPECT(is_refused("Launch", [] { rapid::Run(steady(1), paddle_raft, pair, {{0, 0}, NAN}, 1); }));
+
+  auto refuses_second = [](const char *words, const rapid::Person &second) {
+    return is_refused(words, [&] {
+      rapid::Run(steady(1), paddle_raft, {pair[0], second}, bow_first, 1);
+    });
+  };
+  EXPECT(refuses_second("person 1's seat is already taken", pair[0]));
+  EXPECT(refuses_second("person 1's seat isn't in", {{4, rapid_Side_left}, 75, 100, 1, 0}));
+  EXPECT(refuses_second("Person", {{1, rapid_Side_left}, 75, 100, 1, -1}));
 }
 
 void test_a_run_survives_a_bad_call() {
-  rapid::Run run(steady(2), paddle_raft, bow_first);
+  rapid::Run run(steady(2), paddle_raft, pair, bow_first, 1);
   run.advance_to(100);
   EXPECT(is_refused("backward", [&] { run.advance_to(99); }));
   EXPECT(is_refused("24 hours", [&] { run.advance_to(INT64_MAX); }));
+  EXPECT(is_refused("command", [&] { run.call(200); }));
+  EXPECT(is_refused("", [&] { run.timeline(SIZE_MAX); }));
   run.advance_to(200);
   EXPECT(run.now_ms() == 200);
+}
+
+void test_calls_and_responses_reach_the_trainer() {
+  rapid::Run run(steady(0), paddle_raft, pair, bow_first, 1);
+  run.advance_to(33);
+  EXPECT(run.call(rapid_Command_forward).at_ms == 33);
+  run.advance_to(1000);
+
+  std::vector<rapid::Event> events = run.timeline();
+  EXPECT(events.size() == 4);
+  EXPECT(events[1].what.kind == rapid_Happening_heard && events[1].what.heard.paddler == 0);
+  EXPECT(events[2].what.kind == rapid_Happening_missed && events[2].what.missed.paddler == 1);
+  EXPECT(events[3].what.kind == rapid_Happening_responded && events[3].at_ms == 440);
+  EXPECT(run.timeline(4).empty());
+
+  std::vector<rapid::Member> members = run.members();
+  EXPECT(members[0].strokes == 1 && members[0].doing.value.command == rapid_Command_forward);
+  EXPECT(members[1].strokes == 0 && !members[1].doing.is_some);
 }
 
 }  // namespace
@@ -75,5 +110,6 @@ int main() {
   test_a_run_outlives_its_arguments_and_can_be_moved();
   test_a_bad_setup_is_refused();
   test_a_run_survives_a_bad_call();
+  test_calls_and_responses_reach_the_trainer();
   std::puts("The C++ tests passed.");
 }
