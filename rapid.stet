@@ -12,6 +12,9 @@ import ./src/timeline { Call, Command, Event }
 // Where the raft begins, drifting with the current, and which way its bow points.
 pub data Launch { position: Vec, heading: F64 } where is_on_earth(position), heading.abs() <= 1000.0
 
+// `on_rock` has the position in the river's list of a rock that the launch would put the raft on.
+pub type SetupError = seating(SeatingError) | on_rock(Size)
+
 // `past_longest_run` usually means that the trainer passed the time of day.
 pub type ClockError = goes_backward | past_longest_run
 
@@ -33,9 +36,11 @@ pub type Run { river: River, hull: Hull, crew: Crew }
 
 // The `seed` decides who misses which call, so use the same one to try a run again.
 export fn Run.new(river: River, boat: Boat, people: [Person], launch: Launch, seed: u64) -> Run
-    fails SeatingError {
-  crew = Crew.new(people, boat, seed)
-  Run { river, hull: Hull.new(boat, river, launch.position, launch.heading), crew }
+    fails SetupError {
+  crew = Crew.new(people, boat, seed) catch error { fail SetupError.seating(error) }
+  hull = Hull.new(boat, river, launch.position, launch.heading)
+  if river.rocks.find_where(rock => hull.overlaps(rock)) is some(rock) { fail :on_rock(rock) }
+  Run { river, hull, crew }
 }
 
 // The run's clock, in milliseconds since the launch.
@@ -53,9 +58,15 @@ export fn Run.advance_to(edit self, time_ms: Int) fails ClockError {
 // Works out the tick that ends at `end_ms`. The crew responds last, so that no part of the tick is
 // moved by a call whose delay only ran out at its end.
 fn Run.step(edit self, end_ms: Size) {
+  rocks_touched = @hull.rocks_touched
   @crew.move()
   @hull.step(@river, @crew.loads())
   @crew.set_clock(end_ms)
+
+  for rock in @hull.rocks_touched {
+    if not rocks_touched.has(rock) { @crew.note(:hit_rock(rock)) }
+  }
+
   @crew.respond()
 }
 

@@ -1,7 +1,12 @@
+import math { pi }
+
 import ./src/plane { vec }
-import ./src/samples { eddy_line, paddle_raft, six_alike, steady }
+import ./src/river { Rock }
+import ./src/samples { eddy_line, four_amidships, one_rock, paddle_raft, six_alike, steady }
+import ./src/timeline { Incident }
 
 const bow_first = Launch { position: vec(0.0, 0.0), heading: 0.0 }
+const broadside = Launch { position: vec(0.0, 0.0), heading: pi / 2.0 }
 
 fn start(river: River, launch: Launch = bow_first, people: List<Person> = six_alike()) -> Run {
   Run.new(river, paddle_raft, people, launch, 1)
@@ -107,4 +112,45 @@ test "a trainer can skip the events that it has seen" {
   expect run.timeline(0).size == 13
   expect run.timeline(7) == run.timeline(0)[7..]
   expect run.timeline(each(13, 99)).is_empty()
+}
+
+fn Run.incidents(self) -> List<Incident> {
+  @timeline(0).filter_map(event => if event.what is :raft(incident) { incident } else { none })
+}
+
+test "a raft that misses a rock is left alone" {
+  var run = start(one_rock(2.0), Launch { position: vec(0.0, 2.1), heading: 0.0 })
+  run.advance_to(10_000)
+  expect run.incidents() == []
+  expect (run.motion().position - vec(20.0, 2.1)).length() < 1e-6
+}
+
+test "a glancing blow turns the raft, which goes on past the rock" {
+  var run = start(one_rock(2.0), Launch { position: vec(0.0, 1.4), heading: 0.0 })
+  run.advance_to(15_000)
+  expect run.incidents() == [:hit_rock(0)]
+  expect run.motion().position.x > 20.0 and run.motion().heading.abs() > 0.2
+}
+
+test "a raft wraps around a rock that it meets broadside" {
+  var run = start(one_rock(2.0, each(0.1, 1.0)), broadside, four_amidships())
+  run.advance_to(8000)
+  expect run.motion().position.x < 7.5 and run.motion().velocity.length() < 0.05
+
+  // The ends have gone further downstream than the middle.
+  sections = run.sections()
+  expect sections[0].x + sections[1].x > sections[2].x + sections[3].x + 0.02
+}
+
+test "a raft with its weight in the bow pivots off the same rock" {
+  var run = start(one_rock(2.0, 0.1), broadside, six_alike())
+  run.advance_to(15_000)
+  expect run.motion().position.x > 10.0
+}
+
+test "a raft can't be launched on a rock" {
+  for center in [vec(0.0, 0.0), vec(0.0, 1.05), vec(2.2, 0.0)] {
+    rocks: List<Rock> = [Rock { center: vec(9.0, 9.0), radius: 1.0 }, Rock { center, radius: 0.1 }]
+    expect start(River { ..steady(1.0), rocks }) fails :on_rock(1)
+  }
 }

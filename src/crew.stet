@@ -6,7 +6,7 @@ import ./boat { Boat }
 import ./hull { Load }
 import ./person { Person }
 import ./sitter { Sitter }
-import ./timeline { Answer, Call, Command, Event }
+import ./timeline { Answer, Call, Command, Event, Incident }
 
 // Each case holds the position in the crew of the person who can't be seated.
 pub type SeatingError = no_such_seat(Size) | seat_taken(Size)
@@ -35,6 +35,10 @@ pub fn Crew.set_clock(edit self, now_ms: Size) {
   require now_ms >= @now_ms
 
   @now_ms = now_ms
+}
+
+pub fn Crew.note(edit self, incident: Incident) {
+  @timeline.push(Event { at_ms: @now_ms, what: :raft(incident) })
 }
 
 // Shouts a command over the river's `noise`, and settles who heard it.

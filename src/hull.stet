@@ -1,8 +1,10 @@
 // The raft's flexible hull, as a ladder of sections that the water pushes on one by one. Nothing
 // here computes a turn: the raft spins because its sections lie in different currents.
-import ./boat { Boat, Seat, Side, section_index }
-import ./plane { Vec, vec }
-import ./river { River }
+part contact
+
+import ./boat { Boat, Seat, Side, section_index, tube_radius }
+import ./plane { Vec, closest_fraction, vec }
+import ./river { River, Rock }
 import ./tick { tick_seconds }
 
 // The water that a raft drags along with it, in kg for each square meter that it covers.
@@ -50,6 +52,8 @@ pub type Hull {
   pub readonly boat: Boat,
   pub readonly sections: List<Section>,
   pub readonly frame: Frame,
+  // The rocks that it has touched, and hasn't yet got clear of.
+  pub readonly rocks_touched: List<Size> = [],
   links: List<Link>,
 }
 
@@ -95,10 +99,13 @@ pub fn Hull.step(edit self, river: River, loads: [Load]) {
   @pull_links()
   for edit section in @sections {
     section.drag(river.current_at(section.position), @frame.forward)
-    section.position += section.velocity * tick_seconds
   }
 
+  near = @rocks_in_reach(river)
+  @fend_off(river, near)
+  for edit section in @sections { section.position += section.velocity * tick_seconds }
   @frame = fit_frame(@sections)
+  @rocks_touched = near.filter(rock => @is_on(river.rocks[rock], @rocks_touched.has(rock)))
 }
 
 fn Section.push(edit self, force: Vec) { @velocity += force * (tick_seconds / @mass) }

@@ -12,7 +12,10 @@ pub data CurrentMap { origin: Vec, spacing: F64, columns: Int, velocities: List<
 
 const loud_current = 5.0
 
-pub data River { currents: CurrentMap }
+// A round rock that stands out of the water. Overlap several to make a ledge or a bank.
+pub data Rock { center: Vec, radius: F64 } where is_on_earth(center), 0.1 <= radius <= 10_000.0
+
+pub data River { currents: CurrentMap, rocks: List<Rock> = [] }
 
 // Blends the four measurements around a point. Beyond the map, the current is that of its edge.
 pub fn River.current_at(self, point: Vec) -> Vec {
@@ -28,6 +31,18 @@ pub fn River.current_at(self, point: Vec) -> Vec {
 
 // How loud the river is, from 0 on still water to about 1 in a fast chute.
 pub fn River.noise_at(self, point: Vec) -> F64 { @current_at(point).length() / loud_current }
+
+// The positions in `rocks` of those that come within `distance` of a point.
+pub fn River.rocks_near(self, point: Vec, distance: F64) -> List<Size> {
+  var near = List<Size>()
+  for index, rock in @rocks {
+    if (rock.center - point).length_squared() <= (distance + rock.radius).powi(2) {
+      near.push(index)
+    }
+  }
+
+  near
+}
 
 // A place on one axis of the grid, which is `fraction` of the way from one line to the next.
 type GridPlace { before: Int, after: Int, fraction: F64 }

@@ -2,7 +2,7 @@
 import ./boat { Boat, Seat, Side }
 import ./person { Person }
 import ./plane { Vec, vec }
-import ./river { CurrentMap, River }
+import ./river { CurrentMap, River, Rock }
 
 pub const paddle_raft = Boat { length: 4.3, width: 2.0, rows: 4, mass: 70.0, firmness: 0.7 }
 
@@ -10,6 +10,11 @@ pub const paddle_raft = Boat { length: 4.3, width: 2.0, rows: 4, mass: 70.0, fir
 pub fn steady(speed: F64) -> River {
   velocities: List<Vec> = [vec(speed, 0.0)]
   River { currents: CurrentMap { origin: vec(0.0, 0.0), spacing: 1.0, columns: 1, velocities } }
+}
+
+// A steady river with a rock at (8, 0).
+pub fn one_rock(speed: F64, radius: F64 = 1.0) -> River {
+  River { ..steady(speed), rocks: [Rock { center: vec(8.0, 0.0), radius }] }
 }
 
 // Flows along +x, at one speed below y = 0 and at another above y = 0.5.
@@ -25,3 +30,6 @@ pub fn person(row: Int, side: Side, delay_ms: Int = 500) -> Person {
 
 // Six people who are all alike, in the first three rows.
 pub fn six_alike() -> List<Person> { List.filled_by(6, i => person(i / 2, Side.all[i % 2])) }
+
+// A crew that balances a paddle_raft from bow to stern.
+pub fn four_amidships() -> List<Person> { copy six_alike()[2..] }

@@ -17,8 +17,16 @@ pub data Call { number: Size, command: Command, at_ms: Size }
 
 pub data Answer { paddler: Size, call: Call }
 
+// Something that happens to the raft. A rock is known by its position in the river's list.
+pub type Incident = hit_rock(Size)
+
 // Each call is followed at once by `heard` or `missed` for every paddler. `responded` is when one
 // of them begins to act on it.
-pub type Happening = called(Call) | heard(Answer) | missed(Answer) | responded(Answer)
+pub type Happening =
+  | called(Call)
+  | heard(Answer)
+  | missed(Answer)
+  | responded(Answer)
+  | raft(Incident)
 
 pub data Event { at_ms: Size, what: Happening }

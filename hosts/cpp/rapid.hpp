@@ -17,6 +17,7 @@
 namespace rapid {
 
 using Vec = rapid_Vec2F64;
+using Rock = rapid_Rock;
 using Boat = rapid_Boat;
 using Person = rapid_Person;
 using Command = rapid_Command;
@@ -37,6 +38,7 @@ struct CurrentMap {
 
 struct River {
   CurrentMap currents;
+  std::vector<Rock> rocks = {};
 };
 
 // One trip down a rapid. A bad argument throws std::invalid_argument and changes nothing.
@@ -48,11 +50,12 @@ class Run {
     const CurrentMap &map = river.currents;
     rapid_River lent = {
         {map.origin, map.spacing, map.columns, lend<rapid_Vec2F64List>(map.velocities)},
+        lend<rapid_RockList>(river.rocks),
     };
     rapid_PersonSlice crew = {people.data(), people.size()};
-    rapid_RunOrSeatingError made;
+    rapid_RunOrSetupError made;
     check(rapid_try_Run_new(nullptr, &lent, &boat, crew, &launch, seed, &made));
-    if (made.kind == rapid_RunOrSeatingError_failed) throw std::invalid_argument(explain(made.failed));
+    if (made.kind == rapid_RunOrSetupError_failed) throw std::invalid_argument(explain(made.failed));
     run_.reset(new rapid_Run(made.ok));
   }
 
@@ -94,7 +97,11 @@ class Run {
     if (status != rapid_RETURNED) throw std::invalid_argument(rapid_stopped());
   }
 
-  static std::string explain(const rapid_SeatingError &error) {
+  static std::string explain(const rapid_SetupError &setup) {
+    if (setup.kind == rapid_SetupError_on_rock) {
+      return "the launch is on rock " + std::to_string(setup.on_rock);
+    }
+    const rapid_SeatingError &error = setup.seating;
     if (error.kind == rapid_SeatingError_seat_taken) {
       return "person " + std::to_string(error.seat_taken) + "'s seat is already taken";
     }

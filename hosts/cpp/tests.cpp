@@ -60,6 +60,12 @@ void test_a_bad_setup_is_refused() {
     EXPECT(refuses_river("CurrentMap", river));
   }
 
+  river = steady(1);
+  river.rocks = {{{9, 9}, 1}, {{0, 0}, 1}};
+  EXPECT(refuses_river("on rock 1", river));
+  river.rocks = {{{9, 9}, -1}};
+  EXPECT(refuses_river("Rock", river));
+
   rapid::Boat boat = paddle_raft;
   boat.rows = 0;
   EXPECT(is_refused("Boat", [&] { rapid::Run(steady(1), boat, pair, bow_first, 1); }));

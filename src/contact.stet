@@ -1,0 +1,79 @@
+// Where the hull meets rocks. Each link is a tube with round ends, so no rock can slip between two
+// sections.
+part of hull
+
+// A tube that's this close to a rock is touching it, and stays on it until it's clear.
+pub const touching_gap = 0.02
+const clear_gap = 0.3
+
+// Of wet rubber on rock.
+const friction = 0.5
+
+// Stopping one tube can push its neighbor in, so each tick goes over the contacts several times.
+const contact_passes = 4
+
+// The share of an overlap that's pushed out in one tick. All of it would make the raft bounce.
+const overlap_recovery = 0.2
+
+// How a tube lies to a rock. `gap` is negative if they overlap, `toward` is a unit vector from the
+// tube to the rock, and `fraction` is how far along the tube's link they're closest.
+pub data Approach { gap: F64, toward: Vec, fraction: F64 }
+
+fn Hull.link_approach(self, link: Link, rock: Rock) -> Approach {
+  (start, end) = (@sections[link.from].position, @sections[link.to].position)
+  fraction = closest_fraction(start, end, rock.center)
+  offset = rock.center - start.mix(end, fraction)
+  gap = offset.length() - rock.radius - tube_radius
+  Approach { gap, toward: offset.normalize_or_zero(), fraction }
+}
+
+// How the nearest tube lies to a rock.
+pub fn Hull.approach(self, rock: Rock) -> Approach {
+  nearest = @links.min_by(link => @link_approach(link, rock).gap) else panic("a hull has links")
+  @link_approach(nearest, rock)
+}
+
+pub fn Hull.rocks_in_reach(self, river: River) -> List<Size> {
+  river.rocks_near(@frame.position, @boat.length)
+}
+
+// Whether a rock is in the tubes, or under the floor between them.
+pub fn Hull.overlaps(self, rock: Rock) -> Bool {
+  corner = @boat.rest_position(0, :left)
+  offset = rock.center - @frame.position
+  is_under =
+    offset.dot(@frame.forward).abs() <= corner.x and @frame.forward.cross(offset).abs() <= corner.y
+  is_under or @approach(rock).gap < 0.0
+}
+
+fn Hull.is_on(self, rock: Rock, was_on: Bool) -> Bool {
+  @approach(rock).gap <= if was_on { clear_gap } else { touching_gap }
+}
+
+// Takes away whatever speed would carry a tube into a rock during this tick.
+fn Hull.fend_off(edit self, river: River, near: [Size]) {
+  for _ in 0..contact_passes {
+    for rock in near {
+      for index in 0..@links.size { @fend_off_link(@links[index], river.rocks[rock]) }
+    }
+  }
+}
+
+fn Hull.fend_off_link(edit self, link: Link, rock: Rock) {
+  Approach { gap, toward, fraction } = @link_approach(link, rock)
+  velocity = @sections[link.from].velocity.mix(@sections[link.to].velocity, fraction)
+  room = if gap < 0.0 { gap * overlap_recovery } else { gap }
+  excess = velocity.dot(toward) - room / tick_seconds
+  if excess <= 0.0 { return }
+
+  tangent = toward.perpendicular()
+  sliding = velocity.dot(tangent).clamp(-friction * excess, friction * excess)
+  change = -(toward * excess + tangent * sliding)
+
+  // An end gives way more if it's lighter, or nearer to the rock.
+  from_give = (1.0 - fraction) / @sections[link.from].mass
+  to_give = fraction / @sections[link.to].mass
+  impulse = change / ((1.0 - fraction) * from_give + fraction * to_give)
+  @sections[link.from].velocity += impulse * from_give
+  @sections[link.to].velocity += impulse * to_give
+}
