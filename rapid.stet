@@ -4,6 +4,7 @@ import ./src/boat { Boat, Seat }
 import ./src/crew { Crew, SeatingError }
 import ./src/hull { Hull }
 import ./src/person { Person }
+import ./src/pin { Pin }
 import ./src/plane { Vec, is_on_earth }
 import ./src/river { River }
 import ./src/tick { tick_ms }
@@ -32,7 +33,7 @@ pub data Motion { position: Vec, velocity: Vec, heading: F64, spin: F64, bend: F
 pub data Member { seat: Seat, position: Vec, doing: Call?, strokes: Size }
 
 // One trip down a rapid.
-pub type Run { river: River, hull: Hull, crew: Crew }
+pub type Run { river: River, hull: Hull, crew: Crew, pin: Pin = Pin.new() }
 
 // The `seed` decides who misses which call, so use the same one to try a run again.
 export fn Run.new(river: River, boat: Boat, people: [Person], launch: Launch, seed: u64) -> Run
@@ -59,12 +60,18 @@ export fn Run.advance_to(edit self, time_ms: Int) fails ClockError {
 // moved by a call whose delay only ran out at its end.
 fn Run.step(edit self, end_ms: Size) {
   rocks_touched = @hull.rocks_touched
+  pinned_on = @pin.rock
   @crew.move()
   @hull.step(@river, @crew.loads())
+  @pin.update(@hull, @river)
   @crew.set_clock(end_ms)
 
   for rock in @hull.rocks_touched {
     if not rocks_touched.has(rock) { @crew.note(:hit_rock(rock)) }
+  }
+
+  if @pin.rock != pinned_on {
+    @crew.note(if @pin.rock is some(rock) { :pinned(rock) } else { :freed })
   }
 
   @crew.respond()
@@ -85,6 +92,9 @@ export fn Run.motion(self) -> Motion {
     bend: @hull.bend(),
   }
 }
+
+// The position in the river's list of the rock that the raft is pinned on, if it is.
+export fn Run.pinned_on(self) -> Size? { @pin.rock }
 
 // The middle of each section of tube, from bow to stern, with each row's left before its right.
 export fn Run.sections(self) -> List<Vec> { @hull.sections.map(section => section.position) }

@@ -154,3 +154,32 @@ test "a raft can't be launched on a rock" {
     expect start(River { ..steady(1.0), rocks }) fails :on_rock(1)
   }
 }
+
+test "a raft that the current holds on a rock is pinned, until the crew works it off" {
+  var run = start(one_rock(1.5), broadside, four_amidships())
+  run.advance_to(5000)
+  expect run.incidents() == [:hit_rock(0)] and run.pinned_on() is none
+  run.advance_to(10_000)
+  expect run.pinned_on() == 0
+
+  _ = run.call(:forward)
+  run.advance_to(25_000)
+  expect run.pinned_on() is none and run.motion().position.x > 10.0
+  expect run.incidents() == [:hit_rock(0), :pinned(0), :freed]
+}
+
+test "a raft that's paddled against a rock isn't pinned, in still water or from downstream" {
+  var run = start(one_rock(each(0.0, -0.7), 3.0))
+  _ = run.call(:forward)
+  run.advance_to(30_000)
+  expect run.hull.approach(run.river.rocks[0]).gap < 0.1
+  expect run.incidents().all(incident => incident == :hit_rock(0))
+}
+
+test "a raft that's wedged between two rocks is pinned once" {
+  rocks: List<Rock> = [-1.4, 1.4].map(y => Rock { center: vec(8.0, y), radius: 0.6 })
+  var run = start(River { ..steady(1.5), rocks }, broadside)
+  run.advance_to(60_000)
+  expect run.pinned_on() is not none
+  expect run.incidents().count(incident => incident is :pinned(_)) == 1
+}

@@ -199,3 +199,10 @@ pub fn Hull.point_in_row(self, row: Int, across: F64) -> Vec {
   right = @sections[section_index(row, :right)].position
   right.mix(@sections[section_index(row, :left)].position, share(across, :left))
 }
+
+// The current that the sections lie in, on average.
+pub fn Hull.mean_current(self, river: River) -> Vec {
+  var total = vec(0.0, 0.0)
+  for section in @sections { total += river.current_at(section.position) }
+  total / F64(@sections.size)
+}

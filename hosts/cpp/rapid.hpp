@@ -4,6 +4,7 @@
 
 #include <cstdint>
 #include <memory>
+#include <optional>
 #include <stdexcept>
 #include <string>
 #include <vector>
@@ -75,6 +76,11 @@ class Run {
 
   int64_t now_ms() const { return rapid_Run_now_ms(run_.get()); }
   Motion motion() const { return rapid_Run_motion(run_.get()); }
+
+  std::optional<int64_t> pinned_on() const {
+    auto rock = rapid_Run_pinned_on(run_.get());
+    return rock.is_some ? std::optional<int64_t>(rock.value) : std::nullopt;
+  }
 
   std::vector<Vec> sections() const {
     return collect<Vec>(rapid_Run_sections(run_.get()), rapid_drop_Vec2F64List);

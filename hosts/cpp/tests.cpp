@@ -110,6 +110,15 @@ void test_calls_and_responses_reach_the_trainer() {
   EXPECT(members[1].strokes == 0 && !members[1].doing.is_some);
 }
 
+void test_a_pin_names_its_rock() {
+  rapid::River river = steady(1.5);
+  river.rocks = {{{50, 50}, 1}, {{8, 0}, 1}};
+  rapid::Run run(river, paddle_raft, {}, {{0, 0}, M_PI / 2}, 1);
+  EXPECT(!run.pinned_on());
+  run.advance_to(10000);
+  EXPECT(run.pinned_on() == 1);
+}
+
 }  // namespace
 
 int main() {
@@ -117,5 +126,6 @@ int main() {
   test_a_bad_setup_is_refused();
   test_a_run_survives_a_bad_call();
   test_calls_and_responses_reach_the_trainer();
+  test_a_pin_names_its_rock();
   std::puts("The C++ tests passed.");
 }

@@ -1,0 +1,37 @@
+// Decides whether the raft is pinned.
+import ./hull { Hull, touching_gap }
+import ./river { River, Rock }
+import ./tick { tick_ms }
+
+// The weakest current, in m/s straight toward a rock, that counts as holding a raft on it.
+const holding_current = 0.5
+
+// A raft that's moving or turning faster than this is sliding past, and isn't held.
+const stuck_speed = 0.3
+const stuck_spin = 0.3
+
+// A raft has to be held for this long to be pinned, so that a bump doesn't count.
+const pin_after_ms = 1000
+
+// `rock` is the rock that the raft is pinned on, and `held_ms` is how long it has been held.
+pub type Pin { pub readonly rock: Size? = none, held_ms: Size = 0 }
+
+pub fn Pin.new() -> Pin { Pin {} }
+
+// Looks at the hull after a tick. A pin takes time to set in, and ends as soon as the hold does.
+pub fn Pin.update(edit self, hull: Hull, river: River) {
+  // Between two rocks, the pin stays with the one that it began on.
+  if @rock is some(rock) and is_held(hull, river, river.rocks[rock]) { return }
+
+  holder = hull.rocks_in_reach(river).first_where(rock => is_held(hull, river, river.rocks[rock]))
+  @held_ms = if holder is none { 0 } else { min(@held_ms + tick_ms, pin_after_ms) }
+  @rock = if @held_ms >= pin_after_ms { holder } else { none }
+}
+
+fn is_held(hull: Hull, river: River, rock: Rock) -> Bool {
+  approach = hull.approach(rock)
+  approach.gap <= touching_gap
+    and hull.mean_current(river).dot(approach.toward) >= holding_current
+    and hull.frame.velocity.length() <= stuck_speed
+    and hull.frame.spin.abs() <= stuck_spin
+}
