@@ -28,6 +28,9 @@ export const command_count = Command.all.size
 // `bend` is how far its sections typically are from their places in a rigid raft.
 pub data Motion { position: Vec, velocity: Vec, heading: F64, spin: F64, bend: F64 }
 
+// The middle of a section of tube, and how far waves have raised it.
+pub data Section { position: Vec, lift: F64 }
+
 // A paddler as the trainer would draw them. `position` is where their weight is, `doing` is the
 // call that they're acting on, and `strokes` counts those that they've begun.
 pub data Member { seat: Seat, position: Vec, doing: Call?, strokes: Size }
@@ -96,8 +99,10 @@ export fn Run.motion(self) -> Motion {
 // The position in the river's list of the rock that the raft is pinned on, if it is.
 export fn Run.pinned_on(self) -> Size? { @pin.rock }
 
-// The middle of each section of tube, from bow to stern, with each row's left before its right.
-export fn Run.sections(self) -> List<Vec> { @hull.sections.map(section => section.position) }
+// Each section of tube, from bow to stern, with each row's left before its right.
+export fn Run.sections(self) -> List<Section> {
+  @hull.sections.map(section => Section { position: section.position, lift: section.lift })
+}
 
 // The crew, in the order that they were given.
 export fn Run.members(self) -> List<Member> {

@@ -2,7 +2,9 @@ import math { pi }
 
 import ./src/plane { vec }
 import ./src/river { Rock }
-import ./src/samples { eddy_line, four_amidships, one_rock, paddle_raft, six_alike, steady }
+import ./src/samples {
+  eddy_line, four_amidships, one_rock, one_wave, paddle_raft, six_alike, steady,
+}
 import ./src/timeline { Incident }
 
 const bow_first = Launch { position: vec(0.0, 0.0), heading: 0.0 }
@@ -12,7 +14,7 @@ fn start(river: River, launch: Launch = bow_first, people: List<Person> = six_al
   Run.new(river, paddle_raft, people, launch, 1)
 }
 
-fn Run.snapshot(self) -> (Int, Motion, List<Vec>, List<Member>, List<Event>) {
+fn Run.snapshot(self) -> (Int, Motion, List<Section>, List<Member>, List<Event>) {
   (@now_ms(), @motion(), @sections(), @members(), @timeline(0))
 }
 
@@ -138,7 +140,7 @@ test "a raft wraps around a rock that it meets broadside" {
   expect run.motion().position.x < 7.5 and run.motion().velocity.length() < 0.05
 
   // The ends have gone further downstream than the middle.
-  sections = run.sections()
+  sections = run.sections().map(section => section.position)
   expect sections[0].x + sections[1].x > sections[2].x + sections[3].x + 0.02
 }
 
@@ -182,4 +184,18 @@ test "a raft that's wedged between two rocks is pinned once" {
   run.advance_to(60_000)
   expect run.pinned_on() is not none
   expect run.incidents().count(incident => incident is :pinned(_)) == 1
+}
+
+test "a wave lifts the bow before the stern" {
+  var run = start(one_wave(3.0, 0.4))
+  run.advance_to(4300)
+  expect run.sections()[0].lift > 0.3 and run.sections()[7].lift == 0.0
+}
+
+test "a wave that stalls a drifting raft lets a paddled one through" {
+  var drifting = start(one_wave(1.2, 0.6), broadside), paddled = start(one_wave(1.2, 0.6))
+  _ = paddled.call(:forward)
+  drifting.advance_to(30_000)
+  paddled.advance_to(15_000)
+  expect drifting.motion().position.x < 15.0 and paddled.motion().position.x > 20.0
 }

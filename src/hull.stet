@@ -4,7 +4,7 @@ part contact
 
 import ./boat { Boat, Seat, Side, section_index, tube_radius }
 import ./plane { Vec, closest_fraction, vec }
-import ./river { River, Rock }
+import ./river { River, Rock, Surface }
 import ./tick { tick_seconds }
 
 // The water that a raft drags along with it, in kg for each square meter that it covers.
@@ -26,6 +26,10 @@ const creep_drag = 0.1
 const end_drag = 0.13
 const side_drag = 0.3
 
+// A raft slides down a wave's face with this acceleration for each unit of slope. It's a third of
+// gravity, since the water that climbs the wave carries the raft most of the way.
+const wave_slide = 3.3
+
 // How far outside the middle of the tube a paddle's blade goes in.
 const blade_reach = 0.55
 
@@ -43,7 +47,8 @@ fn Frame.velocity_at(self, point: Vec) -> Vec {
   @velocity + (point - @position).perpendicular() * @spin
 }
 
-pub data Section { rest: Vec, position: Vec, velocity: Vec, mass: F64 }
+// `lift` is how far waves have raised the section, and `climb` is how fast they're doing it.
+pub data Section { rest: Vec, position: Vec, velocity: Vec, mass: F64, lift: F64, climb: F64 = 0.0 }
 
 // A length of tube or a thwart, which holds two sections at a fixed distance.
 type Link { from: Int, to: Int, length: F64 }
@@ -66,8 +71,13 @@ pub fn Hull.new(boat: Boat, river: River, position: Vec, heading: F64) -> Hull {
   for row in 0..boat.rows {
     for side in Side.all {
       rest = boat.rest_position(row, side)
-      mass = empty_section_mass(boat)
-      sections.push(Section { rest, position: frame.place(rest), velocity: frame.velocity, mass })
+      sections.push(Section {
+        rest,
+        position: frame.place(rest),
+        velocity: frame.velocity,
+        mass: empty_section_mass(boat),
+        lift: river.surface_at(frame.place(rest)).height,
+      })
     }
   }
 
@@ -98,6 +108,7 @@ pub fn Hull.step(edit self, river: River, loads: [Load]) {
   @hold_shape()
   @pull_links()
   for edit section in @sections {
+    section.ride(river.surface_at(section.position))
     section.drag(river.current_at(section.position), @frame.forward)
   }
 
@@ -151,6 +162,12 @@ fn Hull.pull_links(edit self) {
     @sections[from].push(force)
     @sections[to].push(-force)
   }
+}
+
+fn Section.ride(edit self, surface: Surface) {
+  @lift = surface.height
+  @climb = surface.slope.dot(@velocity)
+  @velocity -= surface.slope * (wave_slide * tick_seconds)
 }
 
 // Dividing by the drag, and not subtracting it, means that it can never overshoot the current.

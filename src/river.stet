@@ -1,5 +1,5 @@
 // The river that the trainer supplies. Nothing in it changes during a run.
-import ./plane { Vec, is_on_earth }
+import ./plane { Vec, closest_fraction, is_on_earth, vec }
 
 // The surface current, in m/s, measured at the points of a square grid. The point in `column` and
 // `row` lies at `origin + (column, row) * spacing`, and is `velocities[row * columns + column]`.
@@ -10,12 +10,26 @@ pub data CurrentMap { origin: Vec, spacing: F64, columns: Int, velocities: List<
     1 <= columns <= velocities.size and velocities.size % columns == 0,
     velocities.all(velocity => velocity.length() <= 10.0)
 
+// Either of these makes a noise of 1.
 const loud_current = 5.0
+const loud_wave_height = 0.5
 
 // A round rock that stands out of the water. Overlap several to make a ledge or a bank.
 pub data Rock { center: Vec, radius: F64 } where is_on_earth(center), 0.1 <= radius <= 10_000.0
 
-pub data River { currents: CurrentMap, rocks: List<Rock> = [] }
+// A standing wave, whose crest runs from `start` to `end`. It's `height` above the river there,
+// and falls away to nothing at `reach` from the crest. Water can't stand steeper than these allow.
+pub data Wave { start: Vec, end: Vec, height: F64, reach: F64 }
+  where is_on_earth(start),
+    is_on_earth(end),
+    0.0 <= height <= 5.0,
+    height <= reach,
+    0.1 <= reach <= 100.0
+
+// The water's height above the level of the river, and the direction in which it rises.
+pub data Surface { height: F64, slope: Vec }
+
+pub data River { currents: CurrentMap, rocks: List<Rock> = [], waves: List<Wave> = [] }
 
 // Blends the four measurements around a point. Beyond the map, the current is that of its edge.
 pub fn River.current_at(self, point: Vec) -> Vec {
@@ -29,8 +43,34 @@ pub fn River.current_at(self, point: Vec) -> Vec {
   below.mix(above, y.fraction)
 }
 
-// How loud the river is, from 0 on still water to about 1 in a fast chute.
-pub fn River.noise_at(self, point: Vec) -> F64 { @current_at(point).length() / loud_current }
+// Where waves overlap, the highest one counts.
+pub fn River.surface_at(self, point: Vec) -> Surface {
+  var highest = Surface { height: 0.0, slope: vec(0.0, 0.0) }
+  for wave in @waves {
+    if wave.surface_at(point) is some(surface) and surface.height > highest.height {
+      highest = surface
+    }
+  }
+
+  highest
+}
+
+fn Wave.surface_at(self, point: Vec) -> Surface? {
+  crest = @start.mix(@end, closest_fraction(@start, @end, point))
+  offset = point - crest
+  if offset.length_squared() >= @reach * @reach { return none }
+
+  rise = 1.0 - offset.length_squared() / (@reach * @reach)
+  Surface {
+    height: @height * rise * rise,
+    slope: offset * (-4.0 * @height * rise / (@reach * @reach)),
+  }
+}
+
+// How loud the river is. It's 0 on still water, and about 2 in a big wave.
+pub fn River.noise_at(self, point: Vec) -> F64 {
+  @current_at(point).length() / loud_current + @surface_at(point).height / loud_wave_height
+}
 
 // The positions in `rocks` of those that come within `distance` of a point.
 pub fn River.rocks_near(self, point: Vec, distance: F64) -> List<Size> {

@@ -33,3 +33,23 @@ test "beyond the map the current is that of the nearest edge" {
 test "a map of one point is a steady river" (x: i32, y: i32) {
   expect samples.steady(2.0).current_at(vec(F64(x), F64(y))) == vec(2.0, 0.0)
 }
+
+test "a wave is highest at its crest, and the river is level beyond its reach" {
+  river = samples.one_wave(1.0, 0.8)
+  expect river.surface_at(vec(15.0, 3.0)) == Surface { height: 0.8, slope: vec(0.0, 0.0) }
+  expect river.surface_at(each(vec(13.0, 0.0), vec(17.0, 0.0), vec(15.0, 52.0))).height == 0.0
+  expect river.noise_at(vec(15.0, 0.0)) > river.noise_at(vec(0.0, 0.0))
+}
+
+test "a wave's slope is the rate at which its height changes" {
+  river = samples.one_wave(1.0, 0.8)
+  x = each(13.5, 14.9, 16.0)
+  rise = river.surface_at(vec(x + 1e-6, 0.0)).height - river.surface_at(vec(x, 0.0)).height
+  expect river.surface_at(vec(x, 0.0)).slope.x.is_near(rise / 1e-6, 1e-4)
+}
+
+test "overlapping waves don't add up, and a crest may be a single point" {
+  mound = Wave { start: vec(0.0, 0.0), end: vec(0.0, 0.0), height: 0.5, reach: 1.0 }
+  river = River { ..samples.steady(1.0), waves: [mound, Wave { ..mound, height: 0.7 }, mound] }
+  expect river.surface_at(vec(0.0, 0.0)).height == 0.7
+}

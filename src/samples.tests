@@ -2,7 +2,7 @@
 import ./boat { Boat, Seat, Side }
 import ./person { Person }
 import ./plane { Vec, vec }
-import ./river { CurrentMap, River, Rock }
+import ./river { CurrentMap, River, Rock, Wave }
 
 pub const paddle_raft = Boat { length: 4.3, width: 2.0, rows: 4, mass: 70.0, firmness: 0.7 }
 
@@ -15,6 +15,12 @@ pub fn steady(speed: F64) -> River {
 // A steady river with a rock at (8, 0).
 pub fn one_rock(speed: F64, radius: F64 = 1.0) -> River {
   River { ..steady(speed), rocks: [Rock { center: vec(8.0, 0.0), radius }] }
+}
+
+// A steady river with a wave right across it at x = 15.
+pub fn one_wave(speed: F64, height: F64) -> River {
+  wave = Wave { start: vec(15.0, -50.0), end: vec(15.0, 50.0), height, reach: 2.0 }
+  River { ..steady(speed), waves: [wave] }
 }
 
 // Flows along +x, at one speed below y = 0 and at another above y = 0.5.

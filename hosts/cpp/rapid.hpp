@@ -19,6 +19,7 @@ namespace rapid {
 
 using Vec = rapid_Vec2F64;
 using Rock = rapid_Rock;
+using Wave = rapid_Wave;
 using Boat = rapid_Boat;
 using Person = rapid_Person;
 using Command = rapid_Command;
@@ -26,6 +27,7 @@ using Call = rapid_Call;
 using Event = rapid_Event;
 using Member = rapid_Member;
 using Launch = rapid_Launch;
+using Section = rapid_Section;
 using Motion = rapid_Motion;
 
 // The point in `column` and `row` lies at `origin + (column, row) * spacing`, and its current is
@@ -40,6 +42,7 @@ struct CurrentMap {
 struct River {
   CurrentMap currents;
   std::vector<Rock> rocks = {};
+  std::vector<Wave> waves = {};
 };
 
 // One trip down a rapid. A bad argument throws std::invalid_argument and changes nothing.
@@ -52,6 +55,7 @@ class Run {
     rapid_River lent = {
         {map.origin, map.spacing, map.columns, lend<rapid_Vec2F64List>(map.velocities)},
         lend<rapid_RockList>(river.rocks),
+        lend<rapid_WaveList>(river.waves),
     };
     rapid_PersonSlice crew = {people.data(), people.size()};
     rapid_RunOrSetupError made;
@@ -82,8 +86,8 @@ class Run {
     return rock.is_some ? std::optional<int64_t>(rock.value) : std::nullopt;
   }
 
-  std::vector<Vec> sections() const {
-    return collect<Vec>(rapid_Run_sections(run_.get()), rapid_drop_Vec2F64List);
+  std::vector<Section> sections() const {
+    return collect<Section>(rapid_Run_sections(run_.get()), rapid_drop_SectionList);
   }
 
   std::vector<Member> members() const {

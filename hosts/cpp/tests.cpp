@@ -66,6 +66,10 @@ void test_a_bad_setup_is_refused() {
   river.rocks = {{{9, 9}, -1}};
   EXPECT(refuses_river("Rock", river));
 
+  river = steady(1);
+  river.waves = {{{9, -9}, {9, 9}, 1.0, 0.5}};
+  EXPECT(refuses_river("Wave", river));
+
   rapid::Boat boat = paddle_raft;
   boat.rows = 0;
   EXPECT(is_refused("Boat", [&] { rapid::Run(steady(1), boat, pair, bow_first, 1); }));
