@@ -31,9 +31,10 @@ pub data Motion { position: Vec, velocity: Vec, heading: F64, spin: F64, bend: F
 // The middle of a section of tube, and how far waves have raised it.
 pub data Section { position: Vec, lift: F64 }
 
-// A paddler as the trainer would draw them. `position` is where their weight is, `doing` is the
-// call that they're acting on, and `strokes` counts those that they've begun.
-pub data Member { seat: Seat, position: Vec, doing: Call?, strokes: Size }
+// A paddler as the trainer would draw them. `seat` is none for someone who's in the water.
+// `position` is where their weight is, `doing` is the call that they're acting on, and `strokes`
+// counts those that they've begun.
+pub data Member { seat: Seat?, position: Vec, doing: Call?, strokes: Size }
 
 // One trip down a rapid.
 pub type Run { river: River, hull: Hull, crew: Crew, pin: Pin = Pin.new() }
@@ -64,7 +65,7 @@ export fn Run.advance_to(edit self, time_ms: Int) fails ClockError {
 fn Run.step(edit self, end_ms: Size) {
   rocks_touched = @hull.rocks_touched
   pinned_on = @pin.rock
-  @crew.move()
+  @crew.move(@river)
   @hull.step(@river, @crew.loads())
   @pin.update(@hull, @river)
   @crew.set_clock(end_ms)
@@ -77,6 +78,7 @@ fn Run.step(edit self, end_ms: Size) {
     @crew.note(if @pin.rock is some(rock) { :pinned(rock) } else { :freed })
   }
 
+  @crew.ride(@hull)
   @crew.respond()
 }
 
@@ -106,10 +108,11 @@ export fn Run.sections(self) -> List<Section> {
 
 // The crew, in the order that they were given.
 export fn Run.members(self) -> List<Member> {
-  @crew.paddlers.map(paddler => {
-    seat = paddler.person.seat
-    position = @hull.point_in_row(seat.row, paddler.sitter.across)
-    Member { seat, position, doing: paddler.sitter.doing, strokes: paddler.strokes }
+  @crew.paddlers.map(paddler => Member {
+    seat: if paddler.state is :seated(_) { paddler.person.seat } else { none },
+    position: paddler.position(@hull),
+    doing: paddler.doing(),
+    strokes: paddler.strokes,
   })
 }
 

@@ -3,9 +3,9 @@ import math { pi }
 import ./src/plane { vec }
 import ./src/river { Rock }
 import ./src/samples {
-  eddy_line, four_amidships, one_rock, one_wave, paddle_raft, six_alike, steady,
+  eddy_line, four_amidships, one_rock, one_wave, paddle_raft, person, six_alike, steady,
 }
-import ./src/timeline { Incident }
+import ./src/timeline { Answer, Incident }
 
 const bow_first = Launch { position: vec(0.0, 0.0), heading: 0.0 }
 const broadside = Launch { position: vec(0.0, 0.0), heading: pi / 2.0 }
@@ -198,4 +198,58 @@ test "a wave that stalls a drifting raft lets a paddled one through" {
   drifting.advance_to(30_000)
   paddled.advance_to(15_000)
   expect drifting.motion().position.x < 15.0 and paddled.motion().position.x > 20.0
+}
+
+fn Run.swimmer_count(self) -> Int { @members().count(member => member.seat is none) }
+
+test "a hard hit throws people out, and a soft one doesn't" {
+  var soft = start(one_rock(2.0)), hard = start(one_rock(3.5))
+  soft.advance_to(5000)
+  hard.advance_to(5000)
+  expect soft.incidents().has(:hit_rock(0)) and soft.swimmer_count() == 0
+
+  expect hard.swimmer_count() > 0
+  for index, member in hard.members() {
+    expect (member.seat is none) == hard.timeline(0).any(event => event.what == :overboard(index))
+  }
+}
+
+// The bow meets the rock after about 1,390 ms, and the crew takes 500 ms to respond.
+test "getting down saves the crew, but only if it's called early enough" {
+  swimmers = [800, 1000].map(call_ms => {
+    var run = start(one_rock(3.5))
+    run.advance_to(call_ms)
+    _ = run.call(:get_down)
+    run.advance_to(3000)
+    run.swimmer_count()
+  })
+
+  expect swimmers[0] == 0 and swimmers[1] > 0
+}
+
+test "a big wave throws the weak before the strong" {
+  people = six_alike().map(person => {
+    Person { ..person, strength: if person.seat.side == :left { 20.0 } else { 300.0 } }
+  })
+
+  var run = start(one_wave(5.0, 0.7), people: people)
+  run.advance_to(6000)
+  expect run.members().map(member => member.seat is none) == [true, false, true, false, true, false]
+}
+
+test "a swimmer drops what they were told, misses new calls and takes no strokes" {
+  var run = start(one_rock(4.0), people: [person(0, :left)])
+  _ = run.call(:forward)
+  run.advance_to(1000)
+  _ = run.call(:back)
+  run.advance_to(2000)
+  expect run.swimmer_count() == 1
+
+  seen = run.timeline(0).size
+  call = run.call(:forward)
+  run.advance_to(20_000)
+  expect run.timeline(seen)[1].what == :missed(Answer { paddler: 0, call })
+  expect run.timeline(0).count(event => event.what is :responded(_)) == 1
+  expect run.members()[0].strokes == 1 and run.members()[0].doing is none
+  expect run.crew.loads().is_empty()
 }

@@ -3,15 +3,14 @@
 import random
 
 import ./boat { Boat }
-import ./hull { Load }
+import ./hull { Hull, Load }
+import ./paddler { Paddler }
 import ./person { Person }
-import ./sitter { Sitter }
+import ./river { River }
 import ./timeline { Answer, Call, Command, Event, Incident }
 
 // Each case holds the position in the crew of the person who can't be seated.
 pub type SeatingError = no_such_seat(Size) | seat_taken(Size)
-
-pub data Paddler { person: Person, sitter: Sitter, strokes: Size = 0 }
 
 pub type Crew {
   pub readonly paddlers: List<Paddler>,
@@ -27,8 +26,7 @@ pub fn Crew.new(people: [Person], boat: Boat, seed: u64) -> Crew fails SeatingEr
     if people[..index].any(other => other.seat == person.seat) { fail :seat_taken(index) }
   }
 
-  paddlers = people.map(person => Paddler { person, sitter: Sitter.new(person.seat.side) })
-  Crew { paddlers, luck: random.new(seed) }
+  Crew { paddlers: people.map(person => Paddler.new(person)), luck: random.new(seed) }
 }
 
 pub fn Crew.set_clock(edit self, now_ms: Size) {
@@ -48,9 +46,10 @@ pub fn Crew.call(edit self, command: Command, noise: F64) -> Call {
   @timeline.push(Event { at_ms: @now_ms, what: :called(call) })
 
   for index, edit paddler in @paddlers {
+    // Swimmers draw too, so that one person's fall doesn't change what the others hear.
+    roll = @luck.float()
     answer = Answer { paddler: index, call }
-    if @luck.float() < paddler.person.chance_to_hear(noise) {
-      paddler.sitter.waiting.push(call)
+    if roll < paddler.person.chance_to_hear(noise) and paddler.hear(call) {
       @timeline.push(Event { at_ms: @now_ms, what: :heard(answer) })
     } else {
       @timeline.push(Event { at_ms: @now_ms, what: :missed(answer) })
@@ -63,23 +62,25 @@ pub fn Crew.call(edit self, command: Command, noise: F64) -> Call {
 // Has each paddler take up the calls for which their delay has passed.
 pub fn Crew.respond(edit self) {
   for index, edit paddler in @paddlers {
-    while paddler.sitter.respond(@now_ms, paddler.person.delay_ms) is some(call) {
+    while paddler.respond(@now_ms) is some(call) {
       @timeline.push(Event { at_ms: @now_ms, what: :responded(Answer { paddler: index, call }) })
     }
   }
 }
 
-// Moves each paddler's body on by one tick.
-pub fn Crew.move(edit self) {
-  for edit paddler in @paddlers {
-    if paddler.sitter.move() { paddler.strokes += 1 }
+// Moves each paddler on by one tick, in their seat or in the water.
+pub fn Crew.move(edit self, river: River) {
+  for edit paddler in @paddlers { paddler.move(river) }
+}
+
+// Throws out those who can't hold on through the tick that the hull has just had.
+pub fn Crew.ride(edit self, hull: Hull) {
+  for index, edit paddler in @paddlers {
+    if paddler.ride(hull) {
+      @timeline.push(Event { at_ms: @now_ms, what: :overboard(index) })
+    }
   }
 }
 
 // The weight and the strokes that the crew puts on the raft.
-pub fn Crew.loads(self) -> List<Load> { @paddlers.map(paddler => paddler.load()) }
-
-fn Paddler.load(self) -> Load {
-  thrust = @person.strength * @sitter.pull()
-  Load { seat: @person.seat, mass: @person.mass, across: @sitter.across, thrust }
-}
+pub fn Crew.loads(self) -> List<Load> { @paddlers.filter_map(paddler => paddler.load()) }

@@ -5,7 +5,7 @@ fn Crew.wait_until(edit self, time_ms: Size) {
   @respond()
 }
 
-fn Crew.commands(self) -> List<Command?> { @paddlers.map(paddler => paddler.sitter.doing?.command) }
+fn Crew.commands(self) -> List<Command?> { @paddlers.map(paddler => paddler.doing()?.command) }
 
 test "each paddler acts after their own delay, and not before" {
   people = [person(0, :left, delay_ms: 300), person(0, :right, delay_ms: 900)]

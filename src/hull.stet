@@ -14,6 +14,7 @@ const entrained_water = 25.0
 // lightest raft stable, so long as they stay well under 1 / tick_seconds.
 const link_frequency = 55.0
 const shape_frequency = 12.0
+const link_damping = 60.0
 const flex_damping = 12.0
 
 // A raft that's bent this far is twice as stiff, so that it bends and doesn't fold.
@@ -158,7 +159,11 @@ fn Hull.pull_links(edit self) {
   stiffness = empty_section_mass(@boat) * link_frequency.powi(2)
   for Link { from, to, length } in @links {
     span = @sections[to].position - @sections[from].position
-    force = span.normalize_or_zero() * (stiffness * (span.length() - length))
+    direction = span.normalize_or_zero()
+    parting = (@sections[to].velocity - @sections[from].velocity).dot(direction)
+    reduced_mass = 1.0 / (1.0 / @sections[from].mass + 1.0 / @sections[to].mass)
+    tension = stiffness * (span.length() - length) + reduced_mass * link_damping * parting
+    force = direction * tension
     @sections[from].push(force)
     @sections[to].push(-force)
   }
@@ -209,6 +214,10 @@ pub fn Hull.bend(self) -> F64 {
   }
 
   (total / F64(@sections.size)).sqrt()
+}
+
+pub fn Hull.section_at(self, seat: Seat) -> Section {
+  @sections[section_index(seat.row, seat.side)]
 }
 
 // The point in a row that's at `across`, from -1 over the right tube to 1 over the left.

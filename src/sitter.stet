@@ -1,5 +1,6 @@
 // What a paddler has in mind while they're in their seat, and what their body is doing about it.
 import math { pi }
+import vectors { Vec3 }
 
 import ./boat { Side }
 import ./tick { tick_ms, tick_seconds }
@@ -12,14 +13,19 @@ const stroke_ms = 1100
 // How fast someone can move their weight, in half beams per second.
 const shift_speed = 2.0
 
+// How long a body takes to catch up with a change in its seat's speed, in seconds.
+const body_lag = 0.4
+
 // `waiting` has the calls that they've heard and not yet acted on, oldest first. Their weight is at
-// `across`, from -1 over the right tube to 1 over the left.
+// `across`, from -1 over the right tube to 1 over the left. `body_velocity` includes the rate
+// of climb, and is none until their first tick in the seat.
 pub data Sitter {
   side: Side,
   across: F64,
   waiting: List<Call> = [],
   doing: Call? = none,
   stroke_left_ms: Int = 0,
+  body_velocity: Vec3<F64>? = none,
 }
 
 pub fn Sitter.new(side: Side) -> Sitter { Sitter { side, across: weight_place(:stop, side) } }
@@ -45,6 +51,14 @@ fn weight_place(command: Command, side: Side) -> F64 {
     :lean_right => -0.7 + 0.3 * side.across
     :get_down => 0.2 * side.across
   }
+}
+
+// The hardest lurch, in m/s, that someone of ordinary strength can sit through.
+table grip(command: Command) -> F64 {
+  :forward or :back or :turn_left or :turn_right => 2.4
+  :stop                     => 2.6
+  :lean_left or :lean_right => 3.4
+  :get_down                 => 4.6
 }
 
 // Someone who hasn't responded to anything yet just sits.
@@ -77,4 +91,11 @@ pub fn Sitter.pull(self) -> F64 {
   direction = stroke_direction(@command(), @side)
   if direction == 0 or elapsed_ms >= pull_ms { return 0.0 }
   F64(direction) * pi / 2.0 * (pi * F64(elapsed_ms) / F64(pull_ms)).sin()
+}
+
+// Follows their seat for one tick, and returns whether they're still in it.
+pub fn Sitter.hold_on(edit self, seat_velocity: Vec3<F64>, strength: F64) -> Bool {
+  body_velocity = @body_velocity else seat_velocity
+  @body_velocity = body_velocity.mix(seat_velocity, tick_seconds / body_lag)
+  (seat_velocity - body_velocity).length() <= grip(@command()) * (0.75 + strength / 400.0)
 }

@@ -21,12 +21,14 @@ pub data Answer { paddler: Size, call: Call }
 pub type Incident = hit_rock(Size) | pinned(Size) | freed
 
 // Each call is followed at once by `heard` or `missed` for every paddler. `responded` is when one
-// of them begins to act on it.
+// of them begins to act on it. Someone who goes `overboard` forgets the calls that they
+// had heard, and misses any more.
 pub type Happening =
   | called(Call)
   | heard(Answer)
   | missed(Answer)
   | responded(Answer)
+  | overboard(Size)
   | raft(Incident)
 
 pub data Event { at_ms: Size, what: Happening }

@@ -1,0 +1,80 @@
+// One person during a run, who is either in their own seat or in the water.
+import vectors { Vec3 }
+
+import ./hull { Hull, Load }
+import ./person { Person }
+import ./plane { Vec }
+import ./river { River }
+import ./sitter { Sitter }
+import ./swimmer { Swimmer }
+import ./timeline { Call }
+
+// How fast someone goes over the side, in m/s.
+const fall_speed = 2.0
+
+pub type State = seated(Sitter) | swimming(Swimmer)
+
+pub data Paddler { person: Person, state: State, strokes: Size = 0 }
+
+pub fn Paddler.new(person: Person) -> Paddler {
+  Paddler { person, state: :seated(Sitter.new(person.seat.side)) }
+}
+
+// The call that they're acting on.
+pub fn Paddler.doing(self) -> Call? {
+  if @state is :seated(sitter) { sitter.doing } else { none }
+}
+
+pub fn Paddler.position(self, hull: Hull) -> Vec {
+  match @state {
+    :seated(sitter) => hull.point_in_row(@person.seat.row, sitter.across)
+    :swimming(swimmer) => swimmer.position
+  }
+}
+
+// Returns false for a swimmer, who can't take a call in.
+pub fn Paddler.hear(edit self, call: Call) -> Bool {
+  if edit @state is :seated(sitter) {
+    sitter.waiting.push(call)
+    return true
+  }
+
+  false
+}
+
+// Takes up the next call for which their delay has passed, if there is one.
+pub fn Paddler.respond(edit self, now_ms: Size) -> Call? {
+  if edit @state is :seated(sitter) { sitter.respond(now_ms, @person.delay_ms) } else { none }
+}
+
+pub fn Paddler.move(edit self, river: River) {
+  match edit @state {
+    :seated(sitter) => if sitter.move() { @strokes += 1 }
+    :swimming(swimmer) => swimmer.drift(river)
+  }
+}
+
+// Rides out one tick, and returns whether it threw them into the water.
+pub fn Paddler.ride(edit self, hull: Hull) -> Bool {
+  if edit @state is :seated(sitter) {
+    section = hull.section_at(@person.seat)
+    if sitter.hold_on(Vec3.of(section.velocity, section.climb), @person.strength) { return false }
+
+    outward = hull.frame.forward.perpendicular() * @person.seat.side.across
+    @state = :swimming(Swimmer {
+      position: section.position,
+      velocity: section.velocity + outward * fall_speed,
+    })
+
+    return true
+  }
+
+  false
+}
+
+// What they do to the raft, which is nothing if they're in the water.
+pub fn Paddler.load(self) -> Load? {
+  :seated(sitter) = @state else return none
+  thrust = @person.strength * sitter.pull()
+  Load { seat: @person.seat, mass: @person.mass, across: sitter.across, thrust }
+}

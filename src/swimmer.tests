@@ -1,0 +1,22 @@
+import ./plane { vec }
+import ./samples { one_rock, steady }
+
+fn after_20_seconds(river: River) -> Swimmer {
+  var swimmer = Swimmer { position: vec(0.0, 0.1), velocity: vec(0.0, 0.0) }
+  for _ in 0..2000 {
+    swimmer.drift(river)
+    expect river.rocks.all(rock => (swimmer.position - rock.center).length() >= rock.radius)
+  }
+
+  swimmer
+}
+
+test "a swimmer goes with the current, and around a rock" {
+  expect after_20_seconds(steady(2.0)).velocity.x.is_near(2.0, 1e-6)
+  expect after_20_seconds(one_rock(2.0)).position.x > 20.0
+}
+
+test "a swimmer can't pass between rocks that overlap" {
+  rocks: List<Rock> = [-0.9, 0.9].map(y => Rock { center: vec(8.0, y), radius: 1.0 })
+  expect after_20_seconds(River { ..steady(2.0), rocks }).position.x < 8.0
+}
