@@ -1,5 +1,6 @@
 // Carries a flexible raft through a rapid, while its crew answers the guide late and unevenly.
 // Lengths are in meters, masses in kg, and angles in radians, counterclockwise from +x.
+import ./src/balance { Balance }
 import ./src/boat { Boat, Seat }
 import ./src/crew { Crew, SeatingError }
 import ./src/hull { Hull }
@@ -8,7 +9,7 @@ import ./src/pin { Pin }
 import ./src/plane { Vec, is_on_earth }
 import ./src/river { River }
 import ./src/tick { tick_ms }
-import ./src/timeline { Call, Command, Event }
+import ./src/timeline { Call, Command, Event, Incident }
 
 // Where the raft begins, drifting with the current, and which way its bow points.
 pub data Launch { position: Vec, heading: F64 } where is_on_earth(position), heading.abs() <= 1000.0
@@ -25,8 +26,13 @@ export const longest_run_ms = 86_400_000
 export const command_count = Command.all.size
 
 // Where the raft is and how it's moving. `heading` is from -pi to pi, and `spin` is in rad/s.
-// `bend` is how far its sections typically are from their places in a rigid raft.
-pub data Motion { position: Vec, velocity: Vec, heading: F64, spin: F64, bend: F64 }
+// `tilt` is positive when its left tube is down, and is pi or -pi once it has flipped. `bend` is
+// how far its sections typically are from their places in a rigid raft.
+pub data Motion { position: Vec, velocity: Vec, heading: F64, spin: F64, tilt: F64, bend: F64 }
+
+// What trouble the raft is in. `pinned_on` is a position in the river's list of rocks, and `water`
+// is the liters that it has shipped.
+pub data Condition { pinned_on: Size?, water: F64, is_swamped: Bool, is_flipped: Bool }
 
 // The middle of a section of tube, and how far waves have raised it.
 pub data Section { position: Vec, lift: F64 }
@@ -37,7 +43,13 @@ pub data Section { position: Vec, lift: F64 }
 pub data Member { seat: Seat?, position: Vec, doing: Call?, strokes: Size }
 
 // One trip down a rapid.
-pub type Run { river: River, hull: Hull, crew: Crew, pin: Pin = Pin.new() }
+pub type Run {
+  river: River,
+  hull: Hull,
+  crew: Crew,
+  balance: Balance = Balance.new(),
+  pin: Pin = Pin.new(),
+}
 
 // The `seed` decides who misses which call, so use the same one to try a run again.
 export fn Run.new(river: River, boat: Boat, people: [Person], launch: Launch, seed: u64) -> Run
@@ -63,23 +75,37 @@ export fn Run.advance_to(edit self, time_ms: Int) fails ClockError {
 // Works out the tick that ends at `end_ms`. The crew responds last, so that no part of the tick is
 // moved by a call whose delay only ran out at its end.
 fn Run.step(edit self, end_ms: Size) {
+  before = @condition()
   rocks_touched = @hull.rocks_touched
-  pinned_on = @pin.rock
   @crew.move(@river)
-  @hull.step(@river, @crew.loads())
+  loads = @crew.loads()
+  @hull.step(@river, loads, @balance.bilge())
+  @balance.update(@hull, @river, loads)
   @pin.update(@hull, @river)
-  @crew.set_clock(end_ms)
 
+  @crew.set_clock(end_ms)
   for rock in @hull.rocks_touched {
     if not rocks_touched.has(rock) { @crew.note(:hit_rock(rock)) }
   }
 
-  if @pin.rock != pinned_on {
-    @crew.note(if @pin.rock is some(rock) { :pinned(rock) } else { :freed })
+  for incident in incidents_between(before, @condition()) { @crew.note(incident) }
+  @crew.ride(@hull, @balance)
+  @crew.respond()
+}
+
+fn incidents_between(before: Condition, after: Condition) -> List<Incident> {
+  var incidents = List<Incident>()
+  if after.pinned_on != before.pinned_on {
+    incidents.push(if after.pinned_on is some(rock) { :pinned(rock) } else { :freed })
   }
 
-  @crew.ride(@hull)
-  @crew.respond()
+  if after.is_flipped != before.is_flipped {
+    incidents.push(:flipped)
+  } else if after.is_swamped != before.is_swamped {
+    incidents.push(if after.is_swamped { :swamped } else { :drained })
+  }
+
+  incidents
 }
 
 // Shouts a command at the time that the run's clock shows, so advance the run first.
@@ -94,12 +120,19 @@ export fn Run.motion(self) -> Motion {
     velocity: frame.velocity,
     heading: frame.forward.y.atan2(frame.forward.x),
     spin: frame.spin,
+    tilt: @balance.tilt,
     bend: @hull.bend(),
   }
 }
 
-// The position in the river's list of the rock that the raft is pinned on, if it is.
-export fn Run.pinned_on(self) -> Size? { @pin.rock }
+export fn Run.condition(self) -> Condition {
+  Condition {
+    pinned_on: @pin.rock,
+    water: @balance.water,
+    is_swamped: @balance.is_swamped,
+    is_flipped: @balance.is_flipped,
+  }
+}
 
 // Each section of tube, from bow to stern, with each row's left before its right.
 export fn Run.sections(self) -> List<Section> {

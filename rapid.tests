@@ -14,8 +14,8 @@ fn start(river: River, launch: Launch = bow_first, people: List<Person> = six_al
   Run.new(river, paddle_raft, people, launch, 1)
 }
 
-fn Run.snapshot(self) -> (Int, Motion, List<Section>, List<Member>, List<Event>) {
-  (@now_ms(), @motion(), @sections(), @members(), @timeline(0))
+fn Run.snapshot(self) -> (Int, Motion, Condition, List<Section>, List<Member>, List<Event>) {
+  (@now_ms(), @motion(), @condition(), @sections(), @members(), @timeline(0))
 }
 
 // A run on still water, some time after one call.
@@ -160,13 +160,13 @@ test "a raft can't be launched on a rock" {
 test "a raft that the current holds on a rock is pinned, until the crew works it off" {
   var run = start(one_rock(1.5), broadside, four_amidships())
   run.advance_to(5000)
-  expect run.incidents() == [:hit_rock(0)] and run.pinned_on() is none
+  expect run.incidents() == [:hit_rock(0)] and run.condition().pinned_on is none
   run.advance_to(10_000)
-  expect run.pinned_on() == 0
+  expect run.condition().pinned_on == 0
 
   _ = run.call(:forward)
   run.advance_to(25_000)
-  expect run.pinned_on() is none and run.motion().position.x > 10.0
+  expect run.condition().pinned_on is none and run.motion().position.x > 10.0
   expect run.incidents() == [:hit_rock(0), :pinned(0), :freed]
 }
 
@@ -182,7 +182,7 @@ test "a raft that's wedged between two rocks is pinned once" {
   rocks: List<Rock> = [-1.4, 1.4].map(y => Rock { center: vec(8.0, y), radius: 0.6 })
   var run = start(River { ..steady(1.5), rocks }, broadside)
   run.advance_to(60_000)
-  expect run.pinned_on() is not none
+  expect run.condition().pinned_on is not none
   expect run.incidents().count(incident => incident is :pinned(_)) == 1
 }
 
@@ -252,4 +252,67 @@ test "a swimmer drops what they were told, misses new calls and takes no strokes
   expect run.timeline(0).count(event => event.what is :responded(_)) == 1
   expect run.members()[0].strokes == 1 and run.members()[0].doing is none
   expect run.crew.loads().is_empty()
+}
+
+test "a lean tips the raft that way, and ships nothing on still water" {
+  left = after_call(:lean_left, 5000)
+  expect 0.2 < left.motion().tilt < 0.35 and left.condition().water == 0.0
+  expect after_call(:lean_right, 5000).motion().tilt.is_near(-left.motion().tilt, 1e-9)
+}
+
+// The raft meets the rock with its right side after about 2,400 ms.
+fn broadside_on_rock(command: Command, call_ms: Int) -> Run {
+  var run = start(one_rock(2.5), broadside, four_amidships())
+  run.advance_to(call_ms)
+  _ = run.call(command)
+  run.advance_to(25_000)
+  run
+}
+
+test "leaning toward a rock in time keeps a pinned raft dry, and its crew aboard" {
+  run = broadside_on_rock(:lean_right, 1000)
+  expect run.incidents() == [:hit_rock(0), :pinned(0)]
+  expect run.condition().water == 0.0 and run.swimmer_count() == 0
+  expect broadside_on_rock(:lean_right, 2400).swimmer_count() > 0
+}
+
+test "leaning away from the rock flips the raft, and a flip leaves nobody aboard" {
+  run = broadside_on_rock(:lean_left, 1000)
+  expect run.condition().is_flipped and run.motion().tilt == pi
+  expect run.incidents().count(incident => incident == :flipped) == 1
+  expect run.swimmer_count() == 4
+}
+
+fn through_big_wave(drain: F64) -> Run {
+  var run = Run.new(one_wave(3.5, 1.1), Boat { ..paddle_raft, drain }, six_alike(), bow_first, 1)
+  _ = run.call(:get_down)
+  run.advance_to(60_000)
+  run
+}
+
+test "a big wave swamps a raft, and only a self-bailing one drains" {
+  expect through_big_wave(30.0).incidents() == [:swamped, :drained]
+  expect through_big_wave(30.0).condition().water == 0.0
+  expect through_big_wave(0.0).incidents() == [:swamped]
+}
+
+test "a swamped raft is slower to paddle" {
+  speeds = [0.0, 1000.0].map(drain => {
+    var run = through_big_wave(drain)
+    _ = run.call(:forward)
+    run.advance_to(65_000)
+    run.motion().velocity.x - 3.5
+  })
+
+  expect 0.0 < speeds[0] < 0.6 * speeds[1]
+}
+
+test "a wave ships more water from the side than over the bow" {
+  shipped = [bow_first, broadside].map(launch => {
+    var run = start(one_wave(3.5, 0.7), launch)
+    run.advance_to(6000)
+    run.condition().water
+  })
+
+  expect shipped[1] > shipped[0] + 200.0
 }

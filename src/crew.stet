@@ -2,6 +2,7 @@
 // and its timeline, so that the rules that tie those to the paddlers can be stated in one place.
 import random
 
+import ./balance { Balance }
 import ./boat { Boat }
 import ./hull { Hull, Load }
 import ./paddler { Paddler }
@@ -74,9 +75,9 @@ pub fn Crew.move(edit self, river: River) {
 }
 
 // Throws out those who can't hold on through the tick that the hull has just had.
-pub fn Crew.ride(edit self, hull: Hull) {
+pub fn Crew.ride(edit self, hull: Hull, balance: Balance) {
   for index, edit paddler in @paddlers {
-    if paddler.ride(hull) {
+    if paddler.ride(hull, balance) {
       @timeline.push(Event { at_ms: @now_ms, what: :overboard(index) })
     }
   }

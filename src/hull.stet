@@ -38,6 +38,9 @@ const blade_reach = 0.55
 // over the left, and `thrust` is their paddle's pull toward the bow, in newtons.
 pub data Load { seat: Seat, mass: F64, across: F64, thrust: F64 }
 
+// The water that the raft has shipped, which lies along its whole length.
+pub data Bilge { mass: F64 = 0.0, across: F64 = 0.0 }
+
 // The rigid motion that's closest to the hull's. `forward` is a unit vector toward the bow, and
 // `spin` is in rad/s.
 pub data Frame { position: Vec, forward: Vec, velocity: Vec, spin: F64 }
@@ -48,8 +51,17 @@ fn Frame.velocity_at(self, point: Vec) -> Vec {
   @velocity + (point - @position).perpendicular() * @spin
 }
 
+// `rest` and `outward` are in the raft's own frame.
 // `lift` is how far waves have raised the section, and `climb` is how fast they're doing it.
-pub data Section { rest: Vec, position: Vec, velocity: Vec, mass: F64, lift: F64, climb: F64 = 0.0 }
+pub data Section {
+  rest: Vec,
+  outward: Vec,
+  position: Vec,
+  velocity: Vec,
+  mass: F64,
+  lift: F64,
+  climb: F64 = 0.0,
+}
 
 // A length of tube or a thwart, which holds two sections at a fixed distance.
 type Link { from: Int, to: Int, length: F64 }
@@ -74,6 +86,7 @@ pub fn Hull.new(boat: Boat, river: River, position: Vec, heading: F64) -> Hull {
       rest = boat.rest_position(row, side)
       sections.push(Section {
         rest,
+        outward: boat.outward(row, side),
         position: frame.place(rest),
         velocity: frame.velocity,
         mass: empty_section_mass(boat),
@@ -103,8 +116,8 @@ fn empty_section_mass(boat: Boat) -> F64 {
 }
 
 // Moves the hull on by one tick.
-pub fn Hull.step(edit self, river: River, loads: [Load]) {
-  @spread_weight(loads)
+pub fn Hull.step(edit self, river: River, loads: [Load], bilge: Bilge) {
+  @spread_weight(loads, bilge)
   for load in loads { @pull_paddle(load) }
   @hold_shape()
   @pull_links()
@@ -122,8 +135,14 @@ pub fn Hull.step(edit self, river: River, loads: [Load]) {
 
 fn Section.push(edit self, force: Vec) { @velocity += force * (tick_seconds / @mass) }
 
-fn Hull.spread_weight(edit self, loads: [Load]) {
-  for edit section in @sections { section.mass = empty_section_mass(@boat) }
+fn Hull.spread_weight(edit self, loads: [Load], bilge: Bilge) {
+  for row in 0..@boat.rows {
+    for side in Side.all {
+      water = bilge.mass / F64(@boat.rows) * share(bilge.across, side)
+      @sections[section_index(row, side)].mass = empty_section_mass(@boat) + water
+    }
+  }
+
   for load in loads {
     for side in Side.all {
       @sections[section_index(load.seat.row, side)].mass += load.mass * share(load.across, side)

@@ -3,7 +3,7 @@ import ./samples { eddy_line, paddle_raft, steady }
 import ./tick { tick_ms }
 
 fn Hull.drift(edit self, river: River, ms: Int) {
-  for _ in 0..ms / tick_ms { @step(river, []) }
+  for _ in 0..ms / tick_ms { @step(river, [], Bilge {}) }
 }
 
 test "a steady current carries the raft without turning or bending it" {
@@ -74,7 +74,7 @@ test "a person's weight falls on the tubes of their own row" {
   var hull = Hull.new(paddle_raft, steady(0.0), vec(0.0, 0.0), 0.0)
   empty = hull.sections[0].mass
   load = Load { seat: Seat { row: 1, side: :right }, mass: 80.0, across: 0.5, thrust: 0.0 }
-  hull.step(steady(0.0), [load])
+  hull.step(steady(0.0), [load], Bilge {})
 
   added = hull.sections.map(section => section.mass - empty)
   expect added == [0.0, 0.0, 60.0, 20.0, 0.0, 0.0, 0.0, 0.0]

@@ -1,6 +1,7 @@
 // One person during a run, who is either in their own seat or in the water.
 import vectors { Vec3 }
 
+import ./balance { Balance }
 import ./hull { Hull, Load }
 import ./person { Person }
 import ./plane { Vec }
@@ -55,10 +56,13 @@ pub fn Paddler.move(edit self, river: River) {
 }
 
 // Rides out one tick, and returns whether it threw them into the water.
-pub fn Paddler.ride(edit self, hull: Hull) -> Bool {
+pub fn Paddler.ride(edit self, hull: Hull, balance: Balance) -> Bool {
   if edit @state is :seated(sitter) {
     section = hull.section_at(@person.seat)
-    if sitter.hold_on(Vec3.of(section.velocity, section.climb), @person.strength) { return false }
+    seat_velocity = Vec3.of(section.velocity, section.climb)
+    if not balance.is_flipped and sitter.hold_on(seat_velocity, balance.tilt, @person.strength) {
+      return false
+    }
 
     outward = hull.frame.forward.perpendicular() * @person.seat.side.across
     @state = :swimming(Swimmer {

@@ -4,7 +4,14 @@ import ./person { Person }
 import ./plane { Vec, vec }
 import ./river { CurrentMap, River, Rock, Wave }
 
-pub const paddle_raft = Boat { length: 4.3, width: 2.0, rows: 4, mass: 70.0, firmness: 0.7 }
+pub const paddle_raft = Boat {
+  length: 4.3,
+  width: 2.0,
+  rows: 4,
+  mass: 70.0,
+  firmness: 0.7,
+  drain: 30.0,
+}
 
 // Flows along +x at the same speed everywhere.
 pub fn steady(speed: F64) -> River {

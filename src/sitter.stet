@@ -16,6 +16,9 @@ const shift_speed = 2.0
 // How long a body takes to catch up with a change in its seat's speed, in seconds.
 const body_lag = 0.4
 
+// A radian of tilt is as hard to sit through as a lurch of this many m/s.
+const tilt_strain = 2.0
+
 // `waiting` has the calls that they've heard and not yet acted on, oldest first. Their weight is at
 // `across`, from -1 over the right tube to 1 over the left. `body_velocity` includes the rate
 // of climb, and is none until their first tick in the seat.
@@ -57,7 +60,7 @@ fn weight_place(command: Command, side: Side) -> F64 {
 table grip(command: Command) -> F64 {
   :forward or :back or :turn_left or :turn_right => 2.4
   :stop                     => 2.6
-  :lean_left or :lean_right => 3.4
+  :lean_left or :lean_right => 4.0
   :get_down                 => 4.6
 }
 
@@ -94,8 +97,9 @@ pub fn Sitter.pull(self) -> F64 {
 }
 
 // Follows their seat for one tick, and returns whether they're still in it.
-pub fn Sitter.hold_on(edit self, seat_velocity: Vec3<F64>, strength: F64) -> Bool {
+pub fn Sitter.hold_on(edit self, seat_velocity: Vec3<F64>, tilt: F64, strength: F64) -> Bool {
   body_velocity = @body_velocity else seat_velocity
   @body_velocity = body_velocity.mix(seat_velocity, tick_seconds / body_lag)
-  (seat_velocity - body_velocity).length() <= grip(@command()) * (0.75 + strength / 400.0)
+  strain = (seat_velocity - body_velocity).length() + tilt_strain * tilt.abs()
+  strain <= grip(@command()) * (0.75 + strength / 400.0)
 }

@@ -18,7 +18,7 @@ pub data Call { number: Size, command: Command, at_ms: Size }
 pub data Answer { paddler: Size, call: Call }
 
 // Something that happens to the raft. A rock is known by its position in the river's list.
-pub type Incident = hit_rock(Size) | pinned(Size) | freed
+pub type Incident = hit_rock(Size) | pinned(Size) | freed | swamped | drained | flipped
 
 // Each call is followed at once by `heard` or `missed` for every paddler. `responded` is when one
 // of them begins to act on it. Someone who goes `overboard` forgets the calls that they

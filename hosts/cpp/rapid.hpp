@@ -4,7 +4,6 @@
 
 #include <cstdint>
 #include <memory>
-#include <optional>
 #include <stdexcept>
 #include <string>
 #include <vector>
@@ -27,6 +26,7 @@ using Call = rapid_Call;
 using Event = rapid_Event;
 using Member = rapid_Member;
 using Launch = rapid_Launch;
+using Condition = rapid_Condition;
 using Section = rapid_Section;
 using Motion = rapid_Motion;
 
@@ -80,11 +80,7 @@ class Run {
 
   int64_t now_ms() const { return rapid_Run_now_ms(run_.get()); }
   Motion motion() const { return rapid_Run_motion(run_.get()); }
-
-  std::optional<int64_t> pinned_on() const {
-    auto rock = rapid_Run_pinned_on(run_.get());
-    return rock.is_some ? std::optional<int64_t>(rock.value) : std::nullopt;
-  }
+  Condition condition() const { return rapid_Run_condition(run_.get()); }
 
   std::vector<Section> sections() const {
     return collect<Section>(rapid_Run_sections(run_.get()), rapid_drop_SectionList);

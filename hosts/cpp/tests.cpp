@@ -27,7 +27,7 @@ bool is_refused(const char *words, Action action) {
   return false;
 }
 
-const rapid::Boat paddle_raft = {4.3, 2.0, 4, 70.0, 0.7};
+const rapid::Boat paddle_raft = {4.3, 2.0, 4, 70.0, 0.7, 30.0};
 const rapid::Launch bow_first = {{0, 0}, 0};
 
 // One who hears everything and takes 400 ms, and one who hears nothing.
@@ -118,9 +118,9 @@ void test_a_pin_names_its_rock() {
   rapid::River river = steady(1.5);
   river.rocks = {{{50, 50}, 1}, {{8, 0}, 1}};
   rapid::Run run(river, paddle_raft, {}, {{0, 0}, M_PI / 2}, 1);
-  EXPECT(!run.pinned_on());
+  EXPECT(!run.condition().pinned_on.is_some);
   run.advance_to(10000);
-  EXPECT(run.pinned_on() == 1);
+  EXPECT(run.condition().pinned_on.is_some && run.condition().pinned_on.value == 1);
 }
 
 }  // namespace

@@ -1,0 +1,127 @@
+// How the raft sits in the water: how far it's tipped, and how much it has shipped. The two feed
+// each other, since a low tube lets water in, and that water runs to the low side.
+import math { pi }
+
+import ./boat { tube_radius }
+import ./hull { Bilge, Hull, Load, Section }
+import ./river { River }
+import ./tick { tick_seconds }
+
+const gravity = 9.81
+const water_density = 1000.0
+
+// The raft rocks toward its resting tilt like a damped spring.
+const roll_frequency = 4.0
+const roll_damping = 5.0
+const flip_tilt = pi / 3.0
+
+// The tilt that all of the raft's weight would give it, if it were over one tube.
+const weight_tilt = 0.45
+
+// Water that runs into a tube's side drags it under. This is the tilt for each (m/s)², times the
+// raft's width. A tube that's already low digs in, and catches `dig_in` more for each radian.
+const trip_tilt = 0.09
+const dig_in = 1.5
+
+// At this tilt, all of the water aboard has run to the low side.
+const slosh_tilt = 0.4
+
+// The water that stands at a tube, as a share of the height that its speed could climb, and as a
+// share of the wave that it's on.
+const pile_up = 0.6
+const wave_splash = 0.8
+
+// The flow over a meter of tube, in kg/s, when water stands a meter above it.
+const weir_flow = 850.0
+
+// A full raft holds this depth of water over the area that it covers.
+const full_depth = 0.15
+
+// It's swamped from when it's half full until it has drained to a quarter.
+const swamped_share = 0.5
+const drained_share = 0.25
+
+// `tilt` is in radians, and is positive when the left tube is down. `water` is in kg.
+pub type Balance {
+  pub readonly tilt: F64 = 0.0,
+  pub readonly water: F64 = 0.0,
+  pub readonly is_swamped: Bool = false,
+  pub readonly is_flipped: Bool = false,
+  tilt_rate: F64 = 0.0,
+}
+
+pub fn Balance.new() -> Balance { Balance {} }
+
+pub fn Balance.bilge(self) -> Bilge {
+  Bilge { mass: @water, across: (@tilt / slosh_tilt).clamp(-1.0, 1.0) }
+}
+
+// Follows the hull through the tick that it has just had. A raft that flips stays upside down.
+pub fn Balance.update(edit self, hull: Hull, river: River, loads: [Load]) {
+  if @is_flipped { return }
+
+  var mass = hull.boat.mass + @water, leverage = @water * @bilge().across
+  for load in loads {
+    mass += load.mass
+    leverage += load.mass * load.across
+  }
+
+  slope = wave_tilt(hull)
+  @roll_toward(slope + weight_tilt * leverage / mass + current_tilt(hull, river, @tilt - slope))
+  @ship_water(hull, river, mass, @tilt - slope)
+  if @tilt.abs() > flip_tilt {
+    self = Balance { tilt: pi.copysign(@tilt), is_flipped: true }
+  }
+}
+
+fn Balance.roll_toward(edit self, resting_tilt: F64) {
+  acceleration = roll_frequency.powi(2) * (resting_tilt - @tilt) - roll_damping * @tilt_rate
+  @tilt_rate += acceleration * tick_seconds
+  @tilt += @tilt_rate * tick_seconds
+}
+
+// The slope of the water from one side of the raft to the other.
+fn wave_tilt(hull: Hull) -> F64 {
+  var drop = 0.0, spread = 0.0
+  for section in hull.sections {
+    drop -= section.lift * section.rest.y
+    spread += section.rest.y.powi(2)
+  }
+
+  (drop / spread).atan()
+}
+
+// `heel` is the raft's tilt against the surface of the water.
+fn current_tilt(hull: Hull, river: River, heel: F64) -> F64 {
+  var total = 0.0
+  for section in hull.sections {
+    from_left = -hull.frame.forward.cross(river.current_at(section.position) - section.velocity)
+    total += from_left * from_left.abs() * (1.0 + dig_in * max(heel * from_left.sign(), 0.0))
+  }
+
+  trip_tilt / hull.boat.width * total / F64(hull.sections.size)
+}
+
+fn Balance.ship_water(edit self, hull: Hull, river: River, mass: F64, heel: F64) {
+  boat = hull.boat
+  draft = mass / (water_density * boat.waterline_area())
+  tube_length = boat.length / F64(boat.rows)
+
+  var inflow = 0.0
+  for section in hull.sections {
+    freeboard = 2.0 * tube_radius - draft - section.rest.y * heel.sin()
+    spill = max(water_height(hull, river, section) - freeboard, 0.0)
+    inflow += weir_flow * tube_length * spill * spill.sqrt()
+  }
+
+  capacity = water_density * full_depth * boat.length * boat.width
+  @water = (@water + (inflow - boat.drain) * tick_seconds).clamp(0.0, capacity)
+  @is_swamped = @water >= capacity * if @is_swamped { drained_share } else { swamped_share }
+}
+
+// How high the river stands against the outside of a section.
+fn water_height(hull: Hull, river: River, section: Section) -> F64 {
+  flow = river.current_at(section.position) - section.velocity
+  oncoming = max(-flow.dot(section.outward.rotate(hull.frame.forward)), 0.0)
+  pile_up * oncoming.powi(2) / (2.0 * gravity) + wave_splash * section.lift
+}
