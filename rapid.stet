@@ -77,7 +77,7 @@ export fn Run.advance_to(edit self, time_ms: Int) fails ClockError {
 fn Run.step(edit self, end_ms: Size) {
   before = @condition()
   rocks_touched = @hull.rocks_touched
-  @crew.move(@river)
+  @crew.move(@river, @hull)
   loads = @crew.loads()
   @hull.step(@river, loads, @balance.bilge())
   @balance.update(@hull, @river, loads)
@@ -90,6 +90,7 @@ fn Run.step(edit self, end_ms: Size) {
 
   for incident in incidents_between(before, @condition()) { @crew.note(incident) }
   @crew.ride(@hull, @balance)
+  @crew.rescue(@hull)
   @crew.respond()
 }
 

@@ -316,3 +316,42 @@ test "a wave ships more water from the side than over the bow" {
 
   expect shipped[1] > shipped[0] + 200.0
 }
+
+// A wave has thrown out person 0, who is weak, and left person 1, who is strong.
+fn after_losing_one(helper_attention: F64 = 1.0) -> Run {
+  people: List<Person> = [
+    Person { ..person(1, :left), strength: 20.0 },
+    Person { ..person(1, :right), strength: 300.0, attention: helper_attention },
+  ]
+
+  var run = start(one_wave(5.0, 0.7), people: people)
+  _ = run.call(:forward)
+  run.advance_to(4000)
+  _ = run.call(:stop)
+  run.advance_to(5000)
+  expect run.members().map(member => member.seat is none) == [true, false]
+  run
+}
+
+test "a swimmer is pulled into their own seat, and then sits until the next call" {
+  var run = after_losing_one()
+  strokes = run.members()[0].strokes
+  _ = run.call(:pull_in)
+  run.advance_to(40_000)
+
+  expect run.timeline(0).last()?.what == :pulled_in(0)
+  member = run.members()[0]
+  expect member.seat == person(1, :left).seat and member.doing is none and member.strokes == strokes
+
+  _ = run.call(:forward)
+  run.advance_to(41_000)
+  expect run.members()[0].strokes == strokes + 1
+}
+
+test "a swimmer stays in the water unless someone has heard the call to pull them in" {
+  var uncalled = after_losing_one(), unheard = after_losing_one(helper_attention: 0.0)
+  _ = unheard.call(:pull_in)
+  uncalled.advance_to(40_000)
+  unheard.advance_to(40_000)
+  expect uncalled.swimmer_count() == 1 and unheard.swimmer_count() == 1
+}

@@ -7,6 +7,7 @@ import ./boat { Boat }
 import ./hull { Hull, Load }
 import ./paddler { Paddler }
 import ./person { Person }
+import ./plane { Vec }
 import ./river { River }
 import ./timeline { Answer, Call, Command, Event, Incident }
 
@@ -70,8 +71,9 @@ pub fn Crew.respond(edit self) {
 }
 
 // Moves each paddler on by one tick, in their seat or in the water.
-pub fn Crew.move(edit self, river: River) {
-  for edit paddler in @paddlers { paddler.move(river) }
+pub fn Crew.move(edit self, river: River, hull: Hull) {
+  helpers = @helpers(hull)
+  for edit paddler in @paddlers { paddler.move(river, hull, helpers) }
 }
 
 // Throws out those who can't hold on through the tick that the hull has just had.
@@ -81,6 +83,21 @@ pub fn Crew.ride(edit self, hull: Hull, balance: Balance) {
       @timeline.push(Event { at_ms: @now_ms, what: :overboard(index) })
     }
   }
+}
+
+// Has those who are acting on `pull_in` haul on the swimmers in their reach, for one tick.
+pub fn Crew.rescue(edit self, hull: Hull) {
+  helpers = @helpers(hull)
+  for index, edit paddler in @paddlers {
+    if paddler.haul(helpers) {
+      @timeline.push(Event { at_ms: @now_ms, what: :pulled_in(index) })
+    }
+  }
+}
+
+// Where the people who are reaching for swimmers are.
+fn Crew.helpers(self, hull: Hull) -> List<Vec> {
+  @paddlers.filter_map(paddler => if paddler.is_helping() { paddler.position(hull) } else { none })
 }
 
 // The weight and the strokes that the crew puts on the raft.

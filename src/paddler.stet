@@ -8,10 +8,15 @@ import ./plane { Vec }
 import ./river { River }
 import ./sitter { Sitter }
 import ./swimmer { Swimmer }
+import ./tick { tick_ms }
 import ./timeline { Call }
 
 // How fast someone goes over the side, in m/s.
 const fall_speed = 2.0
+
+// A swimmer has to stay this near a helper, for this long, to be pulled in.
+const helper_reach = 1.5
+const haul_ms = 3000
 
 pub type State = seated(Sitter) | swimming(Swimmer)
 
@@ -48,10 +53,14 @@ pub fn Paddler.respond(edit self, now_ms: Size) -> Call? {
   if edit @state is :seated(sitter) { sitter.respond(now_ms, @person.delay_ms) } else { none }
 }
 
-pub fn Paddler.move(edit self, river: River) {
+// A swimmer makes for the nearest helper, or for the raft if nobody is helping.
+pub fn Paddler.move(edit self, river: River, hull: Hull, helpers: [Vec]) {
   match edit @state {
     :seated(sitter) => if sitter.move() { @strokes += 1 }
-    :swimming(swimmer) => swimmer.drift(river)
+    :swimming(swimmer) => {
+      nearest = helpers.min_by(helper => (helper - swimmer.position).length())
+      swimmer.drift(river, nearest else hull.frame.position)
+    }
   }
 }
 
@@ -70,6 +79,25 @@ pub fn Paddler.ride(edit self, hull: Hull, balance: Balance) -> Bool {
       velocity: section.velocity + outward * fall_speed,
     })
 
+    return true
+  }
+
+  false
+}
+
+// Whether they're in their seat and reaching for swimmers.
+pub fn Paddler.is_helping(self) -> Bool {
+  @state is :seated(sitter) and sitter.command() == :pull_in
+}
+
+// Gives a swimmer one tick of help, and returns whether that got them back into their own seat.
+pub fn Paddler.haul(edit self, helpers: [Vec]) -> Bool {
+  if edit @state is :swimming(swimmer) {
+    is_in_reach = helpers.any(helper => (helper - swimmer.position).length() <= helper_reach)
+    swimmer.hauled_ms = if is_in_reach { swimmer.hauled_ms + tick_ms } else { 0 }
+    if swimmer.hauled_ms < haul_ms { return false }
+
+    @state = :seated(Sitter.new(@person.seat.side))
     return true
   }
 

@@ -35,20 +35,20 @@ pub fn Sitter.new(side: Side) -> Sitter { Sitter { side, across: weight_place(:s
 
 // 1 is a forward stroke, and -1 a back stroke.
 table stroke_direction(command: Command, side: Side) -> Int {
-  :forward    | _                                     => 1
-  :back       | _                                     => -1
-  :turn_left  | :left                                 => -1
-  :turn_left  | :right                                => 1
-  :turn_right | :left                                 => 1
-  :turn_right | :right                                => -1
-  :stop or :lean_left or :lean_right or :get_down | _ => 0
+  :forward    | _      => 1
+  :back       | _      => -1
+  :turn_left  | :left  => -1
+  :turn_left  | :right => 1
+  :turn_right | :left  => 1
+  :turn_right | :right => -1
+  :stop or :lean_left or :lean_right or :get_down or :pull_in | _ => 0
 }
 
-// Where a command puts someone's weight. They lean out to paddle, and can throw their weight past
+// Where a command puts someone's weight. They lean out to work, and can throw their weight past
 // the center line without giving up their seat.
 fn weight_place(command: Command, side: Side) -> F64 {
   match command {
-    :forward | :back | :turn_left | :turn_right => side.across
+    :forward | :back | :turn_left | :turn_right | :pull_in => side.across
     :stop => 0.7 * side.across
     :lean_left => 0.7 + 0.3 * side.across
     :lean_right => -0.7 + 0.3 * side.across
@@ -58,14 +58,14 @@ fn weight_place(command: Command, side: Side) -> F64 {
 
 // The hardest lurch, in m/s, that someone of ordinary strength can sit through.
 table grip(command: Command) -> F64 {
-  :forward or :back or :turn_left or :turn_right => 2.4
+  :forward or :back or :turn_left or :turn_right or :pull_in => 2.4
   :stop                     => 2.6
   :lean_left or :lean_right => 4.0
   :get_down                 => 4.6
 }
 
 // Someone who hasn't responded to anything yet just sits.
-fn Sitter.command(self) -> Command { @doing?.command else :stop }
+pub fn Sitter.command(self) -> Command { @doing?.command else :stop }
 
 // Takes up the oldest waiting call, if it was made at least `delay_ms` ago.
 pub fn Sitter.respond(edit self, now_ms: Size, delay_ms: Int) -> Call? {

@@ -1,16 +1,23 @@
 // Someone in the water. They have no paddle and no orders, so there's nothing here for either.
-import ./plane { Vec }
+import ./plane { Vec, vec }
 import ./river { River, Rock }
 import ./tick { tick_seconds }
 
 // The share of the difference from the current's speed that a swimmer loses each second.
 const swimmer_drag = 1.5
 
-pub data Swimmer { position: Vec, velocity: Vec }
+// How fast they swim, in m/s, and how near their goal they stop.
+const swim_speed = 0.5
+const alongside = 1.0
 
-// Carries them on by one tick, around any rock that's in the way.
-pub fn Swimmer.drift(edit self, river: River) {
-  @velocity = @velocity.mix(river.current_at(@position), swimmer_drag * tick_seconds)
+// `hauled_ms` is how long someone has been pulling them in, without a break.
+pub data Swimmer { position: Vec, velocity: Vec, hauled_ms: Size = 0 }
+
+// Carries them on by one tick as they swim for a goal, around any rock that's in the way.
+pub fn Swimmer.drift(edit self, river: River, goal: Vec) {
+  way = goal - @position
+  stroke = if way.length() > alongside { way * (swim_speed / way.length()) } else { vec(0.0, 0.0) }
+  @velocity = @velocity.mix(river.current_at(@position) + stroke, swimmer_drag * tick_seconds)
 
   var next = @position + @velocity * tick_seconds
   if rock_at(river, next) is some(rock) {

@@ -1,10 +1,9 @@
-import ./plane { vec }
 import ./samples { one_rock, steady }
 
 fn after_20_seconds(river: River) -> Swimmer {
   var swimmer = Swimmer { position: vec(0.0, 0.1), velocity: vec(0.0, 0.0) }
   for _ in 0..2000 {
-    swimmer.drift(river)
+    swimmer.drift(river, goal: swimmer.position)
     expect river.rocks.all(rock => (swimmer.position - rock.center).length() >= rock.radius)
   }
 
@@ -19,4 +18,10 @@ test "a swimmer goes with the current, and around a rock" {
 test "a swimmer can't pass between rocks that overlap" {
   rocks: List<Rock> = [-0.9, 0.9].map(y => Rock { center: vec(8.0, y), radius: 1.0 })
   expect after_20_seconds(River { ..steady(2.0), rocks }).position.x < 8.0
+}
+
+test "a swimmer makes for their goal" {
+  var swimmer = Swimmer { position: vec(0.0, 5.0), velocity: vec(0.0, 0.0) }
+  for _ in 0..2000 { swimmer.drift(steady(0.0), goal: vec(0.0, 0.0)) }
+  expect 0.0 < swimmer.position.y <= 1.0
 }
