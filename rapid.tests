@@ -174,7 +174,7 @@ test "a raft that's paddled against a rock isn't pinned, in still water or from 
   var run = start(one_rock(each(0.0, -0.7), 3.0))
   _ = run.call(:forward)
   run.advance_to(30_000)
-  expect run.hull.approach(run.river.rocks[0]).gap < 0.1
+  expect run.hull.approaches(run.river.rocks[0]).any(tube => tube.gap < 0.1)
   expect run.incidents().all(incident => incident == :hit_rock(0))
 }
 

@@ -9,12 +9,6 @@ const clear_gap = 0.3
 // Of wet rubber on rock.
 const friction = 0.5
 
-// Stopping one tube can push its neighbor in, so each tick goes over the contacts several times.
-const contact_passes = 4
-
-// The share of an overlap that's pushed out in one tick. All of it would make the raft bounce.
-const overlap_recovery = 0.2
-
 // How a tube lies to a rock. `gap` is negative if they overlap, `toward` is a unit vector from the
 // tube to the rock, and `fraction` is how far along the tube's link they're closest.
 pub data Approach { gap: F64, toward: Vec, fraction: F64 }
@@ -27,10 +21,9 @@ fn Hull.link_approach(self, link: Link, rock: Rock) -> Approach {
   Approach { gap, toward: offset.normalize_or_zero(), fraction }
 }
 
-// How the nearest tube lies to a rock.
-pub fn Hull.approach(self, rock: Rock) -> Approach {
-  nearest = @links.min_by(link => @link_approach(link, rock).gap) else panic("a hull has links")
-  @link_approach(nearest, rock)
+// How each tube lies to a rock.
+pub fn Hull.approaches(self, rock: Rock) -> List<Approach> {
+  @links.map(link => @link_approach(link, rock))
 }
 
 pub fn Hull.rocks_in_reach(self, river: River) -> List<Size> {
@@ -43,27 +36,25 @@ pub fn Hull.overlaps(self, rock: Rock) -> Bool {
   offset = rock.center - @frame.position
   is_under =
     offset.dot(@frame.forward).abs() <= corner.x and @frame.forward.cross(offset).abs() <= corner.y
-  is_under or @approach(rock).gap < 0.0
+  is_under or @approaches(rock).any(approach => approach.gap < 0.0)
 }
 
 fn Hull.is_on(self, rock: Rock, was_on: Bool) -> Bool {
-  @approach(rock).gap <= if was_on { clear_gap } else { touching_gap }
+  limit = if was_on { clear_gap } else { touching_gap }
+  @links.any(link => @link_approach(link, rock).gap <= limit)
 }
 
 // Takes away whatever speed would carry a tube into a rock during this tick.
 fn Hull.fend_off(edit self, river: River, near: [Size]) {
-  for _ in 0..contact_passes {
-    for rock in near {
-      for index in 0..@links.size { @fend_off_link(@links[index], river.rocks[rock]) }
-    }
+  for rock in near {
+    for index in 0..@links.size { @fend_off_link(@links[index], river.rocks[rock]) }
   }
 }
 
 fn Hull.fend_off_link(edit self, link: Link, rock: Rock) {
   Approach { gap, toward, fraction } = @link_approach(link, rock)
   velocity = @sections[link.from].velocity.mix(@sections[link.to].velocity, fraction)
-  room = if gap < 0.0 { gap * overlap_recovery } else { gap }
-  excess = velocity.dot(toward) - room / tick_seconds
+  excess = velocity.dot(toward) - closing_limit(gap)
   if excess <= 0.0 { return }
 
   tangent = toward.perpendicular()

@@ -1,6 +1,6 @@
 // The raft's flexible hull, as a ladder of sections that the water pushes on one by one. Nothing
 // here computes a turn: the raft spins because its sections lie in different currents.
-part contact
+part contact, fabric
 
 import ./boat { Boat, Seat, Side, section_index, tube_radius }
 import ./plane { Vec, closest_fraction, vec }
@@ -26,6 +26,14 @@ const max_stiffening = 40.0
 const creep_drag = 0.1
 const end_drag = 0.13
 const side_drag = 0.3
+
+// Stopping one section can push its neighbor past a limit or into a rock, so each tick goes over
+// them all several times.
+const limit_passes = 4
+
+// The share of an overlap or an overstretch that's undone in one tick. All of it would make the
+// raft bounce.
+const recovery = 0.2
 
 // A raft slides down a wave's face with this acceleration for each unit of slope. It's a third of
 // gravity, since the water that climbs the wave carries the raft most of the way.
@@ -73,6 +81,7 @@ pub type Hull {
   // The rocks that it has touched, and hasn't yet got clear of.
   pub readonly rocks_touched: List<Size> = [],
   links: List<Link>,
+  corners: List<Corner>,
 }
 
 // Puts a hull on the river, drifting with the current at its middle.
@@ -104,7 +113,7 @@ pub fn Hull.new(boat: Boat, river: River, position: Vec, heading: F64) -> Hull {
     }
   }
 
-  Hull { boat, sections, frame, links }
+  Hull { boat, sections, frame, links, corners: floor_corners(boat, sections) }
 }
 
 fn link(sections: [Section], from: Int, to: Int) -> Link {
@@ -113,6 +122,11 @@ fn link(sections: [Section], from: Int, to: Int) -> Link {
 
 fn empty_section_mass(boat: Boat) -> F64 {
   (boat.mass + entrained_water * boat.length * boat.width) / F64(boat.section_count())
+}
+
+// How fast something may close a gap during this tick. It's negative if the gap is.
+fn closing_limit(gap: F64) -> F64 {
+  (if gap < 0.0 { gap * recovery } else { gap }) / tick_seconds
 }
 
 // Moves the hull on by one tick.
@@ -127,7 +141,11 @@ pub fn Hull.step(edit self, river: River, loads: [Load], bilge: Bilge) {
   }
 
   near = @rocks_in_reach(river)
-  @fend_off(river, near)
+  for _ in 0..limit_passes {
+    @keep_limits()
+    @fend_off(river, near)
+  }
+
   for edit section in @sections { section.position += section.velocity * tick_seconds }
   @frame = fit_frame(@sections)
   @rocks_touched = near.filter(rock => @is_on(river.rocks[rock], @rocks_touched.has(rock)))
@@ -180,12 +198,17 @@ fn Hull.pull_links(edit self) {
     span = @sections[to].position - @sections[from].position
     direction = span.normalize_or_zero()
     parting = (@sections[to].velocity - @sections[from].velocity).dot(direction)
-    reduced_mass = 1.0 / (1.0 / @sections[from].mass + 1.0 / @sections[to].mass)
-    tension = stiffness * (span.length() - length) + reduced_mass * link_damping * parting
+    tension =
+      stiffness * (span.length() - length) + @reduced_mass(from, to) * link_damping * parting
     force = direction * tension
     @sections[from].push(force)
     @sections[to].push(-force)
   }
+}
+
+// The mass that a force between two sections has to move.
+fn Hull.reduced_mass(self, from: Int, to: Int) -> F64 {
+  1.0 / (1.0 / @sections[from].mass + 1.0 / @sections[to].mass)
 }
 
 fn Section.ride(edit self, surface: Surface) {

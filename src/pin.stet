@@ -28,10 +28,12 @@ pub fn Pin.update(edit self, hull: Hull, river: River) {
   @rock = if @held_ms >= pin_after_ms { holder } else { none }
 }
 
+// A raft that's wrapped around a rock touches it with several tubes, and any may be the one held.
 fn is_held(hull: Hull, river: River, rock: Rock) -> Bool {
-  approach = hull.approach(rock)
-  approach.gap <= touching_gap
-    and hull.mean_current(river).dot(approach.toward) >= holding_current
-    and hull.frame.velocity.length() <= stuck_speed
-    and hull.frame.spin.abs() <= stuck_spin
+  is_stuck = hull.frame.velocity.length() <= stuck_speed and hull.frame.spin.abs() <= stuck_spin
+  if not is_stuck { return false }
+
+  current = hull.mean_current(river)
+  hull.approaches(rock)
+    .any(tube => tube.gap <= touching_gap and current.dot(tube.toward) >= holding_current)
 }

@@ -1,0 +1,76 @@
+// The hard limits of the hull's fabric. Its springs alone would let a heavy raft in fast water
+// stretch, or fold through itself.
+part of hull
+
+import arrays
+
+// The share of its length by which a link may grow or shrink.
+const link_slack = 0.1
+
+// The share of its area that each corner of the floor has to keep.
+const least_area = 0.5
+
+// Three of the four sections around a panel of the floor, in counterclockwise order.
+type Corner { sections: [Int; 3], area: F64 }
+
+fn floor_corners(boat: Boat, sections: [Section]) -> List<Corner> {
+  var corners = List<Corner>()
+  for row in 1..boat.rows {
+    panel = [
+      section_index(row - 1, :left),
+      section_index(row, :left),
+      section_index(row, :right),
+      section_index(row - 1, :right),
+    ]
+
+    for i in 0..4 {
+      (a, b, c) = (panel[i], panel[(i + 1) % 4], panel[(i + 2) % 4])
+      area = triangle_area(sections[a].rest, sections[b].rest, sections[c].rest)
+      corners.push(Corner { sections: [a, b, c], area })
+    }
+  }
+
+  corners
+}
+
+// This is negative if the points run clockwise.
+fn triangle_area(a: Vec, b: Vec, c: Vec) -> F64 { (b - a).cross(c - a) / 2.0 }
+
+// Takes away whatever speed would carry the fabric past a limit during this tick.
+fn Hull.keep_limits(edit self) {
+  for index in 0..@links.size { @keep_length(@links[index]) }
+  for index in 0..@corners.size { @keep_area(@corners[index]) }
+}
+
+fn Hull.keep_length(edit self, link: Link) {
+  Link { from, to, length } = link
+  span = @sections[to].position - @sections[from].position
+  direction = span.normalize_or_zero()
+  parting = (@sections[to].velocity - @sections[from].velocity).dot(direction)
+  fastest_in = closing_limit(span.length() - length * (1.0 - link_slack))
+  fastest_out = closing_limit(length * (1.0 + link_slack) - span.length())
+  excess = parting - parting.clamp(-fastest_in, fastest_out)
+  if excess == 0.0 { return }
+
+  force = direction * (@reduced_mass(from, to) * excess / tick_seconds)
+  @sections[from].push(force)
+  @sections[to].push(-force)
+}
+
+fn Hull.keep_area(edit self, corner: Corner) {
+  [a, b, c] = arrays.map(corner.sections, index => @sections[index].position)
+
+  // The way that each section would move to open the corner fastest.
+  openings = arrays.map([c - b, a - c, b - a], side => side.perpendicular() / 2.0)
+  var shrinking = 0.0, give = 0.0
+  for i, index in corner.sections {
+    shrinking -= openings[i].dot(@sections[index].velocity)
+    give += openings[i].length_squared() / @sections[index].mass
+  }
+
+  excess = shrinking - closing_limit(triangle_area(a, b, c) - least_area * corner.area)
+  if excess <= 0.0 { return }
+  for i, index in corner.sections {
+    @sections[index].push(openings[i] * (excess / give / tick_seconds))
+  }
+}

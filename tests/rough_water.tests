@@ -1,0 +1,231 @@
+// Sends random rafts and crews down random rivers, and holds each run to the rules in NOTES.md.
+// It sees only what the trainer sees, and does its own geometry.
+import math { pi }
+import random { Rng }
+
+import /rapid { Launch, Run }
+import /src/boat { Boat, Seat, Side }
+import /src/person { Person }
+import /src/plane { Vec, vec }
+import /src/river { CurrentMap, River, Rock, Wave }
+import /src/timeline { Call, Command, Event }
+
+// A third of the draws are at an end of their range, where the model is likeliest to break.
+fn draw(edit rng: Rng, low: F64, high: F64) -> F64 {
+  match rng.below(6) {
+    0 => low
+    1 => high
+    else => low + (high - low) * rng.float()
+  }
+}
+
+fn draw_point(edit rng: Rng) -> Vec { vec(9.0 + 25.0 * rng.float(), 14.0 * rng.float() - 7.0) }
+
+fn draw_river(edit rng: Rng) -> River {
+  speed = draw(edit rng, 1.0, 9.999)
+  swirl = draw(edit rng, 0.0, pi) * rng.float()
+  velocities = List.filled_by(400, _ => {
+    angle = draw(edit rng, -swirl, swirl)
+    vec(angle.cos(), angle.sin()) * speed
+  })
+
+  rocks = List.filled_by(rng.below(25), _ => {
+    Rock { center: draw_point(edit rng), radius: draw(edit rng, 0.1, 2.0) }
+  })
+
+  waves = List.filled_by(rng.below(4), _ => {
+    reach = draw(edit rng, 0.1, 5.0)
+    height = draw(edit rng, 0.0, reach)
+    Wave { start: draw_point(edit rng), end: draw_point(edit rng), height, reach }
+  })
+
+  currents = CurrentMap { origin: vec(-5.0, -20.0), spacing: 2.0, columns: 20, velocities }
+  River { currents, rocks, waves }
+}
+
+fn draw_boat(edit rng: Rng) -> Boat {
+  Boat {
+    length: draw(edit rng, 3.0, 8.0),
+    width: draw(edit rng, 1.4, 3.0),
+    rows: rng.between(3, 8),
+    mass: draw(edit rng, 10.0, 1000.0),
+    firmness: draw(edit rng, 0.1, 1.0),
+    drain: draw(edit rng, 0.0, 100.0),
+  }
+}
+
+fn draw_people(edit rng: Rng, boat: Boat) -> List<Person> {
+  var people = List<Person>()
+  for index in 0..boat.rows * 2 {
+    if rng.chance(0.3) { continue }
+    people.push(Person {
+      seat: Seat { row: index / 2, side: Side.all[index % 2] },
+      mass: draw(edit rng, 10.0, 250.0),
+      strength: draw(edit rng, 0.0, 500.0),
+      attention: draw(edit rng, 0.0, 1.0),
+      delay_ms: rng.below(3000),
+    })
+  }
+
+  people
+}
+
+// The sections in order around the raft, with the first one again at the end.
+fn outline(run: Run) -> List<Vec> {
+  points = run.sections().map(section => section.position)
+  rows = points.size / 2
+  lefts = List.filled_by(rows, row => points[2 * row])
+  lefts + List.filled_by(rows, row => points[2 * (rows - row) - 1]) + [points[0]]
+}
+
+// The point on an outline that's nearest to another.
+fn nearest_on(ring: [Vec], point: Vec) -> Vec {
+  var nearest = ring[0]
+  for i in 1..ring.size {
+    edge = ring[i] - ring[i - 1]
+    along = ((point - ring[i - 1]).dot(edge) / edge.dot(edge)).clamp(0.0, 1.0)
+    candidate = ring[i - 1] + edge * along
+    if (candidate - point).length() < (nearest - point).length() { nearest = candidate }
+  }
+
+  nearest
+}
+
+fn encloses(ring: [Vec], point: Vec) -> Bool {
+  var is_inside = false
+  for i in 1..ring.size {
+    (a, b) = (ring[i - 1] - point, ring[i] - point)
+    if (a.y > 0.0) != (b.y > 0.0) and (a.cross(b) > 0.0) == (b.y > 0.0) {
+      is_inside = not is_inside
+    }
+  }
+
+  is_inside
+}
+
+fn expect_sound_hull(run: Run, river: River, at_launch: [Vec]) {
+  ring = outline(run)
+  for i in 1..ring.size {
+    stretch = (ring[i] - ring[i - 1]).length() - (at_launch[i] - at_launch[i - 1]).length()
+    expect stretch.abs() < 0.5
+  }
+
+  // No panel of the floor has turned inside out.
+  points = run.sections().map(section => section.position)
+  for i in 0..points.size - 2 by 2 {
+    expect (points[i + 3] - points[i]).cross(points[i + 1] - points[i + 2]) > 0.0
+  }
+
+  expect run.motion().bend < 1.0 and run.motion().velocity.length() < 20.0
+
+  // A rock may dent a tube, which is 0.25 m in radius, but never as far as its middle.
+  for rock in river.rocks {
+    if (rock.center - ring[0]).length() > 11.0 { continue }
+    expect not encloses(ring, rock.center)
+    expect (nearest_on(ring, rock.center) - rock.center).length() > rock.radius
+  }
+}
+
+fn expect_true_pin(run: Run, river: River) {
+  rock = river.rocks[run.condition().pinned_on else return]
+  expect run.motion().velocity.length() <= 0.3
+
+  var current = vec(0.0, 0.0)
+  for section in run.sections() { current += river.current_at(section.position) }
+  current /= F64(run.sections().size)
+
+  // A raft that's wrapped around a rock touches it with two tubes, and either may be the one held.
+  ring = outline(run)
+  ways = List.filled_by(ring.size - 1, i => rock.center - nearest_on(ring[i..i + 2], rock.center))
+  expect ways.any(
+    way => way.length() <= rock.radius + 0.271 and current.dot(way) / way.length() >= 0.499
+  )
+}
+
+// Replays the timeline for one person, as a guide would read it.
+fn expect_true_story(run: Run, index: Size, person: Person) {
+  var waiting = List<Call>(), doing: Call? = none, is_aboard = true, last_ms = 0
+  for event in run.timeline(0) {
+    expect event.at_ms >= last_ms
+    last_ms = event.at_ms
+    match event.what {
+      :heard(answer) if answer.paddler == index => {
+        expect is_aboard and person.attention > 0.0
+        waiting.push(answer.call)
+      }
+      :missed(answer) if answer.paddler == index => expect not is_aboard or person.attention < 1.0
+      :responded(answer) if answer.paddler == index => {
+        expect waiting.first() == answer.call
+        expect 0 <= event.at_ms - answer.call.at_ms - person.delay_ms <= 10
+        doing = waiting.remove(0)
+      }
+      :overboard(who) if who == index => {
+        expect is_aboard
+        (waiting, doing, is_aboard) = ([], none, false)
+      }
+      :pulled_in(who) if who == index => {
+        expect not is_aboard
+        is_aboard = true
+      }
+      else => {}
+    }
+  }
+
+  member = run.members()[index]
+  expect member.doing == doing
+  expect member.seat == if is_aboard { some(person.seat) } else { none }
+  expect waiting.all(call => run.now_ms() < call.at_ms + person.delay_ms + 10)
+}
+
+// Returns the run's timeline.
+fn run_rough_water(seed: u64) -> List<Event> {
+  var rng = random.new(seed)
+  river = draw_river(edit rng)
+  boat = draw_boat(edit rng)
+  people = draw_people(edit rng, boat)
+  launch = Launch { position: vec(0.0, 0.0), heading: draw(edit rng, 0.0, pi / 2.0) }
+
+  var run = Run.new(river, boat, people, launch, seed)
+  var replay = copy run
+  at_launch = outline(run)
+  while run.now_ms() < 15_000 {
+    if rng.chance(0.03) {
+      command = Command.all[rng.below(Command.all.size)]
+      replay.advance_to(run.now_ms())
+      expect run.call(command) == replay.call(command)
+    }
+
+    before = run.members()
+    run.advance_to(run.now_ms() + rng.below(60))
+    expect_sound_hull(run, river, at_launch)
+    expect_true_pin(run, river)
+    for index, member in run.members() {
+      if before[index].seat is none and member.seat is none {
+        expect member.strokes == before[index].strokes
+      }
+    }
+  }
+
+  for index, person in people { expect_true_story(run, index, person) }
+  replay.advance_to(run.now_ms())
+  expect replay.motion() == run.motion() and replay.timeline(0) == run.timeline(0)
+  run.timeline(0)
+}
+
+test "every rule holds in rough water" {
+  set_time_limit(120s)
+  events = List.filled_by(300, seed => run_rough_water(u64(seed))).flat_map(timeline => timeline)
+
+  // The runs have to meet every kind of trouble, or they would show little.
+  expect events.count(event => event.what is :raft(:pinned(_))) >= 20
+  expect events.count(event => event.what is :raft(:freed)) >= 5
+  expect events.count(event => event.what is :raft(:swamped)) >= 20
+  expect events.count(event => event.what is :raft(:flipped)) >= 20
+  expect events.count(event => event.what is :pulled_in(_)) >= 1
+}
+
+test "a soft raft doesn't fold through itself on a rock" { _ = run_rough_water(12045) }
+
+test "a heavy crew doesn't stretch a light raft" { _ = run_rough_water(16419) }
+
+test "a raft is pinned on a rock that it touches in two places" { _ = run_rough_water(18384) }
