@@ -11,3 +11,14 @@ compile() {
 
 compile tests
 dist/tests
+
+compile trainer
+
+# The same calls get through cleanly when they're early enough, and cost swimmers when they aren't.
+dist/trainer > dist/on_time.txt
+grep -q 'is afloat, .* 0 overboard' dist/on_time.txt
+if grep 'hits the boulder' dist/on_time.txt; then exit 1; fi
+
+dist/trainer 2000 > dist/late.txt
+grep -q 'hits the boulder' dist/late.txt
+grep -q 'OVERBOARD' dist/late.txt
