@@ -20,7 +20,7 @@ pub type SetupError = seating(SeatingError) | on_rock(Size)
 // `past_longest_run` usually means that the trainer passed the time of day.
 pub type ClockError = goes_backward | past_longest_run
 
-// A run may last for 24 hours, which takes seconds to work out.
+// A run may last for 24 hours, so that a wrong time is refused and doesn't hang the trainer.
 export const longest_run_ms = 86_400_000
 
 export const command_count = Command.all.size

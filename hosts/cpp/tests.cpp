@@ -123,6 +123,40 @@ void test_a_pin_names_its_rock() {
   EXPECT(run.condition().pinned_on.is_some && run.condition().pinned_on.value == 1);
 }
 
+// The largest raft with every seat taken, and everyone hearing every call.
+rapid::Run start_largest(const rapid::River &river) {
+  std::vector<rapid::Person> people;
+  for (int i = 0; i < 16; i++) {
+    people.push_back({{i / 2, static_cast<rapid_Side>(i % 2)}, 90, 120, 1.0, 200 * i});
+  }
+  return rapid::Run(river, {8.0, 3.0, 8, 200, 0.7, 60}, people, bow_first, 1);
+}
+
+// Two kilometers mapped every quarter of a meter, with rocky banks and a train of waves.
+void test_a_large_river_at_60_frames_a_second() {
+  rapid::River river = {{{0, -25}, 0.25, 8000, std::vector<rapid::Vec>(8000 * 200, {3, 0})}};
+  for (double x = 0; x < 2000; x += 0.4) {
+    river.rocks.push_back({{x, -9}, 1});
+    river.rocks.push_back({{x, 9}, 1});
+  }
+  for (double x = 10; x < 2000; x += 4) river.waves.push_back({{x, -8}, {x, 8}, 0.3, 2});
+
+  rapid::Run run = start_largest(river);
+  for (int frame = 1; frame <= 60 * 60; frame++) run.advance_to(frame * 1000 / 60);
+  EXPECT(run.motion().position.x > 150);
+}
+
+void test_the_longest_run() {
+  rapid::Run run = start_largest(steady(1));
+  for (int64_t minute = 1; minute <= 24 * 60; minute++) {
+    run.call(minute % 2 ? rapid_Command_forward : rapid_Command_turn_left);
+    run.advance_to(minute * 60000);
+  }
+  EXPECT(run.now_ms() == rapid_longest_run_ms);
+  EXPECT(run.timeline().size() == 24 * 60 * (1 + 16 + 16));
+  EXPECT(run.motion().bend < 0.1);
+}
+
 }  // namespace
 
 int main() {
@@ -131,5 +165,7 @@ int main() {
   test_a_run_survives_a_bad_call();
   test_calls_and_responses_reach_the_trainer();
   test_a_pin_names_its_rock();
+  test_a_large_river_at_60_frames_a_second();
+  test_the_longest_run();
   std::puts("The C++ tests passed.");
 }
