@@ -2,10 +2,10 @@
 // Lengths are in meters, masses in kg, and angles in radians, counterclockwise from +x.
 import ./src/balance { Balance }
 import ./src/boat { Boat, Seat }
-import ./src/crew { Crew, SeatingError }
+import ./src/crew { Crew, SeatingError, has_heard }
 import ./src/hull { Hull }
 import ./src/person { Person }
-import ./src/pin { Pin }
+import ./src/pin { Pin, holds_against }
 import ./src/plane { Vec, is_on_earth }
 import ./src/river { River }
 import ./src/tick { tick_ms }
@@ -50,6 +50,8 @@ pub type Run {
   balance: Balance = Balance.new(),
   pin: Pin = Pin.new(),
 }
+  // **Pinned only while held.**
+  claim if @pin.rock is some(rock) { holds_against(@hull, @river, rock) }
 
 // The `seed` decides who misses which call, so use the same one to try a run again.
 export fn Run.new(river: River, boat: Boat, people: [Person], launch: Launch, seed: u64) -> Run
@@ -65,6 +67,9 @@ export fn Run.now_ms(self) -> Int { @crew.now_ms }
 
 // Carries the run on until its clock reads `time_ms`. Call it once a frame, at any rate.
 export fn Run.advance_to(edit self, time_ms: Int) fails ClockError {
+  claim succeeds == (old @now_ms() <= time_ms <= longest_run_ms)
+  claim if succeeds { @now_ms() == time_ms } else { identical(self, old self) }
+
   if time_ms < @crew.now_ms { fail :goes_backward }
   if time_ms > longest_run_ms { fail :past_longest_run }
 
@@ -127,6 +132,8 @@ export fn Run.motion(self) -> Motion {
 }
 
 export fn Run.condition(self) -> Condition {
+  claim if result.pinned_on is some(rock) { holds_against(@hull, @river, rock) }
+
   Condition {
     pinned_on: @pin.rock,
     water: @balance.water,
@@ -142,6 +149,20 @@ export fn Run.sections(self) -> List<Section> {
 
 // The crew, in the order that they were given.
 export fn Run.members(self) -> List<Member> {
+  // What the trainer is shown keeps the crew's rules.
+  claim result.size == @crew.paddlers.size
+  claim every i, a in result {
+    every j, b in result { i == j or a.seat is none or a.seat != b.seat }
+  }
+
+  claim every index, member in result {
+    if member.doing is some(call) {
+      member.seat is not none
+        and has_heard(@crew.timeline, index, call)
+        and @now_ms() >= call.at_ms + @crew.paddlers[index].person.delay_ms
+    }
+  }
+
   @crew.paddlers.map(paddler => Member {
     seat: if paddler.state is :seated(_) { paddler.person.seat } else { none },
     position: paddler.position(@hull),
@@ -153,5 +174,7 @@ export fn Run.members(self) -> List<Member> {
 // What has happened, oldest first, without the first `skip` events. The timeline only grows, so a
 // trainer can skip those that it has already shown.
 export fn Run.timeline(self, skip: Size) -> List<Event> {
+  claim if skip <= @crew.timeline.size { result == @crew.timeline[skip..] }
+
   copy @crew.timeline[min(skip, @crew.timeline.size)..]
 }

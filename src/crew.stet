@@ -21,8 +21,57 @@ pub type Crew {
   call_count: Size = 0,
   luck: random.Rng,
 }
+  // **Heard first.** Whatever a paddler has in mind, the timeline shows that they heard it.
+  claim every index, paddler in @paddlers {
+    every call in paddler.waiting() { has_heard(@timeline, index, call) }
+  }
+  // **Own delay.** They act only on a call that they heard, and only once their delay has passed.
+  claim every index, paddler in @paddlers {
+    if paddler.doing() is some(call) {
+      has_heard(@timeline, index, call) and @now_ms >= call.at_ms + paddler.person.delay_ms
+    }
+  }
+  // The timeline never shows a response that was any sooner, or that wasn't heard.
+  claim every event in @timeline { is_earned(event, @timeline, @paddlers) }
+  // **One seat each.**
+  claim every i, a in @paddlers {
+    every j, b in @paddlers { i == j or a.person.seat != b.person.seat }
+  }
+  // Nobody joins, leaves or changes seats, and a swimmer's count of strokes stands still.
+  claim every method {
+    @paddlers.size == old @paddlers.size and every index, before in old @paddlers {
+      identical(@paddlers[index].person, before.person)
+        and (before.state is :seated(_) or @paddlers[index].strokes == before.strokes)
+    }
+  }
+
+pub spec fn has_heard(timeline: [Event], paddler: Int, call: Call) -> Bool {
+  any event in timeline {
+    event.what is :heard(answer) and answer.paddler == paddler and answer.call == call
+  }
+}
+
+spec fn is_earned(event: Event, timeline: [Event], paddlers: [Paddler]) -> Bool {
+  if event.what is :responded(answer) {
+    answer.paddler < paddlers.size
+      and has_heard(timeline, answer.paddler, answer.call)
+      and event.at_ms >= answer.call.at_ms + paddlers[answer.paddler].person.delay_ms
+  } else {
+    true
+  }
+}
 
 pub fn Crew.new(people: [Person], boat: Boat, seed: u64) -> Crew fails SeatingError {
+  claim succeeds == every i, person in people {
+    0 <= person.seat.row < boat.rows and every j in 0..i { people[j].seat != person.seat }
+  }
+
+  claim if succeeds {
+    result.paddlers.size == people.size and every index, paddler in result.paddlers {
+      identical(paddler.person, people[index]) and paddler.state is :seated(_)
+    }
+  }
+
   for index, person in people {
     if not boat.has_seat(person.seat) { fail :no_such_seat(index) }
     if people[..index].any(other => other.seat == person.seat) { fail :seat_taken(index) }
@@ -43,6 +92,23 @@ pub fn Crew.note(edit self, incident: Incident) {
 
 // Shouts a command over the river's `noise`, and settles who heard it.
 pub fn Crew.call(edit self, command: Command, noise: F64) -> Call {
+  claim result.command == command and result.at_ms == @now_ms
+
+  // The timeline says truly who heard it, and no swimmer does.
+  spec first_answer = old @timeline.size + 1
+  claim @timeline.size == first_answer + @paddlers.size
+  claim every index, before in old @paddlers {
+    match @timeline[first_answer + index].what {
+      :heard(answer) => answer.paddler == index
+        and answer.call == result
+        and before.state is :seated(_)
+        and @paddlers[index].waiting() == before.waiting() + [result]
+      :missed(answer) =>
+        answer.paddler == index and answer.call == result and identical(@paddlers[index], before)
+      else => false
+    }
+  }
+
   call = Call { number: @call_count, command, at_ms: @now_ms }
   @call_count += 1
   @timeline.push(Event { at_ms: @now_ms, what: :called(call) })
@@ -63,6 +129,11 @@ pub fn Crew.call(edit self, command: Command, noise: F64) -> Call {
 
 // Has each paddler take up the calls for which their delay has passed.
 pub fn Crew.respond(edit self) {
+  // Nobody dawdles past their delay.
+  claim every paddler in @paddlers {
+    if paddler.waiting().first() is some(call) { @now_ms < call.at_ms + paddler.person.delay_ms }
+  }
+
   for index, edit paddler in @paddlers {
     while paddler.respond(@now_ms) is some(call) {
       @timeline.push(Event { at_ms: @now_ms, what: :responded(Answer { paddler: index, call }) })
@@ -101,4 +172,17 @@ fn Crew.helpers(self, hull: Hull) -> List<Vec> {
 }
 
 // The weight and the strokes that the crew puts on the raft.
-pub fn Crew.loads(self) -> List<Load> { @paddlers.filter_map(paddler => paddler.load()) }
+pub fn Crew.loads(self) -> List<Load> {
+  // **No strokes from swimmers.** Nor are there any from someone who isn't acting on a call.
+  claim every load in result {
+    any paddler in @paddlers {
+      paddler.person.seat == load.seat
+        and paddler.state is :seated(_)
+        and (paddler.doing() is not none or load.thrust == 0.0)
+    }
+  }
+
+  claim result.size == @paddlers.count(paddler => paddler.state is :seated(_))
+
+  @paddlers.filter_map(paddler => paddler.load())
+}

@@ -31,6 +31,11 @@ pub fn Paddler.doing(self) -> Call? {
   if @state is :seated(sitter) { sitter.doing } else { none }
 }
 
+// The calls that they've heard and not yet acted on.
+pub spec fn Paddler.waiting(self) -> [Call] {
+  if @state is :seated(sitter) { sitter.waiting } else { [] }
+}
+
 pub fn Paddler.position(self, hull: Hull) -> Vec {
   match @state {
     :seated(sitter) => hull.point_in_row(@person.seat.row, sitter.across)

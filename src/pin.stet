@@ -20,12 +20,24 @@ pub fn Pin.new() -> Pin { Pin {} }
 
 // Looks at the hull after a tick. A pin takes time to set in, and ends as soon as the hold does.
 pub fn Pin.update(edit self, hull: Hull, river: River) {
+  claim if @rock is some(rock) { holds_against(hull, river, rock) }
+
   // Between two rocks, the pin stays with the one that it began on.
   if @rock is some(rock) and is_held(hull, river, river.rocks[rock]) { return }
 
   holder = hull.rocks_in_reach(river).first_where(rock => is_held(hull, river, river.rocks[rock]))
   @held_ms = if holder is none { 0 } else { min(@held_ms + tick_ms, pin_after_ms) }
   @rock = if @held_ms >= pin_after_ms { holder } else { none }
+}
+
+// Rule 4 in its own numbers: a tube is within 2 cm of the rock, the current runs from that tube
+// toward the rock at half a meter a second or more, and the raft is all but still.
+pub spec fn holds_against(hull: Hull, river: River, rock: Int) -> Bool {
+  0 <= rock < river.rocks.size
+    and hull.frame.velocity.length() <= 0.3
+    and any tube in hull.approaches(river.rocks[rock]) {
+      tube.gap <= 0.02 and hull.mean_current(river).dot(tube.toward) >= 0.5
+    }
 }
 
 // A raft that's wrapped around a rock touches it with several tubes, and any may be the one held.

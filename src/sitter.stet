@@ -69,6 +69,11 @@ pub fn Sitter.command(self) -> Command { @doing?.command else :stop }
 
 // Takes up the oldest waiting call, if it was made at least `delay_ms` ago.
 pub fn Sitter.respond(edit self, now_ms: Size, delay_ms: Int) -> Call? {
+  claim match result {
+    some(call) => old @waiting == [call] + @waiting and @doing == call
+    none => identical(self, old self)
+  }
+
   call = try @waiting.first()
   if now_ms - call.at_ms < delay_ms { return none }
   @doing = call
