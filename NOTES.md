@@ -14,3 +14,18 @@
 6. The same river, crew, seed and calls give the same run, whatever the trainer's frame rate.
 
 ## Other rules
+- The model moves in ticks of 10 ms. A paddler responds on the first tick after the call at which their delay has passed. A run may last 24 hours.
+- Each paddler hears a call or misses it at the moment it's made. Their chance is their attention, which fast water and waves lower unless it's 1. The seed and the call's number fix their luck.
+- A paddler keeps to a command until they respond to another, so one who misses "stop" paddles on.
+- A stroke takes 1.1 s, and repeating a call doesn't hurry it.
+- Leaning moves a person's weight, even past the center line, but they keep their seat.
+- A lurch or a tilt throws out whoever can't hold on. Strength helps, leaning helps more, and getting down helps most. There's no luck in it.
+- Going overboard makes a person forget every call. A swimmer drifts, goes around rocks, and swims at 0.5 m/s for the nearest helper, or else for the raft. They don't collide with it.
+- A swimmer who stays within 1.5 m of someone acting on `pull_in` for 3 s is back in their own seat, and sits there until they respond to a new call.
+- The guide is only a voice, with no weight or paddle, and can still call after a flip. To give them a body, add them to the crew.
+- The raft is pinned once it has been held for 1 s, and freed the moment it isn't held. An empty or flipped raft can be pinned.
+- A rock is hit again only after the raft has been 0.3 m clear of it.
+- The raft is swamped from when it's half full until it has drained to a quarter.
+- Past 60 degrees of tilt the raft flips for good, and everyone goes in. A flipped raft holds no water.
+- The river has no banks unless the trainer builds them of rocks. Beyond the map, the current is that of its nearest edge.
+- Where waves overlap, the highest counts.

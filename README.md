@@ -1,2 +1,73 @@
 # Calling Strokes Through the Rapid
-A library for a C++ trainer, which carries a flexible raft and its slow crew through a rapid. See SPEC.md.
+A library that lets a C++ trainer teach raft guides to call early enough. The trainer supplies a river's currents, rocks and waves, a raft and a crew, and passes on the guide's calls. The library carries the flexible raft down the river, and returns its motion, who is overboard, and a timeline of calls and responses.
+
+## Build it, and try it
+    stet build --lib c rapid.stet -o dist/c
+    (cd dist/c && cc -O2 -c rapid_rt.c rapid_try.c && ar rs librapid.a rapid_rt.o rapid_try.o)
+    c++ -std=c++17 -O2 -Idist/c hosts/cpp/trainer.cpp dist/c/librapid.a -pthread -o dist/trainer
+    dist/trainer
+    dist/trainer 2000
+
+The small trainer runs one rapid, and prints its timeline and a map. With its calls on time, the raft clears the boulder. With the same calls 2,000 ms late, it hits it and loses people. To ship the library, write `release` in place of `build`.
+
+## Call it
+Include hosts/cpp/rapid.hpp, and compile as above with `-Ihosts/cpp` added.
+
+```cpp
+#include <cstdio>
+
+#include "rapid.hpp"
+
+int main() {
+  rapid::River river;
+  river.currents = {{0, 0}, 1.0, 1, {{2.0, 0}}};  // origin, spacing, columns, velocities
+  river.rocks = {{{30, 0}, 1.0}};                 // center, radius
+  river.waves = {{{20, -5}, {20, 5}, 0.4, 2.0}};  // the crest's two ends, height, reach
+
+  // length, width, rows, mass, firmness, drain
+  rapid::Boat boat = {4.3, 2.0, 4, 70, 0.7, 30};
+
+  // seat, mass, strength, attention, delay_ms
+  std::vector<rapid::Person> crew = {
+      {{1, rapid_Side_left}, 80, 130, 1.0, 400},
+      {{1, rapid_Side_right}, 60, 90, 0.8, 1100},
+  };
+
+  rapid::Run run(river, boat, crew, {{0, 0}, 0}, 1);  // the launch's position and heading, a seed
+  run.call(rapid_Command_forward);
+  run.advance_to(3000);  // A trainer does this once a frame, with its own clock.
+
+  std::printf("The raft is at x = %.1f m.\n", run.motion().position.x);
+  for (const rapid::Event &event : run.timeline()) {
+    if (event.what.kind != rapid_Happening_responded) continue;
+    std::printf("Paddler %d responded at %d ms.\n", int(event.what.responded.paddler), int(event.at_ms));
+  }
+}
+```
+
+| To get | Call |
+|-|-|
+| Position, velocity, heading, spin, tilt and bend | `motion()` |
+| Each section of tube, to draw the hull | `sections()` |
+| Whether it's pinned, swamped or flipped | `condition()` |
+| Each person's seat (none if they're overboard), position and task | `members()` |
+| Calls, who heard or missed them, responses, falls and hits | `timeline(skip)` |
+
+The commands are `forward`, `back`, `turn_left`, `turn_right`, `stop`, `lean_left`, `lean_right`, `get_down` and `pull_in`. Units are meters, kilograms, newtons, radians and milliseconds. The generated dist/c/rapid.h gives each field's meaning and range, and NOTES.md has the rules of the model.
+
+A minute at 60 frames a second, on a river with 10,000 rocks and 500 waves, takes about half a second to work out.
+
+## What's proved
+- A paddler acts only on a call that the timeline shows they heard, and never before their own delay has passed. The timeline shows no response that breaks this either.
+- Each person is either in their own seat or in the water, and no two share a seat.
+- A swimmer hears no call, acts on none, and is left out of the weights and strokes that the hull is given. Someone who isn't acting on a call adds no thrust.
+- Whenever the raft is reported as pinned, it's all but still, a tube is within 2 cm of that rock, and the current runs toward the rock at 0.5 m/s or more. Measuring that gap and that current is only tested, and so is that a raft which is held does get reported.
+
+## What's only tested
+- All of the physics: drift, spin, bending, strokes, waves, tipping, swamping, falls and rescues. Its numbers are tuned to look right, and not measured.
+- How often a paddler hears, and that one who heard responds within 10 ms of their delay.
+- That the raft never goes through a rock or comes apart, and that the frame rate doesn't change a run. These and the proved rules are tried on 300 random rivers, rafts and crews.
+- The C++ wrapper and the trainer, by test/hosts.sh.
+
+## What's checked at run time
+A number that's out of range, a bad seat, a launch on a rock or a clock that goes backward throws `std::invalid_argument`, and changes nothing. Indexes and integer arithmetic inside the library are guarded, so a bug there would abort the process.
