@@ -2,8 +2,6 @@
 // stretch, or fold through itself.
 part of hull
 
-import arrays
-
 // The share of its length by which a link may grow or shrink.
 const link_slack = 0.1
 
@@ -58,10 +56,16 @@ fn Hull.keep_length(edit self, link: Link) {
 }
 
 fn Hull.keep_area(edit self, corner: Corner) {
-  [a, b, c] = arrays.map(corner.sections, index => @sections[index].position)
+  a = @sections[corner.sections[0]].position
+  b = @sections[corner.sections[1]].position
+  c = @sections[corner.sections[2]].position
 
   // The way that each section would move to open the corner fastest.
-  openings = arrays.map([c - b, a - c, b - a], side => side.perpendicular() / 2.0)
+  openings = [
+    (c - b).perpendicular() / 2.0,
+    (a - c).perpendicular() / 2.0,
+    (b - a).perpendicular() / 2.0,
+  ]
   var shrinking = 0.0, give = 0.0
   for i, index in corner.sections {
     shrinking -= openings[i].dot(@sections[index].velocity)
