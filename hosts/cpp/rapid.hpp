@@ -60,7 +60,9 @@ class Run {
     rapid_PersonSlice crew = {people.data(), people.size()};
     rapid_RunOrSetupError made;
     check(rapid_try_Run_new(nullptr, &lent, &boat, crew, &launch, seed, &made));
-    if (made.kind == rapid_RunOrSetupError_failed) throw std::invalid_argument(explain(made.failed));
+    if (made.kind == rapid_RunOrSetupError_failed) {
+      throw std::invalid_argument(explain(made.failed));
+    }
     run_.reset(new rapid_Run(made.ok));
   }
 

@@ -53,7 +53,8 @@ const std::vector<PlannedCall> plan = {
 };
 
 const char *const command_words[] = {
-    "forward", "back", "turn left", "turn right", "stop", "lean left", "lean right", "get down", "pull in",
+    "forward", "back", "turn left", "turn right", "stop",
+    "lean left", "lean right", "get down", "pull in",
 };
 static_assert(std::size(command_words) == rapid_command_count);
 
@@ -72,10 +73,12 @@ std::string describe(const rapid_Incident &incident) {
 std::string describe(const rapid_Happening &what) {
   auto name = [](int64_t paddler) { return std::string("  ") + names[paddler]; };
   switch (what.kind) {
-    case rapid_Happening_called: return std::string("Guide: \"") + command_words[what.called.command] + "!\"";
+    case rapid_Happening_called:
+      return std::string("Guide: \"") + command_words[what.called.command] + "!\"";
     case rapid_Happening_missed: return name(what.missed.paddler) + " doesn't hear";
     case rapid_Happening_responded:
-      return name(what.responded.paddler) + " responds: " + command_words[what.responded.call.command];
+      return name(what.responded.paddler) + " responds: " +
+             command_words[what.responded.call.command];
     case rapid_Happening_overboard: return name(what.overboard) + " is OVERBOARD";
     case rapid_Happening_pulled_in: return name(what.pulled_in) + " is back aboard";
     case rapid_Happening_raft: return describe(what.raft);
@@ -139,10 +142,14 @@ void run_rapid(int64_t late_ms) {
 
   map.print();
   std::vector<rapid::Member> members = run.members();
-  auto swimmers = std::count_if(members.begin(), members.end(), [](auto &m) { return !m.seat.is_some; });
+  auto swimmers =
+      std::count_if(members.begin(), members.end(), [](auto &m) { return !m.seat.is_some; });
   rapid::Condition condition = run.condition();
-  const char *state = condition.is_flipped ? "flipped" : condition.pinned_on.is_some ? "pinned" : "afloat";
-  std::printf("The raft is %s, with %.0f liters aboard and %td overboard.\n", state, condition.water, swimmers);
+  const char *state = condition.is_flipped          ? "flipped"
+                      : condition.pinned_on.is_some ? "pinned"
+                                                    : "afloat";
+  std::printf("The raft is %s, with %.0f liters aboard and %td overboard.\n", state,
+              condition.water, swimmers);
 }
 
 }  // namespace
