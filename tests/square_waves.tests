@@ -70,3 +70,10 @@ test "a raft that drifts sideways into an ordinary wave is swamped, and loses no
 test "paddling into a rock throws the whole crew out" {
   expect fallen(run_to(start(one_rock(3.5), 0.0, :forward), 5000)).size == 6
 }
+
+// The wave stops two weak paddlers, swings them sideways and tips them as they slide back.
+test "a raft that's paddled square into a wave and stalls there keeps its crew" {
+  (degrees, left_mass, right_mass) = each((15.0, 75.0, 75.0), (9.0, 80.0, 60.0))
+  pair: List<Person> = [paddler(0, :left, left_mass, 70.0), paddler(0, :right, right_mass, 70.0)]
+  expect fallen(run_to(start(wave_river(1.0, 1.0), degrees, :forward, pair))) == []
+}
