@@ -1,4 +1,6 @@
 // Rivers, rafts and people for the tests to share.
+import random { Rng }
+
 import ./boat { Boat, Seat, Side }
 import ./person { Person }
 import ./plane { Vec, vec }
@@ -46,3 +48,12 @@ pub fn six_alike() -> List<Person> { List.filled_by(6, i => person(i / 2, Side.a
 
 // A crew that balances a paddle_raft from bow to stern.
 pub fn four_amidships() -> List<Person> { copy six_alike()[2..] }
+
+// A third of the draws are at an end of their range, where the model is likeliest to break.
+pub fn draw(edit rng: Rng, low: F64, high: F64) -> F64 {
+  match rng.below(6) {
+    0 => low
+    1 => high
+    else => low + (high - low) * rng.float()
+  }
+}

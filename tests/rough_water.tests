@@ -8,16 +8,8 @@ import /src/boat { Boat, Seat, Side }
 import /src/person { Person }
 import /src/plane { Vec, vec }
 import /src/river { CurrentMap, River, Rock, Wave }
+import /src/samples { draw }
 import /src/timeline { Call, Command, Event }
-
-// A third of the draws are at an end of their range, where the model is likeliest to break.
-fn draw(edit rng: Rng, low: F64, high: F64) -> F64 {
-  match rng.below(6) {
-    0 => low
-    1 => high
-    else => low + (high - low) * rng.float()
-  }
-}
 
 fn draw_point(edit rng: Rng) -> Vec { vec(9.0 + 25.0 * rng.float(), 14.0 * rng.float() - 7.0) }
 

@@ -1,10 +1,12 @@
 // What paddling square into a wave does for a crew, and what it doesn't, as the trainer sees it.
+import random { Rng }
+
 import /rapid { Launch, Run }
 import /src/boat { Seat, Side }
 import /src/person { Person }
-import /src/plane { vec }
+import /src/plane { Vec, vec }
 import /src/river { River, Wave }
-import /src/samples { one_rock, paddle_raft, six_alike, steady }
+import /src/samples { draw, one_rock, paddle_raft, six_alike, steady }
 import /src/timeline { Command }
 
 // A steady river with a wave right across it at x = 40.
@@ -76,4 +78,74 @@ test "a raft that's paddled square into a wave and stalls there keeps its crew" 
   (degrees, left_mass, right_mass) = each((15.0, 75.0, 75.0), (9.0, 80.0, 60.0))
   pair: List<Person> = [paddler(0, :left, left_mass, 70.0), paddler(0, :right, right_mass, 70.0)]
   expect fallen(run_to(start(wave_river(1.0, 1.0), degrees, :forward, pair))) == []
+}
+
+// Up to six paddlers in any seats, of any mass, and of the strengths that the rule allows.
+fn draw_people(edit rng: Rng) -> List<Person> {
+  var seats = List.filled_by(2 * paddle_raft.rows, index => index)
+  rng.shuffle(edit seats)
+  seats.first_items(min(rng.between(1, 9), 6)).map(index => {
+    (mass, strength) = (draw(edit rng, 10.0, 250.0), draw(edit rng, 70.0, 150.0))
+    paddler(index / 2, Side.all[index % 2], mass, strength, rng.below(1500))
+  })
+}
+
+fn direction(degrees: F64) -> Vec { vec(degrees.to_radians().cos(), degrees.to_radians().sin()) }
+
+// A crew that's paddling forward toward a wave inside the rule's limits, and the direction that's
+// square to its crest. An uneven crew veers, so trial runs find how to launch them and where to put
+// the wave.
+fn draw_approach(edit rng: Rng) -> (Run, Vec) {
+  people = draw_people(edit rng)
+  calm = steady(if rng.chance(0.4) { draw(edit rng, 0.7, 1.5) } else { draw(edit rng, 0.0, 3.5) })
+  run_up_ms = rng.between(1500, 10_000)
+  veer = run_to(start(calm, 0.0, :forward, people), run_up_ms).motion().heading.to_degrees()
+
+  // Some crests lie at a slant to the current, and some end in the raft's path.
+  slant = if rng.chance(0.25) { draw(edit rng, -80.0, 80.0) } else { 0.0 }
+  crest_start = if rng.chance(0.25) { draw(edit rng, -2.0, 2.0) } else { -60.0 }
+  height = if rng.chance(0.7) { 1.0 } else { rng.float() }
+  reach = if rng.chance(0.7) { 2.0 } else { draw(edit rng, 2.0, 6.0) }
+
+  degrees = slant + draw(edit rng, -15.0, 15.0) - veer
+  arrival = run_to(start(calm, degrees, :forward, people), run_up_ms)
+  square = direction(slant)
+  middle = arrival.motion().position + square * (paddle_raft.length / 2.0 + reach)
+  along = square.perpendicular()
+  wave = Wave { start: middle + along * crest_start, end: middle + along * 60.0, height, reach }
+  (start(River { ..calm, waves: [wave] }, degrees, :forward, people), square)
+}
+
+fn is_on_wave(run: Run) -> Bool { run.sections().any(section => section.lift > 0.0) }
+
+// Follows a drawn approach until the raft has been off the wave for 2 s, or has surfed it for long
+// enough. Returns the steepest tilt, or none if the raft didn't meet the wave within 15 degrees.
+fn expect_safe_passage(seed: u64) -> F64? {
+  var rng = random.new(seed)
+  (launched, square) = draw_approach(edit rng)
+  var run = launched
+  while not is_on_wave(run) and run.now_ms() < 12_000 { run.advance_to(run.now_ms() + 10) }
+
+  bow = direction(run.motion().heading.to_degrees())
+  is_square = bow.dot(square) >= direction(15.0 + 1e-6).x
+  is_paddling = run.members().all(member => member.doing is not none)
+  if not (is_on_wave(run) and is_square and is_paddling) { return none }
+
+  var steepest = 0.0, last_on_ms = run.now_ms()
+  while run.now_ms() < min(last_on_ms + 2000, 25_000) {
+    run.advance_to(run.now_ms() + 50)
+    if is_on_wave(run) { last_on_ms = run.now_ms() }
+    steepest = max(steepest, run.motion().tilt.abs())
+  }
+
+  expect fallen(run) == []
+  steepest
+}
+
+test "within the limits, paddling square into a wave keeps everyone aboard" {
+  set_time_limit(120s)
+  tilts = List.filled_by(1200, seed => u64(seed)).filter_map(seed => expect_safe_passage(seed))
+
+  // Enough of the rafts have to meet the wave square, and some have to come near to flipping.
+  expect tilts.size >= 600 and tilts.count(tilt => tilt > 1.0) >= 3
 }
