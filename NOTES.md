@@ -1,9 +1,7 @@
 # Notes
 
 ## Open questions
-- The spec names only "lean" and "paddle" as commands. I chose the usual paddle-raft calls. Does the outfitter teach others?
-- The spec gives no measurements. Drag, grip, tipping and the rest are tuned to look right, and not fitted to a real raft. A working guide should try them.
-- The spec doesn't say where a run ends, so the library has no finish line and no score. The trainer decides both.
+None.
 
 ## Rules that must always hold
 1. A paddler acts only on a command that they heard, and only after their own delay.
@@ -12,6 +10,9 @@
 4. The raft counts as pinned only while current holds it against a rock.
 5. The raft never goes through a rock, and never comes apart.
 6. The same river, crew, seed and calls give the same run, whatever the trainer's frame rate.
+7. Within the limits in README.md, paddling square into a wave keeps everyone aboard.
+8. Paddling helps only someone who heard the call, and whose own delay has passed.
+9. Getting down is the surest way to stay aboard.
 
 ## Other rules
 - The model moves in ticks of 10 ms. A paddler responds on the first tick after the call at which their delay has passed. A run may last 24 hours.
@@ -20,6 +21,8 @@
 - A stroke takes 1.1 s, and repeating a call doesn't hurry it.
 - Leaning moves a person's weight, even past the center line, but they keep their seat.
 - A lurch or a tilt throws out whoever can't hold on. Strength helps, leaning helps more, and getting down helps most. There's no luck in it.
+- A wave is met square if the raft comes onto it within 30 degrees of bow first, measured against its crest. Each wave is judged once, at that moment. It stays square, however the raft then swings, until half a second after the raft is off it.
+- In a wave that was met square, anyone who's acting on `forward` or `get_down` is braced, and holds on better than someone who leans. Touching a rock ends the brace for that wave.
 - Going overboard makes a person forget every call. A swimmer drifts, goes around rocks, and swims at 0.5 m/s for the nearest helper, or else for the raft. They don't collide with it.
 - A swimmer who stays within 1.5 m of someone acting on `pull_in` for 3 s is back in their own seat, and sits there until they respond to a new call.
 - The guide is only a voice, with no weight or paddle, and can still call after a flip. To give them a body, add them to the crew.
@@ -27,5 +30,6 @@
 - A rock is hit again only after the raft has been 0.3 m clear of it.
 - The raft is swamped from when it's half full until it has drained to a quarter.
 - Past 60 degrees of tilt the raft flips for good, and everyone goes in. A flipped raft holds no water.
+- The trainer decides where a run ends, and any score.
 - The river has no banks unless the trainer builds them of rocks. Beyond the map, the current is that of its nearest edge.
 - Where waves overlap, the highest counts.

@@ -4,6 +4,7 @@ import ./src/balance { Balance }
 import ./src/boat { Boat, Seat }
 import ./src/crew { Crew, SeatingError, has_heard }
 import ./src/hull { Hull }
+import ./src/meeting { Meeting }
 import ./src/person { Person }
 import ./src/pin { Pin, holds_against }
 import ./src/plane { Vec, is_on_earth }
@@ -48,6 +49,7 @@ pub type Run {
   hull: Hull,
   crew: Crew,
   balance: Balance = Balance.new(),
+  meeting: Meeting = Meeting.new(),
   pin: Pin = Pin.new(),
 }
   // **Pinned only while held.**
@@ -85,6 +87,7 @@ fn Run.step(edit self, end_ms: Size) {
   @crew.move(@river, @hull)
   loads = @crew.loads()
   @hull.step(@river, loads, @balance.bilge())
+  @meeting.update(@hull, @river)
   @balance.update(@hull, @river, loads)
   @pin.update(@hull, @river)
 
@@ -94,7 +97,7 @@ fn Run.step(edit self, end_ms: Size) {
   }
 
   for incident in incidents_between(before, @condition()) { @crew.note(incident) }
-  @crew.ride(@hull, @balance)
+  @crew.ride(@hull, @balance, @meeting.is_square())
   @crew.rescue(@hull)
   @crew.respond()
 }

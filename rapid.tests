@@ -317,7 +317,8 @@ test "a wave ships more water from the side than over the bow" {
   expect shipped[1] > shipped[0] + 200.0
 }
 
-// A wave has thrown out person 0, who is weak, and left person 1, who is strong.
+// They stopped paddling short of a wave, which has thrown out person 0, who is weak, and left
+// person 1, who is strong.
 fn after_losing_one(helper_attention: F64 = 1.0) -> Run {
   people: List<Person> = [
     Person { ..person(1, :left), strength: 20.0 },
@@ -326,7 +327,7 @@ fn after_losing_one(helper_attention: F64 = 1.0) -> Run {
 
   var run = start(one_wave(5.0, 0.7), people: people)
   _ = run.call(:forward)
-  run.advance_to(4000)
+  run.advance_to(1000)
   _ = run.call(:stop)
   run.advance_to(5000)
   expect run.members().map(member => member.seat is none) == [true, false]

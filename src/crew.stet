@@ -148,9 +148,9 @@ pub fn Crew.move(edit self, river: River, hull: Hull) {
 }
 
 // Throws out those who can't hold on through the tick that the hull has just had.
-pub fn Crew.ride(edit self, hull: Hull, balance: Balance) {
+pub fn Crew.ride(edit self, hull: Hull, balance: Balance, is_square: Bool) {
   for index, edit paddler in @paddlers {
-    if paddler.ride(hull, balance) {
+    if paddler.ride(hull, balance, is_square) {
       @timeline.push(Event { at_ms: @now_ms, what: :overboard(index) })
     }
   }

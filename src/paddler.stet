@@ -69,14 +69,14 @@ pub fn Paddler.move(edit self, river: River, hull: Hull, helpers: [Vec]) {
   }
 }
 
-// Rides out one tick, and returns whether it threw them into the water.
-pub fn Paddler.ride(edit self, hull: Hull, balance: Balance) -> Bool {
+// Rides out one tick, and returns whether it threw them into the water. `is_square` says whether
+// the raft is in a wave that it met square.
+pub fn Paddler.ride(edit self, hull: Hull, balance: Balance, is_square: Bool) -> Bool {
   if edit @state is :seated(sitter) {
     section = hull.section_at(@person.seat)
     seat_velocity = Vec3.of(section.velocity, section.climb)
-    if not balance.is_flipped and sitter.hold_on(seat_velocity, balance.tilt, @person.strength) {
-      return false
-    }
+    is_holding = sitter.hold_on(seat_velocity, balance.tilt, @person.strength, is_square)
+    if is_holding and not balance.is_flipped { return false }
 
     outward = hull.frame.forward.perpendicular() * @person.seat.side.across
     @state = :swimming(Swimmer {

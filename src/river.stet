@@ -55,6 +55,12 @@ pub fn River.surface_at(self, point: Vec) -> Surface {
   highest
 }
 
+// The position in `waves` of the one that counts at a point.
+pub fn River.wave_at(self, point: Vec) -> Size? {
+  index = try @waves.find_max_by(wave => wave.surface_at(point)?.height else 0.0)
+  if @waves[index].surface_at(point) is none { none } else { index }
+}
+
 fn Wave.surface_at(self, point: Vec) -> Surface? {
   crest = @start.mix(@end, closest_fraction(@start, @end, point))
   offset = point - crest

@@ -80,6 +80,56 @@ test "a raft that's paddled square into a wave and stalls there keeps its crew" 
   expect fallen(run_to(start(wave_river(1.0, 1.0), degrees, :forward, pair))) == []
 }
 
+test "paddling doesn't help someone who missed the call, or whose delay hasn't passed" {
+  var people = six_alike()
+  people[2] = Person { ..people[2], attention: 0.0 }
+  people[3] = Person { ..people[3], delay_ms: 20_000 }
+  expect fallen(run_to(start(wave_river(3.5, 1.0), 0.0, :forward, people))).sorted() == [2, 3]
+}
+
+test "paddling doesn't help a raft that meets a wave at a slant, sideways or stern first" {
+  (speed, degrees, lost) = each((3.5, 45.0, 6), (3.5, -45.0, 6), (3.5, 90.0, 4), (6.0, 180.0, 6))
+  expect fallen(run_to(start(wave_river(speed, 1.0), degrees, :forward))).size == lost
+}
+
+test "meeting one wave square doesn't help with the next, which is met at a slant" {
+  slanted = Wave { start: vec(26.0, -20.0), end: vec(66.0, 20.0), height: 1.2, reach: 2.0 }
+  river = wave_river(3.5, 0.2, reach: 6.0)
+  run = run_to(start(River { ..river, waves: river.waves + [slanted] }, 0.0, :forward))
+  expect not fallen(run).is_empty()
+}
+
+test "a crest that's a single point is met square by a raft that's going bow first" {
+  center = vec(40.0, each(0.0, 1.0))
+  mound = Wave { start: center, end: center, height: 1.0, reach: 2.0 }
+  expect fallen(run_to(start(River { ..steady(3.5), waves: [mound] }, 0.0, :forward))) == []
+}
+
+test "a ripple that's met square doesn't soften a rock that's in it or just behind it" {
+  x = each(3.0, 6.0)
+  ripple = Wave { start: vec(x, -60.0), end: vec(x, 60.0), height: 0.001, reach: 1.0 }
+  plain = run_to(start(one_rock(3.5), 0.0, :forward), 5000)
+  rippled = run_to(start(River { ..one_rock(3.5), waves: [ripple] }, 0.0, :forward), 5000)
+  expect rippled.timeline(0) == plain.timeline(0)
+}
+
+// The crew paddles until the wave is 3 m ahead of the bow, so they meet it at nearly full speed.
+test "getting down for a wave loses no more people than paddling through it" {
+  river = wave_river(each(3.5, 4.5, 5.5), each(1.0, 1.25, 1.5, 1.75, 2.0))
+  var paddling = start(river, each(0.0, 15.0), :forward)
+  while paddling.motion().position.x < 33.0 { paddling.advance_to(paddling.now_ms() + 10) }
+
+  var down = copy paddling
+  _ = down.call(:get_down)
+  expect fallen(run_to(down, 15_000)).size <= fallen(run_to(paddling, 15_000)).size
+}
+
+test "being braced doesn't change the raft's speed, or the water that it ships" {
+  run = run_to(start(wave_river(1.5, 0.8), 0.0, :forward), 16_000)
+  expect run.motion().velocity.x.is_near(3.004398, 1e-6)
+  expect run.condition().water.is_near(269.338874, 1e-6)
+}
+
 // Up to six paddlers in any seats, of any mass, and of the strengths that the rule allows.
 fn draw_people(edit rng: Rng) -> List<Person> {
   var seats = List.filled_by(2 * paddle_raft.rows, index => index)
