@@ -80,6 +80,12 @@ test "a raft that's paddled square into a wave and stalls there keeps its crew" 
   expect fallen(run_to(start(wave_river(1.0, 1.0), degrees, :forward, pair))) == []
 }
 
+// A lone paddler goes in circles, and this one comes around to meet the wave 2 degrees off square.
+test "a raft that's paddled square into a wave and stalls there doesn't flip" {
+  run = run_to(start(wave_river(1.3, 1.0), 30.0, :forward, [paddler(2, :left, 75.0, 100.0)]))
+  expect not run.condition().is_flipped and fallen(run) == []
+}
+
 test "paddling doesn't help someone who missed the call, or whose delay hasn't passed" {
   var people = six_alike()
   people[2] = Person { ..people[2], attention: 0.0 }
