@@ -29,7 +29,7 @@ None.
 - The raft is pinned once it has been held for 1 s, and freed the moment it isn't held. An empty or flipped raft can be pinned.
 - A rock is hit again only after the raft has been 0.3 m clear of it.
 - The raft is swamped from when it's half full until it has drained to a quarter.
-- Past 60 degrees of tilt the raft flips for good, and everyone goes in. A flipped raft holds no water.
+- Past 60 degrees of tilt the raft flips for good, and everyone goes in. If everyone aboard is braced, they hold it at 60 degrees, unless it would go over even without the wave's slope. A flipped raft holds no water.
 - The trainer decides where a run ends, and any score.
 - The river has no banks unless the trainer builds them of rocks. Beyond the map, the current is that of its nearest edge.
 - Where waves overlap, the highest counts.

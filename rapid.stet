@@ -88,7 +88,7 @@ fn Run.step(edit self, end_ms: Size) {
   loads = @crew.loads()
   @hull.step(@river, loads, @balance.bilge())
   @meeting.update(@hull, @river)
-  @balance.update(@hull, @river, loads)
+  @balance.update(@hull, @river, loads, @meeting.is_square() and @crew.is_bracing())
   @pin.update(@hull, @river)
 
   @crew.set_clock(end_ms)

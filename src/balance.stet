@@ -57,7 +57,7 @@ pub fn Balance.bilge(self) -> Bilge {
 }
 
 // Follows the hull through the tick that it has just had. A raft that flips stays upside down.
-pub fn Balance.update(edit self, hull: Hull, river: River, loads: [Load]) {
+pub fn Balance.update(edit self, hull: Hull, river: River, loads: [Load], is_braced: Bool) {
   if @is_flipped { return }
 
   var mass = hull.boat.mass + @water, leverage = @water * @bilge().across
@@ -67,7 +67,15 @@ pub fn Balance.update(edit self, hull: Hull, river: River, loads: [Load]) {
   }
 
   slope = wave_tilt(hull)
-  @roll_toward(slope + weight_tilt * leverage / mass + current_tilt(hull, river, @tilt - slope))
+  resting_tilt = slope + weight_tilt * leverage / mass + current_tilt(hull, river, @tilt - slope)
+  @roll_toward(resting_tilt)
+
+  // A braced crew holds the raft on the brink, unless it would go over without the wave's slope.
+  if is_braced and @tilt.abs() > flip_tilt and (resting_tilt - slope).abs() <= flip_tilt {
+    @tilt = flip_tilt.copysign(@tilt)
+    @tilt_rate = 0.0
+  }
+
   @ship_water(hull, river, mass, @tilt - slope)
   if @tilt.abs() > flip_tilt {
     self = Balance { tilt: pi.copysign(@tilt), is_flipped: true }

@@ -156,6 +156,13 @@ pub fn Crew.ride(edit self, hull: Hull, balance: Balance, is_square: Bool) {
   }
 }
 
+// Whether the crew can hold the raft against a wave. It takes everyone aboard, so that nobody is
+// saved by a call that only the others are acting on.
+pub fn Crew.is_bracing(self) -> Bool {
+  @paddlers.any(paddler => paddler.is_bracing())
+    and @paddlers.all(paddler => paddler.is_bracing() or paddler.state is :swimming(_))
+}
+
 // Has those who are acting on `pull_in` haul on the swimmers in their reach, for one tick.
 pub fn Crew.rescue(edit self, hull: Hull) {
   helpers = @helpers(hull)

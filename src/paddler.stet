@@ -90,6 +90,11 @@ pub fn Paddler.ride(edit self, hull: Hull, balance: Balance, is_square: Bool) ->
   false
 }
 
+// Whether they're in their seat, and acting on a call that braces them against a wave.
+pub fn Paddler.is_bracing(self) -> Bool {
+  @state is :seated(sitter) and sitter.command() is :forward | :get_down
+}
+
 // Whether they're in their seat and reaching for swimmers.
 pub fn Paddler.is_helping(self) -> Bool {
   @state is :seated(sitter) and sitter.command() == :pull_in

@@ -80,10 +80,25 @@ test "a raft that's paddled square into a wave and stalls there keeps its crew" 
   expect fallen(run_to(start(wave_river(1.0, 1.0), degrees, :forward, pair))) == []
 }
 
-// A lone paddler goes in circles, and this one comes around to meet the wave 2 degrees off square.
+// A lone paddler goes in circles. This one comes around to meet the wave 2 degrees off square, at
+// about 26,700 ms.
+fn circling_alone(height: F64) -> Run {
+  start(wave_river(1.3, height), 30.0, :forward, [paddler(2, :left, 75.0, 100.0)])
+}
+
 test "a raft that's paddled square into a wave and stalls there doesn't flip" {
-  run = run_to(start(wave_river(1.3, 1.0), 30.0, :forward, [paddler(2, :left, 75.0, 100.0)]))
+  run = run_to(circling_alone(1.0))
   expect not run.condition().is_flipped and fallen(run) == []
+}
+
+test "it does flip if its crew stops paddling" {
+  var run = run_to(circling_alone(1.0), 29_000)
+  _ = run.call(:stop)
+  expect run_to(run).condition().is_flipped
+}
+
+test "a big enough wave overpowers a braced crew" {
+  expect run_to(start(wave_river(4.0, 5.0, reach: 5.0), 15.0, :get_down)).condition().is_flipped
 }
 
 test "paddling doesn't help someone who missed the call, or whose delay hasn't passed" {
