@@ -88,7 +88,7 @@ fn Run.step(edit self, end_ms: Size) {
   loads = @crew.loads()
   @hull.step(@river, loads, @balance.bilge())
   @meeting.update(@hull, @river)
-  @balance.update(@hull, @river, loads, @meeting.is_square() and @crew.is_bracing())
+  @balance.update(@hull, @river, loads, @meeting.brace > 0.0 and @crew.is_bracing())
   @pin.update(@hull, @river)
 
   @crew.set_clock(end_ms)
@@ -97,7 +97,7 @@ fn Run.step(edit self, end_ms: Size) {
   }
 
   for incident in incidents_between(before, @condition()) { @crew.note(incident) }
-  @crew.ride(@hull, @balance, @meeting.is_square())
+  @crew.ride(@hull, @balance, @meeting.brace)
   @crew.rescue(@hull)
   @crew.respond()
 }

@@ -5,6 +5,7 @@ import random
 import ./balance { Balance }
 import ./boat { Boat }
 import ./hull { Hull, Load }
+import ./meeting { Brace }
 import ./paddler { Paddler }
 import ./person { Person }
 import ./plane { Vec }
@@ -148,9 +149,9 @@ pub fn Crew.move(edit self, river: River, hull: Hull) {
 }
 
 // Throws out those who can't hold on through the tick that the hull has just had.
-pub fn Crew.ride(edit self, hull: Hull, balance: Balance, is_square: Bool) {
+pub fn Crew.ride(edit self, hull: Hull, balance: Balance, brace: Brace) {
   for index, edit paddler in @paddlers {
-    if paddler.ride(hull, balance, is_square) {
+    if paddler.ride(hull, balance, brace) {
       @timeline.push(Event { at_ms: @now_ms, what: :overboard(index) })
     }
   }

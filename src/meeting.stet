@@ -9,26 +9,34 @@ const square_degrees = 30.0
 // Bodies are still catching up when the stern leaves a wave, so a brace outlasts it by this long.
 const settle_ms = 500
 
-// `wave` is a position in the river's list.
-pub type Meeting { wave: Size? = none, square_left_ms: Size = 0 }
+// A brace is against the wave, so it's worth less in one that's lower than this. Otherwise a ripple
+// would see a crew through any eddy line that lay in it.
+const full_brace_height = 1.0
+
+// The share of a full brace that's to be had.
+pub type Brace = F64 where 0.0 <= it <= 1.0
+
+// `wave` is the position in the river's list of the one that the raft is on, and `clear_ms` is how
+// long it has been on none.
+pub type Meeting { pub readonly brace: Brace = 0.0, wave: Size? = none, clear_ms: Size = 0 }
 
 pub fn Meeting.new() -> Meeting { Meeting {} }
 
-pub fn Meeting.is_square(self) -> Bool { @square_left_ms > 0 }
-
-// Looks at the hull after a tick. Each wave is judged once, as the raft comes onto it, so it stays
-// square if the wave then swings it around. Touching a rock ends that.
+// Looks at the hull after a tick. Each wave is judged once, as the raft comes onto it, so the brace
+// lasts if the wave then swings it around. Touching a rock ends it.
 pub fn Meeting.update(edit self, hull: Hull, river: River) {
   wave = wave_under(hull, river)
-  if not hull.rocks_touched.is_empty() {
-    @square_left_ms = 0
-  } else if wave is none {
-    @square_left_ms = max(@square_left_ms - tick_ms, 0)
-  } else if wave is some(index) and wave != @wave {
-    @square_left_ms = if is_square_to(hull.frame, river.waves[index]) { settle_ms } else { 0 }
+  if wave is some(index) and wave != @wave {
+    @brace = brace_against(river.waves[index], hull.frame)
   }
 
   @wave = wave
+  @clear_ms = if wave is none { @clear_ms + tick_ms } else { 0 }
+  if @clear_ms >= settle_ms or not hull.rocks_touched.is_empty() { @brace = 0.0 }
+}
+
+fn brace_against(wave: Wave, frame: Frame) -> Brace {
+  if is_square_to(frame, wave) { min(wave.height / full_brace_height, 1.0) } else { 0.0 }
 }
 
 // The wave that's lifting the raft most.

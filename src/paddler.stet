@@ -3,6 +3,7 @@ import vectors { Vec3 }
 
 import ./balance { Balance }
 import ./hull { Hull, Load }
+import ./meeting { Brace }
 import ./person { Person }
 import ./plane { Vec }
 import ./river { River }
@@ -69,13 +70,12 @@ pub fn Paddler.move(edit self, river: River, hull: Hull, helpers: [Vec]) {
   }
 }
 
-// Rides out one tick, and returns whether it threw them into the water. `is_square` says whether
-// the raft is in a wave that it met square.
-pub fn Paddler.ride(edit self, hull: Hull, balance: Balance, is_square: Bool) -> Bool {
+// Rides out one tick, and returns whether it threw them into the water.
+pub fn Paddler.ride(edit self, hull: Hull, balance: Balance, brace: Brace) -> Bool {
   if edit @state is :seated(sitter) {
     section = hull.section_at(@person.seat)
     seat_velocity = Vec3.of(section.velocity, section.climb)
-    is_holding = sitter.hold_on(seat_velocity, balance.tilt, @person.strength, is_square)
+    is_holding = sitter.hold_on(seat_velocity, balance.tilt, @person.strength, brace)
     if is_holding and not balance.is_flipped { return false }
 
     outward = hull.frame.forward.perpendicular() * @person.seat.side.across
@@ -91,9 +91,7 @@ pub fn Paddler.ride(edit self, hull: Hull, balance: Balance, is_square: Bool) ->
 }
 
 // Whether they're in their seat, and acting on a call that braces them against a wave.
-pub fn Paddler.is_bracing(self) -> Bool {
-  @state is :seated(sitter) and sitter.command() is :forward | :get_down
-}
+pub fn Paddler.is_bracing(self) -> Bool { @state is :seated(sitter) and sitter.is_bracing() }
 
 // Whether they're in their seat and reaching for swimmers.
 pub fn Paddler.is_helping(self) -> Bool {

@@ -3,6 +3,7 @@ import math { pi }
 import vectors { Vec3 }
 
 import ./boat { Side }
+import ./meeting { Brace }
 import ./tick { tick_ms, tick_seconds }
 import ./timeline { Call, Command }
 
@@ -56,16 +57,20 @@ fn weight_place(command: Command, side: Side) -> F64 {
   }
 }
 
-// The hardest lurch, in m/s, that someone of ordinary strength can sit through. In a wave that the
-// raft met square, they're braced by a planted blade, or by being down on the floor. That has to
-// cover README.md's limits, where the hardest that a search has found needs 6.5.
-table grip(command: Command, is_square: Bool) -> F64 {
-  :forward                  | true                               => 6.8
-  :get_down                 | true                               => 7.0
-  :forward or :back or :turn_left or :turn_right or :pull_in | _ => 2.4
-  :stop                     | _                                  => 2.6
-  :lean_left or :lean_right | _                                  => 4.0
-  :get_down                 | _                                  => 4.6
+// The hardest lurch, in m/s, that someone of ordinary strength can sit through.
+table grip(command: Command) -> F64 {
+  :forward or :back or :turn_left or :turn_right or :pull_in => 2.4
+  :stop                     => 2.6
+  :lean_left or :lean_right => 4.0
+  :get_down                 => 4.6
+}
+
+// What a full brace adds to that, by a planted blade or by being down on the floor. A paddler's
+// total has to cover README.md's limits, where the worst case that a search has found needs 6.5.
+table brace_grip(command: Command) -> F64 {
+  :forward  => 4.4
+  :get_down => 2.4
+  else      => 0.0
 }
 
 // Someone who hasn't responded to anything yet just sits.
@@ -105,16 +110,19 @@ pub fn Sitter.pull(self) -> F64 {
   F64(direction) * pi / 2.0 * (pi * F64(elapsed_ms) / F64(pull_ms)).sin()
 }
 
+// Whether they're acting on a call that braces them in a wave that the raft met square.
+pub fn Sitter.is_bracing(self) -> Bool { brace_grip(@command()) > 0.0 }
+
 // Follows their seat for one tick, and returns whether they're still in it.
 pub fn Sitter.hold_on(
   edit self,
   seat_velocity: Vec3<F64>,
   tilt: F64,
   strength: F64,
-  is_square: Bool,
+  brace: Brace,
 ) -> Bool {
   body_velocity = @body_velocity else seat_velocity
   @body_velocity = body_velocity.mix(seat_velocity, tick_seconds / body_lag)
   strain = (seat_velocity - body_velocity).length() + tilt_strain * tilt.abs()
-  strain <= grip(@command(), is_square) * (0.75 + strength / 400.0)
+  strain <= (grip(@command()) + brace * brace_grip(@command())) * (0.75 + strength / 400.0)
 }

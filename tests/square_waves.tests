@@ -6,7 +6,7 @@ import /src/boat { Seat, Side }
 import /src/person { Person }
 import /src/plane { Vec, vec }
 import /src/river { River, Wave }
-import /src/samples { draw, one_rock, paddle_raft, six_alike, steady }
+import /src/samples { draw, eddy_line, one_rock, paddle_raft, six_alike, steady }
 import /src/timeline { Command }
 
 // A steady river with a wave right across it at x = 40.
@@ -132,6 +132,20 @@ test "a ripple that's met square doesn't soften a rock that's in it or just behi
   plain = run_to(start(one_rock(3.5), 0.0, :forward), 5000)
   rippled = run_to(start(River { ..one_rock(3.5), waves: [ripple] }, 0.0, :forward), 5000)
   expect rippled.timeline(0) == plain.timeline(0)
+}
+
+test "a ripple that's met square doesn't see a crew through an eddy line" {
+  river = eddy_line(each(6.0, 8.0), -2.0)
+  ripple = Wave { start: vec(-500.0, 2.0), end: vec(500.0, 2.0), height: 0.001, reach: 6.0 }
+  launch = Launch { position: vec(0.0, -8.0), heading: 70.0.to_radians() }
+  outcomes = [river, River { ..river, waves: [ripple] }].map(water => {
+    var run = Run.new(water, paddle_raft, six_alike(), launch, 1)
+    _ = run.call(:forward)
+    run.advance_to(20_000)
+    (fallen(run), run.condition().is_flipped)
+  })
+
+  expect not outcomes[0].0.is_empty() and outcomes[1] == outcomes[0]
 }
 
 // The crew paddles until the wave is 3 m ahead of the bow, so they meet it at nearly full speed.
