@@ -21,7 +21,7 @@ None.
 - A stroke takes 1.1 s, and repeating a call doesn't hurry it.
 - Leaning moves a person's weight, even past the center line, but they keep their seat.
 - A lurch or a tilt throws out whoever can't hold on. Strength helps, leaning helps more, and getting down helps most. There's no luck in it.
-- A wave is met square if the raft comes onto it within 30 degrees of bow first, measured against its crest. Each wave is judged once, at that moment. It stays square, however the raft then swings, until half a second after the raft is off it.
+- A wave is met square if the raft comes onto it within 30 degrees of bow first, measured against its crest. It stays square, even if it swings the raft around or washes it back, until the raft's middle is a raft's length beyond its reach, or another wave lifts the raft more.
 - In a wave that was met square, anyone who's acting on `forward` or `get_down` is braced. The higher the wave, up to 1 m, the more that adds to their grip. Touching a rock ends the brace for that wave.
 - Going overboard makes a person forget every call. A swimmer drifts, goes around rocks, and swims at 0.5 m/s for the nearest helper, or else for the raft. They don't collide with it.
 - A swimmer who stays within 1.5 m of someone acting on `pull_in` for 3 s is back in their own seat, and sits there until they respond to a new call.

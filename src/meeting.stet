@@ -1,13 +1,9 @@
 // How the raft met the wave that it's on. A crew can only brace against one that it met square.
 import ./hull { Frame, Hull }
 import ./river { River, Wave }
-import ./tick { tick_ms }
 
 // How far from bow first a raft may be, in degrees, and still count as square.
 const square_degrees = 30.0
-
-// Bodies are still catching up when the stern leaves a wave, so a brace outlasts it by this long.
-const settle_ms = 500
 
 // A brace is against the wave, so it's worth less in one that's lower than this. Otherwise a ripple
 // would see a crew through any eddy line that lay in it.
@@ -16,23 +12,24 @@ const full_brace_height = 1.0
 // The share of a full brace that's to be had.
 pub type Brace = F64 where 0.0 <= it <= 1.0
 
-// `wave` is the position in the river's list of the one that the raft is on, and `clear_ms` is how
-// long it has been on none.
-pub type Meeting { pub readonly brace: Brace = 0.0, wave: Size? = none, clear_ms: Size = 0 }
+// `wave` is the position in the river's list of the last one that the raft came onto.
+pub type Meeting { pub readonly brace: Brace = 0.0, wave: Size? = none, is_on_wave: Bool = false }
 
 pub fn Meeting.new() -> Meeting { Meeting {} }
 
-// Looks at the hull after a tick. Each wave is judged once, as the raft comes onto it, so the brace
-// lasts if the wave then swings it around. Touching a rock ends it.
+// Looks at the hull after a tick. A wave is judged as the raft comes onto it, and the brace lasts
+// if it then swings the raft around or washes it back. Getting clear or touching a rock ends it.
 pub fn Meeting.update(edit self, hull: Hull, river: River) {
-  wave = wave_under(hull, river)
-  if wave is some(index) and wave != @wave {
+  under = wave_under(hull, river)
+  if under is some(index) and (under != @wave or (not @is_on_wave and @brace == 0.0)) {
     @brace = brace_against(river.waves[index], hull.frame)
+    @wave = under
   }
 
-  @wave = wave
-  @clear_ms = if wave is none { @clear_ms + tick_ms } else { 0 }
-  if @clear_ms >= settle_ms or not hull.rocks_touched.is_empty() { @brace = 0.0 }
+  @is_on_wave = under is not none
+  is_clear =
+    @wave is some(last) and river.waves[last].gap_to(hull.frame.position) > hull.boat.length
+  if is_clear or not hull.rocks_touched.is_empty() { @brace = 0.0 }
 }
 
 fn brace_against(wave: Wave, frame: Frame) -> Brace {

@@ -61,9 +61,15 @@ pub fn River.wave_at(self, point: Vec) -> Size? {
   if @waves[index].surface_at(point) is none { none } else { index }
 }
 
+// How far a point is beyond the wave's reach.
+pub fn Wave.gap_to(self, point: Vec) -> F64 { @from_crest(point).length() - @reach }
+
+fn Wave.from_crest(self, point: Vec) -> Vec {
+  point - @start.mix(@end, closest_fraction(@start, @end, point))
+}
+
 fn Wave.surface_at(self, point: Vec) -> Surface? {
-  crest = @start.mix(@end, closest_fraction(@start, @end, point))
-  offset = point - crest
+  offset = @from_crest(point)
   if offset.length_squared() >= @reach * @reach { return none }
 
   rise = 1.0 - offset.length_squared() / (@reach * @reach)

@@ -120,6 +120,16 @@ test "meeting one wave square doesn't help with the next, which is met at a slan
   expect not fallen(run).is_empty()
 }
 
+// The raft brushes the end of the wave, and then crosses an eddy line.
+test "a brace ends once the raft is clear of its wave" {
+  wave = Wave { start: vec(2.6, -12.0), end: vec(60.0, -12.0), height: 1.0, reach: 2.0 }
+  river = River { ..eddy_line(0.0, 9.0), waves: [wave] }
+  launch = Launch { position: vec(0.0, -30.0), heading: 90.0.to_radians() }
+  var run = Run.new(river, paddle_raft, six_alike(), launch, 1)
+  _ = run.call(:forward)
+  expect not fallen(run_to(run)).is_empty()
+}
+
 test "a crest that's a single point is met square by a raft that's going bow first" {
   center = vec(40.0, each(0.0, 1.0))
   mound = Wave { start: center, end: center, height: 1.0, reach: 2.0 }
@@ -233,4 +243,8 @@ test "within the limits, paddling square into a wave keeps everyone aboard" {
 
   // Enough of the rafts have to meet the wave square, and some have to come near to flipping.
   expect tilts.size >= 600 and tilts.count(tilt => tilt > 1.0) >= 3
+}
+
+test "a raft that's washed just off a wave, and comes back sideways, keeps its crew" {
+  expect expect_safe_passage(218370) is not none
 }
