@@ -62,6 +62,19 @@ spec fn is_earned(event: Event, timeline: [Event], paddlers: [Paddler]) -> Bool 
   }
 }
 
+// They're acting on "forward" or "get down", which they heard, and their own delay has passed.
+spec fn has_braced(paddler: Paddler, index: Int, timeline: [Event], now_ms: Int) -> Bool {
+  paddler.doing() is some(call)
+    and call.command is :forward | :get_down
+    and has_heard(timeline, index, call)
+    and now_ms >= call.at_ms + paddler.person.delay_ms
+}
+
+spec fn is_thrown(paddler: Paddler, hull: Hull, balance: Balance, brace: Brace) -> Bool {
+  var rider = paddler
+  rider.ride(hull, balance, brace)
+}
+
 pub fn Crew.new(people: [Person], boat: Boat, seed: u64) -> Crew fails SeatingError {
   claim succeeds == every i, person in people {
     0 <= person.seat.row < boat.rows and every j in 0..i { people[j].seat != person.seat }
@@ -150,7 +163,20 @@ pub fn Crew.move(edit self, river: River, hull: Hull) {
 
 // Throws out those who can't hold on through the tick that the hull has just had.
 pub fn Crew.ride(edit self, hull: Hull, balance: Balance, brace: Brace) {
+  // **A brace is earned.** It saves nobody who isn't acting on a call that braces them.
+  claim every index, before in old @paddlers {
+    if is_thrown(before, hull, balance, 0.0) and @paddlers[index].state is :seated(_) {
+      has_braced(before, index, @timeline, @now_ms)
+    }
+  }
+
   for index, edit paddler in @paddlers {
+    invariant @paddlers.size == old @paddlers.size and every done in 0..index {
+      if @paddlers[done].state is :seated(_) and not old @paddlers[done].is_bracing() {
+        not is_thrown(old @paddlers[done], hull, balance, 0.0)
+      }
+    }
+
     if paddler.ride(hull, balance, brace) {
       @timeline.push(Event { at_ms: @now_ms, what: :overboard(index) })
     }
@@ -160,6 +186,12 @@ pub fn Crew.ride(edit self, hull: Hull, balance: Balance, brace: Brace) {
 // Whether the crew can hold the raft against a wave. It takes everyone aboard, so that nobody is
 // saved by a call that only the others are acting on.
 pub fn Crew.is_bracing(self) -> Bool {
+  claim result
+    == ((any paddler in @paddlers { paddler.state is :seated(_) })
+      and every index, paddler in @paddlers {
+        if paddler.state is :seated(_) { has_braced(paddler, index, @timeline, @now_ms) }
+      })
+
   @paddlers.any(paddler => paddler.is_bracing())
     and @paddlers.all(paddler => paddler.is_bracing() or paddler.state is :swimming(_))
 }

@@ -73,6 +73,15 @@ table brace_grip(command: Command) -> F64 {
   else      => 0.0
 }
 
+// The hardest lurch that they can sit through with this much of a brace.
+fn braced_grip(command: Command, brace: Brace) -> F64 {
+  // **Getting down is surest.**
+  claim result <= grip(:get_down) + brace * brace_grip(:get_down)
+  claim command is :forward | :get_down or result == grip(command)
+
+  grip(command) + brace * brace_grip(command)
+}
+
 // Someone who hasn't responded to anything yet just sits.
 pub fn Sitter.command(self) -> Command { @doing?.command else :stop }
 
@@ -124,5 +133,5 @@ pub fn Sitter.hold_on(
   body_velocity = @body_velocity else seat_velocity
   @body_velocity = body_velocity.mix(seat_velocity, tick_seconds / body_lag)
   strain = (seat_velocity - body_velocity).length() + tilt_strain * tilt.abs()
-  strain <= (grip(@command()) + brace * brace_grip(@command())) * (0.75 + strength / 400.0)
+  strain <= braced_grip(@command(), brace) * (0.75 + strength / 400.0)
 }
