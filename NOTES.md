@@ -1,7 +1,7 @@
 # Notes
 
 ## Open questions
-None.
+- A lopsided crew can meet a wave square, get clear of it, and circle back into it sideways. I count that as a new meeting, which the rule on paddling square doesn't cover. Should it?
 
 ## Rules that must always hold
 1. A paddler acts only on a command that they heard, and only after their own delay.

@@ -57,14 +57,26 @@ The commands are `forward`, `back`, `turn_left`, `turn_right`, `stop`, `lean_lef
 
 A minute at 60 frames a second, on a river with 10,000 rocks and 500 waves, takes about half a second to work out.
 
+## Paddling through a wave
+When the usual raft, which is the one in the example, meets a single wave within 15 degrees of bow first, with its crew paddling forward, nobody goes overboard, so long as:
+
+- the current is at most 3.5 m/s;
+- the wave is at most 1 m high, and its reach is at least 2 m;
+- there are at most six paddlers, each with a strength from 70 to 150 N.
+
+These limits are inclusive. Beyond them a wave may throw people, and a big, fast one does, such as a wave of 2 m in a current of 5 m/s. Paddling is no protection in a wave that's met sideways, or against a rock. Getting down is still the surest way to stay aboard.
+
 ## What's proved
 - A paddler acts only on a call that the timeline shows they heard, and never before their own delay has passed. The timeline shows no response that breaks this either.
 - Each person is either in their own seat or in the water, and no two share a seat.
 - A swimmer hears no call, acts on none, and is left out of the weights and strokes that the hull is given. Someone who isn't acting on a call adds no thrust.
+- The extra grip in a wave goes only to someone who's acting on a `forward` or a `get_down` that they heard, after their own delay. A crew counts as braced against a flip only if that's true of everyone aboard. Judging whether the wave was met square, and holding the raft up, are only tested.
+- No command gives a better grip than `get_down`, in a wave or out of one.
 - Whenever the raft is reported as pinned, it's all but still, a tube is within 2 cm of that rock, and the current runs toward the rock at 0.5 m/s or more. Measuring that gap and that current is only tested, and so is that a raft which is held does get reported.
 
 ## What's only tested
 - All of the physics: drift, spin, bending, strokes, waves, tipping, swamping, falls and rescues. Its numbers are tuned to look right, and not measured.
+- The rule on paddling through a wave, on at least 600 random crews and waves inside its limits.
 - How often a paddler hears, and that one who heard responds within 10 ms of their delay.
 - That the raft never goes through a rock or comes apart, and that the frame rate doesn't change a run. These and the proved rules are tried on 300 random rivers, rafts and crews.
 - The C++ wrapper and the trainer, by test/hosts.sh.
