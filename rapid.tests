@@ -61,6 +61,22 @@ test "nothing moves until the crew's delay has passed" {
   expect after_call(:forward, 600).motion().velocity.x > 0.0
 }
 
+// Makes a call, and expects the run to look as it would without it until the 500 ms are up.
+fn Run.expect_no_head_start(self, command: Command) {
+  var called = copy self, uncalled = copy self
+  _ = called.call(command)
+  for ms in @now_ms()..@now_ms() + 500 by 10 {
+    called.advance_to(ms)
+    uncalled.advance_to(ms)
+    expect called.members() == uncalled.members() and called.sections() == uncalled.sections()
+    expect called.motion() == uncalled.motion()
+  }
+}
+
+test "a crew keeps to one call until their delay for the next has passed" {
+  after_call(each(Command.all), 700).expect_no_head_start(each(Command.all))
+}
+
 test "a crew paddles straight ahead or astern, at a walking pace" {
   for (command, direction) in [(Command.forward, 1.0), (Command.back, -1.0)] {
     motion = after_call(command, 20_000).motion()
@@ -355,4 +371,12 @@ test "a swimmer stays in the water unless someone has heard the call to pull the
   uncalled.advance_to(40_000)
   unheard.advance_to(40_000)
   expect uncalled.swimmer_count() == 1 and unheard.swimmer_count() == 1
+}
+
+test "nobody helps a swimmer, or stops helping, until their delay has passed" {
+  var run = after_losing_one()
+  run.expect_no_head_start(:pull_in)
+  _ = run.call(:pull_in)
+  run.advance_to(5500)
+  run.expect_no_head_start(:stop)
 }

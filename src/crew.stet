@@ -117,6 +117,7 @@ pub fn Crew.call(edit self, command: Command, noise: F64) -> Call {
         and answer.call == result
         and before.state is :seated(_)
         and @paddlers[index].waiting() == before.waiting() + [result]
+        and identical(@paddlers[index].unaware(), before.unaware())
       :missed(answer) =>
         answer.paddler == index and answer.call == result and identical(@paddlers[index], before)
       else => false
@@ -157,12 +158,20 @@ pub fn Crew.respond(edit self) {
 
 // Moves each paddler on by one tick, in their seat or in the water.
 pub fn Crew.move(edit self, river: River, hull: Hull) {
+  claim every index, before in old @paddlers {
+    identical(@paddlers[index], before.moved(river, hull, (old self).helpers(hull)))
+  }
+
   helpers = @helpers(hull)
   for edit paddler in @paddlers { paddler.move(river, hull, helpers) }
 }
 
 // Throws out those who can't hold on through the tick that the hull has just had.
 pub fn Crew.ride(edit self, hull: Hull, balance: Balance, brace: Brace) {
+  claim every index, before in old @paddlers {
+    identical(@paddlers[index], before.ridden(hull, balance, brace))
+  }
+
   // **A brace is earned.** It saves nobody who isn't acting on a call that braces them.
   claim every index, before in old @paddlers {
     if is_thrown(before, hull, balance, 0.0) and @paddlers[index].state is :seated(_) {
@@ -208,6 +217,13 @@ pub fn Crew.rescue(edit self, hull: Hull) {
 
 // Where the people who are reaching for swimmers are.
 fn Crew.helpers(self, hull: Hull) -> List<Vec> {
+  claim result.size == @paddlers.count(paddler => paddler.is_helping())
+  claim every helper in result {
+    any paddler in @paddlers {
+      paddler.is_helping() and identical(helper, paddler.position(hull))
+    }
+  }
+
   @paddlers.filter_map(paddler => if paddler.is_helping() { paddler.position(hull) } else { none })
 }
 
@@ -223,6 +239,7 @@ pub fn Crew.loads(self) -> List<Load> {
   }
 
   claim result.size == @paddlers.count(paddler => paddler.state is :seated(_))
+  claim identical(result, @paddlers.filter_map(paddler => paddler.load()))
 
   @paddlers.filter_map(paddler => paddler.load())
 }

@@ -95,6 +95,8 @@ pub fn Paddler.is_bracing(self) -> Bool { @state is :seated(sitter) and sitter.i
 
 // Whether they're in their seat and reaching for swimmers.
 pub fn Paddler.is_helping(self) -> Bool {
+  claim result == (@doing() is some(call) and call.command is :pull_in)
+
   @state is :seated(sitter) and sitter.command() == :pull_in
 }
 
@@ -117,4 +119,49 @@ pub fn Paddler.load(self) -> Load? {
   :seated(sitter) = @state else return none
   thrust = @person.strength * sitter.pull()
   Load { seat: @person.seat, mass: @person.mass, across: sitter.across, thrust }
+}
+
+// The same paddler, without the calls that are waiting for their delay.
+pub spec fn Paddler.unaware(self) -> Paddler {
+  :seated(sitter) = @state else return self
+  Paddler { ..self, state: :seated(Sitter { ..sitter, waiting: [] }) }
+}
+
+// This and `ridden` are for claims, which can't make a call that edits.
+pub fn Paddler.moved(self, river: River, hull: Hull, helpers: [Vec]) -> Paddler {
+  var paddler = self
+  paddler.move(river, hull, helpers)
+  paddler
+}
+
+pub fn Paddler.ridden(self, hull: Hull, balance: Balance, brace: Brace) -> Paddler {
+  var paddler = self
+  _ = paddler.ride(hull, balance, brace)
+  paddler
+}
+
+// **No head start.** A call that's waiting changes nothing about a paddler's weight, strokes, help
+// or grip.
+pub proof fn waiting_calls_do_nothing(
+  paddler: Paddler,
+  river: River,
+  hull: Hull,
+  helpers: [Vec],
+  balance: Balance,
+  brace: Brace,
+) {
+  spec unaware = paddler.unaware()
+  claim identical(paddler.load(), unaware.load())
+  claim paddler.is_helping() == unaware.is_helping()
+  claim if paddler.position(hull) returns a and unaware.position(hull) returns b { identical(a, b) }
+
+  claim if paddler.moved(river, hull, helpers) returns a
+      and unaware.moved(river, hull, helpers) returns b {
+    identical(a.unaware(), b)
+  }
+
+  claim if paddler.ridden(hull, balance, brace) returns a
+      and unaware.ridden(hull, balance, brace) returns b {
+    identical(a.unaware(), b)
+  }
 }

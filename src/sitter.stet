@@ -28,7 +28,7 @@ pub data Sitter {
   across: F64,
   waiting: List<Call> = [],
   doing: Call? = none,
-  stroke_left_ms: Int = 0,
+  stroke_left_ms: Size = 0,
   body_velocity: Vec3<F64>? = none,
 }
 
@@ -88,7 +88,8 @@ pub fn Sitter.command(self) -> Command { @doing?.command else :stop }
 // Takes up the oldest waiting call, if it was made at least `delay_ms` ago.
 pub fn Sitter.respond(edit self, now_ms: Size, delay_ms: Int) -> Call? {
   claim match result {
-    some(call) => old @waiting == [call] + @waiting and @doing == call
+    some(call) => old @waiting == [call] + @waiting
+      and identical(self, Sitter { ..old self, waiting: @waiting, doing: call })
     none => identical(self, old self)
   }
 
