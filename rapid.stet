@@ -3,7 +3,7 @@
 import ./src/balance { Balance }
 import ./src/boat { Boat, Seat }
 import ./src/crew { Crew, SeatingError, has_heard }
-import ./src/hull { Hull }
+import ./src/hull { Hull, Load }
 import ./src/meeting { Meeting }
 import ./src/person { Person }
 import ./src/pin { Pin, holds_against }
@@ -82,6 +82,27 @@ export fn Run.advance_to(edit self, time_ms: Int) fails ClockError {
 // Works out the tick that ends at `end_ms`. The crew responds last, so that no part of the tick is
 // moved by a call whose delay only ran out at its end.
 fn Run.step(edit self, end_ms: Size) {
+  // The raft feels just the weights and strokes of the crew as it was when the tick began.
+  claim before Crew.move(crew, _, _) { identical(crew, old @crew) }
+  claim before Crew.loads(crew) {
+    any Crew.move(moved, _, _) returned _ { identical(crew, moved) }
+  }
+
+  claim before Hull.step(_, _, given, _) { is_crews_load(given) }
+  claim before Balance.update(_, _, _, given, _) { is_crews_load(given) }
+
+  // **Holding the raft up is earned.** It takes a wave that was met square, and everyone aboard.
+  claim before Balance.update(_, _, _, _, is_braced) {
+    any Meeting.update(meeting, _, _) returned _ {
+      is_braced == (meeting.brace > 0.0 and (old @crew).is_bracing())
+    }
+  }
+
+  // Nobody is given more of a brace than this tick's meeting with the wave allows, or less.
+  claim before Crew.ride(_, _, _, brace) {
+    any Meeting.update(meeting, _, _) returned _ { brace == meeting.brace }
+  }
+
   before = @condition()
   rocks_touched = @hull.rocks_touched
   @crew.move(@river, @hull)
@@ -100,6 +121,10 @@ fn Run.step(edit self, end_ms: Size) {
   @crew.ride(@hull, @balance, @meeting.brace)
   @crew.rescue(@hull)
   @crew.respond()
+}
+
+spec fn is_crews_load(given: [Load]) -> Bool {
+  last Crew.loads returned loads and identical(given, loads)
 }
 
 fn incidents_between(before: Condition, after: Condition) -> List<Incident> {

@@ -58,6 +58,15 @@ pub fn Balance.bilge(self) -> Bilge {
 
 // Follows the hull through the tick that it has just had. A raft that flips stays upside down.
 pub fn Balance.update(edit self, hull: Hull, river: River, loads: [Load], is_braced: Bool) {
+  claim if old @is_flipped { identical(self, old self) }
+  claim if @tilt.abs() > pi / 3.0 { @is_flipped }
+  claim if @is_flipped and not old @is_flipped { @water == 0.0 and not @is_swamped }
+
+  // Unless the crew is braced, nothing stops the raft from rolling as far as the water takes it.
+  claim if not is_braced and not @is_flipped {
+    any Balance.roll_toward(rolled, _) returned _ { identical(@tilt, rolled.tilt) }
+  }
+
   if @is_flipped { return }
 
   var mass = hull.boat.mass + @water, leverage = @water * @bilge().across

@@ -160,7 +160,11 @@ pub fn Crew.respond(edit self) {
 pub fn Crew.move(edit self, river: River, hull: Hull) {
   claim every index, before in old @paddlers {
     identical(@paddlers[index], before.moved(river, hull, (old self).helpers(hull)))
+      and @paddlers[index].doing() == before.doing()
+      and (@paddlers[index].state is :seated(_)) == (before.state is :seated(_))
   }
+
+  claim @is_bracing() == (old self).is_bracing()
 
   helpers = @helpers(hull)
   for edit paddler in @paddlers { paddler.move(river, hull, helpers) }

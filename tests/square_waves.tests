@@ -97,6 +97,26 @@ test "it does flip if its crew stops paddling" {
   expect run_to(run).condition().is_flipped
 }
 
+// The wave stalls the raft and swings it sideways. They're strong enough that only a flip throws
+// them.
+fn stalled_with(one: Person) -> Run {
+  var people = six_alike().map(person => Person { ..person, strength: 500.0 })
+  people[2] = Person { ..one, strength: 500.0 }
+  run_to(start(wave_river(2.0, 1.5, reach: 3.0), 15.0, :get_down, people))
+}
+
+test "it takes everyone aboard to hold a raft up" {
+  ready = six_alike()[2]
+  expect fallen(stalled_with(ready)) == []
+
+  unready = each(Person { ..ready, attention: 0.0 }, Person { ..ready, delay_ms: 60_000 })
+  expect stalled_with(unready).condition().is_flipped
+}
+
+test "a crew can't hold up a raft that met the wave sideways" {
+  expect run_to(start(wave_river(3.0, 1.5), 90.0, :get_down)).condition().is_flipped
+}
+
 test "a big enough wave overpowers a braced crew" {
   expect run_to(start(wave_river(4.0, 5.0, reach: 5.0), 15.0, :get_down)).condition().is_flipped
 }
