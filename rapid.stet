@@ -98,6 +98,9 @@ fn Run.step(edit self, end_ms: Size) {
     }
   }
 
+  // A pin is judged on every tick, by where the hull ends up.
+  claim any Pin.update(pin, hull, _) returned _ { identical(pin, @pin) and identical(hull, @hull) }
+
   // Nobody is given more of a brace than this tick's meeting with the wave allows, or less.
   claim before Crew.ride(_, _, _, brace) {
     any Meeting.update(meeting, _, _) returned _ { brace == meeting.brace }
@@ -128,6 +131,10 @@ spec fn is_crews_load(given: [Load]) -> Bool {
 }
 
 fn incidents_between(before: Condition, after: Condition) -> List<Incident> {
+  claim every incident in result {
+    if incident is :pinned(rock) { after.pinned_on == rock }
+  }
+
   var incidents = List<Incident>()
   if after.pinned_on != before.pinned_on {
     incidents.push(if after.pinned_on is some(rock) { :pinned(rock) } else { :freed })
@@ -161,6 +168,7 @@ export fn Run.motion(self) -> Motion {
 
 export fn Run.condition(self) -> Condition {
   claim if result.pinned_on is some(rock) { holds_against(@hull, @river, rock) }
+  claim result.pinned_on == @pin.rock
 
   Condition {
     pinned_on: @pin.rock,

@@ -15,12 +15,20 @@ const pin_after_ms = 1000
 
 // `rock` is the rock that the raft is pinned on, and `held_ms` is how long it has been held.
 pub type Pin { pub readonly rock: Size? = none, held_ms: Size = 0 }
+  // It's pinned once it has been held for a second.
+  claim @held_ms <= 1000 and (@rock is not none) == (@held_ms == 1000)
 
 pub fn Pin.new() -> Pin { Pin {} }
 
 // Looks at the hull after a tick. A pin takes time to set in, and ends as soon as the hold does.
 pub fn Pin.update(edit self, hull: Hull, river: River) {
   claim if @rock is some(rock) { holds_against(hull, river, rock) }
+
+  // Each tick of a hold counts toward that second, and any break starts it again.
+  spec keeps_rock = old @rock is some(rock) and holds_against(hull, river, rock)
+  spec is_on_any = any rock in hull.rocks_in_reach(river) { holds_against(hull, river, rock) }
+  claim @held_ms == if keeps_rock or is_on_any { min(old @held_ms + 10, 1000) } else { 0 }
+  claim if keeps_rock { @rock == old @rock }
 
   // Between two rocks, the pin stays with the one that it began on.
   if @rock is some(rock) and is_held(hull, river, river.rocks[rock]) { return }
@@ -31,10 +39,12 @@ pub fn Pin.update(edit self, hull: Hull, river: River) {
 }
 
 // Rule 4 in its own numbers: a tube is within 2 cm of the rock, the current runs from that tube
-// toward the rock at half a meter a second or more, and the raft is all but still.
+// toward the rock at half a meter a second or more, and the raft is neither moving nor turning to
+// speak of.
 pub spec fn holds_against(hull: Hull, river: River, rock: Int) -> Bool {
   0 <= rock < river.rocks.size
     and hull.frame.velocity.length() <= 0.3
+    and hull.frame.spin.abs() <= 0.3
     and any tube in hull.approaches(river.rocks[rock]) {
       tube.gap <= 0.02 and hull.mean_current(river).dot(tube.toward) >= 0.5
     }

@@ -120,7 +120,7 @@ fn expect_sound_hull(run: Run, river: River, at_launch: [Vec]) {
 
 fn expect_true_pin(run: Run, river: River) {
   rock = river.rocks[run.condition().pinned_on else return]
-  expect run.motion().velocity.length() <= 0.3
+  expect run.motion().velocity.length() <= 0.3 and run.motion().spin.abs() <= 0.3
 
   var current = vec(0.0, 0.0)
   for section in run.sections() { current += river.current_at(section.position) }
@@ -169,6 +169,28 @@ fn expect_true_story(run: Run, index: Size, person: Person) {
   expect waiting.all(call => run.now_ms() < call.at_ms + person.delay_ms + 10)
 }
 
+// Replays the raft's incidents, which have to add up to the condition that it's in.
+fn expect_true_incidents(run: Run) {
+  var pinned_on: Size? = none, is_swamped = false, is_flipped = false
+  for event in run.timeline(0) {
+    :raft(incident) = event.what else continue
+    before = (pinned_on, is_swamped, is_flipped)
+    match incident {
+      :hit_rock(_) => continue
+      :pinned(rock) => pinned_on = rock
+      :freed => pinned_on = none
+      :swamped => is_swamped = true
+      :drained => is_swamped = false
+      :flipped => (is_swamped, is_flipped) = (false, true)
+    }
+
+    expect (pinned_on, is_swamped, is_flipped) != before
+  }
+
+  now = run.condition()
+  expect (pinned_on, is_swamped, is_flipped) == (now.pinned_on, now.is_swamped, now.is_flipped)
+}
+
 // Returns the run's timeline.
 fn run_rough_water(seed: u64) -> List<Event> {
   var rng = random.new(seed)
@@ -199,6 +221,7 @@ fn run_rough_water(seed: u64) -> List<Event> {
   }
 
   for index, person in people { expect_true_story(run, index, person) }
+  expect_true_incidents(run)
   replay.advance_to(run.now_ms())
   expect replay.motion() == run.motion() and replay.timeline(0) == run.timeline(0)
   run.timeline(0)
