@@ -2,6 +2,7 @@
 
 ## Open questions
 - A lopsided crew can meet a wave square, get clear of it, and circle back into it sideways. I count that as a new meeting, which the rule on paddling square doesn't cover. Should it?
+- A raft can touch a rock in a wave, wash off that wave, and paddle square into it again. I count that as a new meeting too, so the crew is braced again. Should the rock end the brace for good?
 
 ## Rules that must always hold
 1. A paddler acts only on a command that they heard, and only after their own delay.
@@ -22,7 +23,7 @@
 - Leaning moves a person's weight, even past the center line, but they keep their seat.
 - A lurch or a tilt throws out whoever can't hold on. Strength helps, leaning helps more, and getting down helps most. There's no luck in it.
 - A wave is met square if the raft comes onto it within 30 degrees of bow first, measured against its crest. It stays square, even if it swings the raft around or washes it back, until the raft's middle is a raft's length beyond its reach, or another wave lifts the raft more.
-- In a wave that was met square, anyone who's acting on `forward` or `get_down` is braced. The higher the wave, up to 1 m, the more that adds to their grip. Touching a rock ends the brace for that wave.
+- In a wave that was met square, anyone who's acting on `forward` or `get_down` is braced. The higher the wave, up to 1 m, the more that adds to their grip. Touching a rock ends the brace for that wave. A raft that has no brace is judged again if it comes right off the wave and back onto it.
 - Going overboard makes a person forget every call. A swimmer drifts, goes around rocks, and swims at 0.5 m/s for the nearest helper, or else for the raft. They don't collide with it.
 - A swimmer who stays within 1.5 m of someone acting on `pull_in` for 3 s is back in their own seat, and sits there until they respond to a new call.
 - The guide is only a voice, with no weight or paddle, and can still call after a flip. To give them a body, add them to the crew.

@@ -20,6 +20,21 @@ pub fn Meeting.new() -> Meeting { Meeting {} }
 // Looks at the hull after a tick. A wave is judged as the raft comes onto it, and the brace lasts
 // if it then swings the raft around or washes it back. Getting clear or touching a rock ends it.
 pub fn Meeting.update(edit self, hull: Hull, river: River) {
+  // There's no brace against a rock, or a raft's length beyond the wave.
+  claim if not hull.rocks_touched.is_empty() { @brace == 0.0 }
+  claim if @wave is some(last)
+      and river.waves[last].gap_to(hull.frame.position) > hull.boat.length {
+    @brace == 0.0
+  }
+
+  // A brace only begins as the raft comes square onto a wave.
+  claim @brace == 0.0
+    or (@brace == old @brace and @wave == old @wave)
+    or (@wave is some(met)
+      and (@wave != old @wave or not old @is_on_wave)
+      and is_square_to(hull.frame, river.waves[met])
+      and @brace == brace_against(river.waves[met], hull.frame))
+
   under = wave_under(hull, river)
   if under is some(index) and (under != @wave or (not @is_on_wave and @brace == 0.0)) {
     @brace = brace_against(river.waves[index], hull.frame)
