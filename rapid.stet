@@ -151,6 +151,13 @@ fn incidents_between(before: Condition, after: Condition) -> List<Incident> {
 
 // Shouts a command at the time that the run's clock shows, so advance the run first.
 export fn Run.call(edit self, command: Command) -> Call {
+  claim result.command == command and result.at_ms == @now_ms()
+
+  // The guide has to shout over the river where the raft is.
+  claim before Crew.call(_, _, noise) {
+    identical(noise, (old @river).noise_at(old @hull.frame.position))
+  }
+
   @crew.call(command, @river.noise_at(@hull.frame.position))
 }
 

@@ -125,6 +125,58 @@ test "the crew shifts when it's told to lean, paddle or get down" {
   expect after_call(:lean_right, 2000).members().all(member => member.position.y < -0.1)
 }
 
+// Makes a thousand calls at once, and lists whether one person heard each.
+fn Run.hearing(edit self, who: Int, command: Command = :stop) -> List<Bool> {
+  seen = @timeline(0).size
+  for _ in 0..1000 { _ = @call(command) }
+  @timeline(seen).filter_map(event => match event.what {
+    :heard(answer) | :missed(answer) if answer.paddler == who => some(event.what is :heard(_))
+    else => none
+  })
+}
+
+fn distracted(row: Int) -> Person { Person { ..person(row, :left), attention: 0.5 } }
+
+fn heard_at(river: River, x: F64) -> Int {
+  var run = start(river, Launch { position: vec(x, 0.0), heading: 0.0 }, [distracted(1)])
+  run.hearing(0).count(has_heard => has_heard)
+}
+
+// A current of 5 m/s, or a wave of 0.5 m, squares the chance of hearing.
+test "fast water and waves make a paddler miss calls" {
+  expect 450 < heard_at(steady(0.0), 15.0) < 550
+  expect 210 < heard_at(steady(5.0), 15.0) < 290
+  expect 210 < heard_at(one_wave(0.0, 0.5), 15.0) < 290
+  expect 95 < heard_at(one_wave(5.0, 0.5), 15.0) < 155
+  expect heard_at(one_wave(0.0, 0.5), 0.0) == heard_at(steady(0.0), 0.0)
+}
+
+test "the seed and a call's number fix a paddler's luck" {
+  var first = start(steady(1.0), people: [distracted(1)])
+  var later = copy first
+  var reseeded = Run.new(steady(1.0), paddle_raft, [distracted(1)], bow_first, 2)
+  later.advance_to(3000)
+
+  luck = first.hearing(0)
+  expect later.hearing(0, :forward) == luck and reseeded.hearing(0) != luck
+}
+
+test "one person's fall doesn't change what another hears" {
+  luck = [20.0, 300.0].map(strength => {
+    people: List<Person> = [
+      Person { ..distracted(1), strength },
+      Person { ..distracted(2), strength: 300.0 },
+    ]
+
+    var run = start(one_wave(5.0, 0.7), people: people)
+    run.advance_to(6000)
+    expect run.members().map(member => member.seat is none) == [strength == 20.0, false]
+    run.hearing(1)
+  })
+
+  expect luck[0] == luck[1]
+}
+
 test "a trainer can skip the events that it has seen" {
   run = after_call(:forward, 1000)
   expect run.timeline(0).size == 13
