@@ -211,6 +211,16 @@ pub fn Crew.is_bracing(self) -> Bool {
 
 // Has those who are acting on `pull_in` haul on the swimmers in their reach, for one tick.
 pub fn Crew.rescue(edit self, hull: Hull) {
+  // A swimmer gets back in just when the helpers have had them in reach for long enough.
+  claim every index, before in old @paddlers {
+    if before.state is :seated(_) {
+      identical(@paddlers[index], before)
+    } else {
+      (@paddlers[index].state is :seated(_))
+        == (before.held_ms_after((old self).helpers(hull)) >= 3000)
+    }
+  }
+
   helpers = @helpers(hull)
   for index, edit paddler in @paddlers {
     if paddler.haul(helpers) {

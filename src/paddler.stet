@@ -72,6 +72,9 @@ pub fn Paddler.move(edit self, river: River, hull: Hull, helpers: [Vec]) {
 
 // Rides out one tick, and returns whether it threw them into the water.
 pub fn Paddler.ride(edit self, hull: Hull, balance: Balance, brace: Brace) -> Bool {
+  claim result == (old @state is :seated(_) and @state is :swimming(_))
+  claim if result { @state is :swimming(swimmer) and swimmer.hauled_ms == 0 }
+
   if edit @state is :seated(sitter) {
     section = hull.section_at(@person.seat)
     seat_velocity = Vec3.of(section.velocity, section.climb)
@@ -102,6 +105,19 @@ pub fn Paddler.is_helping(self) -> Bool {
 
 // Gives a swimmer one tick of help, and returns whether that got them back into their own seat.
 pub fn Paddler.haul(edit self, helpers: [Vec]) -> Bool {
+  // It takes 3 s within 1.5 m of a helper, and any break starts that again.
+  spec held_ms = (old self).held_ms_after(helpers)
+  claim result == (held_ms >= 3000)
+  claim if @state is :swimming(swimmer) { swimmer.hauled_ms == held_ms and not result }
+
+  // They come back with nothing in mind.
+  claim if result { @doing() is none and @waiting().is_empty() }
+  claim if old @state is :seated(_) {
+    identical(self, old self)
+  } else {
+    result == (@state is :seated(_))
+  }
+
   if edit @state is :swimming(swimmer) {
     is_in_reach = helpers.any(helper => (helper - swimmer.position).length() <= helper_reach)
     swimmer.hauled_ms = if is_in_reach { swimmer.hauled_ms + tick_ms } else { 0 }
@@ -112,6 +128,13 @@ pub fn Paddler.haul(edit self, helpers: [Vec]) -> Bool {
   }
 
   false
+}
+
+// How long a swimmer will have been in a helper's reach, without a break, after one more tick.
+pub spec fn Paddler.held_ms_after(self, helpers: [Vec]) -> Int {
+  :swimming(swimmer) = @state else return 0
+  is_in_reach = any helper in helpers { (helper - swimmer.position).length() <= 1.5 }
+  if is_in_reach { swimmer.hauled_ms + 10 } else { 0 }
 }
 
 // What they do to the raft, which is nothing if they're in the water.
