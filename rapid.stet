@@ -54,10 +54,18 @@ pub type Run {
 }
   // **Pinned only while held.**
   claim if @pin.rock is some(rock) { holds_against(@hull, @river, rock) }
+  // Nobody sits in a raft that has flipped, or is pulled back into it.
+  claim every pub method {
+    if (old self).is_empty_if_flipped() { @is_empty_if_flipped() }
+  }
+
+spec fn Run.is_empty_if_flipped(self) -> Bool { not @balance.is_flipped or @crew.is_all_swimming() }
 
 // The `seed` decides who misses which call, so use the same one to try a run again.
 export fn Run.new(river: River, boat: Boat, people: [Person], launch: Launch, seed: u64) -> Run
     fails SetupError {
+  claim if succeeds { not result.balance.is_flipped }
+
   crew = Crew.new(people, boat, seed) catch error { fail SetupError.seating(error) }
   hull = Hull.new(boat, river, launch.position, launch.heading)
   if river.rocks.find_where(rock => hull.overlaps(rock)) is some(rock) { fail :on_rock(rock) }
@@ -82,6 +90,8 @@ export fn Run.advance_to(edit self, time_ms: Int) fails ClockError {
 // Works out the tick that ends at `end_ms`. The crew responds last, so that no part of the tick is
 // moved by a call whose delay only ran out at its end.
 fn Run.step(edit self, end_ms: Size) {
+  claim @is_empty_if_flipped()
+
   // The raft feels just the weights and strokes of the crew as it was when the tick began.
   claim before Crew.move(crew, _, _) { identical(crew, old @crew) }
   claim before Crew.loads(crew) {
@@ -196,6 +206,13 @@ export fn Run.members(self) -> List<Member> {
   claim result.size == @crew.paddlers.size
   claim every i, a in result {
     every j, b in result { i == j or a.seat is none or a.seat != b.seat }
+  }
+
+  claim every index, paddler in @crew.paddlers {
+    match result[index].seat {
+      some(seat) => paddler.state is :seated(_) and seat == paddler.person.seat
+      none => paddler.state is :swimming(_)
+    }
   }
 
   claim every index, member in result {

@@ -45,6 +45,10 @@ pub type Crew {
         and (before.state is :seated(_) or @paddlers[index].strokes == before.strokes)
     }
   }
+  // With everyone in the water, there's nobody to pull them in.
+  claim every method {
+    if (old self).is_all_swimming() { @is_all_swimming() }
+  }
 
 pub spec fn has_heard(timeline: [Event], paddler: Int, call: Call) -> Bool {
   any event in timeline {
@@ -73,6 +77,10 @@ spec fn has_braced(paddler: Paddler, index: Int, timeline: [Event], now_ms: Int)
 spec fn is_thrown(paddler: Paddler, hull: Hull, balance: Balance, brace: Brace) -> Bool {
   var rider = paddler
   rider.ride(hull, balance, brace)
+}
+
+pub spec fn Crew.is_all_swimming(self) -> Bool {
+  every paddler in @paddlers { paddler.state is :swimming(_) }
 }
 
 pub fn Crew.new(people: [Person], boat: Boat, seed: u64) -> Crew fails SeatingError {
@@ -175,6 +183,8 @@ pub fn Crew.ride(edit self, hull: Hull, balance: Balance, brace: Brace) {
   claim every index, before in old @paddlers {
     identical(@paddlers[index], before.ridden(hull, balance, brace))
   }
+
+  claim if balance.is_flipped { @is_all_swimming() }
 
   // **A brace is earned.** It saves nobody who isn't acting on a call that braces them.
   claim every index, before in old @paddlers {
