@@ -1,6 +1,7 @@
 # Notes
 
 ## Open questions
+- Rule 9 holds for a person's grip, and not for a whole run. Broadside on a rock in a current of 2.5 m/s, a crew that gets down flips and all go in, while one that leans toward the rock stays aboard. That's what a real guide is taught, so I left it. Is the rule only meant for grip?
 - A lopsided crew can meet a wave square, get clear of it, and circle back into it sideways. I count that as a new meeting, which the rule on paddling square doesn't cover. Should it?
 - A raft can touch a rock in a wave, wash off that wave, and paddle square into it again. I count that as a new meeting too, so the crew is braced again. Should the rock end the brace for good?
 

@@ -64,7 +64,7 @@ When the usual raft, which is the one in the example, meets a single wave within
 - the wave is at most 1 m high, and its reach is at least 2 m;
 - there are at most six paddlers, each with a strength from 70 to 150 N.
 
-These limits are inclusive. Beyond them a wave may throw people, and a big, fast one does, such as a wave of 2 m in a current of 5 m/s. Paddling is no protection in a wave that's met sideways, or against a rock. Getting down is still the surest way to stay aboard.
+These limits are inclusive. Beyond them a wave may throw people, and a big, fast one does, such as a wave of 2 m in a current of 5 m/s. Paddling is no protection in a wave that's met sideways, or against a rock. Getting down is still the surest way to hold on, though it won't stop a flip against a rock as leaning toward the rock can.
 
 ## What's proved
 - A paddler acts only on a call that the timeline shows they heard, and never before their own delay has passed. The timeline shows no response that breaks this either.

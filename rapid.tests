@@ -351,6 +351,11 @@ test "leaning away from the rock flips the raft, and a flip leaves nobody aboard
   expect run.swimmer_count() == 4
 }
 
+// This is the open question on rule 9, in NOTES.md.
+test "getting down is no help against a flip that leaning toward the rock would prevent" {
+  expect broadside_on_rock(:get_down, 1000).condition().is_flipped
+}
+
 fn through_big_wave(drain: F64) -> Run {
   var run = Run.new(one_wave(3.5, 1.1), Boat { ..paddle_raft, drain }, six_alike(), bow_first, 1)
   _ = run.call(:get_down)

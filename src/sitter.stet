@@ -136,3 +136,27 @@ pub fn Sitter.hold_on(
   strain = (seat_velocity - body_velocity).length() + tilt_strain * tilt.abs()
   strain <= braced_grip(@command(), brace) * (0.75 + strength / 400.0)
 }
+
+// For claims, which can't make a call that edits.
+fn Sitter.holds(self, seat_velocity: Vec3<F64>, tilt: F64, strength: F64, brace: Brace) -> Bool {
+  var sitter = copy self
+  sitter.hold_on(seat_velocity, tilt, strength, brace)
+}
+
+// **Getting down is surest.** Any lurch or tilt that someone can sit through, they could also have
+// sat through if they'd been down.
+pub proof fn getting_down_is_surest(
+  sitter: Sitter,
+  call: Call,
+  seat_velocity: Vec3<F64>,
+  tilt: F64,
+  strength: F64,
+  brace: Brace,
+) {
+  require call.command is :get_down, 0.0 <= strength <= 500.0
+
+  spec down = Sitter { ..sitter, doing: call }
+  claim if sitter.holds(seat_velocity, tilt, strength, brace) {
+    down.holds(seat_velocity, tilt, strength, brace)
+  }
+}
