@@ -225,6 +225,12 @@ test "a raft can't be launched on a rock" {
   }
 }
 
+test "a wide raft can't be launched over a small rock that's just inside a tube" {
+  wide = Boat { ..paddle_raft, length: 6.0, width: 3.0 }
+  rock = Rock { center: vec(0.0, each(0.85, -0.85)), radius: 0.1 }
+  expect Run.new(River { ..steady(2.0), rocks: [rock] }, wide, [], bow_first, 1) fails :on_rock(0)
+}
+
 test "a raft that the current holds on a rock is pinned, until the crew works it off" {
   var run = start(one_rock(1.5), broadside, four_amidships())
   run.advance_to(5000)

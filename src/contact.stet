@@ -32,11 +32,17 @@ pub fn Hull.rocks_in_reach(self, river: River) -> List<Size> {
 
 // Whether a rock is in the tubes, or under the floor between them.
 pub fn Hull.overlaps(self, rock: Rock) -> Bool {
-  corner = @boat.rest_position(0, :left)
-  offset = rock.center - @frame.position
-  is_under =
-    offset.dot(@frame.forward).abs() <= corner.x and @frame.forward.cross(offset).abs() <= corner.y
-  is_under or @approaches(rock).any(approach => approach.gap < 0.0)
+  @is_over(rock.center) or @approaches(rock).any(approach => approach.gap < 0.0)
+}
+
+fn Hull.is_over(self, point: Vec) -> Bool {
+  any row in 1..@boat.rows {
+    panel = floor_panel(row)
+    every i in 0..4 {
+      (a, b) = (@sections[panel[i]].position, @sections[panel[(i + 1) % 4]].position)
+      triangle_area(a, b, point) >= 0.0
+    }
+  }
 }
 
 fn Hull.is_on(self, rock: Rock, was_on: Bool) -> Bool {

@@ -11,16 +11,20 @@ const least_area = 0.5
 // Three of the four sections around a panel of the floor, in counterclockwise order.
 type Corner { sections: [Int; 3], area: F64 }
 
+// The sections around the floor between a row and the one ahead of it, in counterclockwise order.
+fn floor_panel(row: Int) -> [Int; 4] {
+  [
+    section_index(row - 1, :left),
+    section_index(row, :left),
+    section_index(row, :right),
+    section_index(row - 1, :right),
+  ]
+}
+
 fn floor_corners(boat: Boat, sections: [Section]) -> List<Corner> {
   var corners = List<Corner>()
   for row in 1..boat.rows {
-    panel = [
-      section_index(row - 1, :left),
-      section_index(row, :left),
-      section_index(row, :right),
-      section_index(row - 1, :right),
-    ]
-
+    panel = floor_panel(row)
     for i in 0..4 {
       (a, b, c) = (panel[i], panel[(i + 1) % 4], panel[(i + 2) % 4])
       area = triangle_area(sections[a].rest, sections[b].rest, sections[c].rest)

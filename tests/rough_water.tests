@@ -8,7 +8,7 @@ import /src/boat { Boat, Seat, Side }
 import /src/person { Person }
 import /src/plane { Vec, vec }
 import /src/river { CurrentMap, River, Rock, Wave }
-import /src/samples { draw }
+import /src/samples { draw, steady }
 import /src/timeline { Call, Command, Event }
 
 fn draw_point(edit rng: Rng) -> Vec { vec(9.0 + 25.0 * rng.float(), 14.0 * rng.float() - 7.0) }
@@ -244,3 +244,21 @@ test "a soft raft doesn't fold through itself on a rock" { _ = run_rough_water(1
 test "a heavy crew doesn't stretch a light raft" { _ = run_rough_water(16419) }
 
 test "a raft is pinned on a rock that it touches in two places" { _ = run_rough_water(18384) }
+
+test "a launch is refused just when a rock is in the tubes or under the floor" {
+  var rng = random.new(1)
+  for _ in 0..20_000 {
+    boat = draw_boat(edit rng)
+    launch = Launch { position: vec(0.0, 0.0), heading: draw(edit rng, 0.0, pi / 2.0) }
+    ring = outline(Run.new(steady(1.0), boat, [], launch, 1))
+
+    center = vec(rng.float() - 0.5, rng.float() - 0.5) * boat.length
+    rock = Rock { center, radius: if rng.chance(0.7) { 0.1 } else { draw(edit rng, 0.1, 2.0) } }
+    river = River { ..steady(1.0), rocks: [rock] }
+    if encloses(ring, center) or (nearest_on(ring, center) - center).length() < rock.radius + 0.25 {
+      expect Run.new(river, boat, [], launch, 1) fails :on_rock(0)
+    } else {
+      expect Run.new(river, boat, [], launch, 1) succeeds
+    }
+  }
+}
