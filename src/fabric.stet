@@ -8,6 +8,9 @@ const link_slack = 0.1
 // The share of its area that each corner of the floor has to keep.
 const least_area = 0.5
 
+// A corner that's down to this share is in danger of turning inside out.
+const folding_area = 0.25
+
 // Three of the four sections around a panel of the floor, in counterclockwise order.
 type Corner { sections: [Int; 3], area: F64 }
 
@@ -42,6 +45,19 @@ fn triangle_area(a: Vec, b: Vec, c: Vec) -> F64 { (b - a).cross(c - a) / 2.0 }
 fn Hull.keep_limits(edit self) {
   for index in 0..@links.size { @keep_length(@links[index]) }
   for index in 0..@corners.size { @keep_area(@corners[index]) }
+}
+
+// Whether the sections' speeds would leave a corner in danger at the end of this tick.
+fn Hull.is_about_to_fold(self) -> Bool {
+  @corners.any(corner => {
+    [a, b, c] = corner.sections
+    area = triangle_area(@next_position(a), @next_position(b), @next_position(c))
+    area < folding_area * corner.area
+  })
+}
+
+fn Hull.next_position(self, section: Int) -> Vec {
+  @sections[section].position + @sections[section].velocity * tick_seconds
 }
 
 fn Hull.keep_length(edit self, link: Link) {

@@ -31,6 +31,10 @@ const side_drag = 0.3
 // them all several times.
 const limit_passes = 4
 
+// That isn't enough when a rock stops a light section that has a far heavier one behind it. So a
+// tick that would fold the floor keeps going, for up to this many more.
+const folding_passes = 60
+
 // The share of an overlap or an overstretch that's undone in one tick. All of it would make the
 // raft bounce.
 const recovery = 0.2
@@ -141,7 +145,8 @@ pub fn Hull.step(edit self, river: River, loads: [Load], bilge: Bilge) {
   }
 
   near = @rocks_in_reach(river)
-  for _ in 0..limit_passes {
+  for pass in 0..limit_passes + folding_passes {
+    if pass >= limit_passes and (near.is_empty() or not @is_about_to_fold()) { break }
     @keep_limits()
     @fend_off(river, near)
   }

@@ -112,7 +112,7 @@ fn expect_sound_hull(run: Run, river: River, at_launch: [Vec]) {
 
   // A rock may dent a tube, which is 0.25 m in radius, but never as far as its middle.
   for rock in river.rocks {
-    if (rock.center - ring[0]).length() > 11.0 { continue }
+    if (rock.center - ring[0]).length() > rock.radius + 11.0 { continue }
     expect not encloses(ring, rock.center)
     expect (nearest_on(ring, rock.center) - rock.center).length() > rock.radius
   }
@@ -244,6 +244,65 @@ test "a soft raft doesn't fold through itself on a rock" { _ = run_rough_water(1
 test "a heavy crew doesn't stretch a light raft" { _ = run_rough_water(16419) }
 
 test "a raft is pinned on a rock that it touches in two places" { _ = run_rough_water(18384) }
+
+// Fast water, running into one of the things that rocks can be built into. `origin` is where
+// the raft begins.
+fn draw_trap(edit rng: Rng, origin: Vec) -> River {
+  ahead = origin + vec(12.0, 0.0)
+  rocks: List<Rock> = match rng.below(4) {
+    // A cliff.
+    0 => {
+      radius = draw(edit rng, 2.0, 10_000.0)
+      angle = draw(edit rng, 0.0, 0.9)
+      [Rock { center: ahead + vec(angle.cos(), angle.sin()) * radius, radius }]
+    }
+    // A funnel between two boulders.
+    1 => {
+      (radius, gap) = (draw(edit rng, 1.0, 40.0), draw(edit rng, 0.0, 3.0))
+      [-1.0, 1.0].map(side => Rock {
+        center: ahead + vec(radius, side * (radius + gap / 2.0)),
+        radius,
+      })
+    }
+    // A sieve of posts.
+    2 => {
+      spacing = draw(edit rng, 0.2, 4.0)
+      List.filled_by(21, i => Rock { center: ahead + vec(0.0, F64(i - 10) * spacing), radius: 0.1 })
+    }
+    // One post.
+    else => [Rock { center: ahead + vec(0.0, rng.float() - 0.5), radius: 0.1 }]
+  }
+
+  River { ..steady(draw(edit rng, 5.0, 10.0)), rocks }
+}
+
+// Returns whether the raft hit a rock.
+fn run_into_trap(seed: u64) -> Bool {
+  var rng = random.new(seed)
+  origin = if rng.chance(0.5) { vec(0.0, 0.0) } else { vec(9.9e6, -9.9e6) }
+  river = draw_trap(edit rng, origin)
+  boat = draw_boat(edit rng)
+  launch = Launch { position: origin, heading: draw(edit rng, 0.0, pi / 2.0) }
+  var run = Run.new(river, boat, draw_people(edit rng, boat), launch, seed)
+  at_launch = outline(run)
+  for ms in 10..=10_000 by 10 {
+    run.advance_to(ms)
+    expect_sound_hull(run, river, at_launch)
+    expect_true_pin(run, river)
+  }
+
+  run.timeline(0).any(event => event.what is :raft(:hit_rock(_)))
+}
+
+test "the raft stays whole, and out of the rock, at a cliff, a funnel, a sieve or a post" {
+  set_time_limit(120s)
+  expect List.filled_by(150, seed => u64(seed)).count(seed => run_into_trap(seed)) >= 140
+}
+
+test "a heavy crew doesn't fold the floor of a short, light raft that hits a rock" {
+  _ = run_rough_water(48926)
+  for seed in [22678, 24277, 31855, 32489] { expect run_into_trap(u64(seed)) }
+}
 
 test "a launch is refused just when a rock is in the tubes or under the floor" {
   var rng = random.new(1)
