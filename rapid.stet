@@ -80,6 +80,10 @@ export fn Run.advance_to(edit self, time_ms: Int) fails ClockError {
   claim succeeds == (old @now_ms() <= time_ms <= longest_run_ms)
   claim if succeeds { @now_ms() == time_ms } else { identical(self, old self) }
 
+  // **Any frame rate.** Ticks end on the multiples of 10 ms, and each is worked out once, in order.
+  claim before Run.step(run, end_ms) { end_ms == (run.now_ms() / 10 + 1) * 10 }
+  claim if succeeds { Run.step.calls.size == time_ms / 10 - old @now_ms() / 10 }
+
   if time_ms < @crew.now_ms { fail :goes_backward }
   if time_ms > longest_run_ms { fail :past_longest_run }
 
@@ -90,7 +94,7 @@ export fn Run.advance_to(edit self, time_ms: Int) fails ClockError {
 // Works out the tick that ends at `end_ms`. The crew responds last, so that no part of the tick is
 // moved by a call whose delay only ran out at its end.
 fn Run.step(edit self, end_ms: Size) {
-  claim @is_empty_if_flipped()
+  claim @now_ms() == end_ms and @is_empty_if_flipped()
 
   // The raft feels just the weights and strokes of the crew as it was when the tick began.
   claim before Crew.move(crew, _, _) { identical(crew, old @crew) }

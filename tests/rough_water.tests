@@ -224,6 +224,7 @@ fn run_rough_water(seed: u64) -> List<Event> {
   expect_true_incidents(run)
   replay.advance_to(run.now_ms())
   expect replay.motion() == run.motion() and replay.timeline(0) == run.timeline(0)
+  expect replay.members() == run.members() and replay.condition() == run.condition()
   run.timeline(0)
 }
 
