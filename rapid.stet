@@ -105,6 +105,16 @@ fn Run.step(edit self, end_ms: Size) {
   claim before Hull.step(_, _, given, _) { is_crews_load(given) }
   claim before Balance.update(_, _, _, given, _) { is_crews_load(given) }
 
+  // A response comes too late to keep anyone aboard, or to help a swimmer, in its own tick.
+  claim before Crew.ride(_, _, _, _) { not Crew.respond called }
+  claim before Crew.rescue(_, _) { not Crew.respond called }
+  claim Crew.move.calls.size == 1 and Crew.ride.calls.size == 1 and Crew.rescue.calls.size == 1
+
+  // Nobody dawdles past the first tick by which their delay has passed.
+  claim every paddler in @crew.paddlers {
+    if paddler.waiting().first() is some(call) { end_ms < call.at_ms + paddler.person.delay_ms }
+  }
+
   // **Holding the raft up is earned.** It takes a wave that was met square, and everyone aboard.
   claim before Balance.update(_, _, _, _, is_braced) {
     any Meeting.update(meeting, _, _) returned _ {

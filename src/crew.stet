@@ -45,6 +45,7 @@ pub type Crew {
         and (before.state is :seated(_) or @paddlers[index].strokes == before.strokes)
     }
   }
+  claim every method except [set_clock] { @now_ms == old @now_ms }
   // With everyone in the water, there's nobody to pull them in.
   claim every method {
     if (old self).is_all_swimming() { @is_all_swimming() }
@@ -115,6 +116,7 @@ pub fn Crew.note(edit self, incident: Incident) {
 // Shouts a command over the river's `noise`, and settles who heard it.
 pub fn Crew.call(edit self, command: Command, noise: F64) -> Call {
   claim result.command == command and result.at_ms == @now_ms
+  claim result.number == old @call_count and @call_count == result.number + 1
 
   // The timeline says truly who heard it, and no swimmer does.
   spec first_answer = old @timeline.size + 1
