@@ -200,6 +200,7 @@ export fn Run.motion(self) -> Motion {
 export fn Run.condition(self) -> Condition {
   claim if result.pinned_on is some(rock) { holds_against(@hull, @river, rock) }
   claim result.pinned_on == @pin.rock
+  claim result.is_swamped == @balance.is_swamped and result.is_flipped == @balance.is_flipped
 
   Condition {
     pinned_on: @pin.rock,

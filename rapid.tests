@@ -35,6 +35,16 @@ test "the motion is that of a raft on the current" {
   expect run.motion().heading.is_near(0.5, 1e-9)
 }
 
+test "the motion's spin and bend are those of the sections" {
+  var run = start(eddy_line(5.0, -2.0), broadside)
+  run.advance_to(500)
+  before = run.motion()
+  run.advance_to(510)
+
+  expect before.spin > 0.3 and before.bend > 0.001
+  expect ((run.motion().heading - before.heading) / 0.01).is_near(run.motion().spin, 0.01)
+}
+
 test "the frame rate doesn't change the run" (frames: List<u8>) {
   var framed = start(eddy_line(3.0, 0.0))
   _ = framed.call(:turn_left)
@@ -106,6 +116,17 @@ test "a crew that's told to stop takes no more strokes" {
   expect run.motion().velocity.length() < 0.1
 }
 
+test "a stroke takes 1.1 s" {
+  strokes =
+    [500, 510, 1600, 1610, 2700, 2710].map(ms => after_call(:forward, ms).members()[0].strokes)
+  expect strokes == [0, 1, 1, 2, 2, 3]
+}
+
+test "a paddler who has heard a call pulls as hard whatever their attention" {
+  vague = six_alike().map(person => Person { ..person, attention: 0.999 })
+  expect after_call(:forward, 5000, vague).motion() == after_call(:forward, 5000).motion()
+}
+
 test "repeating a call adds no power" {
   var nagged = start(steady(0.0))
   for time_ms in 100..=5000 by 100 {
@@ -123,6 +144,17 @@ test "the crew shifts when it's told to lean, paddle or get down" {
 
   expect after_call(:lean_left, 2000).members().all(member => member.position.y > 0.1)
   expect after_call(:lean_right, 2000).members().all(member => member.position.y < -0.1)
+}
+
+test "each person is shown in their own row, and takes time to move across it" {
+  run = after_call(:stop, 0)
+  for index, member in run.members() {
+    tube = run.sections()[index].position
+    expect member.position.x.is_near(tube.x, 1e-9) and 0.5 < member.position.y / tube.y < 1.0
+  }
+
+  across = [600, 900, 1200].map(ms => after_call(:lean_right, ms).members()[2].position.y)
+  expect across[0] > 0.0 > across[1] > across[2]
 }
 
 // Makes a thousand calls at once, and lists whether one person heard each.
@@ -260,6 +292,13 @@ test "a raft that's wedged between two rocks is pinned once" {
   expect run.incidents().count(incident => incident is :pinned(_)) == 1
 }
 
+test "a raft that's on one rock can hit another" {
+  rocks: List<Rock> = [vec(8.0, -1.4), vec(8.3, 1.4)].map(center => Rock { center, radius: 0.6 })
+  var run = start(River { ..steady(1.5), rocks }, broadside)
+  run.advance_to(10_000)
+  expect run.incidents()[..2] == [:hit_rock(0), :hit_rock(1)]
+}
+
 test "a wave lifts the bow before the stern" {
   var run = start(one_wave(3.0, 0.4))
   run.advance_to(4300)
@@ -334,6 +373,15 @@ test "a lean tips the raft that way, and ships nothing on still water" {
   expect after_call(:lean_right, 5000).motion().tilt.is_near(-left.motion().tilt, 1e-9)
 }
 
+test "a heavier person tips the raft further" {
+  tilts = [40.0, 120.0].map(mass => {
+    people: List<Person> = [Person { ..person(1, :left), mass }, person(1, :right)]
+    after_call(:stop, 5000, people).motion().tilt
+  })
+
+  expect tilts[0] < -0.02 and tilts[1] > 0.02
+}
+
 // The raft meets the rock with its right side after about 2,400 ms.
 fn broadside_on_rock(command: Command, call_ms: Int) -> Run {
   var run = start(one_rock(2.5), broadside, four_amidships())
@@ -357,6 +405,26 @@ test "leaning away from the rock flips the raft, and a flip leaves nobody aboard
   expect run.swimmer_count() == 4
 }
 
+test "a raft that flips to its right has a tilt of -pi" {
+  var run = start(one_rock(2.5), Launch { ..broadside, heading: -pi / 2.0 }, four_amidships())
+  run.advance_to(1000)
+  _ = run.call(:lean_right)
+  run.advance_to(25_000)
+  expect run.condition().is_flipped and run.motion().tilt == -pi
+}
+
+test "a flipped raft can be pinned, and the guide can still call" {
+  var run = broadside_on_rock(:lean_left, 1000)
+  expect run.condition()
+    == Condition { pinned_on: 0, water: 0.0, is_swamped: false, is_flipped: true }
+
+  seen = run.timeline(0).size
+  _ = run.call(:pull_in)
+  run.advance_to(40_000)
+  expect run.timeline(seen).count(event => event.what is :missed(_)) == 4
+  expect run.swimmer_count() == 4
+}
+
 // This is the open question on rule 9, in NOTES.md.
 test "getting down is no help against a flip that leaning toward the rock would prevent" {
   expect broadside_on_rock(:get_down, 1000).condition().is_flipped
@@ -373,6 +441,21 @@ test "a big wave swamps a raft, and only a self-bailing one drains" {
   expect through_big_wave(30.0).incidents() == [:swamped, :drained]
   expect through_big_wave(30.0).condition().water == 0.0
   expect through_big_wave(0.0).incidents() == [:swamped]
+}
+
+test "a raft is swamped from when it's half full until it has drained to a quarter" {
+  full = 1290.0  // 15 cm of water, over 4.3 m by 2 m.
+  var run = start(one_wave(3.5, 1.1)), is_swamped = false
+  _ = run.call(:get_down)
+  for ms in 10..=60_000 by 10 {
+    run.advance_to(ms)
+    water = run.condition().water
+    if water >= full / 2.0 { is_swamped = true }
+    if water < full / 4.0 { is_swamped = false }
+    expect water <= full and run.condition().is_swamped == is_swamped
+  }
+
+  expect run.incidents() == [:swamped, :drained]
 }
 
 test "a swamped raft is slower to paddle" {

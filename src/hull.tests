@@ -79,3 +79,21 @@ test "a person's weight falls on the tubes of their own row" {
   added = hull.sections.map(section => section.mass - empty)
   expect added == [0.0, 0.0, 60.0, 20.0, 0.0, 0.0, 0.0, 0.0]
 }
+
+test "a raft touches a rock within 2 cm, and is on it until it's 0.3 m clear" {
+  var hull = Hull.new(paddle_raft, steady(0.0), vec(0.0, 0.0), 0.0)
+  for (gap, is_on) in [(0.03, false), (0.01, true), (0.29, true), (0.31, false), (0.29, false)] {
+    // The raft lies still, and the rock is put this far from its bow.
+    rock = Rock { center: vec(paddle_raft.length / 2.0 + gap + 1.0, 0.0), radius: 1.0 }
+    hull.drift(River { ..steady(0.0), rocks: [rock] }, tick_ms)
+    expect hull.rocks_touched.has(0) == is_on
+  }
+}
+
+test "the current that can hold a raft is the average of those that its sections lie in" {
+  river = eddy_line(4.0, -2.0)
+
+  // Only the stern's two sections are in the faster water.
+  hull = Hull.new(paddle_raft, river, vec(0.0, 1.5), pi / 2.0)
+  expect hull.mean_current(river) == vec(-0.5, 0.0)
+}

@@ -110,8 +110,8 @@ pub fn Paddler.haul(edit self, helpers: [Vec]) -> Bool {
   claim result == (held_ms >= 3000)
   claim if @state is :swimming(swimmer) { swimmer.hauled_ms == held_ms and not result }
 
-  // They come back with nothing in mind.
-  claim if result { @doing() is none and @waiting().is_empty() }
+  // They come back to their own side, with nothing in mind.
+  claim if result { identical(@state, Paddler.new(@person).state) }
   claim if old @state is :seated(_) {
     identical(self, old self)
   } else {

@@ -52,4 +52,5 @@ test "overlapping waves don't add up, and a crest may be a single point" {
   mound = Wave { start: vec(0.0, 0.0), end: vec(0.0, 0.0), height: 0.5, reach: 1.0 }
   river = River { ..samples.steady(1.0), waves: [mound, Wave { ..mound, height: 0.7 }, mound] }
   expect river.surface_at(vec(0.0, 0.0)).height == 0.7
+  expect river.wave_at(vec(0.0, 0.0)) == 1 and river.wave_at(vec(1.0, 0.0)) is none
 }

@@ -118,6 +118,13 @@ fn expect_sound_hull(run: Run, river: River, at_launch: [Vec]) {
   }
 }
 
+fn expect_swimmers_off_rocks(run: Run, river: River) {
+  for member in run.members() {
+    if member.seat is not none { continue }
+    expect river.rocks.all(rock => (member.position - rock.center).length() >= rock.radius)
+  }
+}
+
 fn expect_true_pin(run: Run, river: River) {
   rock = river.rocks[run.condition().pinned_on else return]
   expect run.motion().velocity.length() <= 0.3 and run.motion().spin.abs() <= 0.3
@@ -213,6 +220,7 @@ fn run_rough_water(seed: u64) -> List<Event> {
     run.advance_to(run.now_ms() + rng.below(60))
     expect_sound_hull(run, river, at_launch)
     expect_true_pin(run, river)
+    expect_swimmers_off_rocks(run, river)
     for index, member in run.members() {
       if before[index].seat is none and member.seat is none {
         expect member.strokes == before[index].strokes
