@@ -154,6 +154,12 @@ pub fn Crew.call(edit self, command: Command, noise: F64) -> Call {
 
 // Has each paddler take up the calls for which their delay has passed.
 pub fn Crew.respond(edit self) {
+  // It leaves alone anyone who has no call that's due.
+  claim every index, before in old @paddlers {
+    identical(@paddlers[index], before)
+      or (before.waiting().first() is some(call) and @now_ms >= call.at_ms + before.person.delay_ms)
+  }
+
   // Nobody dawdles past their delay.
   claim every paddler in @paddlers {
     if paddler.waiting().first() is some(call) { @now_ms < call.at_ms + paddler.person.delay_ms }
@@ -225,11 +231,12 @@ pub fn Crew.is_bracing(self) -> Bool {
 pub fn Crew.rescue(edit self, hull: Hull) {
   // A swimmer gets back in just when the helpers have had them in reach for long enough.
   claim every index, before in old @paddlers {
-    if before.state is :seated(_) {
-      identical(@paddlers[index], before)
-    } else {
-      (@paddlers[index].state is :seated(_))
-        == (before.held_ms_after((old self).helpers(hull)) >= 3000)
+    held_ms = before.held_ms_after((old self).helpers(hull))
+    match @paddlers[index].state {
+      :seated(_) =>
+        (before.state is :seated(_) and identical(@paddlers[index], before)) or held_ms >= 3000
+      :swimming(swimmer) =>
+        before.state is :swimming(_) and swimmer.hauled_ms == held_ms and held_ms < 3000
     }
   }
 

@@ -61,6 +61,10 @@ pub fn Paddler.respond(edit self, now_ms: Size) -> Call? {
 
 // A swimmer makes for the nearest helper, or for the raft if nobody is helping.
 pub fn Paddler.move(edit self, river: River, hull: Hull, helpers: [Vec]) {
+  claim if old @state is :swimming(before) {
+    @state is :swimming(after) and after.hauled_ms == before.hauled_ms
+  }
+
   match edit @state {
     :seated(sitter) => if sitter.move() { @strokes += 1 }
     :swimming(swimmer) => {

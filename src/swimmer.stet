@@ -15,8 +15,6 @@ pub data Swimmer { position: Vec, velocity: Vec, hauled_ms: Size = 0 }
 
 // Carries them on by one tick as they swim for a goal, around any rock that's in the way.
 pub fn Swimmer.drift(edit self, river: River, goal: Vec) {
-  claim @hauled_ms == old @hauled_ms
-
   way = goal - @position
   stroke = if way.length() > alongside { way * (swim_speed / way.length()) } else { vec(0.0, 0.0) }
   @velocity = @velocity.mix(river.current_at(@position) + stroke, swimmer_drag * tick_seconds)
