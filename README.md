@@ -68,17 +68,22 @@ These limits are inclusive. Beyond them a wave may throw people, and a big, fast
 
 ## What's proved
 - A paddler acts only on a call that the timeline shows they heard, and never before their own delay has passed. The timeline shows no response that breaks this either.
-- Each person is either in their own seat or in the water, and no two share a seat.
+- A call that's waiting for its delay changes nothing about a paddler's weight, strokes, grip or help for a swimmer, and nor does one that they missed. That their body then does what the call says is only tested.
+- Each person is either in their own seat or in the water, and no two share a seat. `members()` says truly which. A flipped raft has nobody in it.
 - A swimmer hears no call, acts on none, and is left out of the weights and strokes that the hull is given. Someone who isn't acting on a call adds no thrust.
-- The extra grip in a wave goes only to someone who's acting on a `forward` or a `get_down` that they heard, after their own delay. A crew counts as braced against a flip only if that's true of everyone aboard. Judging whether the wave was met square, and holding the raft up, are only tested.
-- No command gives a better grip than `get_down`, in a wave or out of one.
-- Whenever the raft is reported as pinned, it's all but still, a tube is within 2 cm of that rock, and the current runs toward the rock at 0.5 m/s or more. Measuring that gap and that current is only tested, and so is that a raft which is held does get reported.
+- The extra grip in a wave goes only to someone who's acting on a `forward` or a `get_down` that they heard, after their own delay. The raft is held up against a flip only if that's true of everyone aboard, and only while there's a brace to be had. That they do hold it up is only tested.
+- A brace begins only as the raft comes onto a wave. There's none while it's on a rock, or once it's a raft's length beyond the wave's reach. Finding the wave and the rock, judging the 30 degrees and scaling the brace to the wave's height are only tested.
+- Any lurch or tilt that someone can sit through, they could also have sat through on `get_down`, in a wave or out of one. This is about grip at one moment, and says nothing of how a command tips or steers the raft.
+- Whenever the raft is reported as pinned, it's moving at no more than 0.3 m/s and turning at no more than 0.3 rad/s, a tube is within 2 cm of that rock, and the current runs toward the rock at 0.5 m/s or more. It's reported once it has been held like that for 1 s without a break, and no sooner. Finding the rocks that are near, and measuring the raft's motion, that gap and that current, are only tested.
+- A swimmer is back in their seat just when they've been within 1.5 m of someone acting on `pull_in` for 3 s without a break. Working out where they both are is only tested.
+- At any frame rate, each tick of 10 ms is worked out once, and in order. That the run then comes out the same is only tested.
 
 ## What's only tested
-- All of the physics: drift, spin, bending, strokes, waves, tipping, swamping, falls and rescues. Its numbers are tuned to look right, and not measured.
+- All of the physics: drift, spin, bending, strokes, waves, tipping, swamping, falls and swimming. Its numbers are tuned to look right, and not measured.
 - The rule on paddling through a wave, on at least 600 random crews and waves inside its limits.
-- How often a paddler hears, and that one who heard responds within 10 ms of their delay.
-- That the raft never goes through a rock or comes apart, and that the frame rate doesn't change a run. These and the proved rules are tried on 300 random rivers, rafts and crews.
+- How often a paddler hears, how the river's noise and the seed change that, and that one who heard responds within 10 ms of their delay.
+- That the raft never goes through a rock or comes apart, on 300 random rivers, rafts and crews, and on 150 fast runs into cliffs, funnels, sieves and posts. The 300 also try the frame rate, and that the timeline agrees with `members()` and `condition()`.
+- That a launch is refused just when it's on a rock, on 20,000 random rafts and rocks.
 - The C++ wrapper and the trainer, by test/hosts.sh.
 
 ## What's checked at run time
