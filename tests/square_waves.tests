@@ -166,9 +166,8 @@ test "a ripple that's met square doesn't soften a rock that's in it or just behi
 
 test "a ripple that's met square doesn't see a crew through an eddy line" {
   river = eddy_line(each(6.0, 8.0), -2.0)
-  ripple = Wave { start: vec(-500.0, 2.0), end: vec(500.0, 2.0), height: 0.001, reach: 6.0 }
   launch = Launch { position: vec(0.0, -8.0), heading: 70.0.to_radians() }
-  outcomes = [river, River { ..river, waves: [ripple] }].map(water => {
+  outcomes = [river, with_ripple(river, 0.001)].map(water => {
     var run = Run.new(water, paddle_raft, six_alike(), launch, 1)
     _ = run.call(:forward)
     run.advance_to(20_000)
@@ -176,6 +175,29 @@ test "a ripple that's met square doesn't see a crew through an eddy line" {
   })
 
   expect not outcomes[0].0.is_empty() and outcomes[1] == outcomes[0]
+}
+
+// The crew paddles up to the eddy line at y = 0, and is given another call 3 m short of it.
+fn across_eddy_line(river: River, degrees: F64, command: Command, people: List<Person>) -> Run {
+  launch = Launch { position: vec(0.0, -8.0), heading: degrees.to_radians() }
+  var run = Run.new(river, paddle_raft, people, launch, 1)
+  _ = run.call(:forward)
+  while run.motion().position.y < -3.0 and run.now_ms() < 10_000 {
+    run.advance_to(run.now_ms() + 10)
+  }
+
+  _ = run.call(command)
+  run_to(run, run.now_ms() + 10_000)
+}
+
+fn with_ripple(river: River, height: F64) -> River {
+  ripple = Wave { start: vec(-500.0, 2.0), end: vec(500.0, 2.0), height, reach: 6.0 }
+  River { ..river, waves: [ripple] }
+}
+
+test "a ripple that's met square doesn't stop an eddy line from flipping the raft" {
+  river = with_ripple(eddy_line(7.5, -4.0), each(0.0, 0.001))
+  expect across_eddy_line(river, 65.0, :get_down, six_alike()).condition().is_flipped
 }
 
 // The crew paddles until the wave is 3 m ahead of the bow, so they meet it at nearly full speed.
