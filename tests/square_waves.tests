@@ -290,3 +290,21 @@ test "within the limits, paddling square into a wave keeps everyone aboard" {
 test "a raft that's washed just off a wave, and comes back sideways, keeps its crew" {
   expect expect_safe_passage(218370) is not none
 }
+
+// This wave is too low to move the raft at all, but it can be met square like any other.
+test "a wave with no height to speak of changes nothing that happens to a crew" {
+  set_time_limit(120s)
+  var rng = random.new(1), flips = 0
+  for _ in 0..200 {
+    river = eddy_line(draw(edit rng, 5.0, 10.0), draw(edit rng, -5.0, 0.0))
+    (degrees, people) = (draw(edit rng, 65.0, 115.0), draw_people(edit rng))
+    command = if rng.chance(0.6) { :get_down } else { Command.all[rng.below(Command.all.size)] }
+
+    flat = across_eddy_line(river, degrees, command, people)
+    rippled = across_eddy_line(with_ripple(river, 1e-100), degrees, command, people)
+    expect rippled.timeline(0) == flat.timeline(0)
+    if flat.condition().is_flipped { flips += 1 }
+  }
+
+  expect 30 <= flips <= 170
+}
