@@ -192,7 +192,7 @@ export fn Run.motion(self) -> Motion {
     velocity: frame.velocity,
     heading: frame.forward.y.atan2(frame.forward.x),
     spin: frame.spin,
-    tilt: @balance.tilt,
+    tilt: @balance.tilt(),
     bend: @hull.bend(),
   }
 }

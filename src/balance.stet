@@ -41,30 +41,38 @@ const full_depth = 0.15
 const swamped_share = 0.5
 const drained_share = 0.25
 
-// `tilt` is in radians, and is positive when the left tube is down. `water` is in kg.
+// `tilt` is in radians, and is positive when the left tube is down. `rate` is in rad/s.
+type Roll { tilt: F64 = 0.0, rate: F64 = 0.0 }
+
+// `water` is in kg. `flat_roll` is how the raft would be rolling if waves had no slope.
 pub type Balance {
-  pub readonly tilt: F64 = 0.0,
   pub readonly water: F64 = 0.0,
   pub readonly is_swamped: Bool = false,
   pub readonly is_flipped: Bool = false,
-  tilt_rate: F64 = 0.0,
+  roll: Roll = Roll {},
+  flat_roll: Roll = Roll {},
 }
 
 pub fn Balance.new() -> Balance { Balance {} }
 
+pub fn Balance.tilt(self) -> F64 { @roll.tilt }
+
 pub fn Balance.bilge(self) -> Bilge {
-  Bilge { mass: @water, across: (@tilt / slosh_tilt).clamp(-1.0, 1.0) }
+  Bilge { mass: @water, across: (@tilt() / slosh_tilt).clamp(-1.0, 1.0) }
 }
 
 // Follows the hull through the tick that it has just had. A raft that flips stays upside down.
 pub fn Balance.update(edit self, hull: Hull, river: River, loads: [Load], is_braced: Bool) {
   claim if old @is_flipped { identical(self, old self) }
-  claim if @tilt.abs() > pi / 3.0 { @is_flipped }
+  claim if @tilt().abs() > pi / 3.0 { @is_flipped }
   claim if @is_flipped and not old @is_flipped { @water == 0.0 and not @is_swamped }
 
-  // Unless the crew is braced, nothing stops the raft from rolling as far as the water takes it.
-  claim if not is_braced and not @is_flipped {
-    any Balance.roll_toward(rolled, _) returned _ { identical(@tilt, rolled.tilt) }
+  // Nothing stops the raft from rolling as far as the water takes it, unless the crew is braced and
+  // it would stay up without the wave's slope.
+  claim if not @is_flipped and (not is_braced or @flat_roll.tilt.abs() > pi / 3.0) {
+    any Roll.toward(from, _) returned rolled {
+      identical(from, old @roll) and identical(@roll, rolled)
+    }
   }
 
   if @is_flipped { return }
@@ -76,25 +84,27 @@ pub fn Balance.update(edit self, hull: Hull, river: River, loads: [Load], is_bra
   }
 
   slope = wave_tilt(hull)
-  resting_tilt = slope + weight_tilt * leverage / mass + current_tilt(hull, river, @tilt - slope)
-  @roll_toward(resting_tilt)
+  flat_tilt = weight_tilt * leverage / mass + current_tilt(hull, river, @tilt() - slope)
+  @roll = @roll.toward(slope + flat_tilt)
+  @flat_roll = @flat_roll.toward(flat_tilt)
 
   // A braced crew holds the raft on the brink, unless it would go over without the wave's slope.
-  if is_braced and @tilt.abs() > flip_tilt and (resting_tilt - slope).abs() <= flip_tilt {
-    @tilt = flip_tilt.copysign(@tilt)
-    @tilt_rate = 0.0
+  // They take only the wave's share out of its swing.
+  if is_braced and @tilt().abs() > flip_tilt and @flat_roll.tilt.abs() <= flip_tilt {
+    @roll = Roll { tilt: flip_tilt.copysign(@tilt()), rate: @flat_roll.rate }
   }
 
-  @ship_water(hull, river, mass, @tilt - slope)
-  if @tilt.abs() > flip_tilt {
-    self = Balance { tilt: pi.copysign(@tilt), is_flipped: true }
+  @ship_water(hull, river, mass, @tilt() - slope)
+  if @tilt().abs() > flip_tilt {
+    self = Balance { roll: Roll { tilt: pi.copysign(@tilt()) }, is_flipped: true }
   }
 }
 
-fn Balance.roll_toward(edit self, resting_tilt: F64) {
-  acceleration = roll_frequency.powi(2) * (resting_tilt - @tilt) - roll_damping * @tilt_rate
-  @tilt_rate += acceleration * tick_seconds
-  @tilt += @tilt_rate * tick_seconds
+// The roll one tick later.
+fn Roll.toward(self, resting_tilt: F64) -> Roll {
+  acceleration = roll_frequency.powi(2) * (resting_tilt - @tilt) - roll_damping * @rate
+  rate = @rate + acceleration * tick_seconds
+  Roll { tilt: @tilt + rate * tick_seconds, rate }
 }
 
 // The slope of the water from one side of the raft to the other.

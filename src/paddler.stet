@@ -82,7 +82,7 @@ pub fn Paddler.ride(edit self, hull: Hull, balance: Balance, brace: Brace) -> Bo
   if edit @state is :seated(sitter) {
     section = hull.section_at(@person.seat)
     seat_velocity = Vec3.of(section.velocity, section.climb)
-    is_holding = sitter.hold_on(seat_velocity, balance.tilt, @person.strength, brace)
+    is_holding = sitter.hold_on(seat_velocity, balance.tilt(), @person.strength, brace)
     if is_holding and not balance.is_flipped { return false }
 
     outward = hull.frame.forward.perpendicular() * @person.seat.side.across
