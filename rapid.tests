@@ -292,6 +292,16 @@ test "a raft that's wedged between two rocks is pinned once" {
   expect run.incidents().count(incident => incident is :pinned(_)) == 1
 }
 
+// The gap is 1.85 m, and the raft is 2 m wide.
+test "a raft that the current jams bow first in a narrow gap is pinned" {
+  rocks: List<Rock> = [-3.925, 3.925].map(y => Rock { center: vec(20.0, y), radius: 3.0 })
+  var run = start(River { ..steady(3.0), rocks })
+  run.advance_to(60_000)
+  expect run.motion().position.x < 20.0 and run.motion().velocity.length() < 0.001
+  expect run.condition().pinned_on is not none
+  expect run.incidents().count(incident => incident is :pinned(_)) == 1
+}
+
 test "a raft that's on one rock can hit another" {
   rocks: List<Rock> = [vec(8.0, -1.4), vec(8.3, 1.4)].map(center => Rock { center, radius: 0.6 })
   var run = start(River { ..steady(1.5), rocks }, broadside)
