@@ -308,6 +308,37 @@ test "the raft stays whole, and out of the rock, at a cliff, a funnel, a sieve o
   expect List.filled_by(150, seed => u64(seed)).count(seed => run_into_trap(seed)) >= 140
 }
 
+// With no waves and nobody paddling, only the current and the rocks can keep a raft still.
+test "a raft that a steady current can't shift is pinned, whatever stopped it" {
+  set_time_limit(120s)
+  var stuck = 0
+  for seed in 0..200 {
+    var rng = random.new(u64(seed))
+    rocks = if rng.chance(0.7) {
+      draw_trap(edit rng, vec(0.0, 0.0)).rocks
+    } else {
+      draw_river(edit rng).rocks
+    }
+
+    river = River { ..steady(draw(edit rng, 0.8, 5.0)), rocks }
+    boat = draw_boat(edit rng)
+    launch = Launch { position: vec(0.0, 0.0), heading: draw(edit rng, 0.0, pi / 2.0) }
+    var run = Run.new(river, boat, draw_people(edit rng, boat), launch, 1), still_ms = 0
+    while run.now_ms() < 40_000 and still_ms < 3000 {
+      run.advance_to(run.now_ms() + 50)
+      expect_true_pin(run, river)
+      is_still = run.motion().velocity.length() < 0.001 and run.motion().spin.abs() < 0.001
+      still_ms = if is_still { still_ms + 50 } else { 0 }
+    }
+
+    if still_ms < 3000 { continue }
+    stuck += 1
+    expect run.condition().pinned_on is not none
+  }
+
+  expect stuck >= 60
+}
+
 test "a heavy crew doesn't fold the floor of a short, light raft that hits a rock" {
   _ = run_rough_water(48926)
   for seed in [22678, 24277, 31855, 32489] { expect run_into_trap(u64(seed)) }
