@@ -28,7 +28,8 @@
 - Going overboard makes a person forget every call. A swimmer drifts, goes around rocks, and swims at 0.5 m/s for the nearest helper, or else for the raft. They don't collide with it.
 - A swimmer who stays within 1.5 m of someone acting on `pull_in` for 3 s is back in their own seat, and sits there until they respond to a new call.
 - The guide is only a voice, with no weight or paddle, and can still call after a flip. To give them a body, add them to the crew.
-- The raft is pinned once it has been held for 1 s, and freed the moment it isn't held. An empty or flipped raft can be pinned.
+- The raft is pinned once it has been held for 1 s, on one rock or another, and freed the moment it isn't held. An empty or flipped raft can be pinned.
+- A raft that the current wedges in a narrowing gap is held too. One that sticks just past the narrowest point isn't, since it's the squeeze that keeps it there.
 - A rock is hit again only after the raft has been 0.3 m clear of it.
 - The raft is swamped from when it's half full until it has drained to a quarter.
 - Past 60 degrees of tilt the raft flips for good, and everyone goes in. If everyone aboard is braced, they hold it at 60 degrees, unless it would go over even without the wave's slope. A flipped raft holds no water.

@@ -292,14 +292,37 @@ test "a raft that's wedged between two rocks is pinned once" {
   expect run.incidents().count(incident => incident is :pinned(_)) == 1
 }
 
-// The gap is 1.85 m, and the raft is 2 m wide.
+// Two boulders at x = 20. The raft is 2 m wide.
+fn narrows(speed: F64, gap: F64) -> River {
+  rocks: List<Rock> =
+    [-1.0, 1.0].map(side => Rock { center: vec(20.0, side * (3.0 + gap / 2.0)), radius: 3.0 })
+
+  River { ..steady(speed), rocks }
+}
+
 test "a raft that the current jams bow first in a narrow gap is pinned" {
-  rocks: List<Rock> = [-3.925, 3.925].map(y => Rock { center: vec(20.0, y), radius: 3.0 })
-  var run = start(River { ..steady(3.0), rocks })
+  var run = start(narrows(3.0, 1.85))
   run.advance_to(60_000)
   expect run.motion().position.x < 20.0 and run.motion().velocity.length() < 0.001
   expect run.condition().pinned_on is not none
   expect run.incidents().count(incident => incident is :pinned(_)) == 1
+}
+
+test "a raft that's paddled into a narrow gap isn't pinned, in slack water or from downstream" {
+  var run = start(narrows(each(0.0, 0.49, -0.7), each(1.5, 1.85)))
+  _ = run.call(:forward)
+  run.advance_to(60_000)
+  expect run.motion().position.x < 20.0 and run.motion().velocity.length() < 0.3
+  expect run.incidents().has(:hit_rock(0)) and run.incidents().has(:hit_rock(1))
+  expect run.incidents().all(incident => incident is :hit_rock(_))
+}
+
+test "a raft that creeps upstream through a gap that it just fits isn't pinned" {
+  var run = start(narrows(-1.35, 2.01), Launch { position: vec(17.0, 0.0), heading: 0.0 })
+  _ = run.call(:forward)
+  run.advance_to(120_000)
+  expect run.motion().position.x > 23.0
+  expect run.incidents() == [:hit_rock(0), :hit_rock(1)]
 }
 
 test "a raft that's on one rock can hit another" {

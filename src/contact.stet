@@ -30,6 +30,11 @@ pub fn Hull.rocks_in_reach(self, river: River) -> List<Size> {
   river.rocks_near(@frame.position, @boat.length)
 }
 
+// How each tube lies to each rock that's near.
+pub fn Hull.approaches_in_reach(self, river: River) -> List<Approach> {
+  @rocks_in_reach(river).flat_map(rock => @approaches(river.rocks[rock]))
+}
+
 // Whether a rock is in the tubes, or under the floor between them.
 pub fn Hull.overlaps(self, rock: Rock) -> Bool {
   @is_over(rock.center) or @approaches(rock).any(approach => approach.gap < 0.0)

@@ -1,10 +1,15 @@
 // Decides whether the raft is pinned.
-import ./hull { Hull, touching_gap }
+import ./hull { Approach, Hull, touching_gap }
+import ./plane { Vec }
 import ./river { River, Rock }
 import ./tick { tick_ms }
 
 // The weakest current, in m/s straight toward a rock, that counts as holding a raft on it.
 const holding_current = 0.5
+
+// A tube that's this close to a rock is bearing on it. A raft that merely touches both sides of a
+// gap can still fit through.
+const bearing_gap = 0.001
 
 // A raft that's moving or turning faster than this is sliding past, and isn't held.
 const stuck_speed = 0.3
@@ -39,14 +44,27 @@ pub fn Pin.update(edit self, hull: Hull, river: River) {
 }
 
 // Rule 4 in its own numbers: a tube is within 2 cm of the rock, the current runs from that tube
-// toward the rock at half a meter a second or more, and the raft is neither moving nor turning to
-// speak of.
+// toward the rock at half a meter a second or more or else wedges it there, and the raft is neither
+// moving nor turning to speak of.
 pub spec fn holds_against(hull: Hull, river: River, rock: Int) -> Bool {
   0 <= rock < river.rocks.size
     and hull.frame.velocity.length() <= 0.3
     and hull.frame.spin.abs() <= 0.3
     and any tube in hull.approaches(river.rocks[rock]) {
-      tube.gap <= 0.02 and hull.mean_current(river).dot(tube.toward) >= 0.5
+      tube.gap <= 0.02
+        and (hull.mean_current(river).dot(tube.toward) >= 0.5 or wedges(hull, river, tube))
+    }
+}
+
+// The tube and one other are within 1 mm of their rocks, and a current of half a meter a second or
+// more runs into the corner that they make.
+spec fn wedges(hull: Hull, river: River, tube: Approach) -> Bool {
+  current = hull.mean_current(river)
+  tube.gap <= 0.001
+    and current.length() >= 0.5
+    and current.dot(tube.toward) > 0.0
+    and any other in hull.approaches_in_reach(river) {
+      other.gap <= 0.001 and runs_between(current, tube.toward, other.toward)
     }
 }
 
@@ -56,6 +74,23 @@ fn is_held(hull: Hull, river: River, rock: Rock) -> Bool {
   if not is_stuck { return false }
 
   current = hull.mean_current(river)
-  hull.approaches(rock)
-    .any(tube => tube.gap <= touching_gap and current.dot(tube.toward) >= holding_current)
+  hull.approaches(rock).any(tube => {
+    tube.gap <= touching_gap
+      and (current.dot(tube.toward) >= holding_current or is_wedged(hull, river, tube, current))
+  })
+}
+
+// In a gap that narrows, little of the current runs straight at either rock, but the two together
+// stop all of it.
+fn is_wedged(hull: Hull, river: River, tube: Approach, current: Vec) -> Bool {
+  tube.gap <= bearing_gap
+    and current.length() >= holding_current
+    and current.dot(tube.toward) > 0.0
+    and hull.approaches_in_reach(river)
+      .any(other => other.gap <= bearing_gap and runs_between(current, tube.toward, other.toward))
+}
+
+// Whether a current's direction is inside the smaller angle between two others.
+fn runs_between(current: Vec, a: Vec, b: Vec) -> Bool {
+  a.cross(current) * a.cross(b) > 0.0 and current.cross(b) * a.cross(b) > 0.0
 }

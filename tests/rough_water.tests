@@ -135,10 +135,24 @@ fn expect_true_pin(run: Run, river: River) {
 
   // A raft that's wrapped around a rock touches it with two tubes, and either may be the one held.
   ring = outline(run)
+  if bearings(ring, rock, 0.021, current).any(angle => current.length() * angle.cos() >= 0.499) {
+    return
+  }
+
+  // Otherwise it's wedged, with a rock on either side of the current and no way between them.
+  others = river.rocks.flat_map(other => bearings(ring, other, 0.0011, current))
+  expect current.length() >= 0.499 and bearings(ring, rock, 0.0011, current).any(angle => {
+    angle.abs() < pi / 2.0
+      and others.any(other => angle * other < 0.0 and (angle - other).abs() < pi)
+  })
+}
+
+// The angle from the current to a rock, at each tube that's within `gap` of it.
+fn bearings(ring: [Vec], rock: Rock, gap: F64, current: Vec) -> List<F64> {
   ways = List.filled_by(ring.size - 1, i => rock.center - nearest_on(ring[i..i + 2], rock.center))
-  expect ways.any(
-    way => way.length() <= rock.radius + 0.271 and current.dot(way) / way.length() >= 0.499
-  )
+  ways
+    .filter(way => way.length() <= rock.radius + 0.25 + gap)
+    .map(way => current.cross(way).atan2(current.dot(way)))
 }
 
 // Replays the timeline for one person, as a guide would read it.
@@ -309,7 +323,7 @@ test "the raft stays whole, and out of the rock, at a cliff, a funnel, a sieve o
 }
 
 // With no waves and nobody paddling, only the current and the rocks can keep a raft still.
-test "a raft that a steady current can't shift is pinned, whatever stopped it" {
+test "a raft that a steady current has stopped on rocks is pinned" {
   set_time_limit(120s)
   var stuck = 0
   for seed in 0..200 {
