@@ -1,3 +1,4 @@
+import ./river { CurrentMap }
 import ./samples { one_rock, steady }
 
 fn after_20_seconds(river: River) -> Swimmer {
@@ -24,4 +25,15 @@ test "a swimmer makes for their goal" {
   var swimmer = Swimmer { position: vec(0.0, 5.0), velocity: vec(0.0, 0.0) }
   for _ in 0..2000 { swimmer.drift(steady(0.0), goal: vec(0.0, 0.0)) }
   expect 0.0 < swimmer.position.y <= 1.0
+}
+
+// A bank along y = 2, whose notches are at most 12 degrees deep.
+test "a current that runs in toward a bank of rocks carries a swimmer along it" {
+  rocks = List.filled_by(200, i => Rock { center: vec(0.4 * F64(i), 3.0), radius: 1.0 })
+  expect after_20_seconds(River { ..slanting(3.0, 30.0), rocks }).position.x > 35.0
+}
+
+fn slanting(speed: F64, degrees: F64) -> River {
+  velocities: List<Vec> = [vec(degrees.to_radians().cos(), degrees.to_radians().sin()) * speed]
+  River { currents: CurrentMap { origin: vec(0.0, 0.0), spacing: 1.0, columns: 1, velocities } }
 }
