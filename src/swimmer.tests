@@ -1,5 +1,7 @@
+import random
+
 import ./river { CurrentMap }
-import ./samples { one_rock, steady }
+import ./samples { draw, one_rock, steady }
 
 fn after_20_seconds(river: River) -> Swimmer {
   var swimmer = Swimmer { position: vec(0.0, 0.1), velocity: vec(0.0, 0.0) }
@@ -36,4 +38,32 @@ test "a current that runs in toward a bank of rocks carries a swimmer along it" 
 fn slanting(speed: F64, degrees: F64) -> River {
   velocities: List<Vec> = [vec(degrees.to_radians().cos(), degrees.to_radians().sin()) * speed]
   River { currents: CurrentMap { origin: vec(0.0, 0.0), spacing: 1.0, columns: 1, velocities } }
+}
+
+// `notch` is the steepest that the bank's face turns out into the river, in degrees.
+test "a swimmer slides along any bank that the current can clear, and never gets through one" {
+  set_time_limit(120s)
+  var rng = random.new(1), sliders = 0
+  for _ in 0..150 {
+    (radius, notch) = (draw(edit rng, 0.5, 3.0), draw(edit rng, 10.0, 70.0))
+    spacing = 2.0 * radius * notch.to_radians().sin()
+    count = (70.0 / spacing).to_int() else panic("the spacing is over 0.1")
+    var rocks = List.filled_by(count, i => {
+      Rock { center: vec(spacing * F64(i) - 5.0, 1.0 + radius), radius }
+    })
+
+    rng.shuffle(edit rocks)
+    (speed, degrees) = (draw(edit rng, 0.5, 3.0), draw(edit rng, 5.0, 80.0))
+    end = after_20_seconds(River { ..slanting(speed, degrees), rocks }).position
+    expect end.y < 1.0 + radius
+    if degrees + notch > 85.0 { continue }
+
+    // This is their speed along the bank where its face is steepest. They take a second to reach
+    // it.
+    slowest = speed * (degrees + notch).to_radians().cos() * notch.to_radians().cos()
+    expect end.x > 19.0 * slowest
+    sliders += 1
+  }
+
+  expect 50 <= sliders <= 100
 }
