@@ -23,6 +23,11 @@ test "a swimmer can't pass between rocks that overlap" {
   expect after_20_seconds(River { ..steady(2.0), rocks }).position.x < 8.0
 }
 
+test "nor can a fast current carry them through a thin wall" {
+  rocks = List.filled_by(41, i => Rock { center: vec(8.0, 0.19 * F64(i - 20)), radius: 0.1 })
+  expect after_20_seconds(River { ..steady(each(7.0, 8.0, 9.0, 10.0)), rocks }).position.x < 8.0
+}
+
 test "a swimmer makes for their goal" {
   var swimmer = Swimmer { position: vec(0.0, 5.0), velocity: vec(0.0, 0.0) }
   for _ in 0..2000 { swimmer.drift(steady(0.0), goal: vec(0.0, 0.0)) }
