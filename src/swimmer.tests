@@ -1,3 +1,4 @@
+import math { tau }
 import random
 
 import ./river { CurrentMap }
@@ -71,4 +72,20 @@ test "a swimmer slides along any bank that the current can clear, and never gets
   }
 
   expect 50 <= sliders <= 100
+}
+
+test "no current gets a swimmer out of a ring of rocks that overlap" {
+  var rng = random.new(1)
+  for _ in 0..100 {
+    count = rng.between(8, 60)
+    radius = tau / F64(count) * draw(edit rng, 1.02, 1.5)
+    var rocks = List.filled_by(count, i => {
+      angle = tau * F64(i) / F64(count)
+      Rock { center: vec(angle.cos(), angle.sin()) * 2.0, radius }
+    })
+
+    rng.shuffle(edit rocks)
+    current = slanting(draw(edit rng, 5.0, 9.999), 360.0 * rng.float())
+    expect after_20_seconds(River { ..current, rocks }).position.length() < 2.0
+  }
 }
