@@ -5,7 +5,7 @@ import /rapid { Launch, Run }
 import /src/boat { Seat, Side }
 import /src/person { Person }
 import /src/plane { Vec, vec }
-import /src/river { River, Wave }
+import /src/river { River, Rock, Wave }
 import /src/samples { draw, eddy_line, one_rock, paddle_raft, six_alike, steady }
 import /src/timeline { Command }
 
@@ -162,6 +162,14 @@ test "a ripple that's met square doesn't soften a rock that's in it or just behi
   plain = run_to(start(one_rock(3.5), 0.0, :forward), 5000)
   rippled = run_to(start(River { ..one_rock(3.5), waves: [ripple] }, 0.0, :forward), 5000)
   expect rippled.timeline(0) == plain.timeline(0)
+}
+
+// The raft is launched 1.5 cm from a bank, which has curved away to 8 cm by the wave.
+test "a raft that brushed a bank long before a wave keeps its crew" {
+  bank = Rock { center: vec(0.0, 10_001.015), radius: 10_000.0 }
+  run = run_to(start(River { ..wave_river(3.0, 0.8), rocks: [bank] }, 0.0, :forward))
+  expect run.timeline(0).any(event => event.what == :raft(:hit_rock(0)))
+  expect fallen(run) == []
 }
 
 test "a ripple that's met square doesn't see a crew through an eddy line" {
