@@ -35,6 +35,17 @@ pub fn Meeting.update(edit self, hull: Hull, river: River) {
       and is_square_to(hull.frame, river.waves[met])
       and @brace == brace_against(river.waves[met], hull.frame))
 
+  // **A brace isn't withheld.** Unless the raft is touching a rock or is clear of the wave, it has
+  // the brace that it came onto the wave with.
+  claim @is_on_wave == (wave_under(hull, river) is not none)
+  claim @wave == (wave_under(hull, river) else old @wave)
+  claim if @wave is some(met)
+      and river.waves[met].gap_to(hull.frame.position) <= hull.boat.length
+      and not touches_rock(hull, river) {
+    is_new = @wave != old @wave or (@is_on_wave and not old @is_on_wave and old @brace == 0.0)
+    @brace == if is_new { brace_against(river.waves[met], hull.frame) } else { old @brace }
+  }
+
   under = wave_under(hull, river)
   if under is some(index) and (under != @wave or (not @is_on_wave and @brace == 0.0)) {
     @brace = brace_against(river.waves[index], hull.frame)
@@ -45,6 +56,13 @@ pub fn Meeting.update(edit self, hull: Hull, river: River) {
   is_clear =
     @wave is some(last) and river.waves[last].gap_to(hull.frame.position) > hull.boat.length
   if is_clear or not hull.rocks_touched.is_empty() { @brace = 0.0 }
+}
+
+// A tube is within 2 cm of one of the rocks that the raft has hit.
+spec fn touches_rock(hull: Hull, river: River) -> Bool {
+  any index in hull.rocks_touched {
+    river.rocks.get(index) is some(rock) and any tube in hull.approaches(rock) { tube.gap <= 0.02 }
+  }
 }
 
 fn brace_against(wave: Wave, frame: Frame) -> Brace {
