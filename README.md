@@ -72,7 +72,7 @@ These limits are inclusive. Beyond them a wave may throw people, and a big, fast
 - Each person is either in their own seat or in the water, and no two share a seat. `members()` says truly which. A flipped raft has nobody in it.
 - A swimmer hears no call, acts on none, and is left out of the weights and strokes that the hull is given. Someone who isn't acting on a call adds no thrust.
 - The extra grip in a wave goes only to someone who's acting on a `forward` or a `get_down` that they heard, after their own delay. The raft is held up against a flip only if that's true of everyone aboard, and only while there's a brace to be had. That they do hold it up is only tested.
-- A brace begins only as the raft comes onto a wave. There's none while it's on a rock, or once it's a raft's length beyond the wave's reach. Finding the wave and the rock, judging the 30 degrees and scaling the brace to the wave's height are only tested.
+- A brace begins only as the raft comes onto a wave. There's none while a tube is within 2 cm of a rock, or once the raft is its own length beyond the wave's reach. Nothing else takes it away but another wave. Finding the wave and the rock, judging the 30 degrees and scaling the brace to the wave's height are only tested.
 - Any lurch or tilt that someone can sit through, they could also have sat through on `get_down`, in a wave or out of one. This is about grip at one moment, and says nothing of how a command tips or steers the raft.
 - Whenever the raft is reported as pinned, it's moving at no more than 0.3 m/s and turning at no more than 0.3 rad/s, a tube is within 2 cm of that rock, and a current of 0.5 m/s or more runs toward the rock, or into a wedge where two tubes are within 1 mm of rock. It's reported once it has been held like that for 1 s without a break, on one rock or another, and no sooner. Finding the rocks that are near, and measuring the raft's motion, those gaps, that current and the wedge's angle, are only tested.
 - A swimmer is back in their seat just when they've been within 1.5 m of someone acting on `pull_in` for 3 s without a break. Working out where they both are is only tested.

@@ -50,6 +50,11 @@ fn Hull.is_over(self, point: Vec) -> Bool {
   }
 }
 
+// Whether a tube is touching a rock right now, and isn't just near one that it hit earlier.
+pub fn Hull.is_touching_rock(self, river: River) -> Bool {
+  @rocks_touched.any(rock => @approaches(river.rocks[rock]).any(tube => tube.gap <= touching_gap))
+}
+
 fn Hull.is_on(self, rock: Rock, was_on: Bool) -> Bool {
   limit = if was_on { clear_gap } else { touching_gap }
   @links.any(link => @link_approach(link, rock).gap <= limit)

@@ -21,7 +21,7 @@ pub fn Meeting.new() -> Meeting { Meeting {} }
 // if it then swings the raft around or washes it back. Getting clear or touching a rock ends it.
 pub fn Meeting.update(edit self, hull: Hull, river: River) {
   // There's no brace against a rock, or a raft's length beyond the wave.
-  claim if not hull.rocks_touched.is_empty() { @brace == 0.0 }
+  claim if touches_rock(hull, river) { @brace == 0.0 }
   claim if @wave is some(last)
       and river.waves[last].gap_to(hull.frame.position) > hull.boat.length {
     @brace == 0.0
@@ -55,7 +55,7 @@ pub fn Meeting.update(edit self, hull: Hull, river: River) {
   @is_on_wave = under is not none
   is_clear =
     @wave is some(last) and river.waves[last].gap_to(hull.frame.position) > hull.boat.length
-  if is_clear or not hull.rocks_touched.is_empty() { @brace = 0.0 }
+  if is_clear or hull.is_touching_rock(river) { @brace = 0.0 }
 }
 
 // A tube is within 2 cm of one of the rocks that the raft has hit.
