@@ -122,8 +122,18 @@ fn Run.step(edit self, end_ms: Size) {
     }
   }
 
-  // A pin is judged on every tick, by where the hull ends up.
+  // The raft moves and rolls once.
+  claim Hull.step.calls.size == 1 and Balance.update.calls.size == 1
+
+  // A pin and a meeting with a wave each carry on from the last tick, and are judged once, by where
+  // the hull ends up.
+  claim Pin.update.calls.size == 1 and Meeting.update.calls.size == 1
+  claim before Pin.update(pin, _, _) { identical(pin, old @pin) }
   claim any Pin.update(pin, hull, _) returned _ { identical(pin, @pin) and identical(hull, @hull) }
+  claim before Meeting.update(meeting, _, _) { identical(meeting, old @meeting) }
+  claim any Meeting.update(meeting, hull, _) returned _ {
+    identical(meeting, @meeting) and identical(hull, @hull)
+  }
 
   // Nobody is given more of a brace than this tick's meeting with the wave allows, or less.
   claim before Crew.ride(_, _, _, brace) {

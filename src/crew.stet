@@ -257,6 +257,13 @@ fn Crew.helpers(self, hull: Hull) -> List<Vec> {
     }
   }
 
+  // No helper is left out.
+  claim every paddler in @paddlers {
+    if paddler.is_helping() {
+      any helper in result { identical(helper, paddler.position(hull)) }
+    }
+  }
+
   @paddlers.filter_map(paddler => if paddler.is_helping() { paddler.position(hull) } else { none })
 }
 

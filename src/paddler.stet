@@ -78,6 +78,7 @@ pub fn Paddler.move(edit self, river: River, hull: Hull, helpers: [Vec]) {
 pub fn Paddler.ride(edit self, hull: Hull, balance: Balance, brace: Brace) -> Bool {
   claim result == (old @state is :seated(_) and @state is :swimming(_))
   claim if result { @state is :swimming(swimmer) and swimmer.hauled_ms == 0 }
+  claim if old @state is :swimming(_) { identical(self, old self) }
 
   if edit @state is :seated(sitter) {
     section = hull.section_at(@person.seat)
@@ -190,5 +191,25 @@ pub proof fn waiting_calls_do_nothing(
   claim if paddler.ridden(hull, balance, brace) returns a
       and unaware.ridden(hull, balance, brace) returns b {
     identical(a.unaware(), b)
+  }
+}
+
+// **Getting down is surest.** Whoever rides out a tick would also have if they'd been down.
+pub proof fn nobody_falls_for_getting_down(
+  person: Person,
+  sitter: Sitter,
+  strokes: Size,
+  call: Call,
+  hull: Hull,
+  balance: Balance,
+  brace: Brace,
+) {
+  require call.command is :get_down
+
+  spec up = Paddler { person, strokes, state: :seated(sitter) }
+  spec down = Paddler { ..up, state: :seated(Sitter { ..sitter, doing: call }) }
+  claim if up.ridden(hull, balance, brace) returns a
+      and down.ridden(hull, balance, brace) returns b {
+    a.state is :swimming(_) or b.state is :seated(_)
   }
 }
