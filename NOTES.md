@@ -25,7 +25,7 @@
 - A lurch or a tilt throws out whoever can't hold on. Strength helps, leaning helps more, and getting down helps most. There's no luck in it.
 - A wave is met square if the raft comes onto it within 30 degrees of bow first, measured against its crest. It stays square, even if it swings the raft around or washes it back, until the raft's middle is a raft's length beyond its reach, or another wave lifts the raft more.
 - In a wave that was met square, anyone who's acting on `forward` or `get_down` is braced. The higher the wave, up to 1 m, the more that adds to their grip. Touching a rock ends the brace for that wave. A raft that has no brace is judged again if it comes right off the wave and back onto it.
-- Going overboard makes a person forget every call. A swimmer drifts, goes around rocks, and swims at 0.5 m/s for the nearest helper, or else for the raft. They don't collide with it.
+- A person goes overboard on their own side, and forgets every call. A swimmer drifts, goes around rocks, and swims at 0.5 m/s for the nearest helper, or else for the raft. They don't collide with it.
 - A swimmer who stays within 1.5 m of someone acting on `pull_in` for 3 s is back in their own seat, and sits there until they respond to a new call.
 - The guide is only a voice, with no weight or paddle, and can still call after a flip. To give them a body, add them to the crew.
 - The raft is pinned once it has been held for 1 s, on one rock or another, and freed the moment it isn't held. An empty or flipped raft can be pinned.

@@ -1,5 +1,6 @@
 import math { pi }
 
+import ./src/boat { Side }
 import ./src/plane { vec }
 import ./src/river { Rock }
 import ./src/samples {
@@ -180,6 +181,7 @@ test "fast water and waves make a paddler miss calls" {
   expect 210 < heard_at(steady(5.0), 15.0) < 290
   expect 210 < heard_at(one_wave(0.0, 0.5), 15.0) < 290
   expect 95 < heard_at(one_wave(5.0, 0.5), 15.0) < 155
+  expect 15 < heard_at(one_wave(10.0, 1.0), 15.0) < 50
   expect heard_at(one_wave(0.0, 0.5), 0.0) == heard_at(steady(0.0), 0.0)
 }
 
@@ -381,6 +383,14 @@ test "a big wave throws the weak before the strong" {
   var run = start(one_wave(5.0, 0.7), people: people)
   run.advance_to(6000)
   expect run.members().map(member => member.seat is none) == [true, false, true, false, true, false]
+}
+
+test "someone who's thrown goes over their own side" {
+  side = each(Side.all)
+  var run = start(one_wave(5.0, 0.7), people: [Person { ..person(1, side), strength: 20.0 }])
+  while run.swimmer_count() == 0 and run.now_ms() < 6000 { run.advance_to(run.now_ms() + 10) }
+  run.advance_to(run.now_ms() + 500)
+  expect (run.members()[0].position - run.motion().position).y * side.across > 1.0
 }
 
 test "a swimmer drops what they were told, misses new calls and takes no strokes" {
