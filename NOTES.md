@@ -1,9 +1,12 @@
 # Notes
 
 ## Open questions
-- Rule 9 holds for a person's grip, and not for a whole run. Broadside on a rock in a current of 2.5 m/s, a crew that gets down flips and all go in, while one that leans toward the rock stays aboard. That's what a real guide is taught, so I left it. Is the rule only meant for grip?
+- Is rule 7 only meant for a steady current? It's tested in one, and can fail in others. Where 3.5 m/s turns through a right angle 2 m behind a wave of 1 m, the usual crew loses two. Such a turn can throw people with no wave at all, so covering it would mean that any ripple sees a crew through an eddy line.
+- Should a graze cost a crew their brace? Passing within 2 cm of a rock in a wave ends it, even if the rock never slows the raft, and an ordinary wave then throws all six. I take that to be outside rule 7. The alternative is that only a blow above some speed ends it.
+- Should a wave that's much smaller than the raft throw anyone? Only its steepness counts. At 2 m/s, one that's 10 cm high with a reach of 10 cm throws a whole drifting crew, and one of 2 m with a reach of 2 m throws nobody. Smoothing it over the tube's length, or refusing so short a reach, would change what waves do to a drifting raft, so I left it.
+- Is rule 9 only meant for grip? It doesn't hold for a whole run. Broadside on a rock in a current of 2.5 m/s, a crew that gets down flips and all go in, while one that leans toward the rock stays aboard. That's what a real guide is taught, so I left it. Leaning or paddling can also do better in a wave that isn't met square.
 - A lopsided crew can meet a wave square, get clear of it, and circle back into it sideways. I count that as a new meeting, which the rule on paddling square doesn't cover. Should it?
-- A raft can touch a rock in a wave, wash off that wave, and paddle square into it again. I count that as a new meeting too, so the crew is braced again. Should the rock end the brace for good?
+- A raft can touch a rock in a wave, wash off that wave, and paddle square into it again. I count that as a new meeting too, so the crew is braced again, as rule 7 seems to ask. Should the rock end the brace for good?
 
 ## Rules that must always hold
 1. A paddler acts only on a command that they heard, and only after their own delay.
@@ -25,7 +28,7 @@
 - A lurch or a tilt throws out whoever can't hold on. Strength helps, leaning helps more, and getting down helps most. There's no luck in it.
 - A wave is met square if the raft comes onto it within 30 degrees of bow first, measured against its crest. It stays square, even if it swings the raft around or washes it back, until the raft's middle is a raft's length beyond its reach, or another wave lifts the raft more.
 - In a wave that was met square, anyone who's acting on `forward` or `get_down` is braced. The higher the wave, up to 1 m, the more that adds to their grip. Touching a rock ends the brace for that wave. A raft that has no brace is judged again if it comes right off the wave and back onto it.
-- A person goes overboard on their own side, and forgets every call. A swimmer drifts, goes around rocks, and swims at 0.5 m/s for the nearest helper, or else for the raft. They don't collide with it.
+- A person goes overboard on their own side, and forgets every call. A swimmer drifts, slides around rocks and along banks, and swims at 0.5 m/s for the nearest helper, or else for the raft. They don't collide with it.
 - A swimmer who stays within 1.5 m of someone acting on `pull_in` for 3 s is back in their own seat, and sits there until they respond to a new call.
 - The guide is only a voice, with no weight or paddle, and can still call after a flip. To give them a body, add them to the crew.
 - The raft is pinned once it has been held for 1 s, on one rock or another, and freed the moment it isn't held. An empty or flipped raft can be pinned.

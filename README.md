@@ -64,25 +64,27 @@ When the usual raft, which is the one in the example, meets a single wave within
 - the wave is at most 1 m high, and its reach is at least 2 m;
 - there are at most six paddlers, each with a strength from 70 to 150 N.
 
-These limits are inclusive. Beyond them a wave may throw people, and a big, fast one does, such as a wave of 2 m in a current of 5 m/s. Paddling is no protection in a wave that's met sideways, or against a rock. Getting down is still the surest way to hold on, though it won't stop a flip against a rock as leaning toward the rock can.
+These limits are inclusive. The rule is tested in a steady current, and one that changes sharply at the wave can still throw people, as can grazing a rock there. Beyond the limits a wave may throw people, and a big, fast one does, such as a wave of 2 m in a current of 5 m/s. Paddling is no protection in a wave that's met sideways, or against a rock. Getting down is still the surest way to hold on, though it won't stop a flip against a rock as leaning toward the rock can.
 
 ## What's proved
 - A paddler acts only on a call that the timeline shows they heard, and never before their own delay has passed. The timeline shows no response that breaks this either.
 - A call that's waiting for its delay changes nothing about a paddler's weight, strokes, grip or help for a swimmer, and nor does one that they missed. That their body then does what the call says is only tested.
 - Each person is either in their own seat or in the water, and no two share a seat. `members()` says truly which. A flipped raft has nobody in it.
 - A swimmer hears no call, acts on none, and is left out of the weights and strokes that the hull is given. Someone who isn't acting on a call adds no thrust.
-- The extra grip in a wave goes only to someone who's acting on a `forward` or a `get_down` that they heard, after their own delay. The raft is held up against a flip only if that's true of everyone aboard, and only while there's a brace to be had. That they do hold it up is only tested.
+- The extra grip in a wave goes only to someone who's acting on a `forward` or a `get_down` that they heard, after their own delay. The raft is held up against a flip only if that's true of everyone aboard, only while there's a brace to be had, and only if it would stay up without the wave's slope. Working out that last roll, and that they do hold it up, are only tested.
 - A brace begins only as the raft comes onto a wave. There's none while a tube is within 2 cm of a rock, or once the raft is its own length beyond the wave's reach. Nothing else takes it away but another wave. Finding the wave and the rock, judging the 30 degrees and scaling the brace to the wave's height are only tested.
 - Any lurch or tilt that someone can sit through, they could also have sat through on `get_down`, in a wave or out of one. This is about grip at one moment, and says nothing of how a command tips or steers the raft.
-- Whenever the raft is reported as pinned, it's moving at no more than 0.3 m/s and turning at no more than 0.3 rad/s, a tube is within 2 cm of that rock, and a current of 0.5 m/s or more runs toward the rock, or into a wedge where two tubes are within 1 mm of rock. It's reported once it has been held like that for 1 s without a break, on one rock or another, and no sooner. Finding the rocks that are near, and measuring the raft's motion, those gaps, that current and the wedge's angle, are only tested.
+- Whenever the raft is reported as pinned, it's moving at no more than 0.3 m/s and turning at no more than 0.3 rad/s, a tube is within 2 cm of that rock, and the current runs toward the rock at 0.5 m/s or more, or else runs that fast into a wedge where two tubes are within 1 mm of rock. It's reported once it has been held like that for 1 s without a break, on one rock or another, and no sooner. Finding the rocks that are near, and measuring the raft's motion, those gaps, that current and the wedge's angle, are only tested.
 - A swimmer is back in their seat just when they've been within 1.5 m of someone acting on `pull_in` for 3 s without a break. Working out where they both are is only tested.
 - At any frame rate, each tick of 10 ms is worked out once, and in order. That the run then comes out the same is only tested.
 
 ## What's only tested
 - All of the physics: drift, spin, bending, strokes, waves, tipping, swamping, falls and swimming. Its numbers are tuned to look right, and not measured.
-- The rule on paddling through a wave, on at least 600 random crews and waves inside its limits.
+- The rule on paddling through a wave, on at least 600 random crews and waves inside its limits, in steady currents. That a wave with no height helps nobody, on 200 eddy lines.
 - How often a paddler hears, how the river's noise and the seed change that, and that one who heard responds within 10 ms of their delay.
 - That the raft never goes through a rock or comes apart, on 300 random rivers, rafts and crews, and on 150 fast runs into cliffs, funnels, sieves and posts. The 300 also try the frame rate, and that the timeline agrees with `members()` and `condition()`.
+- That a raft which the current has stopped on rocks is reported as pinned, on 200 random runs.
+- That a swimmer slides along a bank and never gets through one, on 250 random banks and rings of rocks.
 - That a launch is refused just when it's on a rock, on 20,000 random rafts and rocks.
 - The C++ wrapper and the trainer, by test/hosts.sh.
 
