@@ -2,39 +2,13 @@
 import random { Rng }
 
 import /rapid { Launch, Run }
-import /src/boat { Seat, Side }
 import /src/person { Person }
 import /src/plane { Vec, vec }
 import /src/river { CurrentMap, River, Rock, Wave }
 import /src/samples { draw, eddy_line, one_rock, paddle_raft, six_alike, steady }
 import /src/timeline { Command }
-
-// A steady river with a wave right across it at x = 40.
-fn wave_river(speed: F64, height: F64, reach: F64 = 2.0) -> River {
-  wave = Wave { start: vec(40.0, -60.0), end: vec(40.0, 60.0), height, reach }
-  River { ..steady(speed), waves: [wave] }
-}
-
-// A run that has just had its first call. A heading of 0 degrees is bow first.
-fn start(river: River, degrees: F64, command: Command?, people: List<Person> = six_alike()) -> Run {
-  launch = Launch { position: vec(0.0, 0.0), heading: degrees.to_radians() }
-  var run = Run.new(river, paddle_raft, people, launch, 1)
-  if command is some(first) { _ = run.call(first) }
-  run
-}
-
-fn run_to(take run: Run, time_ms: Int = 40_000) -> Run {
-  run.advance_to(time_ms)
-  run
-}
-
-// Who has gone overboard, in the order that they went.
-fn fallen(run: Run) -> List<Size> {
-  run.timeline(0).filter_map(event => if event.what is :overboard(who) { who } else { none })
-}
-
-fn paddler(row: Int, side: Side, mass: F64, strength: F64, delay_ms: Int = 500) -> Person {
-  Person { seat: Seat { row, side }, mass, strength, attention: 1.0, delay_ms }
+import ./wave_runs {
+  direction, draw_people, fallen, is_on_wave, paddler, run_to, start, wave_river,
 }
 
 test "paddling square into an ordinary wave keeps the crew aboard" {
@@ -237,18 +211,6 @@ test "being braced doesn't change the raft's speed, or the water that it ships" 
   expect run.condition().water.is_near(269.338874, 1e-6)
 }
 
-// Up to six paddlers in any seats, of any mass, and of the strengths that the rule allows.
-fn draw_people(edit rng: Rng) -> List<Person> {
-  var seats = List.filled_by(2 * paddle_raft.rows, index => index)
-  rng.shuffle(edit seats)
-  seats.first_items(min(rng.between(1, 9), 6)).map(index => {
-    (mass, strength) = (draw(edit rng, 10.0, 250.0), draw(edit rng, 70.0, 150.0))
-    paddler(index / 2, Side.all[index % 2], mass, strength, rng.below(1500))
-  })
-}
-
-fn direction(degrees: F64) -> Vec { vec(degrees.to_radians().cos(), degrees.to_radians().sin()) }
-
 // A crew that's paddling forward toward a wave inside the rule's limits, and the direction that's
 // square to its crest. An uneven crew veers, so trial runs find how to launch them and where to put
 // the wave.
@@ -272,8 +234,6 @@ fn draw_approach(edit rng: Rng) -> (Run, Vec) {
   wave = Wave { start: middle + along * crest_start, end: middle + along * 60.0, height, reach }
   (start(River { ..calm, waves: [wave] }, degrees, :forward, people), square)
 }
-
-fn is_on_wave(run: Run) -> Bool { run.sections().any(section => section.lift > 0.0) }
 
 // Follows a drawn approach until the raft has been off the wave for 2 s, or has surfed it for long
 // enough. Returns the steepest tilt, or none if the raft didn't meet the wave within 15 degrees.
