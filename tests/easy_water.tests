@@ -1,10 +1,64 @@
 // Water that looks easy is easy, whatever the crew does, and danger sets in gradually beyond it.
+import random { Rng }
+
 import /rapid { Run }
-import ./wave_runs { fallen, run_to, start, wave_river }
+import /src/boat { Side }
+import /src/plane { vec }
+import /src/river { River, Wave }
+import /src/samples { draw, steady }
+import ./wave_runs {
+  direction, draw_people, fallen, is_on_wave, paddler, run_to, start, wave_river,
+}
 
 fn was_swamped(run: Run) -> Bool { run.timeline(0).any(event => event.what == :raft(:swamped)) }
 
 test "a gentle swell doesn't swamp a drifting raft" {
   run = run_to(start(wave_river(3.0, 0.8, reach: 8.0), each(0.0, 90.0), none))
   expect not was_swamped(run) and fallen(run) == []
+}
+
+// Launches the usual raft on a wave of this size or just above it, at any heading, drifting or
+// paddling, in a current of up to 3.5 m/s. Some crews are the worst that there is: heavy, and all
+// on one side.
+fn draw_run(edit rng: Rng, height: F64, reach: F64) -> Run {
+  people = if rng.chance(0.8) {
+    draw_people(edit rng)
+  } else {
+    (side, strength) = (Side.all[rng.below(2)], draw(edit rng, 70.0, 150.0))
+    List.filled_by(4, row => paddler(row, side, 250.0, strength))
+  }
+
+  // Some crests lie at a slant to the current, and some end in the raft's path.
+  middle = vec(if rng.chance(0.8) { reach + 3.0 } else { draw(edit rng, -reach, reach) }, 0.0)
+  along = direction(if rng.chance(0.7) { 90.0 } else { draw(edit rng, 10.0, 170.0) })
+  crest_start = if rng.chance(0.2) { draw(edit rng, -2.0, 2.0) } else { -200.0 }
+  wave = Wave { start: middle + along * crest_start, end: middle + along * 200.0, height, reach }
+
+  river = River { ..steady(draw(edit rng, 0.0, 3.5)), waves: [wave] }
+  start(river, 360.0 * rng.float(), if rng.chance(0.6) { :forward } else { none }, people)
+}
+
+// Carries a run on for 30 s, and returns whether a wave lifted the raft.
+fn ride_out(edit run: Run) -> Bool {
+  var was_lifted = false
+  for ms in 10..=30_000 by 10 {
+    run.advance_to(ms)
+    was_lifted = was_lifted or is_on_wave(run)
+  }
+
+  was_lifted
+}
+
+test "within the limits, a swell never swamps the raft" {
+  set_time_limit(120s)
+  var rng = random.new(1), lifted = 0
+  for _ in 0..300 {
+    height = draw(edit rng, 0.1, 2.0)
+    reach = if rng.chance(0.7) { 10.0 * height } else { draw(edit rng, 10.0 * height, 100.0) }
+    var run = draw_run(edit rng, height, reach)
+    if ride_out(edit run) { lifted += 1 }
+    expect not was_swamped(run)
+  }
+
+  expect lifted >= 200
 }
