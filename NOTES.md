@@ -18,6 +18,7 @@
 7. Within the limits in README.md, paddling square into a wave keeps everyone aboard.
 8. Paddling helps only someone who heard the call, and whose own delay has passed.
 9. Getting down is the surest way to stay aboard.
+10. Within the limits in README.md, a swell never swamps the raft.
 
 ## Other rules
 - The model moves in ticks of 10 ms. A paddler responds on the first tick after the call at which their delay has passed. A run may last 24 hours.

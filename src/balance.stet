@@ -27,7 +27,7 @@ const dig_in = 1.5
 const slosh_tilt = 0.4
 
 // The water that stands at a tube, as a share of the height that its speed could climb, and as a
-// share of the wave that it's on.
+// share of the wave that's breaking on it.
 const pile_up = 0.6
 const wave_splash = 0.8
 
@@ -150,5 +150,5 @@ fn Balance.ship_water(edit self, hull: Hull, river: River, mass: F64, heel: F64)
 fn water_height(hull: Hull, river: River, section: Section) -> F64 {
   flow = river.current_at(section.position) - section.velocity
   oncoming = max(-flow.dot(section.outward.rotate(hull.frame.forward)), 0.0)
-  pile_up * oncoming.powi(2) / (2.0 * gravity) + wave_splash * section.lift
+  pile_up * oncoming.powi(2) / (2.0 * gravity) + wave_splash * section.splash
 }

@@ -65,6 +65,7 @@ fn Frame.velocity_at(self, point: Vec) -> Vec {
 
 // `rest` and `outward` are in the raft's own frame.
 // `lift` is how far waves have raised the section, and `climb` is how fast they're doing it.
+// `splash` is the height of the water that's breaking on it.
 pub data Section {
   rest: Vec,
   outward: Vec,
@@ -73,6 +74,7 @@ pub data Section {
   mass: F64,
   lift: F64,
   climb: F64 = 0.0,
+  splash: F64 = 0.0,
 }
 
 // A length of tube or a thwart, which holds two sections at a fixed distance.
@@ -218,6 +220,7 @@ fn Hull.reduced_mass(self, from: Int, to: Int) -> F64 {
 
 fn Section.ride(edit self, surface: Surface) {
   @lift = surface.height
+  @splash = surface.splash
   @climb = surface.slope.dot(@velocity)
   @velocity -= surface.slope * (wave_slide * tick_seconds)
 }

@@ -26,8 +26,14 @@ pub data Wave { start: Vec, end: Vec, height: F64, reach: F64 }
     height <= reach,
     0.1 <= reach <= 100.0
 
-// The water's height above the level of the river, and the direction in which it rises.
-pub data Surface { height: F64, slope: Vec }
+// A wave's steepness is its height over its reach. A swell doesn't break at all, and a wave breaks
+// with its whole height from just short of a third.
+const swell_steepness = 0.1
+const breaking_steepness = 0.33
+
+// The water's height above the level of the river, and the direction in which it rises. `splash` is
+// how much of that height is breaking, and so can come aboard.
+pub data Surface { height: F64, slope: Vec, splash: F64 = 0.0 }
 
 pub data River { currents: CurrentMap, rocks: List<Rock> = [], waves: List<Wave> = [] }
 
@@ -73,10 +79,18 @@ fn Wave.surface_at(self, point: Vec) -> Surface? {
   if offset.length_squared() >= @reach * @reach { return none }
 
   rise = 1.0 - offset.length_squared() / (@reach * @reach)
+  height = @height * rise * rise
   Surface {
-    height: @height * rise * rise,
+    height,
     slope: offset * (-4.0 * @height * rise / (@reach * @reach)),
+    splash: height * ease(@height / @reach, swell_steepness, breaking_steepness),
   }
+}
+
+// Goes smoothly from 0 to 1, as `x` goes from `low` to `high`.
+fn ease(x: F64, low: F64, high: F64) -> F64 {
+  way = ((x - low) / (high - low)).clamp(0.0, 1.0)
+  way * way * (3.0 - 2.0 * way)
 }
 
 // How loud the river is. It's 0 on still water, and about 2 in a big wave.

@@ -36,7 +36,8 @@ test "a map of one point is a steady river" (x: i32, y: i32) {
 
 test "a wave is highest at its crest, and the river is level beyond its reach" {
   river = samples.one_wave(1.0, 0.8)
-  expect river.surface_at(vec(15.0, 3.0)) == Surface { height: 0.8, slope: vec(0.0, 0.0) }
+  expect river.surface_at(vec(15.0, 3.0))
+    == Surface { height: 0.8, slope: vec(0.0, 0.0), splash: 0.8 }
   expect river.surface_at(each(vec(13.0, 0.0), vec(17.0, 0.0), vec(15.0, 52.0))).height == 0.0
   expect river.noise_at(vec(15.0, 0.0)) > river.noise_at(vec(0.0, 0.0))
 }
@@ -53,4 +54,16 @@ test "overlapping waves don't add up, and a crest may be a single point" {
   river = River { ..samples.steady(1.0), waves: [mound, Wave { ..mound, height: 0.7 }, mound] }
   expect river.surface_at(vec(0.0, 0.0)).height == 0.7
   expect river.wave_at(vec(0.0, 0.0)) == 1 and river.wave_at(vec(1.0, 0.0)) is none
+}
+
+// The water halfway up the face of a wave.
+fn face_of(height: F64, reach: F64) -> Surface {
+  wave = Wave { start: vec(0.0, -1.0), end: vec(0.0, 1.0), height, reach }
+  River { ..samples.steady(1.0), waves: [wave] }.surface_at(vec(reach / 2.0, 0.0))
+}
+
+test "a swell doesn't break, and a wave whose reach is up to three times its height breaks fully" {
+  (height, steep_reach) = each((0.7, 2.1), (0.8, 2.0), (1.1, 3.3), (2.0, 6.0), (5.0, 5.0))
+  expect face_of(height, steep_reach).splash == face_of(height, steep_reach).height
+  expect face_of(height, each(10.0 * height, 100.0)).splash < 1e-12
 }

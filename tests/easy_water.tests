@@ -62,3 +62,24 @@ test "within the limits, a swell never swamps the raft" {
 
   expect lifted >= 200
 }
+
+// The most water that the raft holds, as it drifts over a wave at 3 m/s.
+fn most_water(height: F64, reach: F64, degrees: F64) -> F64 {
+  var run = start(wave_river(3.0, height, reach), degrees, none), most = 0.0
+  for ms in 10..=25_000 by 10 {
+    run.advance_to(ms)
+    most = max(most, run.condition().water)
+  }
+
+  most
+}
+
+test "a wave that's a little steeper than a swell ships nothing, and a steeper one ships more" {
+  (height, degrees) = (each(1.0, 2.0), each(0.0, 90.0))
+  shipped = [9.0, 8.0, 6.0, 5.0, 4.0].map(ratio => most_water(height, ratio * height, degrees))
+  expect shipped[1] == 0.0 and shipped.is_sorted() and shipped[4] > 100.0
+}
+
+test "a steep wave ships a fifth of a raftful over the bow" {
+  expect most_water(0.8, 2.0, 0.0).is_near(277.509316, 1e-6)
+}
