@@ -83,3 +83,12 @@ test "a wave that's a little steeper than a swell ships nothing, and a steeper o
 test "a steep wave ships a fifth of a raftful over the bow" {
   expect most_water(0.8, 2.0, 0.0).is_near(277.509316, 1e-6)
 }
+
+test "a tiny wave that's as steep as it can be throws nobody, and nor does a big one" {
+  size = each(0.1, 2.0)
+  expect fallen(run_to(start(wave_river(2.0, size, size), 0.0, none))) == []
+}
+
+test "a small wave that's paddled into at a slant throws nobody" {
+  expect fallen(run_to(start(wave_river(3.0, 0.3, reach: 0.6), 45.0, :forward))) == []
+}

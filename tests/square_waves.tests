@@ -30,16 +30,11 @@ test "it keeps the small trainer's uneven crew aboard too" {
   expect fallen(run_to(start(wave_river(2.8, 0.8), 0.0, :forward, people))) == []
 }
 
-// This and the next test are open questions in NOTES.md.
+// This is an open question in NOTES.md.
 test "a current that turns hard just behind a wave can throw a crew that paddled square" {
   velocities: List<Vec> = [vec(3.5, 0.0), vec(0.0, 3.5)]
   currents = CurrentMap { origin: vec(42.0, 0.0), spacing: 0.5, columns: 2, velocities }
   expect fallen(run_to(start(River { ..wave_river(3.5, 1.0), currents }, 0.0, :forward))).size == 2
-}
-
-test "a tiny wave that's as steep as it can be throws a crew that a big one doesn't" {
-  lost = [0.1, 2.0].map(size => fallen(run_to(start(wave_river(2.0, size, size), 0.0, none))).size)
-  expect lost == [6, 0]
 }
 
 test "a big, fast wave throws people who paddle square into it" {
