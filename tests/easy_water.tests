@@ -92,3 +92,17 @@ test "a tiny wave that's as steep as it can be throws nobody, and nor does a big
 test "a small wave that's paddled into at a slant throws nobody" {
   expect fallen(run_to(start(wave_river(3.0, 0.3, reach: 0.6), 45.0, :forward))) == []
 }
+
+test "within the limits, a small wave never throws anyone" {
+  set_time_limit(120s)
+  var rng = random.new(2), lifted = 0
+  for _ in 0..400 {
+    height = if rng.chance(0.5) { 0.3 } else { draw(edit rng, 0.01, 0.3) }
+    longest = if rng.chance(0.7) { 1.0 } else if rng.chance(0.7) { 4.0 } else { 100.0 }
+    var run = draw_run(edit rng, height, draw(edit rng, max(height, 0.1), longest))
+    if ride_out(edit run) { lifted += 1 }
+    expect fallen(run) == []
+  }
+
+  expect lifted >= 270
+}
