@@ -3,7 +3,6 @@
 ## Open questions
 - Is rule 7 only meant for a steady current? It's tested in one, and can fail in others. Where 3.5 m/s turns through a right angle 2 m behind a wave of 1 m, the usual crew loses two. Such a turn can throw people with no wave at all, so covering it would mean that any ripple sees a crew through an eddy line.
 - Should a graze cost a crew their brace? Passing within 2 cm of a rock in a wave ends it, even if the rock never slows the raft, and an ordinary wave then throws all six. I take that to be outside rule 7. The alternative is that only a blow above some speed ends it.
-- Should a wave that's much smaller than the raft throw anyone? Only its steepness counts. At 2 m/s, one that's 10 cm high with a reach of 10 cm throws a whole drifting crew, and one of 2 m with a reach of 2 m throws nobody. Smoothing it over the tube's length, or refusing so short a reach, would change what waves do to a drifting raft, so I left it.
 - Is rule 9 only meant for grip? It doesn't hold for a whole run. Broadside on a rock in a current of 2.5 m/s, a crew that gets down flips and all go in, while one that leans toward the rock stays aboard. That's what a real guide is taught, so I left it. Leaning or paddling can also do better in a wave that isn't met square.
 - A lopsided crew can meet a wave square, get clear of it, and circle back into it sideways. I count that as a new meeting, which the rule on paddling square doesn't cover. Should it?
 - A raft can touch a rock in a wave, wash off that wave, and paddle square into it again. I count that as a new meeting too, so the crew is braced again, as rule 7 seems to ask. Should the rock end the brace for good?
@@ -18,7 +17,7 @@
 7. Within the limits in README.md, paddling square into a wave keeps everyone aboard.
 8. Paddling helps only someone who heard the call, and whose own delay has passed.
 9. Getting down is the surest way to stay aboard.
-10. Within the limits in README.md, a swell never swamps the raft.
+10. Within the limits in README.md, a swell never swamps the raft, and a small wave never throws anyone.
 
 ## Other rules
 - The model moves in ticks of 10 ms. A paddler responds on the first tick after the call at which their delay has passed. A run may last 24 hours.

@@ -67,9 +67,10 @@ When the usual raft, which is the one in the example, meets a single wave within
 These limits are inclusive. The rule is tested in a steady current, and one that changes sharply at the wave can still throw people, as can grazing a rock there. Beyond the limits a wave may throw people, and a big, fast one does, such as a wave of 2 m in a current of 5 m/s. Paddling is no protection in a wave that's met sideways, or against a rock. Getting down is still the surest way to hold on, though it won't stop a flip against a rock as leaning toward the rock can.
 
 ## Easy water
-This holds for the usual raft with up to six paddlers of 70 to 150 N, at any heading, drifting or paddling forward, in a steady current of up to 3.5 m/s. The limits are inclusive.
+These hold for the usual raft with up to six paddlers of 70 to 150 N, at any heading, drifting or paddling forward, in a steady current of up to 3.5 m/s. The limits are inclusive.
 
 - A single wave up to 2 m high, whose reach is at least ten times its height, never swamps the raft. A steeper one breaks gradually more, and breaks fully once its reach is down to three times its height.
+- A single wave up to 0.3 m high throws nobody, whatever its reach, though it still lifts the raft. A higher one jolts the crew gradually more, and fully from 0.66 m.
 
 ## What's proved
 - A paddler acts only on a call that the timeline shows they heard, and never before their own delay has passed. The timeline shows no response that breaks this either.
@@ -86,7 +87,7 @@ This holds for the usual raft with up to six paddlers of 70 to 150 N, at any hea
 ## What's only tested
 - All of the physics: drift, spin, bending, strokes, waves, tipping, swamping, falls and swimming. Its numbers are tuned to look right, and not measured.
 - The rule on paddling through a wave, on at least 600 random crews and waves inside its limits, in steady currents. That a wave with no height helps nobody, on 200 eddy lines.
-- That a swell never swamps the raft, on 300 random crews and waves inside the limits.
+- That a swell never swamps the raft, on 300 random crews and waves inside the limits, and that a small wave throws nobody, on 400.
 - How often a paddler hears, how the river's noise and the seed change that, and that one who heard responds within 10 ms of their delay.
 - That the raft never goes through a rock or comes apart, on 300 random rivers, rafts and crews, and on 150 fast runs into cliffs, funnels, sieves and posts. The 300 also try the frame rate, and that the timeline agrees with `members()` and `condition()`.
 - That a raft which the current has stopped on rocks is reported as pinned, on 200 random runs.

@@ -64,8 +64,8 @@ fn Frame.velocity_at(self, point: Vec) -> Vec {
 }
 
 // `rest` and `outward` are in the raft's own frame.
-// `lift` is how far waves have raised the section, and `climb` is how fast they're doing it.
-// `splash` is the height of the water that's breaking on it.
+// `lift` is how far waves have raised the section, and `climb` is how fast its seat feels them
+// doing it. `splash` is the height of the water that's breaking on it.
 pub data Section {
   rest: Vec,
   outward: Vec,
@@ -221,7 +221,7 @@ fn Hull.reduced_mass(self, from: Int, to: Int) -> F64 {
 fn Section.ride(edit self, surface: Surface) {
   @lift = surface.height
   @splash = surface.splash
-  @climb = surface.slope.dot(@velocity)
+  @climb = surface.slope.dot(@velocity) * surface.jolt
   @velocity -= surface.slope * (wave_slide * tick_seconds)
 }
 

@@ -31,9 +31,14 @@ pub data Wave { start: Vec, end: Vec, height: F64, reach: F64 }
 const swell_steepness = 0.1
 const breaking_steepness = 0.33
 
+// A soft tube soaks up the jolt of a wave that's small beside it, and none of one that's big.
+const soaked_height = 0.3
+const jolting_height = 0.66
+
 // The water's height above the level of the river, and the direction in which it rises. `splash` is
-// how much of that height is breaking, and so can come aboard.
-pub data Surface { height: F64, slope: Vec, splash: F64 = 0.0 }
+// how much of that height is breaking, and so can come aboard. `jolt` is the share of its rise and
+// fall that gets through the tubes to the seats.
+pub data Surface { height: F64, slope: Vec, splash: F64 = 0.0, jolt: F64 = 0.0 }
 
 pub data River { currents: CurrentMap, rocks: List<Rock> = [], waves: List<Wave> = [] }
 
@@ -84,6 +89,7 @@ fn Wave.surface_at(self, point: Vec) -> Surface? {
     height,
     slope: offset * (-4.0 * @height * rise / (@reach * @reach)),
     splash: height * ease(@height / @reach, swell_steepness, breaking_steepness),
+    jolt: ease(@height, soaked_height, jolting_height),
   }
 }
 

@@ -37,7 +37,7 @@ test "a map of one point is a steady river" (x: i32, y: i32) {
 test "a wave is highest at its crest, and the river is level beyond its reach" {
   river = samples.one_wave(1.0, 0.8)
   expect river.surface_at(vec(15.0, 3.0))
-    == Surface { height: 0.8, slope: vec(0.0, 0.0), splash: 0.8 }
+    == Surface { height: 0.8, slope: vec(0.0, 0.0), splash: 0.8, jolt: 1.0 }
   expect river.surface_at(each(vec(13.0, 0.0), vec(17.0, 0.0), vec(15.0, 52.0))).height == 0.0
   expect river.noise_at(vec(15.0, 0.0)) > river.noise_at(vec(0.0, 0.0))
 }
@@ -66,4 +66,11 @@ test "a swell doesn't break, and a wave whose reach is up to three times its hei
   (height, steep_reach) = each((0.7, 2.1), (0.8, 2.0), (1.1, 3.3), (2.0, 6.0), (5.0, 5.0))
   expect face_of(height, steep_reach).splash == face_of(height, steep_reach).height
   expect face_of(height, each(10.0 * height, 100.0)).splash < 1e-12
+}
+
+// The lowest wave whose reach can be both 2 m and three times its height is two thirds of a meter.
+test "a wave of up to 0.3 m gives no jolt, and one from two thirds of a meter gives all of it" {
+  jolts = [0.1, 0.3, 0.31, 0.5, 2.0 / 3.0, 2.0].map(height => face_of(height, 2.0).jolt)
+  expect jolts[..2] == [0.0, 0.0] and jolts[4..] == [1.0, 1.0]
+  expect 0.0 < jolts[2] < 0.01 and 0.3 < jolts[3] < 0.7
 }

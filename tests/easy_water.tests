@@ -106,3 +106,24 @@ test "within the limits, a small wave never throws anyone" {
 
   expect lifted >= 270
 }
+
+test "a short wave still lifts the raft" {
+  size = each(0.1, 0.3)
+  var run = start(wave_river(2.0, size, size), 0.0, none), highest = 0.0
+  for ms in 10..=25_000 by 10 {
+    run.advance_to(ms)
+    highest = max(highest, run.sections()[0].lift)
+  }
+
+  expect highest > 0.95 * size
+}
+
+test "the higher that a short wave is, the stronger the people that it throws" {
+  people = List.filled_by(6, i => paddler(i / 2, Side.all[i % 2], 75.0, 70.0 + 80.0 * F64(i)))
+  lost = [0.33, 0.36, 0.4, 0.45, 0.5, 0.66].map(size => {
+    fallen(run_to(start(wave_river(3.5, size, size), 0.0, none, people))).size
+  })
+
+  expect lost.is_sorted() and lost[1] == 0 and lost[5] == 6
+  expect lost.any(count => 0 < count < 6)
+}
