@@ -1,9 +1,14 @@
 // What a rock does to a crew's brace: nothing if it's a graze, and the brace is gone if it's a hard
 // strike.
+import random { Rng }
+
 import /rapid { Run }
+import /src/person { Person }
 import /src/plane { vec }
-import /src/river { River, Rock }
-import ./wave_runs { fallen, run_to, start, wave_river }
+import /src/river { River, Rock, Wave }
+import /src/samples { draw, six_alike, steady }
+import /src/timeline { Command }
+import ./wave_runs { fallen, is_on_wave, run_to, start, wave_river }
 
 fn has_hit_rock(run: Run) -> Bool {
   run.timeline(0).any(event => event.what is :raft(:hit_rock(_)))
@@ -22,4 +27,59 @@ test "grazing a rock in a wave shows as a hit, and loses nobody" {
 
 test "striking a rock in a wave head on loses everyone" {
   expect fallen(past_rock_at(0.0)).size == 6
+}
+
+// Six who are alike, so that they paddle straight.
+fn draw_even_crew(edit rng: Rng) -> List<Person> {
+  (mass, strength) = (draw(edit rng, 50.0, 120.0), draw(edit rng, 70.0, 150.0))
+  six_alike().map(person => Person { ..person, mass, strength })
+}
+
+// The rock reaches no more than 10 cm into the raft's path, so it meets the side of a tube at a
+// shallow angle, and at well under 2 m/s.
+test "a graze before, in or after a wave never costs a crew that paddled square" {
+  set_time_limit(120s)
+  var rng = random.new(1), grazes = 0
+  for _ in 0..200 {
+    (speed, height) = (draw(edit rng, 2.0, 3.5), draw(edit rng, 0.6, 1.0))
+    radius = if rng.chance(0.8) { draw(edit rng, 0.1, 2.0) } else { 100.0 }
+    y = (1.0 + radius + draw(edit rng, -0.1, 0.015)) * if rng.chance(0.5) { 1.0 } else { -1.0 }
+    rock = Rock { center: vec(draw(edit rng, 35.0, 43.0), y), radius }
+
+    river = River { ..wave_river(speed, height), rocks: [rock] }
+    run = run_to(start(river, 0.0, :forward, draw_even_crew(edit rng)), 20_000)
+    if has_hit_rock(run) { grazes += 1 }
+    expect fallen(run) == []
+  }
+
+  expect grazes >= 180
+}
+
+// The very foot of this swell hardly moves the raft, but it's high enough to earn a full brace.
+fn swell_from(x: F64) -> Wave {
+  Wave { start: vec(x + 100.0, -60.0), end: vec(x + 100.0, 60.0), height: 1.0, reach: 100.0 }
+}
+
+test "a brace saves nobody from a hard strike, whether it's earned just before it or just after" {
+  set_time_limit(120s)
+  var rng = random.new(2), lost_before = 0, lost_after = 0
+  for _ in 0..300 {
+    radius = draw(edit rng, 0.1, 2.0)
+    rock = Rock { center: vec(8.0 + radius, draw(edit rng, -0.5, 0.5)), radius }
+    flat = River { ..steady(draw(edit rng, 2.5, 6.0)), rocks: [rock] }
+    river = River { ..flat, waves: [swell_from(7.75 + draw(edit rng, -0.2, 0.3))] }
+    (people, command) =
+      (draw_even_crew(edit rng), if rng.chance(0.7) { Command.forward } else { :get_down })
+
+    var run = start(river, 0.0, command, people)
+    while not has_hit_rock(run) { run.advance_to(run.now_ms() + 10) }
+    is_before = is_on_wave(run)
+    run.advance_to(run.now_ms() + 1000)
+
+    lost = fallen(run_to(start(flat, 0.0, command, people), run.now_ms())).sorted()
+    expect fallen(run).sorted() == lost
+    if is_before { lost_before += lost.size } else if is_on_wave(run) { lost_after += lost.size }
+  }
+
+  expect lost_before >= 200 and lost_after >= 200
 }
