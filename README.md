@@ -64,7 +64,9 @@ When the usual raft, which is the one in the example, meets a single wave within
 - the wave is at most 1 m high, and its reach is at least 2 m;
 - there are at most six paddlers, each with a strength from 70 to 150 N.
 
-These limits are inclusive. The rule is tested in a steady current, and one that changes sharply at the wave can still throw people, as can grazing a rock there. Beyond the limits a wave may throw people, and a big, fast one does, such as a wave of 2 m in a current of 5 m/s. Paddling is no protection in a wave that's met sideways, or against a rock. Getting down is still the surest way to hold on, though it won't stop a flip against a rock as leaning toward the rock can.
+These limits are inclusive. The rule is tested in a steady current, and one that changes sharply at the wave can still throw people. Beyond the limits a wave may throw people, and a big, fast one does, such as a wave of 2 m in a current of 5 m/s. Paddling is no protection in a wave that's met sideways. Getting down is still the surest way to hold on, though it won't stop a flip against a rock as leaning toward the rock can.
+
+What keeps a crew aboard in a wave is their brace, and a rock ends it in only two ways: a tube strikes the rock at 2 m/s or more, measured straight toward it, or the raft is pinned. A gentler touch shows in the timeline as a hit, and costs no brace.
 
 ## Easy water
 These hold for the usual raft with up to six paddlers of 70 to 150 N, at any heading, drifting or paddling forward, in a steady current of up to 3.5 m/s. The limits are inclusive.
@@ -78,7 +80,7 @@ These hold for the usual raft with up to six paddlers of 70 to 150 N, at any hea
 - Each person is either in their own seat or in the water, and no two share a seat. `members()` says truly which. A flipped raft has nobody in it.
 - A swimmer hears no call, acts on none, and is left out of the weights and strokes that the hull is given. Someone who isn't acting on a call adds no thrust.
 - The extra grip in a wave goes only to someone who's acting on a `forward` or a `get_down` that they heard, after their own delay. The raft is held up against a flip only if that's true of everyone aboard, only while there's a brace to be had, and only if it would stay up without the wave's slope. Working out that last roll, and that they do hold it up, are only tested.
-- A brace begins only as the raft comes onto a wave. There's none while a tube is within 2 cm of a rock, or once the raft is its own length beyond the wave's reach. Nothing else takes it away but another wave. Finding the wave and the rock, judging the 30 degrees and scaling the brace to the wave's height are only tested.
+- A brace begins only as the raft comes onto a wave. It ends when a tube strikes a rock hard, when the raft is pinned, or once the raft is its own length beyond the wave's reach. Nothing else takes it away but another wave, so a graze doesn't. No brace helps anyone in the tick of a hard strike, or for 1 s from then. Telling a hard strike from a graze, finding the wave, judging the 30 degrees and scaling the brace to the wave's height are only tested.
 - Any lurch or tilt that someone can sit through, they could also have sat through on `get_down`, in a wave or out of one. This is about grip at one moment, and says nothing of how a command tips or steers the raft.
 - Whenever the raft is reported as pinned, it's moving at no more than 0.3 m/s and turning at no more than 0.3 rad/s, a tube is within 2 cm of that rock, and the current runs toward the rock at 0.5 m/s or more, or else runs that fast into a wedge where two tubes are within 1 mm of rock. It's reported once it has been held like that for 1 s without a break, on one rock or another, and no sooner. Finding the rocks that are near, and measuring the raft's motion, those gaps, that current and the wedge's angle, are only tested.
 - A swimmer is back in their seat just when they've been within 1.5 m of someone acting on `pull_in` for 3 s without a break. Working out where they both are is only tested.
@@ -87,6 +89,7 @@ These hold for the usual raft with up to six paddlers of 70 to 150 N, at any hea
 ## What's only tested
 - All of the physics: drift, spin, bending, strokes, waves, tipping, swamping, falls and swimming. Its numbers are tuned to look right, and not measured.
 - The rule on paddling through a wave, on at least 600 random crews and waves inside its limits, in steady currents. That a wave with no height helps nobody, on 200 eddy lines.
+- That a graze loses nobody from a crew that paddled square, on 200 random runs, and that a brace saves nobody from a hard strike, on 300.
 - That a swell never swamps the raft, on 300 random crews and waves inside the limits, and that a small wave throws nobody, on 400.
 - How often a paddler hears, how the river's noise and the seed change that, and that one who heard responds within 10 ms of their delay.
 - That the raft never goes through a rock or comes apart, on 300 random rivers, rafts and crews, and on 150 fast runs into cliffs, funnels, sieves and posts. The 300 also try the frame rate, and that the timeline agrees with `members()` and `condition()`.

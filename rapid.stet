@@ -117,8 +117,8 @@ fn Run.step(edit self, end_ms: Size) {
 
   // **Holding the raft up is earned.** It takes a wave that was met square, and everyone aboard.
   claim before Balance.update(_, _, _, _, is_braced) {
-    any Meeting.update(meeting, _, _) returned _ {
-      is_braced == (meeting.brace > 0.0 and (old @crew).is_bracing())
+    any Meeting.update(meeting, _, _, _) returned _ {
+      is_braced == (meeting.brace() > 0.0 and (old @crew).is_bracing())
     }
   }
 
@@ -130,14 +130,24 @@ fn Run.step(edit self, end_ms: Size) {
   claim Pin.update.calls.size == 1 and Meeting.update.calls.size == 1
   claim before Pin.update(pin, _, _) { identical(pin, old @pin) }
   claim any Pin.update(pin, hull, _) returned _ { identical(pin, @pin) and identical(hull, @hull) }
-  claim before Meeting.update(meeting, _, _) { identical(meeting, old @meeting) }
-  claim any Meeting.update(meeting, hull, _) returned _ {
+  claim before Meeting.update(meeting, _, _, _) { identical(meeting, old @meeting) }
+  claim any Meeting.update(meeting, hull, _, _) returned _ {
     identical(meeting, @meeting) and identical(hull, @hull)
   }
 
+  // The meeting is told of a pin just when the raft is pinned.
+  claim before Meeting.update(_, _, _, is_pinned) {
+    any Pin.update(pin, _, _) returned _ { is_pinned == (pin.rock is not none) }
+  }
+
+  // **No brace against a rock.** It's gone in the very tick of a strike or a pin.
+  claim before Crew.ride(_, hull, _, brace) { brace == 0.0 or not hull.has_struck }
+  claim before Balance.update(_, hull, _, _, is_braced) { not (is_braced and hull.has_struck) }
+  claim if @pin.rock is not none { @meeting.brace() == 0.0 }
+
   // Nobody is given more of a brace than this tick's meeting with the wave allows, or less.
   claim before Crew.ride(_, _, _, brace) {
-    any Meeting.update(meeting, _, _) returned _ { brace == meeting.brace }
+    any Meeting.update(meeting, _, _, _) returned _ { brace == meeting.brace() }
   }
 
   before = @condition()
@@ -145,9 +155,9 @@ fn Run.step(edit self, end_ms: Size) {
   @crew.move(@river, @hull)
   loads = @crew.loads()
   @hull.step(@river, loads, @balance.bilge())
-  @meeting.update(@hull, @river)
-  @balance.update(@hull, @river, loads, @meeting.brace > 0.0 and @crew.is_bracing())
   @pin.update(@hull, @river)
+  @meeting.update(@hull, @river, @pin.rock is not none)
+  @balance.update(@hull, @river, loads, @meeting.brace() > 0.0 and @crew.is_bracing())
 
   @crew.set_clock(end_ms)
   for rock in @hull.rocks_touched {
@@ -155,7 +165,7 @@ fn Run.step(edit self, end_ms: Size) {
   }
 
   for incident in incidents_between(before, @condition()) { @crew.note(incident) }
-  @crew.ride(@hull, @balance, @meeting.brace)
+  @crew.ride(@hull, @balance, @meeting.brace())
   @crew.rescue(@hull)
   @crew.respond()
 }

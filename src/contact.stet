@@ -6,6 +6,11 @@ part of hull
 pub const touching_gap = 0.02
 const clear_gap = 0.3
 
+// A tube strikes a rock if it meets it this fast, in m/s straight toward it. Any less is a graze.
+// The limit is inclusive, so it allows for rounding.
+const strike_speed = 2.0 - 1e-9
+const strike_passes = 4
+
 // Of wet rubber on rock.
 const friction = 0.5
 
@@ -14,7 +19,10 @@ const friction = 0.5
 pub data Approach { gap: F64, toward: Vec, fraction: F64 }
 
 fn Hull.link_approach(self, link: Link, rock: Rock) -> Approach {
-  (start, end) = (@sections[link.from].position, @sections[link.to].position)
+  tube_approach(@sections[link.from].position, @sections[link.to].position, rock)
+}
+
+fn tube_approach(start: Vec, end: Vec, rock: Rock) -> Approach {
   fraction = closest_fraction(start, end, rock.center)
   offset = rock.center - start.mix(end, fraction)
   gap = offset.length() - rock.radius - tube_radius
@@ -50,14 +58,27 @@ fn Hull.is_over(self, point: Vec) -> Bool {
   }
 }
 
-// Whether a tube is touching a rock right now, and isn't just near one that it hit earlier.
-pub fn Hull.is_touching_rock(self, river: River) -> Bool {
-  @rocks_touched.any(rock => @approaches(river.rocks[rock]).any(tube => tube.gap <= touching_gap))
-}
-
 fn Hull.is_on(self, rock: Rock, was_on: Bool) -> Bool {
   limit = if was_on { clear_gap } else { touching_gap }
   @links.any(link => @link_approach(link, rock).gap <= limit)
+}
+
+// Whether a tube, at the speed that it has now, will strike a rock during the next tick.
+fn Hull.will_strike(self, link: Link, rock: Rock) -> Bool {
+  (from, to) = (@sections[link.from], @sections[link.to])
+
+  // A tube that only skims a small rock still heads partly toward it from a few cm out. So each
+  // pass follows it closer to where they'd meet.
+  var seconds = 0.0
+  for pass in 0..strike_passes {
+    Approach { gap, toward, fraction } =
+      tube_approach(from.position_in(seconds), to.position_in(seconds), rock)
+    speed = from.velocity.mix(to.velocity, fraction).dot(toward)
+    if speed < strike_speed or (pass == 0 and speed < closing_limit(gap)) { return false }
+    seconds += max(gap, 0.0) / speed
+  }
+
+  true
 }
 
 // Takes away whatever speed would carry a tube into a rock during this tick.

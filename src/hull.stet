@@ -86,6 +86,8 @@ pub type Hull {
   pub readonly frame: Frame,
   // The rocks that it has touched, and hasn't yet got clear of.
   pub readonly rocks_touched: List<Size> = [],
+  // Whether a tube struck a rock in the last tick, even one that the raft was already touching.
+  pub readonly has_struck: Bool = false,
   links: List<Link>,
   corners: List<Corner>,
 }
@@ -137,6 +139,11 @@ fn closing_limit(gap: F64) -> F64 {
 
 // Moves the hull on by one tick.
 pub fn Hull.step(edit self, river: River, loads: [Load], bilge: Bilge) {
+  // This comes before any force, since the springs can give a light section a speed that the rock
+  // takes away again before it has moved.
+  near = @rocks_in_reach(river)
+  @has_struck = near.any(rock => @links.any(link => @will_strike(link, river.rocks[rock])))
+
   @spread_weight(loads, bilge)
   for load in loads { @pull_paddle(load) }
   @hold_shape()
@@ -146,7 +153,6 @@ pub fn Hull.step(edit self, river: River, loads: [Load], bilge: Bilge) {
     section.drag(river.current_at(section.position), @frame.forward)
   }
 
-  near = @rocks_in_reach(river)
   for pass in 0..limit_passes + folding_passes {
     if pass >= limit_passes and (near.is_empty() or not @is_about_to_fold()) { break }
     @keep_limits()
@@ -157,6 +163,8 @@ pub fn Hull.step(edit self, river: River, loads: [Load], bilge: Bilge) {
   @frame = fit_frame(@sections)
   @rocks_touched = near.filter(rock => @is_on(river.rocks[rock], @rocks_touched.has(rock)))
 }
+
+fn Section.position_in(self, seconds: F64) -> Vec { @position + @velocity * seconds }
 
 fn Section.push(edit self, force: Vec) { @velocity += force * (tick_seconds / @mass) }
 

@@ -97,3 +97,70 @@ test "the current that can hold a raft is the average of those that its sections
   hull = Hull.new(paddle_raft, river, vec(0.0, 1.5), pi / 2.0)
   expect hull.mean_current(river) == vec(-0.5, 0.0)
 }
+
+// Drifts for 4 s, and counts the ticks in which a tube strikes a rock.
+fn Hull.count_strikes(edit self, river: River, loads: [Load] = []) -> Int {
+  var strikes = 0
+  for _ in 0..400 {
+    @step(river, loads, Bilge {})
+    if @has_struck { strikes += 1 }
+  }
+
+  strikes
+}
+
+// The cliff is put at different places in a tick's travel, so that it often slows the raft by only
+// a little at first.
+test "a tube strikes a rock from 2 m/s, measured straight toward it before it's slowed" {
+  (speed, degrees, is_strike) =
+    each((2.01, 0.0, true), (1.99, 0.0, false), (4.02, 60.0, true), (3.98, 60.0, false))
+  toward = vec(degrees.to_radians().cos(), degrees.to_radians().sin())
+  cliff = Rock { center: toward * (10_004.0 + F64(each(0..5)) * 0.004), radius: 10_000.0 }
+  river = River { ..steady(speed), rocks: [cliff] }
+
+  var hull = Hull.new(paddle_raft, river, vec(0.0, 0.0), each(0.0, 1.0, pi / 2.0))
+  while hull.rocks_touched.is_empty() { hull.step(river, [], Bilge {}) }
+  was_struck = hull.has_struck
+  hull.drift(river, tick_ms)
+  expect (was_struck or hull.has_struck) == is_strike
+}
+
+test "meeting a rock at just 2 m/s is a strike" {
+  river = River { ..steady(2.0), rocks: [Rock { center: vec(8.005, 0.0), radius: 1.0 }] }
+  var hull = Hull.new(paddle_raft, river, vec(0.0, 0.0), each(0.0, pi / 2.0, pi))
+  expect hull.count_strikes(river) > 0
+}
+
+test "skimming a post at any speed is no strike" {
+  post = Rock { center: vec(5.0 + F64(each(0..10)) * 0.01, 1.1 + each(0.001, 0.015)), radius: 0.1 }
+  river = River { ..steady(each(5.0, 10.0)), rocks: [post] }
+  var hull = Hull.new(paddle_raft, river, vec(0.0, 0.0), 0.0)
+  expect hull.count_strikes(river) == 0
+}
+
+test "a heavy load that squashes an empty bow against a rock is no strike" {
+  river = River { ..steady(1.9), rocks: [Rock { center: vec(4.0, 0.0), radius: 1.0 }] }
+  loads = List.filled_by(6, i => {
+    Load {
+      seat: Seat { row: 1 + i / 2, side: Side.all[i % 2] },
+      mass: 250.0,
+      across: 0.0,
+      thrust: 0.0,
+    }
+  })
+
+  var hull = Hull.new(paddle_raft, river, vec(0.0, 0.0), 0.0)
+  expect hull.count_strikes(river, loads) == 0 and hull.rocks_touched == [0]
+}
+
+test "a raft can strike a rock that it's already touching" {
+  rock = Rock { center: vec(paddle_raft.length / 2.0 + 1.001, 0.0), radius: 1.0 }
+  river = River { ..steady(0.5), rocks: [rock] }
+  var hull = Hull.new(paddle_raft, river, vec(0.0, 0.0), 0.0)
+  hull.drift(river, 50)
+  expect not hull.has_struck and hull.approaches(rock).any(tube => tube.gap < 0.001)
+
+  for edit section in hull.sections { section.velocity = vec(2.5, 0.0) }
+  hull.drift(river, tick_ms)
+  expect hull.has_struck
+}

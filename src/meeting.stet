@@ -1,6 +1,7 @@
 // How the raft met the wave that it's on. A crew can only brace against one that it met square.
 import ./hull { Frame, Hull }
 import ./river { River, Wave }
+import ./tick { tick_ms }
 
 // How far from bow first a raft may be, in degrees, and still count as square.
 const square_degrees = 30.0
@@ -12,57 +13,71 @@ const full_brace_height = 1.0
 // The share of a full brace that's to be had.
 pub type Brace = F64 where 0.0 <= it <= 1.0
 
-// `wave` is the position in the river's list of the last one that the raft came onto.
-pub type Meeting { pub readonly brace: Brace = 0.0, wave: Size? = none, is_on_wave: Bool = false }
+// The lurch from a strike on a rock takes this long to die away.
+const reel_ms = 1000
+
+// `wave` is the position in the river's list of the last one that the raft came onto, and `earned`
+// is the brace that it has from that. `reeling_ms` is what's left of the lurch from a strike.
+pub type Meeting {
+  earned: Brace = 0.0,
+  wave: Size? = none,
+  is_on_wave: Bool = false,
+  reeling_ms: Size = 0,
+}
 
 pub fn Meeting.new() -> Meeting { Meeting {} }
 
+// A brace that's earned just after a strike has to wait, or it would save people from the strike.
+pub fn Meeting.brace(self) -> Brace {
+  claim result == if @reeling_ms == 0 { @earned } else { 0.0 }
+
+  if @reeling_ms > 0 { 0.0 } else { @earned }
+}
+
 // Looks at the hull after a tick. A wave is judged as the raft comes onto it, and the brace lasts
-// if it then swings the raft around or washes it back. Getting clear or touching a rock ends it.
-pub fn Meeting.update(edit self, hull: Hull, river: River) {
-  // There's no brace against a rock, or a raft's length beyond the wave.
-  claim if touches_rock(hull, river) { @brace == 0.0 }
+// if it then swings the raft around or washes it back. Getting clear, a strike or a pin ends it.
+pub fn Meeting.update(edit self, hull: Hull, river: River, is_pinned: Bool) {
+  // A strike or a pin ends a brace, and so does being a raft's length beyond the wave.
+  claim if hull.has_struck or is_pinned { @earned == 0.0 }
   claim if @wave is some(last)
       and river.waves[last].gap_to(hull.frame.position) > hull.boat.length {
-    @brace == 0.0
+    @earned == 0.0
   }
 
+  // The crew reels for 1 s from each strike, and from nothing else.
+  claim @reeling_ms == if hull.has_struck { 1000 } else { max(old @reeling_ms - 10, 0) }
+
   // A brace only begins as the raft comes square onto a wave.
-  claim @brace == 0.0
-    or (@brace == old @brace and @wave == old @wave)
+  claim @earned == 0.0
+    or (@earned == old @earned and @wave == old @wave)
     or (@wave is some(met)
       and (@wave != old @wave or not old @is_on_wave)
       and is_square_to(hull.frame, river.waves[met])
-      and @brace == brace_against(river.waves[met], hull.frame))
+      and @earned == brace_against(river.waves[met], hull.frame))
 
-  // **A brace isn't withheld.** Unless the raft is touching a rock or is clear of the wave, it has
-  // the brace that it came onto the wave with.
+  // **A graze costs nothing.** Unless the raft strikes a rock, is pinned or is clear of the wave,
+  // it has the brace that it came onto the wave with.
   claim @is_on_wave == (wave_under(hull, river) is not none)
   claim @wave == (wave_under(hull, river) else old @wave)
   claim if @wave is some(met)
       and river.waves[met].gap_to(hull.frame.position) <= hull.boat.length
-      and not touches_rock(hull, river) {
-    is_new = @wave != old @wave or (@is_on_wave and not old @is_on_wave and old @brace == 0.0)
-    @brace == if is_new { brace_against(river.waves[met], hull.frame) } else { old @brace }
+      and not hull.has_struck
+      and not is_pinned {
+    is_new = @wave != old @wave or (@is_on_wave and not old @is_on_wave and old @earned == 0.0)
+    @earned == if is_new { brace_against(river.waves[met], hull.frame) } else { old @earned }
   }
 
   under = wave_under(hull, river)
-  if under is some(index) and (under != @wave or (not @is_on_wave and @brace == 0.0)) {
-    @brace = brace_against(river.waves[index], hull.frame)
+  if under is some(index) and (under != @wave or (not @is_on_wave and @earned == 0.0)) {
+    @earned = brace_against(river.waves[index], hull.frame)
     @wave = under
   }
 
   @is_on_wave = under is not none
   is_clear =
     @wave is some(last) and river.waves[last].gap_to(hull.frame.position) > hull.boat.length
-  if is_clear or hull.is_touching_rock(river) { @brace = 0.0 }
-}
-
-// A tube is within 2 cm of one of the rocks that the raft has hit.
-spec fn touches_rock(hull: Hull, river: River) -> Bool {
-  any index in hull.rocks_touched {
-    river.rocks.get(index) is some(rock) and any tube in hull.approaches(rock) { tube.gap <= 0.02 }
-  }
+  if is_clear or hull.has_struck or is_pinned { @earned = 0.0 }
+  @reeling_ms = if hull.has_struck { reel_ms } else { max(@reeling_ms - tick_ms, 0) }
 }
 
 fn brace_against(wave: Wave, frame: Frame) -> Brace {

@@ -5,8 +5,8 @@ import ./samples { one_wave, paddle_raft }
 
 // Shows the meeting a raft at (x, 0). A heading of 0 degrees is bow first.
 fn Meeting.see(edit self, river: River, x: F64, degrees: F64 = 0.0) -> Brace {
-  @update(Hull.new(paddle_raft, river, vec(x, 0.0), degrees.to_radians()), river)
-  @brace
+  @update(Hull.new(paddle_raft, river, vec(x, 0.0), degrees.to_radians()), river, false)
+  @brace()
 }
 
 fn first_brace(river: River, degrees: F64) -> Brace {
@@ -55,17 +55,40 @@ test "straightening out on a wave earns no brace, and coming onto it again does"
   expect meeting.see(river, 10.0) == 0.0 and meeting.see(river, 12.0) == 1.0
 }
 
-test "touching a rock ends a brace, and getting off the rock doesn't bring it back" {
-  rock = Rock { center: vec(17.5, 0.0), radius: 0.5 }
-  river = River { ..one_wave(4.0, 1.0), rocks: [rock] }
-  var meeting = Meeting.new(), hull = Hull.new(paddle_raft, river, vec(12.0, 0.0), 0.0)
-  for _ in 0..200 {
-    hull.step(river, [], Bilge {})
-    meeting.update(hull, river)
-    if not hull.rocks_touched.is_empty() { break }
-    expect meeting.brace == 1.0
-  }
+// A raft that's drifting bow first, and has just met a rock.
+fn on_rock(river: River, x: F64) -> Hull {
+  rock = Rock { center: vec(x + paddle_raft.length / 2.0 + 0.501, 0.0), radius: 0.5 }
+  var hull = Hull.new(paddle_raft, river, vec(x, 0.0), 0.0)
+  hull.step(River { ..river, rocks: [rock] }, [], Bilge {})
+  expect hull.rocks_touched == [0]
+  hull
+}
 
-  expect hull.rocks_touched == [0] and meeting.brace == 0.0
-  expect meeting.see(river, 14.0) == 0.0
+test "a strike or a pin ends a brace, until the raft has come right off the wave and back" {
+  (speed, is_pinned) = each((2.0, false), (1.0, true))
+  river = one_wave(speed, 1.0)
+  var meeting = Meeting.new()
+  expect meeting.see(river, 12.0) == 1.0
+
+  meeting.update(on_rock(river, 13.0), river, is_pinned)
+  expect meeting.brace() == 0.0
+  for _ in 0..200 { expect meeting.see(river, 13.0) == 0.0 }
+  expect meeting.see(river, 10.0) == 0.0 and meeting.see(river, 12.0) == 1.0
+}
+
+test "a gentler touch neither ends a brace nor stops one from beginning" {
+  river = one_wave(1.99, 1.0)
+  var meeting = Meeting.new()
+  for x in [12.0, 13.0] {
+    meeting.update(on_rock(river, x), river, false)
+    expect meeting.brace() == 1.0
+  }
+}
+
+test "a brace that's earned just after a strike counts from 1 s after it" {
+  river = one_wave(3.0, 1.0)
+  var meeting = Meeting.new()
+  meeting.update(on_rock(river, 10.0), river, false)
+  for _ in 1..100 { expect meeting.see(river, 12.0) == 0.0 }
+  expect meeting.see(river, 12.0) == 1.0
 }
