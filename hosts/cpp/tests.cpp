@@ -82,6 +82,7 @@ void test_a_bad_setup_is_refused() {
   };
   EXPECT(refuses_second("person 1's seat is already taken", pair[0]));
   EXPECT(refuses_second("person 1's seat isn't in", {{4, rapid_Side_left}, 75, 100, 1, 0}));
+  EXPECT(refuses_second("person 1's seat isn't in the raft", {{1, 7}, 75, 100, 1, 0}));
   EXPECT(refuses_second("Person", {{1, rapid_Side_left}, 75, 100, 1, -1}));
 }
 
