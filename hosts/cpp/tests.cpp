@@ -1,4 +1,5 @@
 // Tests the built library as the trainer calls it.
+#include <algorithm>
 #include <cmath>
 #include <cstdio>
 #include <cstdlib>
@@ -86,6 +87,23 @@ void test_a_bad_setup_is_refused() {
   EXPECT(refuses_second("Person", {{1, rapid_Side_left}, 75, 100, 1, -1}));
 }
 
+void test_the_first_person_with_a_bad_seat_is_named() {
+  for (int side = 2; side <= UINT8_MAX; side++) {
+    for (size_t who = 0; who < 3; who++) {
+      std::vector<rapid::Person> people = {pair[0], pair[1], {{2, rapid_Side_left}, 75, 100, 1, 0}};
+      auto start = [&] { rapid::Run(steady(1), paddle_raft, people, bow_first, 1); };
+      auto refusal = [](size_t index) {
+        return "person " + std::to_string(index) + "'s seat isn't in the raft";
+      };
+
+      people[who].seat.side = static_cast<rapid_Side>(side);
+      EXPECT(is_refused(refusal(who).c_str(), start));
+      people[1].seat.row = 4;
+      EXPECT(is_refused(refusal(std::min<size_t>(who, 1)).c_str(), start));
+    }
+  }
+}
+
 void test_a_run_survives_a_bad_call() {
   rapid::Run run(steady(2), paddle_raft, pair, bow_first, 1);
   run.advance_to(100);
@@ -162,6 +180,7 @@ void test_the_longest_run() {
 
 int main() {
   test_a_run_outlives_its_arguments_and_can_be_moved();
+  test_the_first_person_with_a_bad_seat_is_named();
   test_a_bad_setup_is_refused();
   test_a_run_survives_a_bad_call();
   test_calls_and_responses_reach_the_trainer();
