@@ -57,7 +57,13 @@ class Run {
         lend<rapid_RockList>(river.rocks),
         lend<rapid_WaveList>(river.waves),
     };
-    rapid_PersonSlice crew = {people.data(), people.size()};
+    // The library would stop the call at a seat on neither side, without saying whose it is. So
+    // that seat is given a bad row in its place, which the library refuses by name.
+    std::vector<Person> seated = people;
+    for (Person &person : seated) {
+      if (person.seat.side > rapid_Side_right) person.seat = {-1, rapid_Side_left};
+    }
+    rapid_PersonSlice crew = {seated.data(), seated.size()};
     rapid_RunOrSetupError made;
     check(rapid_try_Run_new(nullptr, &lent, &boat, crew, &launch, seed, &made));
     if (made.kind == rapid_RunOrSetupError_failed) {
