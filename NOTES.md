@@ -1,10 +1,7 @@
 # Notes
 
 ## Open questions
-- Is rule 7 only meant for a steady current? It's tested in one, and can fail in others. Where 3.5 m/s turns through a right angle 2 m behind a wave of 1 m, the usual crew loses two. Such a turn can throw people with no wave at all, so covering it would mean that any ripple sees a crew through an eddy line.
-- Is rule 9 only meant for grip? It doesn't hold for a whole run. Broadside on a rock in a current of 2.5 m/s, a crew that gets down flips and all go in, while one that leans toward the rock stays aboard. That's what a real guide is taught, so I left it. Leaning or paddling can also do better in a wave that isn't met square.
-- A lopsided crew can meet a wave square, get clear of it, and circle back into it sideways. I count that as a new meeting, which the rule on paddling square doesn't cover. Should it?
-- A raft can touch a rock in a wave, wash off that wave, and paddle square into it again. I count that as a new meeting too, so the crew is braced again, as rule 7 seems to ask. Should the rock end the brace for good?
+None.
 
 ## Rules that must always hold
 1. A paddler acts only on a command that they heard, and only after their own delay.
@@ -13,9 +10,9 @@
 4. The raft counts as pinned only while current holds it against a rock.
 5. The raft never goes through a rock, and never comes apart.
 6. The same river, crew, seed and calls give the same run, whatever the trainer's frame rate.
-7. Within the limits in README.md, paddling square into a wave keeps everyone aboard.
+7. In a steady current, and within the limits in README.md, paddling square into a wave keeps everyone aboard.
 8. Paddling helps only someone who heard the call, and whose own delay has passed.
-9. Getting down is the surest way to stay aboard.
+9. Getting down gives the best grip. That doesn't promise the best outcome, and leaning toward a rock beats it against a flip.
 10. Within the limits in README.md, a swell never swamps the raft, and a small wave never throws anyone.
 11. A graze never costs a crew their brace, and a brace never saves anyone from a hard strike on a rock.
 
@@ -27,7 +24,8 @@
 - Leaning moves a person's weight, even past the center line, but they keep their seat.
 - A lurch or a tilt throws out whoever can't hold on. Strength helps, leaning helps more, and getting down helps most. There's no luck in it.
 - A wave is met square if the raft comes onto it within 30 degrees of bow first, measured against its crest. It stays square, even if it swings the raft around or washes it back, until the raft's middle is a raft's length beyond its reach, or another wave lifts the raft more.
-- In a wave that was met square, anyone who's acting on `forward` or `get_down` is braced. The higher the wave, up to 1 m, the more that adds to their grip. A raft that has no brace is judged again if it comes right off the wave and back onto it.
+- In a wave that was met square, anyone who's acting on `forward` or `get_down` is braced. The higher the wave, up to 1 m, the more that adds to their grip.
+- Getting clear of a wave and circling back into it is a new meeting. So is coming right off a wave with no brace, as after a rock, and back onto it.
 - A hard strike or a pin ends the brace for that wave. A strike is measured before the rock slows the tube, and counts even if the raft was already touching that rock. A gentler touch doesn't stop a brace from beginning.
 - A strike's lurch lasts 1 s. A raft that comes square onto a wave in that time earns its brace, but it only counts once the second is up.
 - A person goes overboard on their own side, and forgets every call. A swimmer drifts, slides around rocks and along banks, and swims at 0.5 m/s for the nearest helper, or else for the raft. They don't collide with it.

@@ -60,11 +60,11 @@ A minute at 60 frames a second, on a river with 10,000 rocks and 500 waves, take
 ## Paddling through a wave
 When the usual raft, which is the one in the example, meets a single wave within 15 degrees of bow first, with its crew paddling forward, nobody goes overboard, so long as:
 
-- the current is at most 3.5 m/s;
+- the current is steady, and at most 3.5 m/s;
 - the wave is at most 1 m high, and its reach is at least 2 m;
 - there are at most six paddlers, each with a strength from 70 to 150 N.
 
-These limits are inclusive. The rule is tested in a steady current, and one that changes sharply at the wave can still throw people. Beyond the limits a wave may throw people, and a big, fast one does, such as a wave of 2 m in a current of 5 m/s. Paddling is no protection in a wave that's met sideways. Getting down is still the surest way to hold on, though it won't stop a flip against a rock as leaning toward the rock can.
+These limits are inclusive. A current that changes sharply at the wave can still throw people, and circling back into a wave is a new meeting with it. Beyond the limits a wave may throw people, and a big, fast one does, such as a wave of 2 m in a current of 5 m/s. Paddling is no protection in a wave that's met sideways. Getting down still gives the best grip, though it won't stop a flip against a rock as leaning toward the rock can.
 
 What keeps a crew aboard in a wave is their brace, and a rock ends it in only two ways: a tube strikes the rock at 2 m/s or more, measured straight toward it, or the raft is pinned. A gentler touch shows in the timeline as a hit, and costs no brace.
 

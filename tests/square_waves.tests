@@ -30,7 +30,7 @@ test "it keeps the small trainer's uneven crew aboard too" {
   expect fallen(run_to(start(wave_river(2.8, 0.8), 0.0, :forward, people))) == []
 }
 
-// This is an open question in NOTES.md.
+// Rule 7 is for a steady current only.
 test "a current that turns hard just behind a wave can throw a crew that paddled square" {
   velocities: List<Vec> = [vec(3.5, 0.0), vec(0.0, 3.5)]
   currents = CurrentMap { origin: vec(42.0, 0.0), spacing: 0.5, columns: 2, velocities }
