@@ -56,9 +56,7 @@ fn Hull.is_about_to_fold(self) -> Bool {
   })
 }
 
-fn Hull.next_position(self, section: Int) -> Vec {
-  @sections[section].position + @sections[section].velocity * tick_seconds
-}
+fn Hull.next_position(self, section: Int) -> Vec { @sections[section].position_in(tick_seconds) }
 
 fn Hull.keep_length(edit self, link: Link) {
   Link { from, to, length } = link
