@@ -15,6 +15,9 @@ None.
 9. Getting down gives the best grip. That doesn't promise the best outcome, and leaning toward a rock beats it against a flip.
 10. Within the limits in README.md, a swell never swamps the raft, and a small wave never throws anyone.
 11. A graze never costs a crew their brace, and a brace never saves anyone from a hard strike on a rock.
+12. A debrief tells the truth. A new run, with the calls moved as it says, has exactly the trouble that it gives.
+13. Asking for a debrief changes nothing in the run, then or later.
+14. The debrief is the same at any frame rate.
 
 ## Other rules
 - The model moves in ticks of 10 ms. A paddler responds on the first tick after the call at which their delay has passed. A run may last 24 hours.
@@ -39,3 +42,9 @@ None.
 - The trainer decides where a run ends, and any score.
 - The river has no banks unless the trainer builds them of rocks. Beyond the map, the current is that of its nearest edge.
 - Where waves overlap, the highest counts.
+- A debrief covers the launch up to the run's clock. A rescue, coming free or draining undoes none of its trouble.
+- A try is the same run again from its launch, up to the same clock, with a call moved earlier or later by 100, 200 and so on up to 3,000 ms. The call moves alone, or onward, which moves all later calls equally.
+- Calls keep their order. A move that would put a call before the launch, or past a call that isn't moved, isn't tried, though landing on the same millisecond is. A call that's moved past the clock is never made.
+- A call is late by the smallest of the earlier moves that give the best trouble, if that's better than the real run's. Its time to spare is the last of the later moves before one that's worse or isn't tried, or else 3,000 ms.
+- The lesson is the late call, moved either way, that gives the best trouble. Ties go to the smaller move, then the lower call number, then alone.
+- A fall is put down to the last call before it in the timeline, so a call in the very millisecond of a fall comes too late to count. Someone who forgot that call in an earlier fall has missed it. Someone whose delay ran out during the tick of their fall was waiting, with 0 ms left.
