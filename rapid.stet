@@ -11,6 +11,7 @@ import ./src/plane { Vec, is_on_earth }
 import ./src/river { River }
 import ./src/tick { tick_ms }
 import ./src/timeline { Call, Command, Event, Incident }
+import ./src/trouble { Trouble }
 
 // Where the raft begins, drifting with the current, and which way its bow points.
 pub data Launch { position: Vec, heading: F64 } where is_on_earth(position), heading.abs() <= 1000.0
@@ -273,3 +274,6 @@ export fn Run.timeline(self, skip: Size) -> List<Event> {
 
   copy @crew.timeline[min(skip, @crew.timeline.size)..]
 }
+
+// How badly the run has gone, from its launch up to its clock.
+export fn Run.trouble(self) -> Trouble { Trouble.of(@crew.timeline) }

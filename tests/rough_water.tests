@@ -10,6 +10,7 @@ import /src/plane { Vec, vec }
 import /src/river { CurrentMap, River, Rock, Wave }
 import /src/samples { draw, steady }
 import /src/timeline { Call, Command, Event }
+import /src/trouble { Trouble }
 
 fn draw_point(edit rng: Rng) -> Vec { vec(9.0 + 25.0 * rng.float(), 14.0 * rng.float() - 7.0) }
 
@@ -212,6 +213,20 @@ fn expect_true_incidents(run: Run) {
   expect (pinned_on, is_swamped, is_flipped) == (now.pinned_on, now.is_swamped, now.is_flipped)
 }
 
+// Goes through each person and each rock, and looks for it in the timeline.
+fn expect_true_trouble(run: Run, river: River) {
+  story = run.timeline(0).map(event => event.what)
+  people = List.filled_by(run.members().size, index => index)
+  rocks = List.filled_by(river.rocks.size, index => index)
+  expect run.trouble() == Trouble {
+    has_flipped: run.condition().is_flipped,
+    people_overboard: people.count(who => story.has(:overboard(who))),
+    was_pinned: rocks.any(rock => story.has(:raft(:pinned(rock)))),
+    was_swamped: story.has(:raft(:swamped)),
+    rocks_hit: rocks.count(rock => story.has(:raft(:hit_rock(rock)))),
+  }
+}
+
 // Returns the run's timeline.
 fn run_rough_water(seed: u64) -> List<Event> {
   var rng = random.new(seed)
@@ -244,6 +259,7 @@ fn run_rough_water(seed: u64) -> List<Event> {
 
   for index, person in people { expect_true_story(run, index, person) }
   expect_true_incidents(run)
+  expect_true_trouble(run, river)
   replay.advance_to(run.now_ms())
   expect replay.motion() == run.motion() and replay.timeline(0) == run.timeline(0)
   expect replay.members() == run.members() and replay.condition() == run.condition()

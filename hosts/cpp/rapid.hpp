@@ -29,6 +29,7 @@ using Launch = rapid_Launch;
 using Condition = rapid_Condition;
 using Section = rapid_Section;
 using Motion = rapid_Motion;
+using Trouble = rapid_Trouble;
 
 // The point in `column` and `row` lies at `origin + (column, row) * spacing`, and its current is
 // `velocities[row * columns + column]`.
@@ -103,6 +104,9 @@ class Run {
     check(rapid_try_Run_timeline(nullptr, run_.get(), static_cast<int64_t>(skip), &events));
     return collect<Event>(events, rapid_drop_EventList);
   }
+
+  // The parts of a debrief. Each covers the launch up to the run's clock, and changes nothing.
+  Trouble trouble() const { return rapid_Run_trouble(run_.get()); }
 
  private:
   // The library stops a call whose arguments are out of range, and says what the ranges are.

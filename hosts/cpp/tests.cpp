@@ -140,6 +140,7 @@ void test_a_pin_names_its_rock() {
   EXPECT(!run.condition().pinned_on.is_some);
   run.advance_to(10000);
   EXPECT(run.condition().pinned_on.is_some && run.condition().pinned_on.value == 1);
+  EXPECT(run.trouble().was_pinned && run.trouble().rocks_hit == 1 && !run.trouble().has_flipped);
 }
 
 // The largest raft with every seat taken, and everyone hearing every call.
