@@ -3,6 +3,7 @@
 import ./src/balance { Balance }
 import ./src/boat { Boat, Seat }
 import ./src/crew { Crew, SeatingError, has_heard }
+import ./src/fall { Fall, falls_in }
 import ./src/hull { Hull, Load }
 import ./src/meeting { Meeting }
 import ./src/person { Person }
@@ -277,3 +278,8 @@ export fn Run.timeline(self, skip: Size) -> List<Event> {
 
 // How badly the run has gone, from its launch up to its clock.
 export fn Run.trouble(self) -> Trouble { Trouble.of(@crew.timeline) }
+
+// Each fall so far, in the timeline's order, with what that person had made of the last call.
+export fn Run.falls(self) -> List<Fall> { falls_in(@crew.timeline, @people()) }
+
+fn Run.people(self) -> List<Person> { @crew.paddlers.map(paddler => paddler.person) }

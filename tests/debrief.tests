@@ -1,8 +1,9 @@
 // The debrief, as a trainer asks for it.
 import /rapid { Run }
 import /src/boat { Side }
+import /src/fall { Fall, LastCall, Uptake }
 import /src/person { Person }
-import /src/timeline { Command }
+import /src/timeline { Call, Command }
 import /src/trouble { Trouble }
 import ./wave_runs { paddler, run_to, start, wave_river }
 
@@ -26,14 +27,26 @@ fn wave_run(
   run_to(run, until_ms)
 }
 
+fn get_down_at(at_ms: Size, number: Size = 0) -> Call { Call { number, command: :get_down, at_ms } }
+
+fn fall_after(call: Call, at_ms: Size, paddler: Size, uptake: Uptake) -> Fall {
+  Fall { at_ms, paddler, last_call: LastCall { call, uptake } }
+}
+
+// When the wave throws each row, if nobody is down.
+const thrown_ms: List<Size> = [7760, 8040, 8310]
+
 test "a call that's too late for everyone" {
   run = wave_run([(:get_down, 7500)])
   expect run.trouble() == Trouble { people_overboard: 6 }
+  expect run.falls() == List.filled_by(6, i => {
+    fall_after(get_down_at(7500), thrown_ms[i / 2], i, :waiting([240, 460, 690][i / 2]))
+  })
 }
 
 test "a call that's in time" {
   run = wave_run([(:get_down, 5000)])
-  expect run.trouble() == Trouble {}
+  expect run.trouble() == Trouble {} and run.falls() == []
 }
 
 test "a call that one person misses" {
@@ -41,4 +54,23 @@ test "a call that one person misses" {
   people[5].attention = 0.0
   run = wave_run([(:get_down, 5000)], people)
   expect run.trouble() == Trouble { people_overboard: 1 }
+  expect run.falls() == [fall_after(get_down_at(5000), 8280, 5, :missed)]
+}
+
+test "a run with no calls" {
+  run = wave_run([])
+  expect run.falls()
+    == List.filled_by(6, i => Fall { at_ms: thrown_ms[i / 2], paddler: i, last_call: none })
+}
+
+test "a delay that runs out during the tick of a fall has 0 ms left" {
+  at_ms = each(7251, 7260)
+  expect wave_run([(:get_down, at_ms)]).falls()[0]
+    == fall_after(get_down_at(at_ms), 7760, 0, :waiting(0))
+}
+
+test "a call in the very millisecond of a fall comes after it" {
+  falls = wave_run([(:get_down, 7760)]).falls()
+  expect falls[1].last_call is none
+  expect falls[2] == fall_after(get_down_at(7760), 8040, 2, :waiting(720))
 }

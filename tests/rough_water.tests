@@ -5,6 +5,7 @@ import random { Rng }
 
 import /rapid { Launch, Run }
 import /src/boat { Boat, Seat, Side }
+import /src/fall { Fall, LastCall, Uptake }
 import /src/person { Person }
 import /src/plane { Vec, vec }
 import /src/river { CurrentMap, River, Rock, Wave }
@@ -159,10 +160,12 @@ fn bearings(ring: [Vec], rock: Rock, gap: F64, current: Vec) -> List<F64> {
 // Replays the timeline for one person, as a guide would read it.
 fn expect_true_story(run: Run, index: Size, person: Person) {
   var waiting = List<Call>(), doing: Call? = none, is_aboard = true, last_ms = 0
+  var called: Call? = none, falls = List<Fall>()
   for event in run.timeline(0) {
     expect event.at_ms >= last_ms
     last_ms = event.at_ms
     match event.what {
+      :called(call) => called = call
       :heard(answer) if answer.paddler == index => {
         expect is_aboard and person.attention > 0.0
         waiting.push(answer.call)
@@ -175,6 +178,20 @@ fn expect_true_story(run: Run, index: Size, person: Person) {
       }
       :overboard(who) if who == index => {
         expect is_aboard
+        last_call = called.map(call => {
+          left_ms = max(person.delay_ms - (event.at_ms - call.at_ms), 0)
+          uptake: Uptake = if doing == call {
+            :acting
+          } else if waiting.has(call) {
+            :waiting(left_ms)
+          } else {
+            :missed
+          }
+
+          LastCall { call, uptake }
+        })
+
+        falls.push(Fall { at_ms: event.at_ms, paddler: index, last_call })
         (waiting, doing, is_aboard) = ([], none, false)
       }
       :pulled_in(who) if who == index => {
@@ -185,6 +202,7 @@ fn expect_true_story(run: Run, index: Size, person: Person) {
     }
   }
 
+  expect run.falls().filter(fall => fall.paddler == index) == falls
   member = run.members()[index]
   expect member.doing == doing
   expect member.seat == if is_aboard { some(person.seat) } else { none }

@@ -30,6 +30,7 @@ using Condition = rapid_Condition;
 using Section = rapid_Section;
 using Motion = rapid_Motion;
 using Trouble = rapid_Trouble;
+using Fall = rapid_Fall;
 
 // The point in `column` and `row` lies at `origin + (column, row) * spacing`, and its current is
 // `velocities[row * columns + column]`.
@@ -107,6 +108,10 @@ class Run {
 
   // The parts of a debrief. Each covers the launch up to the run's clock, and changes nothing.
   Trouble trouble() const { return rapid_Run_trouble(run_.get()); }
+
+  std::vector<Fall> falls() const {
+    return collect<Fall>(rapid_Run_falls(run_.get()), rapid_drop_FallList);
+  }
 
  private:
   // The library stops a call whose arguments are out of range, and says what the ranges are.

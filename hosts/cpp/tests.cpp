@@ -143,6 +143,26 @@ void test_a_pin_names_its_rock() {
   EXPECT(run.trouble().was_pinned && run.trouble().rocks_hit == 1 && !run.trouble().has_flipped);
 }
 
+// A wave throws both of the pair, just after they're told to get down.
+rapid::Run get_down_late() {
+  rapid::River river = steady(5);
+  river.waves = {{{40, -60}, {40, 60}, 0.8, 2}};
+  rapid::Run run(river, paddle_raft, pair, bow_first, 1);
+  run.advance_to(7900);
+  run.call(rapid_Command_get_down);
+  run.advance_to(20000);
+  return run;
+}
+
+void test_falls_reach_the_trainer() {
+  std::vector<rapid::Fall> falls = get_down_late().falls();
+  EXPECT(falls.size() == 2 && falls[0].paddler == 0 && falls[1].paddler == 1);
+  EXPECT(falls[0].last_call.is_some && falls[0].last_call.value.call.at_ms == 7900);
+  EXPECT(falls[0].last_call.value.uptake.kind == rapid_Uptake_waiting);
+  EXPECT(falls[0].last_call.value.uptake.waiting == 7900 + 400 - falls[0].at_ms);
+  EXPECT(falls[1].last_call.value.uptake.kind == rapid_Uptake_missed);
+}
+
 // The largest raft with every seat taken, and everyone hearing every call.
 rapid::Run start_largest(const rapid::River &river) {
   std::vector<rapid::Person> people;
@@ -186,6 +206,7 @@ int main() {
   test_a_run_survives_a_bad_call();
   test_calls_and_responses_reach_the_trainer();
   test_a_pin_names_its_rock();
+  test_falls_reach_the_trainer();
   test_a_large_river_at_60_frames_a_second();
   test_the_longest_run();
   std::puts("The C++ tests passed.");
