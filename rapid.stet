@@ -45,9 +45,13 @@ pub data Section { position: Vec, lift: F64 }
 // counts those that they've begun.
 pub data Member { seat: Seat?, position: Vec, doing: Call?, strokes: Size }
 
-// One trip down a rapid.
+// The raft and the crew as they were at the launch, before any call.
+type Outset { hull: Hull, crew: Crew }
+
+// One trip down a rapid. A debrief's tries share its river, since a map can be large.
 pub type Run {
-  river: River,
+  river: Frozen<River>,
+  outset: Outset,
   hull: Hull,
   crew: Crew,
   balance: Balance = Balance.new(),
@@ -71,7 +75,11 @@ export fn Run.new(river: River, boat: Boat, people: [Person], launch: Launch, se
   crew = Crew.new(people, boat, seed) catch error { fail SetupError.seating(error) }
   hull = Hull.new(boat, river, launch.position, launch.heading)
   if river.rocks.find_where(rock => hull.overlaps(rock)) is some(rock) { fail :on_rock(rock) }
-  Run { river, hull, crew }
+  Run.at_launch(Frozen.of(river), Outset { hull, crew })
+}
+
+fn Run.at_launch(take river: Frozen<River>, take outset: Outset) -> Run {
+  Run { river, hull: outset.hull, crew: outset.crew, outset }
 }
 
 // The run's clock, in milliseconds since the launch.
@@ -283,3 +291,22 @@ export fn Run.trouble(self) -> Trouble { Trouble.of(@crew.timeline) }
 export fn Run.falls(self) -> List<Fall> { falls_in(@crew.timeline, @people()) }
 
 fn Run.people(self) -> List<Person> { @crew.paddlers.map(paddler => paddler.person) }
+
+// The calls that have been made, in order.
+fn Run.calls(self) -> List<Call> {
+  @crew.timeline.filter_map(event => if event.what is :called(call) { call } else { none })
+}
+
+// The same run again from its launch, up to the same clock, with these calls in place of its own.
+// They have to be in order, and one that's past the clock is never made.
+fn Run.retried(self, calls: [Call]) -> Run {
+  var again = Run.at_launch(@river, @outset)
+  for call in calls {
+    if call.at_ms > @now_ms() { break }
+    again.advance_to(call.at_ms) catch _ { panic("a try's calls are in order") }
+    _ = again.call(call.command)
+  }
+
+  again.advance_to(@now_ms()) catch _ { panic("a run's own clock is in range") }
+  again
+}

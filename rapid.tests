@@ -569,3 +569,25 @@ test "nobody helps a swimmer, or stops helping, until their delay has passed" {
   run.advance_to(5500)
   run.expect_no_head_start(:stop)
 }
+
+test "a run that's retried with its own calls comes out the same" (gaps: List<(u8, Command)>) {
+  people = six_alike().map(person => Person { ..person, attention: 0.8 })
+  var run = start(River { ..one_wave(3.5, 1.1), rocks: one_rock(3.5).rocks }, people: people)
+  for (gap_ms, command) in gaps {
+    run.advance_to(run.now_ms() + gap_ms)
+    _ = run.call(command)
+  }
+
+  expect run.retried(run.calls()).snapshot() == run.snapshot()
+  run.advance_to(run.now_ms() + 2005)
+  expect run.retried(run.calls()).snapshot() == run.snapshot()
+}
+
+test "a try makes a call that's at the clock, and never one that's past it" {
+  run = after_call(:forward, 1005)
+  calls = [
+    Call { number: 0, command: :back, at_ms: 1005 },
+    Call { number: 1, command: :stop, at_ms: 1006 },
+  ]
+  expect run.retried(calls).calls() == calls[..1] and run.retried(calls).now_ms() == 1005
+}
