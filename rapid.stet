@@ -3,6 +3,7 @@
 import ./src/balance { Balance }
 import ./src/boat { Boat, Seat }
 import ./src/crew { Crew, SeatingError, has_heard }
+import ./src/debrief { Timing, TimingError, Way, timing_of }
 import ./src/fall { Fall, falls_in }
 import ./src/hull { Hull, Load }
 import ./src/meeting { Meeting }
@@ -291,6 +292,12 @@ export fn Run.trouble(self) -> Trouble { Trouble.of(@crew.timeline) }
 export fn Run.falls(self) -> List<Fall> { falls_in(@crew.timeline, @people()) }
 
 fn Run.people(self) -> List<Person> { @crew.paddlers.map(paddler => paddler.person) }
+
+// How late a call was, and how much later it could have been. It takes up to 60 tries, each of
+// which is the whole run again.
+export fn Run.timing(self, number: Int, way: Way) -> Timing fails TimingError {
+  timing_of(@calls(), @trouble(), number, way, calls => @retried(calls).trouble())
+}
 
 // The calls that have been made, in order.
 fn Run.calls(self) -> List<Call> {

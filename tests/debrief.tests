@@ -1,6 +1,7 @@
 // The debrief, as a trainer asks for it.
 import /rapid { Run }
 import /src/boat { Side }
+import /src/debrief { Lateness, Timing, Way }
 import /src/fall { Fall, LastCall, Uptake }
 import /src/person { Person }
 import /src/timeline { Call, Command }
@@ -42,11 +43,27 @@ test "a call that's too late for everyone" {
   expect run.falls() == List.filled_by(6, i => {
     fall_after(get_down_at(7500), thrown_ms[i / 2], i, :waiting([240, 460, 690][i / 2]))
   })
+
+  late = Lateness { by_ms: 800, trouble: Trouble {} }
+  expect run.timing(0, each(Way.all)) == Timing { late, spare_ms: 3000, is_worse_after: false }
+  expect wave_run([(:get_down, 7200)]).trouble() == Trouble { people_overboard: 4 }
 }
 
 test "a call that's in time" {
   run = wave_run([(:get_down, 5000)])
   expect run.trouble() == Trouble {} and run.falls() == []
+  expect run.timing(0, each(Way.all)) == Timing { late: none, spare_ms: 1700, is_worse_after: true }
+}
+
+test "a call that's held up by the one before it" {
+  run = wave_run([(:stop, 7200), (:get_down, 7500)])
+  for way in Way.all {
+    expect run.timing(1, way).late
+      == Lateness { by_ms: 300, trouble: Trouble { people_overboard: 4 } }
+  }
+
+  expect run.timing(0, :alone) == Timing { late: none, spare_ms: 300, is_worse_after: false }
+  expect run.timing(0, :onward).late == Lateness { by_ms: 800, trouble: Trouble {} }
 }
 
 test "a call that one person misses" {
@@ -61,6 +78,14 @@ test "a run with no calls" {
   run = wave_run([])
   expect run.falls()
     == List.filled_by(6, i => Fall { at_ms: thrown_ms[i / 2], paddler: i, last_call: none })
+
+  expect run.timing(0, :alone) fails :no_such_call
+  expect run_to(run, 21_000).now_ms() == 21_000
+}
+
+test "a try is judged only up to the clock, and may move a call past it" {
+  timing = wave_run([(:get_down, 5000)], until_ms: 7700).timing(0, :alone)
+  expect timing == Timing { late: none, spare_ms: 3000, is_worse_after: false }
 }
 
 test "a delay that runs out during the tick of a fall has 0 ms left" {

@@ -31,6 +31,8 @@ using Section = rapid_Section;
 using Motion = rapid_Motion;
 using Trouble = rapid_Trouble;
 using Fall = rapid_Fall;
+using Way = rapid_Way;
+using Timing = rapid_Timing;
 
 // The point in `column` and `row` lies at `origin + (column, row) * spacing`, and its current is
 // `velocities[row * columns + column]`.
@@ -111,6 +113,13 @@ class Run {
 
   std::vector<Fall> falls() const {
     return collect<Fall>(rapid_Run_falls(run_.get()), rapid_drop_FallList);
+  }
+
+  Timing timing(int64_t call_number, Way way) const {
+    if (way > rapid_Way_onward) throw std::invalid_argument("a call is moved alone or onward");
+    rapid_TimingOrTimingError result = rapid_Run_timing(run_.get(), call_number, way);
+    if (result.kind == rapid_TimingOrTimingError_ok) return result.ok;
+    throw std::invalid_argument("there's no call " + std::to_string(call_number));
   }
 
  private:

@@ -163,6 +163,22 @@ void test_falls_reach_the_trainer() {
   EXPECT(falls[1].last_call.value.uptake.kind == rapid_Uptake_missed);
 }
 
+void test_a_timing_reaches_the_trainer_and_a_bad_one_is_refused() {
+  rapid::Run run = get_down_late();
+  EXPECT(is_refused("no call 1", [&] { run.timing(1, rapid_Way_alone); }));
+  EXPECT(is_refused("no call -1", [&] { run.timing(-1, rapid_Way_onward); }));
+  EXPECT(is_refused("no call", [&] { run.timing(INT64_MIN, rapid_Way_alone); }));
+  EXPECT(is_refused("no call", [&] { run.timing(INT64_MAX, rapid_Way_alone); }));
+  EXPECT(is_refused("alone or onward", [&] { run.timing(0, 2); }));
+  run.advance_to(21000);
+
+  // An earlier call saves just the one who hears it.
+  rapid::Timing timing = run.timing(0, rapid_Way_alone);
+  EXPECT(timing.late.is_some && timing.late.value.by_ms == 300);
+  EXPECT(timing.late.value.trouble.people_overboard == 1);
+  EXPECT(timing.spare_ms == 3000 && !timing.is_worse_after);
+}
+
 // The largest raft with every seat taken, and everyone hearing every call.
 rapid::Run start_largest(const rapid::River &river) {
   std::vector<rapid::Person> people;
@@ -207,6 +223,7 @@ int main() {
   test_calls_and_responses_reach_the_trainer();
   test_a_pin_names_its_rock();
   test_falls_reach_the_trainer();
+  test_a_timing_reaches_the_trainer_and_a_bad_one_is_refused();
   test_a_large_river_at_60_frames_a_second();
   test_the_longest_run();
   std::puts("The C++ tests passed.");
