@@ -3,7 +3,7 @@
 import ./src/balance { Balance }
 import ./src/boat { Boat, Seat }
 import ./src/crew { Crew, SeatingError, has_heard }
-import ./src/debrief { Timing, TimingError, Way, timing_of }
+import ./src/debrief { Lesson, Timing, TimingError, Way, lesson_of, timing_of }
 import ./src/fall { Fall, falls_in }
 import ./src/hull { Hull, Load }
 import ./src/meeting { Meeting }
@@ -297,6 +297,12 @@ fn Run.people(self) -> List<Person> { @crew.paddlers.map(paddler => paddler.pers
 // which is the whole run again.
 export fn Run.timing(self, number: Int, way: Way) -> Timing fails TimingError {
   timing_of(@calls(), @trouble(), number, way, calls => @retried(calls).trouble())
+}
+
+// The late call that it would have helped most to make earlier, if any was late. It takes up to 60
+// tries for each call, and none if the run has had no trouble.
+export fn Run.lesson(self) -> Lesson? {
+  lesson_of(@calls(), @trouble(), calls => @retried(calls).trouble())
 }
 
 // The calls that have been made, in order.

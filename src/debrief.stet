@@ -19,6 +19,10 @@ pub data Timing { late: Lateness?, spare_ms: Size, is_worse_after: Bool }
 
 pub type TimingError = no_such_call
 
+// `call` is as it was really made. Moving it `late_ms` earlier, that `way`, gives `calls` and
+// `trouble`.
+pub data Lesson { call: Call, way: Way, late_ms: Size, trouble: Trouble, calls: List<Call> }
+
 // `by_ms` is negative for an earlier move.
 data Move { number: Int, way: Way, by_ms: Int }
 
@@ -47,6 +51,23 @@ pub fn timing_of(
   }
 
   Timing { late, spare_ms: move_count * move_step_ms, is_worse_after: false }
+}
+
+// Of all the late calls, moved either way, the one that gives the best trouble.
+pub fn lesson_of(calls: [Call], trouble: Trouble, retry: pure fn([Call]) -> Trouble) -> Lesson? {
+  // These are in the order that settles a tie.
+  var earlier = List<Move>()
+  for step in 1..move_count + 1 {
+    for number in 0..calls.size {
+      for way in Way.all {
+        earlier.push(Move { number, way, by_ms: -step * move_step_ms })
+      }
+    }
+  }
+
+  best = try best_try(calls, trouble, earlier, retry)
+  Move { number, way, by_ms } = best.move
+  Lesson { call: calls[number], way, late_ms: -by_ms, trouble: best.trouble, calls: best.calls }
 }
 
 // The first of the moves that give the best trouble, if that's better than the real run's.

@@ -47,3 +47,27 @@ test "the time to spare ends at the first try that's worse than the real run" {
   expect timing_with([(8000, 6)]) == Timing { late: none, spare_ms: 2900, is_worse_after: true }
   expect timing_with([(8100, 6)]) == Timing { late: none, spare_ms: 3000, is_worse_after: false }
 }
+
+// The lesson from calls at 4,000 and 8,000 ms, in a run that hits 5 rocks unless `rocks_by_times`
+// has their times.
+fn lesson_with(rocks_by_times: List<((Int, Int), Size)>) -> (Int, Way, Int)? {
+  rocks = Map.of_pairs(rocks_by_times)
+  lesson = try lesson_of(calls_at([4000, 8000]), Trouble { rocks_hit: 5 }, calls => {
+    Trouble { rocks_hit: rocks.get((calls[0].at_ms, calls[1].at_ms)) else 5 }
+  })
+
+  (lesson.call.number, lesson.way, lesson.late_ms)
+}
+
+test "the lesson has the best trouble, however large its move" {
+  expect lesson_with([((3900, 8000), 2), ((1000, 5000), 1)]) == (0, :onward, 3000)
+  expect lesson_with([((3900, 8000), 6), ((4100, 8000), 0), ((900, 8000), 0)]) is none
+}
+
+test "a tie goes to the smaller move, then the lower call number, then alone" {
+  rocks = each(0, 1)
+  expect lesson_with([((3700, 8000), rocks), ((4000, 7800), rocks)]) == (1, :alone, 200)
+  expect lesson_with([((3700, 8000), rocks), ((3800, 7800), rocks)]) == (0, :onward, 200)
+  expect lesson_with([((3800, 7800), rocks), ((4000, 7800), rocks)]) == (0, :onward, 200)
+  expect lesson_with([((3800, 7800), rocks), ((3800, 8000), rocks)]) == (0, :alone, 200)
+}

@@ -1,7 +1,7 @@
 // The debrief, as a trainer asks for it.
 import /rapid { Run }
 import /src/boat { Side }
-import /src/debrief { Lateness, Timing, Way }
+import /src/debrief { Lateness, Lesson, Timing, Way }
 import /src/fall { Fall, LastCall, Uptake }
 import /src/person { Person }
 import /src/timeline { Call, Command }
@@ -47,11 +47,19 @@ test "a call that's too late for everyone" {
   late = Lateness { by_ms: 800, trouble: Trouble {} }
   expect run.timing(0, each(Way.all)) == Timing { late, spare_ms: 3000, is_worse_after: false }
   expect wave_run([(:get_down, 7200)]).trouble() == Trouble { people_overboard: 4 }
+
+  expect run.lesson() == Lesson {
+    call: get_down_at(7500),
+    way: :alone,
+    late_ms: 800,
+    trouble: Trouble {},
+    calls: [get_down_at(6700)],
+  }
 }
 
 test "a call that's in time" {
   run = wave_run([(:get_down, 5000)])
-  expect run.trouble() == Trouble {} and run.falls() == []
+  expect run.trouble() == Trouble {} and run.falls() == [] and run.lesson() is none
   expect run.timing(0, each(Way.all)) == Timing { late: none, spare_ms: 1700, is_worse_after: true }
 }
 
@@ -64,6 +72,11 @@ test "a call that's held up by the one before it" {
 
   expect run.timing(0, :alone) == Timing { late: none, spare_ms: 300, is_worse_after: false }
   expect run.timing(0, :onward).late == Lateness { by_ms: 800, trouble: Trouble {} }
+
+  stop = Call { number: 0, command: :stop, at_ms: 7200 }
+  calls: List<Call> = [Call { ..stop, at_ms: 6400 }, get_down_at(6700, 1)]
+  expect run.lesson()
+    == Lesson { call: stop, way: :onward, late_ms: 800, trouble: Trouble {}, calls }
 }
 
 test "a call that one person misses" {
@@ -72,6 +85,7 @@ test "a call that one person misses" {
   run = wave_run([(:get_down, 5000)], people)
   expect run.trouble() == Trouble { people_overboard: 1 }
   expect run.falls() == [fall_after(get_down_at(5000), 8280, 5, :missed)]
+  expect run.lesson() is none
 }
 
 test "a run with no calls" {
@@ -79,8 +93,22 @@ test "a run with no calls" {
   expect run.falls()
     == List.filled_by(6, i => Fall { at_ms: thrown_ms[i / 2], paddler: i, last_call: none })
 
+  expect run.lesson() is none
   expect run.timing(0, :alone) fails :no_such_call
   expect run_to(run, 21_000).now_ms() == 21_000
+}
+
+test "asking partway changes nothing, then or later" {
+  var asked = wave_run([(:get_down, 7500)], until_ms: 7600)
+  expect asked.trouble() == Trouble {} and asked.falls() == [] and asked.lesson() is none
+  expect Way.all.all(way => asked.timing(0, way).late is none)
+
+  asked.advance_to(20_000)
+  run = wave_run([(:get_down, 7500)])
+  expect asked.motion() == run.motion() and asked.timeline(0) == run.timeline(0)
+  expect asked.trouble() == run.trouble() and asked.falls() == run.falls()
+  expect asked.lesson() == run.lesson()
+  for way in Way.all { expect asked.timing(0, way) == run.timing(0, way) }
 }
 
 test "a try is judged only up to the clock, and may move a call past it" {

@@ -4,6 +4,7 @@
 
 #include <cstdint>
 #include <memory>
+#include <optional>
 #include <stdexcept>
 #include <string>
 #include <vector>
@@ -47,6 +48,16 @@ struct River {
   CurrentMap currents;
   std::vector<Rock> rocks = {};
   std::vector<Wave> waves = {};
+};
+
+// `call` is as it was really made. Moving it `late_ms` earlier, that `way`, gives `calls` and
+// `trouble`.
+struct Lesson {
+  Call call;
+  Way way;
+  int64_t late_ms;
+  Trouble trouble;
+  std::vector<Call> calls;
 };
 
 // One trip down a rapid. A bad argument throws std::invalid_argument and changes nothing.
@@ -120,6 +131,14 @@ class Run {
     rapid_TimingOrTimingError result = rapid_Run_timing(run_.get(), call_number, way);
     if (result.kind == rapid_TimingOrTimingError_ok) return result.ok;
     throw std::invalid_argument("there's no call " + std::to_string(call_number));
+  }
+
+  std::optional<Lesson> lesson() const {
+    rapid_LessonOrNone result = rapid_Run_lesson(run_.get());
+    if (!result.is_some) return std::nullopt;
+    const rapid_Lesson &found = result.value;
+    return Lesson{found.call, found.way, found.late_ms, found.trouble,
+                  collect<Call>(found.calls, rapid_drop_CallList)};
   }
 
  private:

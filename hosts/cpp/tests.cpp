@@ -179,6 +179,15 @@ void test_a_timing_reaches_the_trainer_and_a_bad_one_is_refused() {
   EXPECT(timing.spare_ms == 3000 && !timing.is_worse_after);
 }
 
+void test_a_lesson_reaches_the_trainer() {
+  EXPECT(!rapid::Run(steady(1), paddle_raft, pair, bow_first, 1).lesson());
+
+  std::optional<rapid::Lesson> lesson = get_down_late().lesson();
+  EXPECT(lesson && lesson->call.at_ms == 7900 && lesson->way == rapid_Way_alone);
+  EXPECT(lesson->late_ms == 300 && lesson->trouble.people_overboard == 1);
+  EXPECT(lesson->calls.size() == 1 && lesson->calls[0].at_ms == 7600);
+}
+
 // The largest raft with every seat taken, and everyone hearing every call.
 rapid::Run start_largest(const rapid::River &river) {
   std::vector<rapid::Person> people;
@@ -224,6 +233,7 @@ int main() {
   test_a_pin_names_its_rock();
   test_falls_reach_the_trainer();
   test_a_timing_reaches_the_trainer_and_a_bad_one_is_refused();
+  test_a_lesson_reaches_the_trainer();
   test_a_large_river_at_60_frames_a_second();
   test_the_longest_run();
   std::puts("The C++ tests passed.");
