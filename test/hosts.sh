@@ -22,3 +22,27 @@ if grep 'hits the boulder' dist/on_time.txt; then exit 1; fi
 dist/trainer 2000 > dist/late.txt
 grep -q 'hits the boulder' dist/late.txt
 grep -q 'OVERBOARD' dist/late.txt
+
+# The debrief is all that follows the raft's condition.
+debrief() { sed '1,/^The raft is .* aboard/d' "$1" | sed 1d; }
+
+debrief dist/late.txt > dist/debrief.txt
+diff - dist/debrief.txt <<'END'
+The run had 4 people overboard and 1 rock hit.
+Eli fell at 10.94 s, while acting on "turn right".
+Cho fell at 11.04 s, while acting on "turn right".
+Ana fell at 11.06 s, while acting on "turn right".
+Fay fell at 11.06 s, while waiting on "turn right", with 40 ms of delay left.
+The lesson is that "turn left" was late by 400 ms. Moving it alone gives no trouble.
+END
+
+debrief dist/on_time.txt > dist/debrief.txt
+diff - dist/debrief.txt <<'END'
+The run had no trouble.
+There's no lesson, since no call would have done better up to 3 s earlier.
+Moved alone, "turn left" had 500 ms to spare, before a worse run.
+Moved alone, "forward" had 1700 ms to spare, before a worse run.
+Moved alone, "turn right" had 1500 ms to spare, before a worse run.
+Moved alone, "stop" had 800 ms to spare, before a worse run.
+Moved alone, "get down" had 3000 ms to spare.
+END

@@ -1,9 +1,12 @@
 // The debrief, as a trainer asks for it.
-import /rapid { Run }
+import /rapid { Launch, Run }
 import /src/boat { Side }
 import /src/debrief { Lateness, Lesson, Timing, Way }
 import /src/fall { Fall, LastCall, Uptake }
 import /src/person { Person }
+import /src/plane { vec }
+import /src/river { CurrentMap, River, Rock, Wave }
+import /src/samples { paddle_raft }
 import /src/timeline { Call, Command }
 import /src/trouble { Trouble }
 import ./wave_runs { paddler, run_to, start, wave_river }
@@ -19,7 +22,10 @@ fn wave_run(
   people: List<Person> = slower_aft(),
   until_ms: Int = 20_000,
 ) -> Run {
-  var run = start(wave_river(5.0, 0.8), 0.0, none, people)
+  with_calls(start(wave_river(5.0, 0.8), 0.0, none, people), calls, until_ms)
+}
+
+fn with_calls(take run: Run, calls: [(Command, Int)], until_ms: Int) -> Run {
   for (command, at_ms) in calls {
     run.advance_to(at_ms)
     _ = run.call(command)
@@ -126,4 +132,45 @@ test "a call in the very millisecond of a fall comes after it" {
   falls = wave_run([(:get_down, 7760)]).falls()
   expect falls[1].last_call is none
   expect falls[2] == fall_after(get_down_at(7760), 8040, 2, :waiting(720))
+}
+
+// The small trainer's run, 2,000 ms late. test/hosts.sh checks what the trainer prints of it.
+fn late_boulder_drop() -> Run {
+  velocities = List.filled_by(19 * 76, i => {
+    (x, y) = (F64(i % 76), F64(i / 76 - 9))
+    eddy = (-((x - 41.0) / 3.0).powi(2) - (y / 1.5).powi(2)).exp()
+    vec(2.8 * (1.0 - (y / 9.0).powi(4)) * (1.0 - 1.2 * eddy), 0.0)
+  })
+
+  river = River {
+    currents: CurrentMap { origin: vec(0.0, -9.0), spacing: 1.0, columns: 76, velocities },
+    rocks: [Rock { center: vec(36.0, 0.0), radius: 1.5 }],
+    waves: [Wave { start: vec(62.0, -9.0), end: vec(62.0, 9.0), height: 0.8, reach: 2.0 }],
+  }
+
+  people = [
+    Person { ..paddler(0, :left, 82.0, 140.0, 400), attention: 0.98 },
+    Person { ..paddler(0, :right, 70.0, 110.0, 600), attention: 0.95 },
+    Person { ..paddler(1, :left, 58.0, 70.0, 900), attention: 0.9 },
+    Person { ..paddler(2, :right, 95.0, 130.0, 1400), attention: 0.7 },
+    Person { ..paddler(3, :left, 64.0, 90.0, 700), attention: 0.95 },
+    Person { ..paddler(3, :right, 76.0, 100.0, 1100), attention: 0.85 },
+  ]
+
+  calls: List<(Command, Int)> = [
+    (:turn_left, 2500),
+    (:forward, 4500),
+    (:turn_right, 10_000),
+    (:stop, 13_000),
+    (:get_down, 20_000),
+  ]
+  run = Run.new(river, paddle_raft, people, Launch { position: vec(2.0, 0.0), heading: 0.0 }, 1)
+  with_calls(run, calls, 32_000)
+}
+
+test "the small trainer's first call is later onward than alone" {
+  run = late_boulder_drop()
+  expect run.trouble() == Trouble { people_overboard: 4, rocks_hit: 1 }
+  expect run.timing(0, :alone).late == Lateness { by_ms: 400, trouble: Trouble {} }
+  expect run.timing(0, :onward).late == Lateness { by_ms: 500, trouble: Trouble {} }
 }

@@ -1,5 +1,5 @@
 // A small stand-in for the trainer. A guide runs one rapid with a fixed list of calls, all made
-// late by the same amount, and this prints the timeline and a map of the raft's line.
+// late by the same amount, and this prints the timeline, a map of the raft's line and a debrief.
 //
 //     trainer [MILLISECONDS_LATE]
 #include <algorithm>
@@ -86,6 +86,74 @@ std::string describe(const rapid_Happening &what) {
   }
 }
 
+std::string quoted(rapid::Command command) {
+  return std::string("\"") + command_words[command] + "\"";
+}
+
+std::string counted(int64_t count, const char *one, const char *several) {
+  return std::to_string(count) + " " + (count == 1 ? one : several);
+}
+
+// Lists the figures that aren't zero, worst first.
+std::vector<std::string> figures(const rapid::Trouble &trouble) {
+  std::vector<std::string> list;
+  if (trouble.has_flipped) list.push_back("a flip");
+  if (trouble.people_overboard > 0) {
+    list.push_back(counted(trouble.people_overboard, "person", "people") + " overboard");
+  }
+  if (trouble.was_pinned) list.push_back("a pin");
+  if (trouble.was_swamped) list.push_back("a swamping");
+  if (trouble.rocks_hit > 0) list.push_back(counted(trouble.rocks_hit, "rock", "rocks") + " hit");
+  return list;
+}
+
+std::string describe(const rapid::Trouble &trouble) {
+  const std::vector<std::string> list = figures(trouble);
+  if (list.empty()) return "no trouble";
+  std::string words = list[0];
+  for (size_t i = 1; i < list.size(); i++) {
+    words += (i + 1 < list.size() ? ", " : " and ") + list[i];
+  }
+  return words;
+}
+
+std::string describe(const rapid_LastCallOrNone &last) {
+  if (!last.is_some) return "before any call";
+  const std::string call = quoted(last.value.call.command);
+  switch (last.value.uptake.kind) {
+    case rapid_Uptake_acting: return "while acting on " + call;
+    case rapid_Uptake_waiting:
+      return "while waiting on " + call + ", with " + std::to_string(last.value.uptake.waiting) +
+             " ms of delay left";
+    default: return "having missed " + call;
+  }
+}
+
+void print_debrief(const rapid::Run &run, size_t calls_made) {
+  const rapid::Trouble trouble = run.trouble();
+  std::printf("\nThe run had %s.\n", describe(trouble).c_str());
+  for (const rapid::Fall &fall : run.falls()) {
+    std::printf("%s fell at %.2f s, %s.\n", names[fall.paddler], fall.at_ms / 1000.0,
+                describe(fall.last_call).c_str());
+  }
+
+  if (std::optional<rapid::Lesson> lesson = run.lesson()) {
+    std::printf("The lesson is that %s was late by %d ms. Moving it %s gives %s.\n",
+                quoted(lesson->call.command).c_str(), int(lesson->late_ms),
+                lesson->way == rapid_Way_alone ? "alone" : "and all later calls",
+                describe(lesson->trouble).c_str());
+  } else {
+    std::printf("There's no lesson, since no call would have done better up to 3 s earlier.\n");
+  }
+
+  if (!figures(trouble).empty()) return;
+  for (size_t number = 0; number < calls_made; number++) {
+    const rapid::Timing timing = run.timing(number, rapid_Way_alone);
+    std::printf("Moved alone, %s had %d ms to spare%s.\n", quoted(plan[number].command).c_str(),
+                int(timing.spare_ms), timing.is_worse_after ? ", before a worse run" : "");
+  }
+}
+
 // The river from above, with a character for each square meter.
 class Map {
  public:
@@ -150,6 +218,7 @@ void run_rapid(int64_t late_ms) {
                                                     : "afloat";
   std::printf("The raft is %s, with %.0f liters aboard and %td overboard.\n", state,
               condition.water, swimmers);
+  print_debrief(run, calls_made);
 }
 
 }  // namespace
