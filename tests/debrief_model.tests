@@ -1,0 +1,169 @@
+// Holds timings and lessons to a slow model, which makes every try and then picks among them.
+import random { Rng }
+
+import /rapid { Launch, Run }
+import /src/debrief { Lateness, Lesson, Timing, Way, lesson_of, timing_of }
+import /src/person { Person }
+import /src/plane { vec }
+import /src/river { River, Rock, Wave }
+import /src/samples { draw, paddle_raft, steady }
+import /src/timeline { Call, Command }
+import /src/trouble { Trouble }
+import ./wave_runs { draw_people }
+
+data Tried { by_ms: Int, calls: List<Call>, trouble: Trouble }
+
+fn rank(trouble: Trouble) -> (Bool, Int, Bool, Bool, Int) {
+  Trouble { has_flipped, people_overboard, was_pinned, was_swamped, rocks_hit } = trouble
+  (has_flipped, people_overboard, was_pinned, was_swamped, rocks_hit)
+}
+
+// Every move of one call that's allowed, from 3,000 ms earlier to 3,000 ms later.
+fn all_tries(calls: [Call], number: Int, way: Way, play: fn([Call]) -> Trouble) -> List<Tried> {
+  var tries = List<Tried>()
+  for by_ms in -3000..=3000 by 100 {
+    times = calls.map(call => {
+      is_moved = call.number == number or (way == :onward and call.number > number)
+      Int(call.at_ms) + if is_moved { by_ms } else { 0 }
+    })
+
+    if times[0] < 0 or not times.is_sorted() { continue }
+    moved = calls.map(call => Call { ..call, at_ms: times[call.number] })
+    tries.push(Tried { by_ms, calls: moved, trouble: play(moved) })
+  }
+
+  tries
+}
+
+// Returns each call's timing, alone and then onward, and the lesson.
+fn model(calls: [Call], play: fn([Call]) -> Trouble) -> (List<Timing>, Lesson?) {
+  real = rank(play(calls))
+  var timings = List<Timing>(), lessons = List<Lesson>()
+  for call in calls {
+    for way in Way.all {
+      tries = all_tries(calls, call.number, way, play)
+      better = tries.filter(tried => tried.by_ms < 0 and rank(tried.trouble) < real)
+      var late: Lateness? = none
+      if better.min_by(tried => (rank(tried.trouble), -tried.by_ms)) is some(best) {
+        late = Lateness { by_ms: -best.by_ms, trouble: best.trouble }
+        lessons.push(Lesson {
+          call,
+          way,
+          late_ms: -best.by_ms,
+          trouble: best.trouble,
+          calls: best.calls,
+        })
+      }
+
+      worse = tries.first_where(tried => tried.by_ms > 0 and rank(tried.trouble) > real)
+      spare_ms = if worse is some(tried) { tried.by_ms - 100 } else { tries[tries.size - 1].by_ms }
+      timings.push(Timing { late, spare_ms, is_worse_after: worse is not none })
+    }
+  }
+
+  lesson = lessons.min_by(lesson => {
+    (rank(lesson.trouble), lesson.late_ms, lesson.call.number, lesson.way == :onward)
+  })
+
+  (timings, lesson)
+}
+
+// Half of the gaps are whole hundreds, so that a move often lands on the launch or on another call.
+fn draw_calls(edit rng: Rng, count: Int, longest_gap_ms: Int) -> List<Call> {
+  var at_ms = 0
+  List.filled_by(count, number => {
+    gap_ms = if rng.chance(0.1) { 0 } else { rng.below(longest_gap_ms) }
+    at_ms += if rng.chance(0.5) { gap_ms / 100 * 100 } else { gap_ms }
+    command = if rng.chance(0.5) { :get_down } else { Command.all[rng.below(Command.all.size)] }
+    Call { number, command, at_ms }
+  })
+}
+
+// Trouble that jumps about with the calls' times. A figure is zero one time in `odds`.
+fn made_up_trouble(calls: [Call], odds: Int) -> Trouble {
+  var rng = random.new(u64(calls.sum(call => call.at_ms * (1 + 1009 * call.number))))
+  figures = List.filled_by(5, _ => min(rng.below(odds), 2))
+  Trouble {
+    has_flipped: figures[0] > 0,
+    people_overboard: figures[1],
+    was_pinned: figures[2] > 0,
+    was_swamped: figures[3] > 0,
+    rocks_hit: figures[4],
+  }
+}
+
+test "the search agrees with the model, whatever trouble the tries have" {
+  var rng = random.new(1)
+  for _ in 0..500 {
+    (count, odds) = (rng.below(5), [1, 2, 3, 20, 200][rng.below(5)])
+    calls = draw_calls(edit rng, count, 4000)
+    trouble = made_up_trouble(calls, odds)
+    (timings, lesson) = model(calls, moved => made_up_trouble(moved, odds))
+    expect lesson_of(calls, trouble, moved => made_up_trouble(moved, odds)) == lesson
+    for index, timing in timings {
+      (number, way) = (index / 2, Way.all[index % 2])
+      expect timing_of(calls, trouble, number, way, moved => made_up_trouble(moved, odds)) == timing
+    }
+  }
+}
+
+data Trip { river: River, people: List<Person>, launch: Launch, seed: u64, clock_ms: Int }
+
+// A short run at a wave and a rock, with a crew whose luck matters.
+fn draw_trip(edit rng: Rng) -> Trip {
+  speed = draw(edit rng, 3.5, 5.0)
+  (wave_x, rock_x) = (speed * draw(edit rng, 2.0, 3.0), speed * draw(edit rng, 2.0, 3.5))
+  height = draw(edit rng, 0.6, 0.9)
+  wave = Wave { start: vec(wave_x, -60.0), end: vec(wave_x, 60.0), height, reach: 2.0 }
+  rock = Rock { center: vec(rock_x, draw(edit rng, 0.0, 3.0)), radius: 1.0 }
+  Trip {
+    river: River { ..steady(speed), rocks: [rock], waves: [wave] },
+    people: draw_people(edit rng).map(person => Person { ..person, attention: 0.9 }),
+    launch: Launch { position: vec(0.0, 0.0), heading: draw(edit rng, 0.0, 0.8) },
+    seed: u64(rng.below(1000)),
+    clock_ms: rng.between(3600, 4500),
+  }
+}
+
+// A new run, which the trainer advances by `frame_ms` at a time.
+fn Trip.play(self, calls: [Call], frame_ms: Int = 10_000) -> Run {
+  var run = Run.new(@river, paddle_raft, @people, @launch, @seed)
+  for call in calls.filter(call => call.at_ms <= @clock_ms) {
+    play_to(edit run, call.at_ms, frame_ms)
+    _ = run.call(call.command)
+  }
+
+  play_to(edit run, @clock_ms, frame_ms)
+  run
+}
+
+fn play_to(edit run: Run, time_ms: Int, frame_ms: Int) {
+  while run.now_ms() < time_ms { run.advance_to(min(run.now_ms() + frame_ms, time_ms)) }
+}
+
+test "a debrief gives the trouble that new runs have, at any frame rate, and changes nothing" {
+  set_time_limit(120s)
+  var lessons = 0, worse_tries = 0
+  for seed in 0..24 {
+    var rng = random.new(u64(seed))
+    trip = draw_trip(edit rng)
+    calls = draw_calls(edit rng, 2, 1800)
+    (timings, lesson) = model(calls, moved => trip.play(moved).trouble())
+
+    var run = trip.play(calls, rng.between(1, 50)), unasked = trip.play(calls)
+    expect run.trouble() == unasked.trouble() and run.falls() == unasked.falls()
+    expect run.lesson() == lesson
+    for index, timing in timings { expect run.timing(index / 2, Way.all[index % 2]) == timing }
+
+    expect run.call(:pull_in) == unasked.call(:pull_in)
+    run.advance_to(10_000)
+    unasked.advance_to(10_000)
+    expect run.motion() == unasked.motion() and run.timeline(0) == unasked.timeline(0)
+
+    if lesson is not none { lessons += 1 }
+    worse_tries += timings.count(timing => timing.is_worse_after)
+  }
+
+  // The calls have to matter, or the runs would show little.
+  expect lessons >= 5 and worse_tries >= 20
+}
