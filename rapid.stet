@@ -65,6 +65,10 @@ pub type Run {
   claim every pub method {
     if (old self).is_empty_if_flipped() { @is_empty_if_flipped() }
   }
+  // Nothing changes what a try begins from.
+  claim every method {
+    identical(@river, old @river) and identical(@outset, old @outset)
+  }
 
 spec fn Run.is_empty_if_flipped(self) -> Bool { not @balance.is_flipped or @crew.is_all_swimming() }
 
@@ -72,6 +76,11 @@ spec fn Run.is_empty_if_flipped(self) -> Bool { not @balance.is_flipped or @crew
 export fn Run.new(river: River, boat: Boat, people: [Person], launch: Launch, seed: u64) -> Run
     fails SetupError {
   claim if succeeds { not result.balance.is_flipped }
+
+  // A try begins just as the run itself did.
+  claim if succeeds {
+    identical(result, Run.at_launch(result.river, result.outset))
+  }
 
   crew = Crew.new(people, boat, seed) catch error { fail SetupError.seating(error) }
   hull = Hull.new(boat, river, launch.position, launch.heading)
@@ -313,6 +322,8 @@ fn Run.calls(self) -> List<Call> {
 // The same run again from its launch, up to the same clock, with these calls in place of its own.
 // They have to be in order, and one that's past the clock is never made.
 fn Run.retried(self, calls: [Call]) -> Run {
+  claim result.now_ms() == @now_ms()
+
   var again = Run.at_launch(@river, @outset)
   for call in calls {
     if call.at_ms > @now_ms() { break }

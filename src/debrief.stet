@@ -93,6 +93,25 @@ fn best_try(
 // The calls after a move, or none if it would put one before the launch, or past one that isn't
 // moved.
 fn moved(calls: [Call], move: Move) -> List<Call>? {
+  require 0 <= move.number < calls.size
+
+  // Only the times change, and only as the move says.
+  claim if result is some(after) {
+    after.size == calls.size and every i, call in after {
+      call.number == calls[i].number
+        and call.command == calls[i].command
+        and call.at_ms == time_after(calls, move, i)
+    }
+  }
+
+  // **Calls keep their order.** Any move that keeps it, and isn't before the launch, is tried.
+  claim if every i in 1..calls.size { calls[i - 1].at_ms <= calls[i].at_ms } {
+    (result is not none)
+      == (time_after(calls, move, move.number) >= 0 and every i in 1..calls.size {
+        time_after(calls, move, i - 1) <= time_after(calls, move, i)
+      })
+  }
+
   Move { number, way, by_ms } = move
   at_ms = calls[number].at_ms + by_ms
   if at_ms < if number == 0 { 0 } else { calls[number - 1].at_ms } { return none }
@@ -103,4 +122,9 @@ fn moved(calls: [Call], move: Move) -> List<Call>? {
   var new_calls = copy calls
   for index in number..end { new_calls[index].at_ms += by_ms }
   new_calls
+}
+
+spec fn time_after(calls: [Call], move: Move, index: Int) -> Int {
+  is_moved = index == move.number or (move.way == :onward and index > move.number)
+  calls[index].at_ms + if is_moved { move.by_ms } else { 0 }
 }

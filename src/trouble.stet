@@ -15,6 +15,13 @@ pub data Trouble {
 Trouble is Ordered
 
 pub fn Trouble.of(timeline: [Event]) -> Trouble {
+  // Whatever has once happened counts, and nothing else does.
+  claim result.has_flipped == timeline.any(event => event.what is :raft(:flipped))
+  claim (result.people_overboard > 0) == timeline.any(event => event.what is :overboard(_))
+  claim result.was_pinned == timeline.any(event => event.what is :raft(:pinned(_)))
+  claim result.was_swamped == timeline.any(event => event.what is :raft(:swamped))
+  claim (result.rocks_hit > 0) == timeline.any(event => event.what is :raft(:hit_rock(_)))
+
   var trouble = Trouble {}, people = Set<Size>(), rocks = Set<Size>()
   for event in timeline {
     match event.what {
