@@ -305,12 +305,19 @@ fn Run.people(self) -> List<Person> { @crew.paddlers.map(paddler => paddler.pers
 // How late a call was, and how much later it could have been. It takes up to 60 tries, each of
 // which is the whole run again.
 export fn Run.timing(self, number: Int, way: Way) -> Timing fails TimingError {
+  claim succeeds == (0 <= number < @calls().size)
+
   timing_of(@calls(), @trouble(), number, way, calls => @retried(calls).trouble())
 }
 
 // The late call that it would have helped most to make earlier, if any was late. It takes up to 60
 // tries for each call, and none if the run has had no trouble.
 export fn Run.lesson(self) -> Lesson? {
+  // **A debrief tells the truth.** The run has that trouble when it's retried with those calls.
+  claim if result is some(lesson) {
+    @retried(lesson.calls).trouble() == lesson.trouble and lesson.trouble < @trouble()
+  }
+
   lesson_of(@calls(), @trouble(), calls => @retried(calls).trouble())
 }
 

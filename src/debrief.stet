@@ -37,6 +37,48 @@ pub fn timing_of(
   way: Way,
   retry: pure fn([Call]) -> Trouble,
 ) -> Timing fails TimingError {
+  claim succeeds == (0 <= number < calls.size)
+
+  // **Late by.** The move gives just that trouble, which is better than the real run's.
+  claim if succeeds and result.late is some(late) {
+    is_move_size(late.by_ms)
+      and late.trouble < trouble
+      and outcome(calls, Move { number, way, by_ms: -late.by_ms }, retry) == late.trouble
+  }
+
+  // No earlier move is better, and no smaller one is as good.
+  claim if succeeds {
+    every step in 1..=30 {
+      if outcome(calls, Move { number, way, by_ms: -100 * step }, retry) is some(other) {
+        match result.late {
+          some(late) => late.trouble < other or (late.trouble == other and late.by_ms <= 100 * step)
+          none => trouble <= other
+        }
+      }
+    }
+  }
+
+  // **To spare.** Each later move up to there is tried, and none is worse than the real run.
+  claim if succeeds {
+    (result.spare_ms == 0 or is_move_size(result.spare_ms))
+      and every step in 1..=result.spare_ms / 100 {
+        outcome(calls, Move { number, way, by_ms: 100 * step }, retry) is some(other)
+          and other <= trouble
+      }
+  }
+
+  // The next one is worse, or isn't tried, and the answer says which.
+  claim if succeeds {
+    if result.spare_ms == 3000 {
+      not result.is_worse_after
+    } else {
+      match outcome(calls, Move { number, way, by_ms: result.spare_ms + 100 }, retry) {
+        some(other) => result.is_worse_after and other > trouble
+        none => not result.is_worse_after
+      }
+    }
+  }
+
   if not 0 <= number < calls.size { fail :no_such_call }
 
   earlier = List.filled_by(move_count, i => Move { number, way, by_ms: -(i + 1) * move_step_ms })
@@ -55,19 +97,59 @@ pub fn timing_of(
 
 // Of all the late calls, moved either way, the one that gives the best trouble.
 pub fn lesson_of(calls: [Call], trouble: Trouble, retry: pure fn([Call]) -> Trouble) -> Lesson? {
-  // These are in the order that settles a tie.
-  var earlier = List<Move>()
-  for step in 1..move_count + 1 {
-    for number in 0..calls.size {
-      for way in Way.all {
-        earlier.push(Move { number, way, by_ms: -step * move_step_ms })
+  // **The lesson.** Its calls are those of its move, and give just that trouble, which is better.
+  claim if result is some(lesson) {
+    lesson.trouble < trouble
+      and retry(lesson.calls) == lesson.trouble
+      and is_move_size(lesson.late_ms)
+      and any number, call in calls {
+        call == lesson.call
+          and moved(calls, Move { number, way: lesson.way, by_ms: -lesson.late_ms }) == lesson.calls
+      }
+  }
+
+  // No earlier move of any call is better, or is as good and wins the tie.
+  claim every move: Move {
+    if is_earlier_move(move, calls.size) and outcome(calls, move, retry) is some(other) {
+      match result {
+        some(lesson) => lesson.trouble < other
+          or (lesson.trouble == other and any number, call in calls {
+            call == lesson.call
+              and not wins_tie(move, Move { number, way: lesson.way, by_ms: -lesson.late_ms })
+          })
+        none => trouble <= other
       }
     }
   }
 
-  best = try best_try(calls, trouble, earlier, retry)
+  best = try best_try(calls, trouble, earlier_moves(calls.size), retry)
   Move { number, way, by_ms } = best.move
   Lesson { call: calls[number], way, late_ms: -by_ms, trouble: best.trouble, calls: best.calls }
+}
+
+// Each earlier move of each call, in the order that settles a tie.
+fn earlier_moves(call_count: Size) -> List<Move> {
+  claim every move: Move { result.has(move) == is_earlier_move(move, call_count) }
+  claim is_in_tie_order(result)
+
+  var moves = List<Move>()
+  for step in 1..move_count + 1 {
+    invariant has_moves_before(
+      moves,
+      Move { number: 0, way: :alone, by_ms: -100 * step },
+      call_count,
+    )
+
+    by_ms = -step * move_step_ms
+    for number in 0..call_count {
+      invariant has_moves_before(moves, Move { number, way: :alone, by_ms }, call_count)
+
+      moves.push(Move { number, way: :alone, by_ms })
+      moves.push(Move { number, way: :onward, by_ms })
+    }
+  }
+
+  moves
 }
 
 // The first of the moves that give the best trouble, if that's better than the real run's.
@@ -77,8 +159,14 @@ fn best_try(
   moves: [Move],
   retry: pure fn([Call]) -> Trouble,
 ) -> Try? {
+  require every move in moves { 0 <= move.number < calls.size }
+
+  claim is_best_of(result, calls, trouble, moves, retry)
+
   var best: Try? = none
-  for move in moves {
+  for done, move in moves {
+    invariant is_best_of(best, calls, trouble, moves[..done], retry)
+
     to_beat = best?.trouble else trouble
     if to_beat == Trouble {} { break }
 
@@ -127,4 +215,58 @@ fn moved(calls: [Call], move: Move) -> List<Call>? {
 spec fn time_after(calls: [Call], move: Move, index: Int) -> Int {
   is_moved = index == move.number or (move.way == :onward and index > move.number)
   calls[index].at_ms + if is_moved { move.by_ms } else { 0 }
+}
+
+spec fn is_move_size(ms: Int) -> Bool { 100 <= ms <= 3000 and ms % 100 == 0 }
+
+// The trouble that a move gives, or none if it isn't tried.
+spec fn outcome(calls: [Call], move: Move, retry: pure fn([Call]) -> Trouble) -> Trouble? {
+  retry(try moved(calls, move))
+}
+
+spec fn is_best_of(
+  best: Try?,
+  calls: [Call],
+  trouble: Trouble,
+  moves: [Move],
+  retry: pure fn([Call]) -> Trouble,
+) -> Bool {
+  (every move in moves {
+    if outcome(calls, move, retry) is some(other) { (best?.trouble else trouble) <= other }
+  })
+    and if best is some(found) {
+      found.trouble < trouble
+        and moved(calls, found.move) == found.calls
+        and retry(found.calls) == found.trouble
+        and any index, move in moves {
+          move == found.move and every earlier in 0..index {
+            if outcome(calls, moves[earlier], retry) is some(other) { found.trouble < other }
+          }
+        }
+    } else {
+      true
+    }
+}
+
+spec fn is_earlier_move(move: Move, call_count: Int) -> Bool {
+  0 <= move.number < call_count and is_move_size(-move.by_ms)
+}
+
+// A tie between earlier moves goes to the smaller, then the lower call number, then alone.
+spec fn wins_tie(a: Move, b: Move) -> Bool {
+  if a.by_ms != b.by_ms { return a.by_ms > b.by_ms }
+  if a.number != b.number { return a.number < b.number }
+  a.way == :alone and b.way == :onward
+}
+
+spec fn is_in_tie_order(moves: [Move]) -> Bool {
+  every j, later in moves {
+    every i in 0..j { wins_tie(moves[i], later) }
+  }
+}
+
+spec fn has_moves_before(moves: [Move], next: Move, call_count: Int) -> Bool {
+  is_in_tie_order(moves) and every move: Move {
+    moves.has(move) == (is_earlier_move(move, call_count) and wins_tie(move, next))
+  }
 }
