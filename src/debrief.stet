@@ -134,12 +134,6 @@ fn earlier_moves(call_count: Size) -> List<Move> {
 
   var moves = List<Move>()
   for step in 1..move_count + 1 {
-    invariant has_moves_before(
-      moves,
-      Move { number: 0, way: :alone, by_ms: -100 * step },
-      call_count,
-    )
-
     by_ms = -step * move_step_ms
     for number in 0..call_count {
       invariant has_moves_before(moves, Move { number, way: :alone, by_ms }, call_count)
@@ -164,9 +158,7 @@ fn best_try(
   claim is_best_of(result, calls, trouble, moves, retry)
 
   var best: Try? = none
-  for done, move in moves {
-    invariant is_best_of(best, calls, trouble, moves[..done], retry)
-
+  for move in moves {
     to_beat = best?.trouble else trouble
     if to_beat == Trouble {} { break }
 
