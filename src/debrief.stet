@@ -122,6 +122,9 @@ pub fn lesson_of(calls: [Call], trouble: Trouble, retry: pure fn([Call]) -> Trou
     }
   }
 
+  // Nothing is better than no trouble, and a long run's moves would take a lot of memory to list.
+  if trouble == Trouble {} { return none }
+
   best = try best_try(calls, trouble, earlier_moves(calls.size), retry)
   Move { number, way, by_ms } = best.move
   Lesson { call: calls[number], way, late_ms: -by_ms, trouble: best.trouble, calls: best.calls }

@@ -220,6 +220,9 @@ void test_the_longest_run() {
   EXPECT(run.now_ms() == rapid_longest_run_ms);
   EXPECT(run.timeline().size() == 24 * 60 * (1 + 16 + 16));
   EXPECT(run.motion().bend < 0.1);
+
+  // With no trouble, a lesson takes no tries. Each would take as long as the run did.
+  EXPECT(run.trouble().people_overboard == 0 && run.falls().empty() && !run.lesson());
 }
 
 }  // namespace
