@@ -1,5 +1,5 @@
 # Calling Strokes Through the Rapid
-A library that lets a C++ trainer teach raft guides to call early enough. The trainer supplies a river's currents, rocks and waves, a raft and a crew, and passes on the guide's calls. The library carries the flexible raft down the river, and returns its motion, who is overboard, and a timeline of calls and responses.
+A library that lets a C++ trainer teach raft guides to call early enough. The trainer supplies a river's currents, rocks and waves, a raft and a crew, and passes on the guide's calls. The library carries the flexible raft down the river, and returns its motion, who is overboard, and a timeline of calls and responses. Its debrief says which call was late, and by how much.
 
 ## Build it, and try it
     stet build --lib c rapid.stet -o dist/c
@@ -8,7 +8,7 @@ A library that lets a C++ trainer teach raft guides to call early enough. The tr
     dist/trainer
     dist/trainer 2000
 
-The small trainer runs one rapid, and prints its timeline and a map. With its calls on time, the raft clears the boulder. With the same calls 2,000 ms late, it hits it and loses people. To ship the library, write `release` in place of `build`.
+The small trainer runs one rapid, and prints its timeline, a map and a debrief. With its calls on time, the raft clears the boulder. With the same calls 2,000 ms late, it hits it and loses people, and the debrief says that "turn left" was 400 ms late. To ship the library, write `release` in place of `build`.
 
 ## Call it
 Include hosts/cpp/rapid.hpp, and compile as above with `-Ihosts/cpp` added.
@@ -57,6 +57,45 @@ The commands are `forward`, `back`, `turn_left`, `turn_right`, `stop`, `lean_lef
 
 A minute at 60 frames a second, on a river with 10,000 rocks and 500 waves, takes about half a second to work out.
 
+## Ask for a debrief
+A debrief covers the launch up to the run's clock, and asking for one changes nothing in the run. It has four parts.
+
+| To get | Call |
+|-|-|
+| Five figures, worst first: a flip, how many different people went overboard, a pin, a swamping, and how many different rocks were hit. Of two runs, the better has less at the first that differs | `trouble()` |
+| How late one call was, and how much time it had to spare, moved `alone` or `onward` with all later calls | `timing(number, way)` |
+| The late call that would have helped most, and the calls of that better run, if any call was late | `lesson()` |
+| Each fall, and whether that person was acting on the last call, waiting on it or had missed it | `falls()` |
+
+Add this to the end of the example's `main`:
+
+```cpp
+  run.advance_to(30000);  // The raft is through the rapid.
+
+  std::printf("%d people went overboard.\n", int(run.trouble().people_overboard));
+  for (const rapid::Fall &fall : run.falls()) {
+    if (!fall.last_call.is_some || fall.last_call.value.uptake.kind != rapid_Uptake_missed) continue;
+    std::printf("Paddler %d missed the last call, and fell.\n", int(fall.paddler));
+  }
+
+  if (std::optional<rapid::Lesson> lesson = run.lesson()) {
+    std::printf("Call %d was %d ms late.\n", int(lesson->call.number), int(lesson->late_ms));
+  }
+  std::printf("Call 0 had %d ms to spare.\n", int(run.timing(0, rapid_Way_alone).spare_ms));
+```
+
+A timing and the lesson come from tries. A try is the same run again, with a call moved by 100, 200 and so on up to 3,000 ms. NOTES.md says which moves are tried, and how one is picked.
+
+**A try is judged only up to the clock, so ask once the raft is through the rapid.** Before then, a move that only puts trouble off can look as if it avoids it.
+
+`trouble()` and `falls()` only read the timeline, and typically take under a millisecond. Each try takes as long to work out as the whole run did. A timing takes up to 60 tries. The lesson takes up to 60 for each call, but stops at a try with no trouble, and takes none if the run had none. So don't ask for those two in the middle of a frame.
+
+| Run | One timing | The lesson |
+|-|-|-|
+| The small trainer's, with 5 calls | about 0.2 s | up to 2 s |
+| A minute in the largest raft, with 10 calls, on an open river | about 1.5 s | about 15 s |
+| A minute on the river with 10,000 rocks | up to about a minute | up to about a minute for each call |
+
 ## Paddling through a wave
 When the usual raft, which is the one in the example, meets a single wave within 15 degrees of bow first, with its crew paddling forward, nobody goes overboard, so long as:
 
@@ -85,6 +124,9 @@ These hold for the usual raft with up to six paddlers of 70 to 150 N, at any hea
 - Whenever the raft is reported as pinned, it's moving at no more than 0.3 m/s and turning at no more than 0.3 rad/s, a tube is within 2 cm of that rock, and the current runs toward the rock at 0.5 m/s or more, or else runs that fast into a wedge where two tubes are within 1 mm of rock. It's reported once it has been held like that for 1 s without a break, on one rock or another, and no sooner. Finding the rocks that are near, and measuring the raft's motion, those gaps, that current and the wedge's angle, are only tested.
 - A swimmer is back in their seat just when they've been within 1.5 m of someone acting on `pull_in` for 3 s without a break. Working out where they both are is only tested.
 - At any frame rate, each tick of 10 ms is worked out once, and in order. That the run then comes out the same is only tested.
+- A run's trouble has a flip, a pin, a swamping, someone overboard or a rock hit just when its timeline has ever shown one. Counting the different people and rocks, and which figure outweighs which, are only tested.
+- A move changes only the times of the calls that it names, and is tried just when it keeps the calls in order and none before the launch. A try begins just as the run itself did, and ends at the same clock.
+- A late call, or a lesson, gives the trouble of its own try, which is better than the real run's. No earlier move that's allowed is better, or is as good and wins the tie, and if any is better than the real run, there's a lesson. Every later move within the time to spare is tried and is no worse, and unless that time is 3,000 ms, the next is worse or isn't tried, as the answer says. Reading the calls from the timeline, and that a try comes out as a new run with those calls would, are only tested.
 
 ## What's only tested
 - All of the physics: drift, spin, bending, strokes, waves, tipping, swamping, falls and swimming. Its numbers are tuned to look right, and not measured.
@@ -96,7 +138,9 @@ These hold for the usual raft with up to six paddlers of 70 to 150 N, at any hea
 - That a raft which the current has stopped on rocks is reported as pinned, on 200 random runs.
 - That a swimmer slides along a bank and never gets through one, on 250 random banks and rings of rocks.
 - That a launch is refused just when it's on a rock, on 20,000 random rafts and rocks.
+- That a debrief's timings and lesson are those that new runs give, at any frame rate, and that the run goes on as if nobody had asked, on 24 random runs. Asking can't change a run, since the compiler only lets it read one.
+- What each person who fell had made of the last call, on the 300 random rivers.
 - The C++ wrapper and the trainer, by test/hosts.sh.
 
 ## What's checked at run time
-A number that's out of range, a bad seat, a launch on a rock or a clock that goes backward throws `std::invalid_argument`, and changes nothing. Indexes and integer arithmetic inside the library are guarded, so a bug there would abort the process.
+A number that's out of range, a bad seat, a launch on a rock, a clock that goes backward or a number that no call has throws `std::invalid_argument`, and changes nothing. Indexes and integer arithmetic inside the library are guarded, so a bug there would abort the process.
