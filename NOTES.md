@@ -9,15 +9,17 @@ None.
 3. A swimmer adds no strokes.
 4. The raft counts as pinned only while current holds it against a rock.
 5. The raft never goes through a rock, and never comes apart.
-6. The same river, crew, seed and calls give the same run, whatever the trainer's frame rate.
+6. The same river, crew, seed, calls and drills give the same run, whatever the trainer's frame rate.
 7. In a steady current, and within the limits in README.md, paddling square into a wave keeps everyone aboard.
 8. Paddling helps only someone who heard the call, and whose own delay has passed.
 9. Getting down gives the best grip. That doesn't promise the best outcome, and leaning toward a rock beats it against a flip.
 10. Within the limits in README.md, a swell never swamps the raft, and a small wave never throws anyone.
 11. A graze never costs a crew their brace, and a brace never saves anyone from a hard strike on a rock.
-12. A debrief tells the truth. A new run, with the calls moved as it says, has exactly the trouble that it gives.
+12. A debrief tells the truth. A new run, with the same drills and with the calls moved as it says, has exactly the trouble that it gives.
 13. Asking for a debrief changes nothing in the run, then or later.
 14. The debrief is the same at any frame rate.
+15. A drill puts just the person who's named in the water, and nobody gets back aboard without being pulled in.
+16. A run with no drill plays as it would if there were no such thing, and no slower.
 
 ## Other rules
 - The model moves in ticks of 10 ms. A paddler responds on the first tick after the call at which their delay has passed. A run may last 24 hours.
@@ -33,6 +35,9 @@ None.
 - A strike's lurch lasts 1 s. A raft that comes square onto a wave in that time earns its brace, but it only counts once the second is up.
 - A person goes overboard on their own side, and forgets every call. A swimmer drifts, slides around rocks and along banks, and swims at 0.5 m/s for the nearest helper, or else for the raft. They don't collide with it.
 - A swimmer who stays within 1.5 m of someone acting on `pull_in` for 3 s is back in their own seat, and sits there until they respond to a new call.
+- A drill puts one person in the water at once, as a fall would, and they're then a swimmer like any other. If it comes partway through a tick, they're a swimmer for all of that tick.
+- A drill is refused only if no person has that position, or they're already in the water. So someone can be sent in a wave, though rules 7 and 10 say that the wave wouldn't have thrown them.
+- A drill isn't a call, trouble or a fall. A real fall after it counts as usual.
 - The guide is only a voice, with no weight or paddle, and can still call after a flip. To give them a body, add them to the crew.
 - The raft is pinned once it has been held for 1 s, on one rock or another, and freed the moment it isn't held. An empty or flipped raft can be pinned.
 - A raft that the current wedges in a narrowing gap is held too. One that sticks just past the narrowest point isn't, since it's the squeeze that keeps it there.
@@ -45,6 +50,7 @@ None.
 - A debrief covers the launch up to the run's clock. A rescue, coming free or draining undoes none of its trouble.
 - A try is the same run again from its launch, up to the same clock, with a call moved earlier or later by 100, 200 and so on up to 3,000 ms. The call moves alone, or onward, which moves all later calls equally.
 - Calls keep their order. A move that would put a call before the launch, or past a call that isn't moved, isn't tried, though landing on the same millisecond is. A call that's moved past the clock is never made.
+- A try has the real run's drills, at their own times. A drill never moves, even with calls that move onward, and a call may be moved past one. If a try already has that person in the water, the drill is refused, as it would be in a new run, and the try goes on. A drill that the real run refused is in no try.
 - A call is late by the smallest of the earlier moves that give the best trouble, if that's better than the real run's. Its time to spare is the last of the later moves before one that's worse or isn't tried, or else 3,000 ms.
 - The lesson is the late call, moved either way, that gives the best trouble. Ties go to the smaller move, then the lower call number, then alone.
-- A fall is put down to the last call before it in the timeline, so a call in the very millisecond of a fall comes too late to count. Someone who forgot that call in an earlier fall has missed it. Someone whose delay ran out during the tick of their fall was waiting, with 0 ms left.
+- A fall is put down to the last call before it in the timeline, so a call in the very millisecond of a fall comes too late to count. Someone who forgot that call in an earlier fall or a drill has missed it. Someone whose delay ran out during the tick of their fall was waiting, with 0 ms left.
