@@ -2,7 +2,7 @@
 // Lengths are in meters, masses in kg, and angles in radians, counterclockwise from +x.
 import ./src/balance { Balance }
 import ./src/boat { Boat, Seat }
-import ./src/crew { Crew, SeatingError, has_heard }
+import ./src/crew { Crew, DrillError, SeatingError, has_heard }
 import ./src/debrief { Lesson, Timing, TimingError, Way, lesson_of, timing_of }
 import ./src/fall { Fall, falls_in }
 import ./src/hull { Hull, Load }
@@ -224,6 +224,10 @@ export fn Run.call(edit self, command: Command) -> Call {
 
   @crew.call(command, @river.noise_at(@hull.frame.position))
 }
+
+// Sends one person swimming at the time that the run's clock shows, so advance the run first.
+// `paddler` is their position in the crew.
+export fn Run.drill(edit self, paddler: Int) fails DrillError { @crew.drill(paddler, @hull) }
 
 export fn Run.motion(self) -> Motion {
   frame = @hull.frame

@@ -15,6 +15,8 @@ import ./timeline { Answer, Call, Command, Event, Incident }
 // Each case holds the position in the crew of the person who can't be seated.
 pub type SeatingError = no_such_seat(Size) | seat_taken(Size)
 
+pub type DrillError = no_such_person | already_in_water
+
 pub type Crew {
   pub readonly paddlers: List<Paddler>,
   pub readonly timeline: List<Event> = [],
@@ -212,6 +214,15 @@ pub fn Crew.ride(edit self, hull: Hull, balance: Balance, brace: Brace) {
       @timeline.push(Event { at_ms: @now_ms, what: :overboard(index) })
     }
   }
+}
+
+// Sends the person at this position in the crew over their side.
+pub fn Crew.drill(edit self, index: Int, hull: Hull) fails DrillError {
+  if not 0 <= index < @paddlers.size { fail :no_such_person }
+  if @paddlers[index].state is :swimming(_) { fail :already_in_water }
+
+  @paddlers[index].go_over_side(hull)
+  @timeline.push(Event { at_ms: @now_ms, what: :drill(index) })
 }
 
 // Whether the crew can hold the raft against a wave. It takes everyone aboard, so that nobody is

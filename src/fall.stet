@@ -27,7 +27,7 @@ pub fn falls_in(timeline: [Event], people: [Person]) -> List<Fall> {
         last_call = called.map(call => LastCall { call, uptake: uptake.after(at_ms - call.at_ms) })
         falls.push(Fall { at_ms, paddler, last_call })
       }
-      :pulled_in(_) | :raft(_) => {}
+      :pulled_in(_) | :raft(_) | :drill(_) => {}
     }
   }
 

@@ -86,16 +86,21 @@ pub fn Paddler.ride(edit self, hull: Hull, balance: Balance, brace: Brace) -> Bo
     is_holding = sitter.hold_on(seat_velocity, balance.tilt(), @person.strength, brace)
     if is_holding and not balance.is_flipped { return false }
 
-    outward = hull.frame.forward.perpendicular() * @person.seat.side.across
-    @state = :swimming(Swimmer {
-      position: section.position,
-      velocity: section.velocity + outward * fall_speed,
-    })
-
+    @go_over_side(hull)
     return true
   }
 
   false
+}
+
+// Puts them in the water on their own side, which leaves them with no call in mind.
+pub fn Paddler.go_over_side(edit self, hull: Hull) {
+  section = hull.section_at(@person.seat)
+  outward = hull.frame.forward.perpendicular() * @person.seat.side.across
+  @state = :swimming(Swimmer {
+    position: section.position,
+    velocity: section.velocity + outward * fall_speed,
+  })
 }
 
 // Whether they're in their seat, and acting on a call that braces them against a wave.

@@ -23,8 +23,8 @@ pub data Answer { paddler: Size, call: Call }
 pub type Incident = hit_rock(Size) | pinned(Size) | freed | swamped | drained | flipped
 
 // Each call is followed at once by `heard` or `missed` for every paddler. `responded` is when one
-// of them begins to act on it. Someone who goes `overboard` forgets the calls that they
-// had heard, and misses any more until they're `pulled_in`.
+// of them begins to act on it. Someone who goes `overboard`, or is sent swimming in a `drill`,
+// forgets the calls that they had heard, and misses any more until they're `pulled_in`.
 pub type Happening =
   | called(Call)
   | heard(Answer)
@@ -33,5 +33,6 @@ pub type Happening =
   | overboard(Size)
   | pulled_in(Size)
   | raft(Incident)
+  | drill(Size)
 
 pub data Event { at_ms: Size, what: Happening }
