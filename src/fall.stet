@@ -4,7 +4,7 @@ import ./person { Person }
 import ./timeline { Call, Event }
 
 // `waiting` has the milliseconds of their delay that were left, which is 0 if it ran out during the
-// tick of the fall. A call that they forgot in an earlier fall is `missed` too.
+// tick of the fall. A call that they forgot in an earlier fall or a drill is `missed` too.
 pub type Uptake = acting | waiting(Size) | missed
 
 pub data LastCall { call: Call, uptake: Uptake }
@@ -27,7 +27,8 @@ pub fn falls_in(timeline: [Event], people: [Person]) -> List<Fall> {
         last_call = called.map(call => LastCall { call, uptake: uptake.after(at_ms - call.at_ms) })
         falls.push(Fall { at_ms, paddler, last_call })
       }
-      :pulled_in(_) | :raft(_) | :drill(_) => {}
+      :drill(paddler) => uptakes[paddler] = :missed
+      :pulled_in(_) | :raft(_) => {}
     }
   }
 

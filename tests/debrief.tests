@@ -1,6 +1,5 @@
 // The debrief, as a trainer asks for it.
 import /rapid { Launch, Run }
-import /src/boat { Side }
 import /src/debrief { Lateness, Lesson, Timing, Way }
 import /src/fall { Fall, LastCall, Uptake }
 import /src/person { Person }
@@ -9,12 +8,7 @@ import /src/river { CurrentMap, River, Rock, Wave }
 import /src/samples { paddle_raft }
 import /src/timeline { Call, Command }
 import /src/trouble { Trouble }
-import ./wave_runs { paddler, run_to, start, wave_river }
-
-// Six paddlers who take 500 ms in row 0, 1,000 ms in row 1 and 1,500 ms in row 2.
-fn slower_aft() -> List<Person> {
-  List.filled_by(6, i => paddler(i / 2, Side.all[i % 2], 75.0, 100.0, 500 + i / 2 * 500))
-}
+import ./wave_runs { paddler, run_to, slower_aft, start, wave_river }
 
 // A run toward a wave that throws anyone who isn't down, from about 7,800 ms.
 fn wave_run(

@@ -1,10 +1,11 @@
 // The swim drill, as a trainer runs it.
 import /rapid { Run }
+import /src/fall { LastCall }
 import /src/person { Person }
 import /src/samples { six_alike, steady }
 import /src/timeline { Answer, Event, Happening }
 import /src/trouble { Trouble }
-import ./wave_runs { run_to, start }
+import ./wave_runs { run_to, slower_aft, start, wave_river }
 
 fn open_river(people: List<Person> = six_alike()) -> Run { start(steady(2.0), 0.0, none, people) }
 
@@ -120,4 +121,30 @@ test "the whole crew can be sent, and then there's nobody to pull them in" {
   _ = run.call(:pull_in)
   for who in 0..6 { run = send_at(run, 1000 + 500 * who, who) }
   expect swimmers(run_to(run)).size == 6
+}
+
+// The wave throws anyone who isn't down, from about 7,800 ms.
+fn above_wave() -> Run { start(wave_river(5.0, 0.8), 0.0, none, slower_aft()) }
+
+test "a drill isn't trouble, and isn't among the falls" {
+  run = run_to(send_at(above_wave(), 2000), 20_000)
+  expect swimmers(run).size == 6 and run.trouble() == Trouble { people_overboard: 5 }
+  expect run.falls().map(fall => fall.paddler).sorted() == [0, 1, 2, 4, 5]
+}
+
+// Person 3 is pulled in before the wave, and has missed the call or forgotten it.
+test "a real fall after a drill counts, and the last call before the drill is missed" {
+  (call_ms, is_call_first) = each((1000, false), (1000, true), (0, true))
+  var run = run_to(above_wave(), call_ms)
+  if not is_call_first { run = send_at(run, 1000) }
+  call = run.call(:pull_in)
+  if is_call_first { run = send_at(run, 1000) }
+
+  run.advance_to(20_000)
+  expect times_of(run, :pulled_in(3))[0] < run.falls()[0].at_ms
+  expect run.trouble() == Trouble { people_overboard: 6 } and run.falls().size == 6
+  for fall in run.falls() {
+    expect fall.last_call
+      == LastCall { call, uptake: if fall.paddler == 3 { :missed } else { :acting } }
+  }
 }

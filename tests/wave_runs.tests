@@ -42,6 +42,11 @@ pub fn paddler(row: Int, side: Side, mass: F64, strength: F64, delay_ms: Int = 5
   Person { seat: Seat { row, side }, mass, strength, attention: 1.0, delay_ms }
 }
 
+// Six paddlers who take 500 ms in row 0, 1,000 ms in row 1 and 1,500 ms in row 2.
+pub fn slower_aft() -> List<Person> {
+  List.filled_by(6, i => paddler(i / 2, Side.all[i % 2], 75.0, 100.0, 500 + i / 2 * 500))
+}
+
 // Up to six paddlers in any seats, of any mass, and of the strengths that the rule allows.
 pub fn draw_people(edit rng: Rng) -> List<Person> {
   var seats = List.filled_by(2 * paddle_raft.rows, index => index)
