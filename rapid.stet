@@ -49,6 +49,10 @@ pub data Member { seat: Seat?, position: Vec, doing: Call?, strokes: Size }
 // The raft and the crew as they were at the launch, before any call.
 type Outset { hull: Hull, crew: Crew }
 
+// Something that the trainer does in a try, and when.
+type Cue { at_ms: Size, action: Action }
+type Action = call(Command) | drill(Size)
+
 // One trip down a rapid. A debrief's tries share its river, since a map can be large.
 pub type Run {
   river: Frozen<River>,
@@ -331,17 +335,34 @@ fn Run.calls(self) -> List<Call> {
 }
 
 // The same run again from its launch, up to the same clock, with these calls in place of its own.
-// They have to be in order, and one that's past the clock is never made.
+// One that's past the clock is never made.
 fn Run.retried(self, calls: [Call]) -> Run {
   claim result.now_ms() == @now_ms()
 
   var again = Run.at_launch(@river, @outset)
-  for call in calls {
-    if call.at_ms > @now_ms() { break }
-    again.advance_to(call.at_ms) catch _ { panic("a try's calls are in order") }
-    _ = again.call(call.command)
+  for cue in @cues(calls) {
+    if cue.at_ms > @now_ms() { break }
+    again.advance_to(cue.at_ms) catch _ { panic("a try's cues are in order") }
+    match cue.action {
+      :call(command) => _ = again.call(command)
+      :drill(paddler) => again.drill(paddler) catch error {
+        // With other calls they may be in the water already, and a new run would refuse it too.
+        if error != :already_in_water { panic("a try has the same crew") }
+      }
+    }
   }
 
   again.advance_to(@now_ms()) catch _ { panic("a run's own clock is in range") }
   again
+}
+
+// These calls and the run's own drills, in order of time. In one millisecond the calls come first,
+// which changes no trouble, since it's all one whether a swimmer forgot a call or missed it.
+fn Run.cues(self, calls: [Call]) -> List<Cue> {
+  var cues = calls.map(call => Cue { at_ms: call.at_ms, action: :call(call.command) })
+  for Event { at_ms, what } in @crew.timeline {
+    if what is :drill(paddler) { cues.push(Cue { at_ms, action: :drill(paddler) }) }
+  }
+
+  cues.sorted_by(cue => cue.at_ms)
 }

@@ -591,3 +591,23 @@ test "a try makes a call that's at the clock, and never one that's past it" {
   ]
   expect run.retried(calls).calls() == calls[..1] and run.retried(calls).now_ms() == 1005
 }
+
+test "a try has each drill at its own time, up to one that's at the clock" {
+  var run = start(steady(2.0))
+  _ = run.call(:pull_in)
+  for (at_ms, paddler) in [(0, 4), (0, 1), (1005, 3), (9000, 3)] {
+    run.advance_to(at_ms)
+    run.drill(paddler)
+  }
+
+  expect run.retried(run.calls()).snapshot() == run.snapshot()
+
+  // With this call never made, nobody is pulled in, so the last drill is refused.
+  again = run.retried([Call { number: 0, command: :pull_in, at_ms: 9001 }])
+  expect again.now_ms() == 9000
+    and again.timeline(0) == [
+      Event { at_ms: 0, what: :drill(4) },
+      Event { at_ms: 0, what: :drill(1) },
+      Event { at_ms: 1005, what: :drill(3) },
+    ]
+}

@@ -1,9 +1,10 @@
 // The swim drill, as a trainer runs it.
 import /rapid { Run }
+import /src/debrief { Lateness, Timing, Way }
 import /src/fall { LastCall }
 import /src/person { Person }
 import /src/samples { six_alike, steady }
-import /src/timeline { Answer, Event, Happening }
+import /src/timeline { Answer, Command, Event, Happening }
 import /src/trouble { Trouble }
 import ./wave_runs { run_to, slower_aft, start, wave_river }
 
@@ -12,6 +13,12 @@ fn open_river(people: List<Person> = six_alike()) -> Run { start(steady(2.0), 0.
 fn send_at(take run: Run, at_ms: Int, paddler: Int = 3) -> Run {
   run.advance_to(at_ms)
   run.drill(paddler)
+  run
+}
+
+fn call_at(take run: Run, at_ms: Int, command: Command) -> Run {
+  run.advance_to(at_ms)
+  _ = run.call(command)
   run
 }
 
@@ -124,7 +131,9 @@ test "the whole crew can be sent, and then there's nobody to pull them in" {
 }
 
 // The wave throws anyone who isn't down, from about 7,800 ms.
-fn above_wave() -> Run { start(wave_river(5.0, 0.8), 0.0, none, slower_aft()) }
+fn above_wave(people: List<Person> = slower_aft()) -> Run {
+  start(wave_river(5.0, 0.8), 0.0, none, people)
+}
 
 test "a drill isn't trouble, and isn't among the falls" {
   run = run_to(send_at(above_wave(), 2000), 20_000)
@@ -147,4 +156,36 @@ test "a real fall after a drill counts, and the last call before the drill is mi
     expect fall.last_call
       == LastCall { call, uptake: if fall.paddler == 3 { :missed } else { :acting } }
   }
+}
+
+// A try without the drill would have person 5 aboard, and the wave would throw them.
+fn without_the_deaf_one(get_down_ms: Int) -> Run {
+  var people = slower_aft()
+  people[5].attention = 0.0
+  run_to(call_at(send_at(above_wave(people), 2000, 5), get_down_ms, :get_down), 20_000)
+}
+
+test "a try has the run's drills" {
+  run = without_the_deaf_one(7500)
+  expect run.trouble() == Trouble { people_overboard: 5 }
+  lesson = run.lesson() else panic("the call was late")
+  expect lesson.trouble == Trouble {} and lesson.late_ms == 800
+  expect without_the_deaf_one(lesson.calls[0].at_ms).trouble() == Trouble {}
+
+  expect without_the_deaf_one(5000).timing(0, each(Way.all))
+    == Timing { late: none, spare_ms: 1700, is_worse_after: true }
+}
+
+// The drill at 7,700 ms only just beats the wave to person 0.
+test "a drill keeps its time while a call is moved past it" {
+  run = run_to(send_at(call_at(above_wave(), 7600, :stop), 7700, 0), 20_000)
+  expect run.trouble() == Trouble { people_overboard: 5 }
+  expect run.timing(0, each(Way.all))
+    == Timing { late: none, spare_ms: 3000, is_worse_after: false }
+}
+
+test "a try goes on if the person that a drill names has already fallen in" {
+  run = run_to(send_at(call_at(above_wave(), 5000, :get_down), 12_000), 20_000)
+  expect run.trouble() == Trouble {}
+  expect run.timing(0, :alone) == Timing { late: none, spare_ms: 1700, is_worse_after: true }
 }
