@@ -101,6 +101,16 @@ class Run {
     return rapid_Run_call(run_.get(), command);
   }
 
+  // Sends the person at this position in the crew swimming, at the time that the clock shows.
+  void drill(int64_t paddler) {
+    rapid_NothingOrDrillError result = rapid_Run_drill(run_.get(), paddler);
+    if (result.kind == rapid_NothingOrDrillError_ok) return;
+    const std::string person = "person " + std::to_string(paddler);
+    throw std::invalid_argument(result.failed == rapid_DrillError_no_such_person
+                                    ? "there's no " + person
+                                    : person + " is already in the water");
+  }
+
   int64_t now_ms() const { return rapid_Run_now_ms(run_.get()); }
   Motion motion() const { return rapid_Run_motion(run_.get()); }
   Condition condition() const { return rapid_Run_condition(run_.get()); }

@@ -133,6 +133,24 @@ void test_calls_and_responses_reach_the_trainer() {
   EXPECT(members[1].strokes == 0 && !members[1].doing.is_some);
 }
 
+void test_a_drill_reaches_the_trainer_and_a_bad_one_is_refused() {
+  rapid::Run run(steady(2), paddle_raft, pair, bow_first, 1);
+  for (int64_t nobody : {int64_t{2}, int64_t{-1}, INT64_MIN, INT64_MAX}) {
+    const std::string words = "there's no person " + std::to_string(nobody);
+    EXPECT(is_refused(words.c_str(), [&] { run.drill(nobody); }));
+  }
+
+  run.advance_to(2005);
+  run.drill(1);
+  EXPECT(run.members()[0].seat.is_some && !run.members()[1].seat.is_some);
+  EXPECT(is_refused("person 1 is already in the water", [&] { run.drill(1); }));
+
+  run.advance_to(4000);
+  std::vector<rapid::Event> events = run.timeline();
+  EXPECT(events.size() == 1 && events[0].at_ms == 2005);
+  EXPECT(events[0].what.kind == rapid_Happening_drill && events[0].what.drill == 1);
+}
+
 void test_a_pin_names_its_rock() {
   rapid::River river = steady(1.5);
   river.rocks = {{{50, 50}, 1}, {{8, 0}, 1}};
@@ -225,6 +243,21 @@ void test_the_longest_run() {
   EXPECT(run.trouble().people_overboard == 0 && run.falls().empty() && !run.lesson());
 }
 
+// An hour in which someone is sent every 4 s, and is back aboard before the next.
+void test_many_drills() {
+  rapid::Run run = start_largest(steady(1));
+  for (int64_t drill = 0; drill < 900; drill++) {
+    run.call(rapid_Command_pull_in);
+    run.advance_to((drill + 1) * 4000);
+    run.drill(drill % 16);
+  }
+  std::vector<rapid::Event> events = run.timeline();
+  EXPECT(std::count_if(events.begin(), events.end(), [](const rapid::Event &event) {
+           return event.what.kind == rapid_Happening_pulled_in;
+         }) == 899);
+  EXPECT(run.trouble().people_overboard == 0 && run.falls().empty() && !run.lesson());
+}
+
 }  // namespace
 
 int main() {
@@ -233,11 +266,13 @@ int main() {
   test_a_bad_setup_is_refused();
   test_a_run_survives_a_bad_call();
   test_calls_and_responses_reach_the_trainer();
+  test_a_drill_reaches_the_trainer_and_a_bad_one_is_refused();
   test_a_pin_names_its_rock();
   test_falls_reach_the_trainer();
   test_a_timing_reaches_the_trainer_and_a_bad_one_is_refused();
   test_a_lesson_reaches_the_trainer();
   test_a_large_river_at_60_frames_a_second();
   test_the_longest_run();
+  test_many_drills();
   std::puts("The C++ tests passed.");
 }
