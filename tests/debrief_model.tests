@@ -107,7 +107,16 @@ test "the search agrees with the model, whatever trouble the tries have" {
   }
 }
 
-data Trip { river: River, people: List<Person>, launch: Launch, seed: u64, clock_ms: Int }
+data Drill { at_ms: Int, paddler: Int }
+
+data Trip {
+  river: River,
+  people: List<Person>,
+  launch: Launch,
+  seed: u64,
+  clock_ms: Int,
+  drills: List<Drill> = [],
+}
 
 // A short run at a wave and a rock, with a crew whose luck matters.
 fn draw_trip(edit rng: Rng) -> Trip {
@@ -125,12 +134,18 @@ fn draw_trip(edit rng: Rng) -> Trip {
   }
 }
 
-// A new run, which the trainer advances by `frame_ms` at a time.
+// A new run, which the trainer advances by `frame_ms` at a time. In one millisecond the drills come
+// before the calls, where a try has them after.
 fn Trip.play(self, calls: [Call], frame_ms: Int = 10_000) -> Run {
   var run = Run.new(@river, paddle_raft, @people, @launch, @seed)
-  for call in calls.filter(call => call.at_ms <= @clock_ms) {
-    play_to(edit run, call.at_ms, frame_ms)
-    _ = run.call(call.command)
+  times = (calls.map(call => Int(call.at_ms)) + @drills.map(drill => drill.at_ms)).sorted()
+  for at_ms in Set.of(times.filter(at_ms => at_ms <= @clock_ms)) {
+    play_to(edit run, at_ms, frame_ms)
+    for drill in @drills.filter(drill => drill.at_ms == at_ms) {
+      if run.members()[drill.paddler].seat is not none { run.drill(drill.paddler) }
+    }
+
+    for call in calls.filter(call => call.at_ms == at_ms) { _ = run.call(call.command) }
   }
 
   play_to(edit run, @clock_ms, frame_ms)
@@ -141,13 +156,25 @@ fn play_to(edit run: Run, time_ms: Int, frame_ms: Int) {
   while run.now_ms() < time_ms { run.advance_to(min(run.now_ms() + frame_ms, time_ms)) }
 }
 
-test "a debrief gives the trouble that new runs have, at any frame rate, and changes nothing" {
-  set_time_limit(120s)
+// Adds a drill, unless the run with these calls would refuse it. Half are a whole number of moves
+// from a call, so that a try lands on them.
+fn Trip.draw_drill(edit self, edit rng: Rng, calls: [Call]) {
+  drawn_ms = rng.below(@clock_ms)
+  at_ms = if rng.chance(0.5) { drawn_ms } else { drawn_ms / 100 * 100 + calls[0].at_ms % 100 }
+  drill = Drill { at_ms, paddler: rng.below(@people.size) }
+  @drills.push(drill)
+  drilled = @play(calls).timeline(0).count(event => event.what is :drill(_))
+  if drilled < @drills.size { _ = @drills.pop() }
+}
+
+// Returns how many of the runs had a lesson, and how many timings ended at a worse try.
+fn expect_true_debriefs(run_count: Int, drill_count: Int) -> (Int, Int) {
   var lessons = 0, worse_tries = 0
-  for seed in 0..24 {
+  for seed in 0..run_count {
     var rng = random.new(u64(seed))
-    trip = draw_trip(edit rng)
+    var trip = draw_trip(edit rng)
     calls = draw_calls(edit rng, 2, 1800)
+    for _ in 0..drill_count { trip.draw_drill(edit rng, calls) }
     (timings, lesson) = model(calls, moved => trip.play(moved).trouble())
 
     var run = trip.play(calls, rng.between(1, 50)), unasked = trip.play(calls)
@@ -164,6 +191,19 @@ test "a debrief gives the trouble that new runs have, at any frame rate, and cha
     worse_tries += timings.count(timing => timing.is_worse_after)
   }
 
+  (lessons, worse_tries)
+}
+
+test "a debrief gives the trouble that new runs have, at any frame rate, and changes nothing" {
+  set_time_limit(120s)
+  (lessons, worse_tries) = expect_true_debriefs(24, drill_count: 0)
+
   // The calls have to matter, or the runs would show little.
+  expect lessons >= 5 and worse_tries >= 20
+}
+
+test "so does the debrief of a run with drills" {
+  set_time_limit(120s)
+  (lessons, worse_tries) = expect_true_debriefs(40, drill_count: 2)
   expect lessons >= 5 and worse_tries >= 20
 }

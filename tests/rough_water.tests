@@ -3,7 +3,7 @@
 import math { pi }
 import random { Rng }
 
-import /rapid { Launch, Run }
+import /rapid { Launch, Member, Run }
 import /src/boat { Boat, Seat, Side }
 import /src/fall { Fall, LastCall, Uptake }
 import /src/person { Person }
@@ -194,6 +194,10 @@ fn expect_true_story(run: Run, index: Size, person: Person) {
         falls.push(Fall { at_ms: event.at_ms, paddler: index, last_call })
         (waiting, doing, is_aboard) = ([], none, false)
       }
+      :drill(who) if who == index => {
+        expect is_aboard
+        (waiting, doing, is_aboard) = ([], none, false)
+      }
       :pulled_in(who) if who == index => {
         expect not is_aboard
         is_aboard = true
@@ -245,8 +249,31 @@ fn expect_true_trouble(run: Run, river: River) {
   }
 }
 
+// Tries a drill, which changes nothing but that person and the timeline, and nothing at all if it's
+// refused. Returns whether it was run.
+fn expect_true_drill(edit run: Run, who: Int) -> Bool {
+  before = copy run
+  var members = run.members(), timeline = run.timeline(0)
+  if who < 0 or who >= members.size {
+    expect run.drill(who) fails :no_such_person
+  } else if members[who].seat is none {
+    expect run.drill(who) fails :already_in_water
+  } else {
+    run.drill(who)
+    Seat { row, side } = members[who].seat else panic("they were aboard")
+    position = run.sections()[2 * row + Int(side)].position
+    members[who] = Member { ..members[who], seat: none, doing: none, position }
+    timeline.push(Event { at_ms: before.now_ms(), what: :drill(who) })
+  }
+
+  expect run.members() == members and run.timeline(0) == timeline
+  expect run.now_ms() == before.now_ms() and run.motion() == before.motion()
+  expect run.trouble() == before.trouble() and run.falls() == before.falls()
+  timeline != before.timeline(0)
+}
+
 // Returns the run's timeline.
-fn run_rough_water(seed: u64) -> List<Event> {
+fn run_rough_water(seed: u64, has_drills: Bool = false) -> List<Event> {
   var rng = random.new(seed)
   river = draw_river(edit rng)
   boat = draw_boat(edit rng)
@@ -261,6 +288,15 @@ fn run_rough_water(seed: u64) -> List<Event> {
       command = Command.all[rng.below(Command.all.size)]
       replay.advance_to(run.now_ms())
       expect run.call(command) == replay.call(command)
+    }
+
+    // The replay is given only the drills that weren't refused.
+    if has_drills and rng.chance(0.02) {
+      who = rng.between(-1, people.size)
+      if expect_true_drill(edit run, who) {
+        replay.advance_to(run.now_ms())
+        replay.drill(who)
+      }
     }
 
     before = run.members()
@@ -293,6 +329,14 @@ test "every rule holds in rough water" {
   expect events.count(event => event.what is :raft(:freed)) >= 5
   expect events.count(event => event.what is :raft(:swamped)) >= 20
   expect events.count(event => event.what is :raft(:flipped)) >= 20
+  expect events.count(event => event.what is :pulled_in(_)) >= 1
+}
+
+test "every rule holds in rough water with drills" {
+  set_time_limit(120s)
+  events = List.filled_by(150, seed => u64(seed)).flat_map(seed => run_rough_water(seed, true))
+  expect events.count(event => event.what is :drill(_)) >= 300
+  expect events.count(event => event.what is :overboard(_)) >= 100
   expect events.count(event => event.what is :pulled_in(_)) >= 1
 }
 
