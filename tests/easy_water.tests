@@ -7,7 +7,7 @@ import /src/plane { vec }
 import /src/river { River, Wave }
 import /src/samples { draw, steady }
 import ./wave_runs {
-  direction, draw_people, fallen, is_on_wave, paddler, run_to, start, wave_river,
+  direction, draw_people, drill_anyone, fallen, is_on_wave, paddler, run_to, start, wave_river,
 }
 
 fn was_swamped(run: Run) -> Bool { run.timeline(0).any(event => event.what == :raft(:swamped)) }
@@ -105,6 +105,29 @@ test "within the limits, a small wave never throws anyone" {
   }
 
   expect lifted >= 270
+}
+
+test "drills don't make a swell swamp the raft, or a small wave throw anyone" {
+  set_time_limit(120s)
+  var rng = random.new(3)
+  for _ in 0..150 {
+    height = draw(edit rng, 0.1, 2.0)
+    swell = with_drills(draw_run(edit rng, height, 10.0 * height), edit rng)
+    expect not was_swamped(swell)
+
+    reach = draw(edit rng, 0.3, 1.0)
+    expect fallen(with_drills(draw_run(edit rng, 0.3, reach), edit rng)) == []
+  }
+}
+
+// Carries a run on for 30 s, with three drills in its first 9 s.
+fn with_drills(take run: Run, edit rng: Rng) -> Run {
+  for _ in 0..3 {
+    run.advance_to(run.now_ms() + rng.below(3000))
+    drill_anyone(edit run, edit rng)
+  }
+
+  run_to(run, 30_000)
 }
 
 test "a short wave still lifts the raft" {

@@ -8,7 +8,7 @@ import /src/river { CurrentMap, River, Rock, Wave }
 import /src/samples { draw, eddy_line, one_rock, paddle_raft, six_alike, steady }
 import /src/timeline { Command }
 import ./wave_runs {
-  direction, draw_people, fallen, is_on_wave, paddler, run_to, start, wave_river,
+  direction, draw_people, drill_anyone, fallen, is_on_wave, paddler, run_to, start, wave_river,
 }
 
 test "paddling square into an ordinary wave keeps the crew aboard" {
@@ -232,7 +232,7 @@ fn draw_approach(edit rng: Rng) -> (Run, Vec) {
 
 // Follows a drawn approach until the raft has been off the wave for 2 s, or has surfed it for long
 // enough. Returns the steepest tilt, or none if the raft didn't meet the wave within 15 degrees.
-fn expect_safe_passage(seed: u64) -> F64? {
+fn expect_safe_passage(seed: u64, drill_chance: F64 = 0.0) -> F64? {
   var rng = random.new(seed)
   (launched, square) = draw_approach(edit rng)
   var run = launched
@@ -245,6 +245,7 @@ fn expect_safe_passage(seed: u64) -> F64? {
 
   var steepest = 0.0, last_on_ms = run.now_ms()
   while run.now_ms() < min(last_on_ms + 2000, 25_000) {
+    if rng.chance(drill_chance) { drill_anyone(edit run, edit rng) }
     run.advance_to(run.now_ms() + 50)
     if is_on_wave(run) { last_on_ms = run.now_ms() }
     steepest = max(steepest, run.motion().tilt.abs())
@@ -260,6 +261,12 @@ test "within the limits, paddling square into a wave keeps everyone aboard" {
 
   // Enough of the rafts have to meet the wave square, and some have to come near to flipping.
   expect tilts.size >= 600 and tilts.count(tilt => tilt > 1.0) >= 3
+}
+
+test "a drill in a wave that was paddled square costs nobody else their seat" {
+  set_time_limit(120s)
+  seeds = List.filled_by(1200, seed => u64(seed))
+  expect seeds.filter_map(seed => expect_safe_passage(seed, drill_chance: 0.03)).size >= 600
 }
 
 test "a raft that's washed just off a wave, and comes back sideways, keeps its crew" {

@@ -62,3 +62,10 @@ pub fn direction(degrees: F64) -> Vec {
 }
 
 pub fn is_on_wave(run: Run) -> Bool { run.sections().any(section => section.lift > 0.0) }
+
+// Sends one of those who are aboard swimming, if there are any.
+pub fn drill_anyone(edit run: Run, edit rng: Rng) {
+  members = run.members()
+  aboard = List.filled_by(members.size, who => who).filter(who => members[who].seat is not none)
+  if rng.choice(aboard) is some(who) { run.drill(who) }
+}
