@@ -69,6 +69,8 @@ pub type Run {
   claim every pub method {
     if (old self).is_empty_if_flipped() { @is_empty_if_flipped() }
   }
+  // Nobody gets back aboard but in a tick.
+  claim every pub method except [advance_to] { @crew.keeps_swimmers_of(old @crew) }
   // Nothing changes what a try begins from.
   claim every method {
     identical(@river, old @river) and identical(@outset, old @outset)
@@ -133,6 +135,10 @@ fn Run.step(edit self, end_ms: Size) {
   claim before Crew.ride(_, _, _, _) { not Crew.respond called }
   claim before Crew.rescue(_, _) { not Crew.respond called }
   claim Crew.move.calls.size == 1 and Crew.ride.calls.size == 1 and Crew.rescue.calls.size == 1
+
+  // **No way back but a rescue.** No other part of the tick puts a swimmer in their seat.
+  claim before Crew.rescue(crew, _) { crew.keeps_swimmers_of(old @crew) }
+  claim any Crew.rescue(rescued, _) returned _ { @crew.keeps_swimmers_of(rescued) }
 
   // Nobody dawdles past the first tick by which their delay has passed.
   claim every paddler in @crew.paddlers {
@@ -231,7 +237,20 @@ export fn Run.call(edit self, command: Command) -> Call {
 
 // Sends one person swimming at the time that the run's clock shows, so advance the run first.
 // `paddler` is their position in the crew.
-export fn Run.drill(edit self, paddler: Int) fails DrillError { @crew.drill(paddler, @hull) }
+export fn Run.drill(edit self, paddler: Int) fails DrillError {
+  claim succeeds == (old @crew.paddlers.get(paddler) is some(named) and named.state is :seated(_))
+  claim if fails { identical(self, old self) }
+
+  // **Just the one who's named.** Nobody else is touched, and nor is the raft or the clock.
+  claim if succeeds { @crew.paddlers[paddler].state is :swimming(_) }
+  claim every other, before in old @crew.paddlers {
+    other == paddler or identical(@crew.paddlers[other], before)
+  }
+
+  claim identical(self, Run { ..old self, crew: @crew }) and @now_ms() == old @now_ms()
+
+  @crew.drill(paddler, @hull)
+}
 
 export fn Run.motion(self) -> Motion {
   frame = @hull.frame
@@ -359,6 +378,12 @@ fn Run.retried(self, calls: [Call]) -> Run {
 // These calls and the run's own drills, in order of time. In one millisecond the calls come first,
 // which changes no trouble, since it's all one whether a swimmer forgot a call or missed it.
 fn Run.cues(self, calls: [Call]) -> List<Cue> {
+  // **Drills stay put.** A try has just the run's own, each at its own time.
+  claim every at_ms: Size, paddler: Size {
+    result.has(Cue { at_ms, action: :drill(paddler) })
+      == @crew.timeline.has(Event { at_ms, what: :drill(paddler) })
+  }
+
   var cues = calls.map(call => Cue { at_ms: call.at_ms, action: :call(call.command) })
   for Event { at_ms, what } in @crew.timeline {
     if what is :drill(paddler) { cues.push(Cue { at_ms, action: :drill(paddler) }) }

@@ -48,6 +48,8 @@ pub type Crew {
     }
   }
   claim every method except [set_clock] { @now_ms == old @now_ms }
+  // **No way back but a rescue.**
+  claim every method except [rescue] { @keeps_swimmers_of(old self) }
   // With everyone in the water, there's nobody to pull them in.
   claim every method {
     if (old self).is_all_swimming() { @is_all_swimming() }
@@ -84,6 +86,13 @@ spec fn is_thrown(paddler: Paddler, hull: Hull, balance: Balance, brace: Brace) 
 
 pub spec fn Crew.is_all_swimming(self) -> Bool {
   every paddler in @paddlers { paddler.state is :swimming(_) }
+}
+
+// Whoever was in the water then is still in it.
+pub spec fn Crew.keeps_swimmers_of(self, earlier: Crew) -> Bool {
+  @paddlers.size == earlier.paddlers.size and every index, before in earlier.paddlers {
+    if before.state is :swimming(_) { @paddlers[index].state is :swimming(_) }
+  }
 }
 
 pub fn Crew.new(people: [Person], boat: Boat, seed: u64) -> Crew fails SeatingError {
@@ -218,6 +227,32 @@ pub fn Crew.ride(edit self, hull: Hull, balance: Balance, brace: Brace) {
 
 // Sends the person at this position in the crew over their side.
 pub fn Crew.drill(edit self, index: Int, hull: Hull) fails DrillError {
+  claim if not 0 <= index < old @paddlers.size {
+    fails :no_such_person
+  } else if old @paddlers[index].state is :swimming(_) {
+    fails :already_in_water
+  } else {
+    succeeds
+  }
+
+  claim if fails { identical(self, old self) }
+
+  // **Just the one who's named.** No time in a helper's reach is theirs yet.
+  claim if succeeds {
+    @paddlers[index].state is :swimming(swimmer) and swimmer.hauled_ms == 0
+  }
+
+  claim every other, before in old @paddlers {
+    other == index or identical(@paddlers[other], before)
+  }
+
+  // It's no call, so it takes no call's number and none of anyone's luck.
+  claim if succeeds {
+    @timeline == old @timeline + [Event { at_ms: @now_ms, what: :drill(index) }]
+  }
+
+  claim @call_count == old @call_count and identical(@luck, old @luck)
+
   if not 0 <= index < @paddlers.size { fail :no_such_person }
   if @paddlers[index].state is :swimming(_) { fail :already_in_water }
 
