@@ -51,11 +51,30 @@ int main() {
 | Each section of tube, to draw the hull | `sections()` |
 | Whether it's pinned, swamped or flipped | `condition()` |
 | Each person's seat (none if they're overboard), position and task | `members()` |
-| Calls, who heard or missed them, responses, falls and hits | `timeline(skip)` |
+| Calls, who heard or missed them, responses, falls, drills and hits | `timeline(skip)` |
 
 The commands are `forward`, `back`, `turn_left`, `turn_right`, `stop`, `lean_left`, `lean_right`, `get_down` and `pull_in`. Units are meters, kilograms, newtons, radians and milliseconds. The generated dist/c/rapid.h gives each field's meaning and range, and NOTES.md has the rules of the model.
 
 A minute at 60 frames a second, on a river with 10,000 rocks and 500 waves, takes about half a second to work out.
+
+## Run a swim drill
+`drill(paddler)` puts one person in the water at once, at the time that the run's clock shows. They're named by their position in the crew. They go over their own side, and are then a swimmer like any other, so the guide has to get them back with `pull_in`. Add this to the end of the example's `main`:
+
+```cpp
+  run.drill(1);  // Person 1 rolls out, at 3,000 ms.
+  run.call(rapid_Command_pull_in);
+  run.advance_to(15000);
+
+  for (const rapid::Event &event : run.timeline()) {
+    if (event.what.kind == rapid_Happening_drill) {
+      std::printf("Paddler %d was sent at %d ms.\n", int(event.what.drill), int(event.at_ms));
+    } else if (event.what.kind == rapid_Happening_pulled_in) {
+      std::printf("Paddler %d was back at %d ms.\n", int(event.what.pulled_in), int(event.at_ms));
+    }
+  }
+```
+
+The timeline shows a `drill` in place of `overboard`. A drill isn't a call, doesn't count as trouble and isn't among the falls. A run may have any number, and someone can be sent again once they're back aboard. A drill is refused if there's no such person, or if they're already in the water.
 
 ## Ask for a debrief
 A debrief covers the launch up to the run's clock, and asking for one changes nothing in the run. It has four parts.
@@ -84,7 +103,7 @@ Add this to the end of the example's `main`:
   std::printf("Call 0 had %d ms to spare.\n", int(run.timing(0, rapid_Way_alone).spare_ms));
 ```
 
-A timing and the lesson come from tries. A try is the same run again, with a call moved by 100, 200 and so on up to 3,000 ms. NOTES.md says which moves are tried, and how one is picked.
+A timing and the lesson come from tries. A try is the same run again, with a call moved by 100, 200 and so on up to 3,000 ms, and any drills at their own times. NOTES.md says which moves are tried, and how one is picked.
 
 **A try is judged only up to the clock, so ask once the raft is through the rapid.** Before then, a move that only puts trouble off can look as if it avoids it.
 
@@ -103,7 +122,7 @@ When the usual raft, which is the one in the example, meets a single wave within
 - the wave is at most 1 m high, and its reach is at least 2 m;
 - there are at most six paddlers, each with a strength from 70 to 150 N.
 
-These limits are inclusive. A current that changes sharply at the wave can still throw people, and circling back into a wave is a new meeting with it. Beyond the limits a wave may throw people, and a big, fast one does, such as a wave of 2 m in a current of 5 m/s. Paddling is no protection in a wave that's met sideways. Getting down still gives the best grip, though it won't stop a flip against a rock as leaning toward the rock can.
+These limits are inclusive. A current that changes sharply at the wave can still throw people, and circling back into a wave is a new meeting with it. Beyond the limits a wave may throw people, and a big, fast one does, such as a wave of 2 m in a current of 5 m/s. Paddling is no protection in a wave that's met sideways, or from a drill. Getting down still gives the best grip, though it won't stop a flip against a rock as leaning toward the rock can.
 
 What keeps a crew aboard in a wave is their brace, and a rock ends it in only two ways: a tube strikes the rock at 2 m/s or more, measured straight toward it, or the raft is pinned. A gentler touch shows in the timeline as a hit, and costs no brace.
 
@@ -123,9 +142,11 @@ These hold for the usual raft with up to six paddlers of 70 to 150 N, at any hea
 - Any lurch or tilt that someone can sit through, they could also have sat through on `get_down`, in a wave or out of one. This is about grip at one moment, and says nothing of how a command tips or steers the raft.
 - Whenever the raft is reported as pinned, it's moving at no more than 0.3 m/s and turning at no more than 0.3 rad/s, a tube is within 2 cm of that rock, and the current runs toward the rock at 0.5 m/s or more, or else runs that fast into a wedge where two tubes are within 1 mm of rock. It's reported once it has been held like that for 1 s without a break, on one rock or another, and no sooner. Finding the rocks that are near, and measuring the raft's motion, those gaps, that current and the wedge's angle, are only tested.
 - A swimmer is back in their seat just when they've been within 1.5 m of someone acting on `pull_in` for 3 s without a break. Working out where they both are is only tested.
+- A drill puts the person who's named in the water, and changes nobody else, the raft, the clock, the calls' numbers or anyone's luck. It adds one `drill` to the timeline, and nothing more. It's refused just when there's no such person or they're already in the water, with the right reason, and then changes nothing. That they go over their own side is only tested.
+- No call, drill or part of a tick gets a swimmer back aboard, other than being pulled in.
 - At any frame rate, each tick of 10 ms is worked out once, and in order. That the run then comes out the same is only tested.
-- A run's trouble has a flip, a pin, a swamping, someone overboard or a rock hit just when its timeline has ever shown one. Counting the different people and rocks, and which figure outweighs which, are only tested.
-- A move changes only the times of the calls that it names, and is tried just when it keeps the calls in order and none before the launch. A try begins just as the run itself did, and ends at the same clock.
+- A run's trouble has a flip, a pin, a swamping, someone overboard or a rock hit just when its timeline has ever shown one, and a drill is none of those. Counting the different people and rocks, and which figure outweighs which, are only tested.
+- A move changes only the times of the calls that it names, and is tried just when it keeps the calls in order and none before the launch. A try begins just as the run itself did, and ends at the same clock. The drills that are listed for it are just the run's own, each at its own time. That it then runs them is only tested.
 - A late call, or a lesson, gives the trouble of its own try, which is better than the real run's. No earlier move that's allowed is better, or is as good and wins the tie, and if any is better than the real run, there's a lesson. Every later move within the time to spare is tried and is no worse, and unless that time is 3,000 ms, the next is worse or isn't tried, as the answer says. Reading the calls from the timeline, and that a try comes out as a new run with those calls would, are only tested.
 
 ## What's only tested
@@ -133,14 +154,15 @@ These hold for the usual raft with up to six paddlers of 70 to 150 N, at any hea
 - The rule on paddling through a wave, on at least 600 random crews and waves inside its limits, in steady currents. That a wave with no height helps nobody, on 200 eddy lines.
 - That a graze loses nobody from a crew that paddled square, on 200 random runs, and that a brace saves nobody from a hard strike, on 300.
 - That a swell never swamps the raft, on 300 random crews and waves inside the limits, and that a small wave throws nobody, on 400.
+- That the rules on paddling through a wave and on easy water hold for whoever a drill leaves aboard, on at least 600 square waves, 150 swells and 150 small waves.
 - How often a paddler hears, how the river's noise and the seed change that, and that one who heard responds within 10 ms of their delay.
-- That the raft never goes through a rock or comes apart, on 300 random rivers, rafts and crews, and on 150 fast runs into cliffs, funnels, sieves and posts. The 300 also try the frame rate, and that the timeline agrees with `members()` and `condition()`.
+- That the raft never goes through a rock or comes apart, on 300 random rivers, rafts and crews, and on 150 fast runs into cliffs, funnels, sieves and posts. The 300 also try the frame rate, and that the timeline agrees with `members()` and `condition()`. So do 150 more that have drills.
 - That a raft which the current has stopped on rocks is reported as pinned, on 200 random runs.
 - That a swimmer slides along a bank and never gets through one, on 250 random banks and rings of rocks.
 - That a launch is refused just when it's on a rock, on 20,000 random rafts and rocks.
-- That a debrief's timings and lesson are those that new runs give, at any frame rate, and that the run goes on as if nobody had asked, on 24 random runs. Asking can't change a run, since the compiler only lets it read one.
-- What each person who fell had made of the last call, on the 300 random rivers.
+- That a debrief's timings and lesson are those that new runs give, at any frame rate, and that the run goes on as if nobody had asked, on 24 random runs, and on 40 with drills. Asking can't change a run, since the compiler only lets it read one.
+- What each person who fell had made of the last call, and that no drill is among the falls, on the 450 random rivers.
 - The C++ wrapper and the trainer, by test/hosts.sh.
 
 ## What's checked at run time
-A number that's out of range, a bad seat, a launch on a rock, a clock that goes backward or a number that no call has throws `std::invalid_argument`, and changes nothing. Indexes and integer arithmetic inside the library are guarded, so a bug there would abort the process.
+A number that's out of range, a bad seat, a launch on a rock, a clock that goes backward, a number that no call has or a drill that's refused throws `std::invalid_argument`, and changes nothing. Indexes and integer arithmetic inside the library are guarded, so a bug there would abort the process.
