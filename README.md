@@ -105,7 +105,7 @@ Add this to the end of the example's `main`:
 
 A timing and the lesson come from tries. A try is the same run again, with a call moved by 100, 200 and so on up to 3,000 ms, and any drills at their own times. NOTES.md says which moves are tried, and how one is picked.
 
-**A try is judged only up to the clock, so ask once the raft is through the rapid.** Before then, a move that only puts trouble off can look as if it avoids it.
+**A try is judged only up to the clock, so ask once the raft is through the rapid.** Before then, a move that only puts trouble off can look as if it avoids it. Likewise, someone whom a drill has left in the water can't fall, so a move that cuts their rescue short can look better.
 
 `trouble()` and `falls()` only read the timeline, and typically take under a millisecond. Each try takes as long to work out as the whole run did. A timing takes up to 60 tries. The lesson takes up to 60 for each call, but stops at a try with no trouble, and takes none if the run had none. So don't ask for those two in the middle of a frame.
 
