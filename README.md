@@ -133,21 +133,41 @@ These hold for the usual raft with up to six paddlers of 70 to 150 N, at any hea
 - A single wave up to 0.3 m high throws nobody, whatever its reach, though it still lifts the raft. A higher one jolts the crew gradually more, and fully from 0.66 m.
 
 ## What's proved
-- A paddler acts only on a call that the timeline shows they heard, and never before their own delay has passed. The timeline shows no response that breaks this either.
-- A call that's waiting for its delay changes nothing about a paddler's weight, strokes, grip or help for a swimmer, and nor does one that they missed. That their body then does what the call says is only tested.
-- Each person is either in their own seat or in the water, and no two share a seat. `members()` says truly which. A flipped raft has nobody in it.
-- A swimmer hears no call, acts on none, and is left out of the weights and strokes that the hull is given. Someone who isn't acting on a call adds no thrust.
-- The extra grip in a wave goes only to someone who's acting on a `forward` or a `get_down` that they heard, after their own delay. The raft is held up against a flip only if that's true of everyone aboard, only while there's a brace to be had, and only if it would stay up without the wave's slope. Working out that last roll, and that they do hold it up, are only tested.
-- A brace begins only as the raft comes onto a wave. It ends when a tube strikes a rock hard, when the raft is pinned, or once the raft is its own length beyond the wave's reach. Nothing else takes it away but another wave, so a graze doesn't. No brace helps anyone in the tick of a hard strike, or for 1 s from then. Telling a hard strike from a graze, finding the wave, judging the 30 degrees and scaling the brace to the wave's height are only tested.
-- Any lurch or tilt that someone can sit through, they could also have sat through on `get_down`, in a wave or out of one. This is about grip at one moment, and says nothing of how a command tips or steers the raft.
-- Whenever the raft is reported as pinned, it's moving at no more than 0.3 m/s and turning at no more than 0.3 rad/s, a tube is within 2 cm of that rock, and the current runs toward the rock at 0.5 m/s or more, or else runs that fast into a wedge where two tubes are within 1 mm of rock. It's reported once it has been held like that for 1 s without a break, on one rock or another, and no sooner. Finding the rocks that are near, and measuring the raft's motion, those gaps, that current and the wedge's angle, are only tested.
-- A swimmer is back in their seat just when they've been within 1.5 m of someone acting on `pull_in` for 3 s without a break. Working out where they both are is only tested.
-- A drill puts the person who's named in the water, and changes nobody else, the raft, the clock, the calls' numbers or anyone's luck. It adds one `drill` to the timeline, and nothing more. It's refused just when there's no such person or they're already in the water, with the right reason, and then changes nothing. That they go over their own side is only tested.
-- No call, drill or part of a tick gets a swimmer back aboard, other than being pulled in.
+The proofs are about the library's decisions. The measurements that those rest on are only tested: where the raft and the people are, how fast they're moving, which rocks and waves are near and how near, and what the current is there.
+
+**Calls**
+- A paddler acts only on a call that the timeline shows they heard, and never before their own delay has passed. Every response in the timeline keeps this rule too.
+- A call that they missed, or are still waiting on, changes nothing about their weight, strokes, grip or help for a swimmer. Someone who's acting on no call adds no thrust. That their body does what a call says is only tested.
 - At any frame rate, each tick of 10 ms is worked out once, and in order. That the run then comes out the same is only tested.
-- A run's trouble has a flip, a pin, a swamping, someone overboard or a rock hit just when its timeline has ever shown one, and a drill is none of those. Counting the different people and rocks, and which figure outweighs which, are only tested.
-- A move changes only the times of the calls that it names, and is tried just when it keeps the calls in order and none before the launch. A try begins just as the run itself did, and ends at the same clock. The drills that are listed for it are just the run's own, each at its own time. That it then runs them is only tested.
-- A late call, or a lesson, gives the trouble of its own try, which is better than the real run's. No earlier move that's allowed is better, or is as good and wins the tie, and if any is better than the real run, there's a lesson. Every later move within the time to spare is tried and is no worse, and unless that time is 3,000 ms, the next is worse or isn't tried, as the answer says. Reading the calls from the timeline, and that a try comes out as a new run with those calls would, are only tested.
+
+**Seats and swimmers**
+- Each person is either in their own seat or in the water, and `members()` says truly which. No two share a seat, and a flipped raft has nobody in it.
+- A swimmer hears no call, acts on none, and is left out of the weights and strokes that move the raft.
+- A swimmer is back aboard once they've been within 1.5 m of someone acting on `pull_in` for 3 s without a break. Nothing else brings them back.
+- A drill puts the person who's named in the water, and adds one `drill` to the timeline. It changes nothing else, not even who will hear later calls. That they go over their own side is only tested.
+- A drill is refused just when there's no such person or they're already in the water. It gives the right reason, and changes nothing.
+
+**Bracing,** which is the extra grip in a wave that was met square
+- A brace helps only someone who's acting on `forward` or `get_down`.
+- It begins only as the raft comes onto a wave. Judging whether that was square, and how much grip the wave's height earns, are only tested.
+- It ends at a hard strike on a rock, at a pin, or once the raft is its own length beyond the wave's reach. Only another wave can otherwise take it away, though each piece of a crest that's given in pieces is another wave.
+- No brace helps anyone at a hard strike, or for 1 s after it. Telling a hard strike from a graze is only tested.
+- A crew holds the raft up against a flip only if everyone aboard is braced, and only if it would stay up without the wave's slope. Working out whether it would, and that they then do hold it up, are only tested.
+- In a wave or out of one, no command gives a better grip than `get_down`. That's about grip at one moment, and not about how a command tips or steers the raft.
+
+**Pins**
+- The raft is reported as pinned just when it has been held for the last 1 s without a break, on one rock or another. Held means all three of these:
+  - it's moving at no more than 0.3 m/s, and turning at no more than 0.3 rad/s;
+  - a tube is within 2 cm of the rock;
+  - the current runs at 0.5 m/s or more toward the rock, or into a wedge where two tubes are within 1 mm of rock.
+
+**The debrief**
+- A run's trouble has a flip, a pin, a swamping, someone overboard or a rock hit just when its timeline shows one. A drill is none of those. That the timeline records each of them, the counts of people and rocks, and which figure outweighs which, are only tested.
+- A move changes only the times of the calls that it names. It's tried just when it keeps the calls in order, and puts none before the launch.
+- A late call, or a lesson, gives the trouble of its own try, which is better than the real run's. No other earlier move that's allowed does better, ties go as NOTES.md says, and there's a lesson if any move helps.
+- No later move within the time to spare is worse than the real run. Unless that time is 3,000 ms, the next move is worse or isn't tried, and the answer says which.
+- Those last two rules are proved of the search that picks among the tries. That `timing()` and `lesson()` give it the right run and call, and return what it finds, is only tested.
+- A try ends at the run's own clock. That it starts from the same launch, makes its calls and the run's drills on time, and comes out as a new run would, is only tested.
 
 ## What's only tested
 - All of the physics: drift, spin, bending, strokes, waves, tipping, swamping, falls and swimming. Its numbers are tuned to look right, and not measured.
