@@ -41,3 +41,37 @@ These follow from README.md or NOTES.md as written, but could mislead a guide.
 - 58 lessons played again as new runs, a millisecond at a time, with drills and calls in the same millisecond. Each had the trouble that it gave.
 - A wave given twice, a ripple behind a wave, an empty crew, NaN, the ends of each integer, a run going on after each refusal, eight runs on eight threads, and how evenly small seeds decide who hears.
 - README.md's examples, and the small trainer from 0 to 60,000 ms late.
+
+## 2027-01-09, a second look, of commit 831f4ba
+The code is as it was for the review above, so its bugs and questions still stand. This one looked elsewhere, and **found no new bug**. Everything was run from C++, with the same raft, crew and launch as above unless a case says otherwise.
+
+### For the owner to decide, worst first
+Each follows from README.md or NOTES.md as written, but could mislead a guide.
+
+**1. Should a lesson count a try whose raft isn't yet through the rapid?** README.md says to ask once the raft is through, so that a move which only puts trouble off can't look as if it avoids it. That isn't enough, since the try's raft can be far behind the real one.
+- Input: a current of 2 m/s, and a wave 1.2 m high with a reach of 2 m, from (30, -60) to (30, 60). `lean_left` is called at 8,000 ms and `back` at 14,000. The raft is swamped and loses nobody. `lesson()` is asked for at 28,000 ms, when the raft is 16 m past the crest.
+- It gave: `lean_left` was 2,200 ms late, onward, and the better run has no trouble.
+- A new run with those calls is still stalled in the wave at 28,000 ms. At 31,230 it flips, and all six fall. So the lesson is true by rule 12, but a guide who follows it does far worse, and nothing in the answer warns of that.
+- Asked at 20,000, 25,000, 31,000 or 32,000 ms, the lesson also has no trouble and also ends in a flip. Asked at 40,000, there's none.
+- It's uncommon. Of about 800 lessons that were asked for 15 m past a wave or a rock, 4 were no better than the real run once they were played on, and each of those had two calls or more. None of 96 from the small trainer's rapid changed.
+
+**2. Should a raft that slides slowly around a rock, and never stops, be pinned?** It meets README.md's limit of 0.3 m/s, but the current is carrying it past. The debrief then ranks that run below one that was swamped.
+- Input: a current of 1 m/s, a rock of radius 2 at (10, 1.5), and no calls.
+- It gave: `pinned` at 10,410 ms and `freed` at 11,590, and the trouble has a pin. The raft never went slower than 0.25 m/s in that time. At 0.6 m/s the same rock pins it for 100 ms.
+- It's common in slow water. Of 400 drifts at a rock at 1 m/s, 250 were pinned, and 153 of those slid off with no call. At 3 m/s it was 37 of 123.
+
+**3. Should a repeated call hide that someone was already doing it?**
+- Input: a current of 6 m/s, and a rock of radius 2 at (40, 0). `get_down` is called at 0 ms, and again at 5,900. All six fall by 6,040 ms.
+- It gave: each of them fell while waiting on `get_down`, with 360 to 410 ms of delay left. That reads as "call earlier", though they had all been down since 500 ms.
+
+### Tried, and found nothing
+- 3,000 runs with rocks and waves, each mirrored, turned, moved 4,000 km, and with its crew or its crests' ends reversed. The trouble was always the same. Listing two rocks in the other order changed it in 2, once by a flip.
+- Rule 7 on 18,000 pairs of waves, on 60,000 waves with a ripple running through them, and on 32,000 grazes of up to 1.9 m/s. Nobody was lost to the second wave, the ripple or the graze.
+- Rules 7 and 10 on 68,000 runs in slow water, with crews of 45 to 120 kg. In 5,000 of them the raft stayed in the wave for ten minutes.
+- Rule 9 on 6,000 rocks met broadside. Leaning toward the rock never flipped a raft that getting down kept up.
+- Rule 16, against the commit before the drill. 400 runs ended in just the same place with the same trouble, and took the same count of instructions to within 0.001%.
+- Each command on still water, in rafts of 3 to 6 m, and 25,000 slow drifts into rocks. Nobody fell at 1.4 m/s or less.
+- 2,400 rescues beside banks and rocks, in shear and in waves. Everyone was pulled in.
+- Pins on maps whose current bends around a rock or is zero inside it, and 5,000 rafts that stuck after a call. The only ones that went unreported were in a current that the rock had slowed from 1 m/s, or just past a gap's narrowest point, as above.
+- A map of 16 million points, a ledge of 4,500 small rocks, 16 swimmers among 10,000 rocks, and a call in every frame for ten minutes. None took over 5 s.
+- A run that's made, used, debriefed and freed on different threads, and 9,000 refused launches, also under the address sanitizer. Memory didn't grow. Floating-point traps, the release build, C++20, two source files and linking a shared library were all fine.
