@@ -5,7 +5,7 @@ import /src/fall { Fall, LastCall, Uptake }
 import /src/person { Person }
 import /src/plane { vec }
 import /src/river { CurrentMap, River, Rock, Wave }
-import /src/samples { paddle_raft }
+import /src/samples { paddle_raft, steady }
 import /src/timeline { Call, Command }
 import /src/trouble { Trouble }
 import ./wave_runs { paddler, run_to, slower_aft, start, wave_river }
@@ -114,6 +114,39 @@ test "asking partway changes nothing, then or later" {
 test "a try is judged only up to the clock, and may move a call past it" {
   timing = wave_run([(:get_down, 5000)], until_ms: 7700).timing(0, :alone)
   expect timing == Timing { late: none, spare_ms: 3000, is_worse_after: false }
+}
+
+// The raft is swamped, loses nobody, and is well past the wave by 28,000 ms.
+fn backed_through_wave(early_ms: Int, until_ms: Int) -> Run {
+  wave = Wave { start: vec(30.0, -60.0), end: vec(30.0, 60.0), height: 1.2, reach: 2.0 }
+  run = start(River { ..steady(2.0), waves: [wave] }, 0.0, none)
+  with_calls(run, [(:lean_left, 8000 - early_ms), (:back, 14_000 - early_ms)], until_ms)
+}
+
+test "a move that only puts off a flip is no lesson" {
+  set_time_limit(120s)
+  expect backed_through_wave(2200, 28_000).trouble() == Trouble {}
+  expect backed_through_wave(2200, 58_000).trouble().has_flipped
+
+  run = backed_through_wave(0, each(20_000, 25_000, 28_000, 32_000))
+  expect run.trouble() == Trouble { was_swamped: true } and run.lesson() is none
+  for way in Way.all {
+    expect run.timing(0, way).late is none and run.timing(1, way).late is none
+  }
+}
+
+test "a move still counts if what follows the clock is no worse than in the real run" {
+  river = wave_river(5.0, 0.8)
+  second = Wave { ..river.waves[0], start: vec(100.0, -60.0), end: vec(100.0, 60.0) }
+  launched = start(River { ..river, waves: river.waves + [second] }, 0.0, none, slower_aft())
+  run = with_calls(launched, [(:get_down, 7500), (:stop, 11_000)], 12_000)
+  expect run.trouble() == Trouble { people_overboard: 6 }
+
+  lesson = run.lesson() else panic("the call was late")
+  expect lesson.call == get_down_at(7500) and lesson.way == :alone and lesson.late_ms == 800
+  expect lesson.trouble == Trouble {}
+  expect with_calls(launched, [(:get_down, 6700), (:stop, 11_000)], 42_000).trouble()
+    == Trouble { people_overboard: 6 }
 }
 
 test "a delay that runs out during the tick of a fall has 0 ms left" {
