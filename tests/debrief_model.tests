@@ -6,10 +6,10 @@ import /src/debrief { Lateness, Lesson, Timing, Way, lesson_of, timing_of }
 import /src/person { Person }
 import /src/plane { vec }
 import /src/river { River, Rock, Wave }
-import /src/samples { draw, paddle_raft, steady }
+import /src/samples { draw, paddle_raft, six_alike, steady }
 import /src/timeline { Call, Command }
 import /src/trouble { Trouble }
-import ./wave_runs { draw_people }
+import ./wave_runs { draw_people, run_to }
 
 data Tried { by_ms: Int, calls: List<Call>, trouble: Trouble }
 
@@ -206,4 +206,57 @@ test "so does the debrief of a run with drills" {
   set_time_limit(120s)
   (lessons, worse_tries) = expect_true_debriefs(40, drill_count: 2)
   expect lessons >= 5 and worse_tries >= 20
+}
+
+// A run at a big wave in slow water, where backing or leaning can put trouble off. Its clock is at
+// its first trouble, or soon after.
+fn draw_stalling_trip(edit rng: Rng) -> (Trip, List<Call>) {
+  speed = draw(edit rng, 1.8, 2.6)
+  (x, height) = (speed * draw(edit rng, 4.0, 6.0), draw(edit rng, 1.1, 1.5))
+  wave = Wave { start: vec(x, -60.0), end: vec(x, 60.0), height, reach: 2.0 }
+  var trip = Trip {
+    river: River { ..steady(speed), waves: [wave] },
+    people: six_alike(),
+    launch: Launch { position: vec(0.0, 0.0), heading: draw(edit rng, 0.0, 0.3) },
+    seed: 1,
+    clock_ms: 4000,
+  }
+
+  calls: List<Call> = [
+    Call { number: 0, command: Command.all[rng.below(Command.all.size)], at_ms: rng.below(2000) },
+    Call { number: 1, command: :back, at_ms: 3000 + rng.below(1000) },
+  ]
+
+  var run = trip.play(calls)
+  while run.trouble() == Trouble {} and run.now_ms() < 10_000 { run.advance_to(run.now_ms() + 100) }
+  (Trip { ..trip, clock_ms: run.now_ms() + rng.below(1000) }, calls)
+}
+
+// The trouble of a new run at the clock, and 30 s later.
+fn Trip.troubles(self, calls: [Call]) -> (Trouble, Trouble) {
+  run = @play(calls)
+  (run.trouble(), run_to(run, @clock_ms + 30_000).trouble())
+}
+
+test "a guide who calls earlier as they're told is better off, and no worse off 30 s later" {
+  set_time_limit(120s)
+  var rng = random.new(1), followed = 0
+  for _ in 0..20 {
+    (trip, calls) = draw_stalling_trip(edit rng)
+    run = trip.play(calls)
+    var advice = List<List<Call>>()
+    if run.lesson() is some(lesson) { advice.push(lesson.calls) }
+    if run.timing(1, :alone).late is some(late) {
+      advice.push([calls[0], Call { ..calls[1], at_ms: calls[1].at_ms - late.by_ms }])
+    }
+
+    (real_now, real_later) = trip.troubles(calls)
+    for earlier in advice {
+      (now, later) = trip.troubles(earlier)
+      expect rank(now) < rank(real_now) and rank(later) <= rank(real_later)
+      followed += 1
+    }
+  }
+
+  expect followed >= 10
 }
