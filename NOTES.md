@@ -20,6 +20,7 @@
 14. The debrief is the same at any frame rate.
 15. A drill puts just the person who's named in the water, and nobody gets back aboard without being pulled in.
 16. A run with no drill plays as it would if there were no such thing, and no slower.
+17. A guide who follows a lesson is better off at the clock, and no worse off 30 s later.
 
 ## Other rules
 - The model moves in ticks of 10 ms. A paddler responds on the first tick after the call at which their delay has passed. A run may last 24 hours.
@@ -51,6 +52,7 @@
 - A try is the same run again from its launch, up to the same clock, with a call moved earlier or later by 100, 200 and so on up to 3,000 ms. The call moves alone, or onward, which moves all later calls equally.
 - Calls keep their order. A move that would put a call before the launch, or past a call that isn't moved, isn't tried, though landing on the same millisecond is. A call that's moved past the clock is never made.
 - A try has the real run's drills, at their own times. A drill never moves, even with calls that move onward, and a call may be moved past one. If a try already has that person in the water, the drill is refused, as it would be in a new run, and the try goes on. A drill that the real run refused is in no try.
-- A call is late by the smallest of the earlier moves that give the best trouble, if that's better than the real run's. Its time to spare is the last of the later moves before one that's worse or isn't tried, or else 3,000 ms.
+- An earlier move counts only if it holds up: with its try and the real run each played on for 30 s past the clock, or to the 24-hour limit, with no further calls or drills, the try is no worse. Moves that count are ranked by their trouble at the clock, and that's the trouble given. A later move is judged only at the clock.
+- A call is late by the smallest of the earlier moves that count and give the best trouble, if that's better than the real run's. Its time to spare is the last of the later moves before one that's worse or isn't tried, or else 3,000 ms.
 - The lesson is the late call, moved either way, that gives the best trouble. Ties go to the smaller move, then the lower call number, then alone.
 - A fall is put down to the last call before it in the timeline, so a call in the very millisecond of a fall comes too late to count. Someone who forgot that call in an earlier fall or a drill has missed it. Someone whose delay ran out during the tick of their fall was waiting, with 0 ms left.

@@ -105,7 +105,9 @@ Add this to the end of the example's `main`:
 
 A timing and the lesson come from tries. A try is the same run again, with a call moved by 100, 200 and so on up to 3,000 ms, and any drills at their own times. NOTES.md says which moves are tried, and how one is picked.
 
-**A try is judged only up to the clock, so ask once the raft is through the rapid.** Before then, a move that only puts trouble off can look as if it avoids it. Likewise, someone whom a drill has left in the water can't fall, so a move that cuts their rescue short can look better.
+An earlier move counts only if it holds up. Its try and the real run are each played on for 30 s past the clock, or to the 24-hour limit, with no further calls or drills, and the try must then be no worse. The trouble that's given is still the trouble at the clock, and time to spare is judged only up to the clock.
+
+**Trouble that's put off for longer than 30 s isn't seen, so ask once the raft is through the rapid.** Before then, a move that only puts off the real run's own trouble can also look as if it avoids it. Likewise, someone whom a drill has left in the water can't fall, so a move that cuts their rescue short can look better.
 
 `trouble()` and `falls()` only read the timeline, and typically take under a millisecond. Each try takes as long to work out as the whole run did. A timing takes up to 60 tries. The lesson takes up to 60 for each call, but stops at a try with no trouble, and takes none if the run had none. So don't ask for those two in the middle of a frame.
 
@@ -164,9 +166,10 @@ The proofs are about the library's decisions. The measurements that those rest o
 **The debrief**
 - A run's trouble has a flip, a pin, a swamping, someone overboard or a rock hit just when its timeline shows one. A drill is none of those. That the timeline records each of them, the counts of people and rocks, and which figure outweighs which, are only tested.
 - A move changes only the times of the calls that it names. It's tried just when it keeps the calls in order, and puts none before the launch.
-- A late call, or a lesson, gives the trouble of its own try, which is better than the real run's. No other earlier move that's allowed does better, ties go as NOTES.md says, and there's a lesson if any move helps.
+- A late call, or a lesson, gives the trouble of its own try, which is better than the real run's, and its move holds up. No other earlier move that's allowed and holds up does better, ties go as NOTES.md says, and there's a lesson if any such move helps.
 - No later move within the time to spare is worse than the real run. Unless that time is 3,000 ms, the next move is worse or isn't tried, and the answer says which.
 - Those last two rules are proved of the search that picks among the tries. That `timing()` and `lesson()` give it the right run and call, and return what it finds, is only tested.
+- A lesson's try is better than the real run at the clock, and no worse once both are played on for 30 s, or to the 24-hour limit.
 - A try ends at the run's own clock. That it starts from the same launch, makes its calls and the run's drills on time, and comes out as a new run would, is only tested.
 
 ## What's only tested
@@ -181,6 +184,7 @@ The proofs are about the library's decisions. The measurements that those rest o
 - That a swimmer slides along a bank and never gets through one, on 250 random banks and rings of rocks.
 - That a launch is refused just when it's on a rock, on 20,000 random rafts and rocks.
 - That a debrief's timings and lesson are those that new runs give, at any frame rate, and that the run goes on as if nobody had asked, on 24 random runs, and on 40 with drills. Asking can't change a run, since the compiler only lets it read one.
+- That a guide who follows a lesson, or makes a late call on time, is no worse off 30 s later, on 20 more runs at waves that stall the raft.
 - What each person who fell had made of the last call, and that no drill is among the falls, on the 450 random rivers.
 - The C++ wrapper and the trainer, by test/hosts.sh.
 

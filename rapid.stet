@@ -27,6 +27,9 @@ pub type ClockError = goes_backward | past_longest_run
 // A run may last for 24 hours, so that a wrong time is refused and doesn't hang the trainer.
 export const longest_run_ms = 86_400_000
 
+// How far past the clock a debrief looks, for trouble that an earlier call would only put off.
+const play_on_ms = 30_000
+
 export const command_count = Command.all.size
 
 // Where the raft is and how it's moving. `heading` is from -pi to pi, and `spin` is in rad/s.
@@ -334,7 +337,14 @@ fn Run.people(self) -> List<Person> { @crew.paddlers.map(paddler => paddler.pers
 export fn Run.timing(self, number: Int, way: Way) -> Timing fails TimingError {
   claim succeeds == (0 <= number < @calls().size)
 
-  timing_of(@calls(), @trouble(), number, way, calls => @retried(calls).trouble())
+  timing_of(
+    @calls(),
+    @trouble(),
+    number,
+    way,
+    calls => @retried(calls).trouble(),
+    calls => @holds_up(calls),
+  )
 }
 
 // The late call that it would have helped most to make earlier, if any was late. It takes up to 60
@@ -345,7 +355,29 @@ export fn Run.lesson(self) -> Lesson? {
     @retried(lesson.calls).trouble() == lesson.trouble and lesson.trouble < @trouble()
   }
 
-  lesson_of(@calls(), @trouble(), calls => @retried(calls).trouble())
+  // **No worse off later.** Following it doesn't just put off something worse.
+  claim if result is some(lesson) {
+    @retried(lesson.calls).played_on().trouble() <= @played_on().trouble()
+  }
+
+  lesson_of(@calls(), @trouble(), calls => @retried(calls).trouble(), calls => @holds_up(calls))
+}
+
+// Whether a try with these calls is no worse than the run itself, once both are played on.
+fn Run.holds_up(self, calls: [Call]) -> Bool {
+  @retried(calls).played_on().trouble() <= @played_on().trouble()
+}
+
+// The run as it would be 30 s from now, or at the 24-hour limit, with no further calls or drills.
+fn Run.played_on(self) -> Run {
+  claim result.now_ms() == min(@now_ms() + 30_000, 86_400_000)
+
+  var later = copy self
+  later.advance_to(min(@now_ms() + play_on_ms, longest_run_ms)) catch _ {
+    panic("a run's own clock is in range")
+  }
+
+  later
 }
 
 // The calls that have been made, in order.

@@ -611,3 +611,11 @@ test "a try has each drill at its own time, up to one that's at the clock" {
       Event { at_ms: 1005, what: :drill(3) },
     ]
 }
+
+test "a run is played on for 30 s, or up to the 24-hour limit" {
+  var run = after_call(:forward, 1005)
+  expect run.played_on().snapshot() == after_call(:forward, 31_005).snapshot()
+
+  run.crew.set_clock(longest_run_ms - each(0, 1, 29_999, 30_000))
+  expect run.played_on().now_ms() == longest_run_ms
+}

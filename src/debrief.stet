@@ -9,11 +9,12 @@ const move_count = 30
 // Moving a call `onward` moves all later calls equally.
 pub type Way = alone | onward
 
-// The smallest of the earlier moves that give the best trouble, and that trouble.
+// The smallest of the earlier moves that hold up and give the best trouble, and that trouble. A
+// move holds up if its try is no worse than the real run once both are played on for 30 s.
 pub data Lateness { by_ms: Size, trouble: Trouble }
 
-// `late` is none if no earlier move is better than the real run. `spare_ms` is the last of the
-// later moves before one that's worse than the real run or isn't tried, or else 3,000.
+// `late` is none if no earlier move that holds up is better than the real run. `spare_ms` is the
+// last of the later moves before one that's worse than the real run or isn't tried, or else 3,000.
 // `is_worse_after` says whether a worse try ended that search.
 pub data Timing { late: Lateness?, spare_ms: Size, is_worse_after: Bool }
 
@@ -29,27 +30,32 @@ data Move { number: Int, way: Way, by_ms: Int }
 // A move that was tried, and the calls and the trouble that it gave.
 data Try { move: Move, calls: List<Call>, trouble: Trouble }
 
-// `calls` and `trouble` are the real run's, and `retry` gives its trouble with other calls.
+// `calls` and `trouble` are the real run's, and `retry` gives its trouble with other calls. An
+// earlier move counts only if `holds_up` is true of its calls.
 pub fn timing_of(
   calls: [Call],
   trouble: Trouble,
   number: Int,
   way: Way,
   retry: pure fn([Call]) -> Trouble,
+  holds_up: pure fn([Call]) -> Bool,
 ) -> Timing fails TimingError {
   claim succeeds == (0 <= number < calls.size)
 
-  // **Late by.** The move gives just that trouble, which is better than the real run's.
+  // **Late by.** The move holds up and gives just that trouble, which is better than the real
+  // run's.
   claim if succeeds and result.late is some(late) {
     is_move_size(late.by_ms)
       and late.trouble < trouble
-      and outcome(calls, Move { number, way, by_ms: -late.by_ms }, retry) == late.trouble
+      and sound_outcome(calls, Move { number, way, by_ms: -late.by_ms }, retry, holds_up)
+        == late.trouble
   }
 
-  // No earlier move is better, and no smaller one is as good.
+  // No earlier move that holds up is better, and no smaller one is as good.
   claim if succeeds {
     every step in 1..=30 {
-      if outcome(calls, Move { number, way, by_ms: -100 * step }, retry) is some(other) {
+      if sound_outcome(calls, Move { number, way, by_ms: -100 * step }, retry, holds_up)
+          is some(other) {
         match result.late {
           some(late) => late.trouble < other or (late.trouble == other and late.by_ms <= 100 * step)
           none => trouble <= other
@@ -82,7 +88,7 @@ pub fn timing_of(
   if not 0 <= number < calls.size { fail :no_such_call }
 
   earlier = List.filled_by(move_count, i => Move { number, way, by_ms: -(i + 1) * move_step_ms })
-  best = best_try(calls, trouble, earlier, retry)
+  best = best_try(calls, trouble, earlier, retry, holds_up)
   late = best.map(found => Lateness { by_ms: -found.move.by_ms, trouble: found.trouble })
 
   for step in 0..move_count {
@@ -96,11 +102,18 @@ pub fn timing_of(
 }
 
 // Of all the late calls, moved either way, the one that gives the best trouble.
-pub fn lesson_of(calls: [Call], trouble: Trouble, retry: pure fn([Call]) -> Trouble) -> Lesson? {
-  // **The lesson.** Its calls are those of its move, and give just that trouble, which is better.
+pub fn lesson_of(
+  calls: [Call],
+  trouble: Trouble,
+  retry: pure fn([Call]) -> Trouble,
+  holds_up: pure fn([Call]) -> Bool,
+) -> Lesson? {
+  // **The lesson.** Its calls are those of its move. They hold up, and give just that trouble,
+  // which is better.
   claim if result is some(lesson) {
     lesson.trouble < trouble
       and retry(lesson.calls) == lesson.trouble
+      and holds_up(lesson.calls)
       and is_move_size(lesson.late_ms)
       and any number, call in calls {
         call == lesson.call
@@ -108,9 +121,10 @@ pub fn lesson_of(calls: [Call], trouble: Trouble, retry: pure fn([Call]) -> Trou
       }
   }
 
-  // No earlier move of any call is better, or is as good and wins the tie.
+  // No earlier move of any call that holds up is better, or is as good and wins the tie.
   claim every move: Move {
-    if is_earlier_move(move, calls.size) and outcome(calls, move, retry) is some(other) {
+    if is_earlier_move(move, calls.size)
+        and sound_outcome(calls, move, retry, holds_up) is some(other) {
       match result {
         some(lesson) => lesson.trouble < other
           or (lesson.trouble == other and any number, call in calls {
@@ -125,7 +139,7 @@ pub fn lesson_of(calls: [Call], trouble: Trouble, retry: pure fn([Call]) -> Trou
   // Nothing is better than no trouble, and a long run's moves would take a lot of memory to list.
   if trouble == Trouble {} { return none }
 
-  best = try best_try(calls, trouble, earlier_moves(calls.size), retry)
+  best = try best_try(calls, trouble, earlier_moves(calls.size), retry, holds_up)
   Move { number, way, by_ms } = best.move
   Lesson { call: calls[number], way, late_ms: -by_ms, trouble: best.trouble, calls: best.calls }
 }
@@ -149,16 +163,18 @@ fn earlier_moves(call_count: Size) -> List<Move> {
   moves
 }
 
-// The first of the moves that give the best trouble, if that's better than the real run's.
+// The first of the moves that hold up and give the best trouble, if that's better than the real
+// run's.
 fn best_try(
   calls: [Call],
   trouble: Trouble,
   moves: [Move],
   retry: pure fn([Call]) -> Trouble,
+  holds_up: pure fn([Call]) -> Bool,
 ) -> Try? {
   require every move in moves { 0 <= move.number < calls.size }
 
-  claim is_best_of(result, calls, trouble, moves, retry)
+  claim is_best_of(result, calls, trouble, moves, retry, holds_up)
 
   var best: Try? = none
   for move in moves {
@@ -167,7 +183,9 @@ fn best_try(
 
     new_calls = moved(calls, move) else continue
     new_trouble = retry(new_calls)
-    if new_trouble < to_beat { best = Try { move, calls: new_calls, trouble: new_trouble } }
+    if new_trouble < to_beat and holds_up(new_calls) {
+      best = Try { move, calls: new_calls, trouble: new_trouble }
+    }
   }
 
   best
@@ -219,23 +237,40 @@ spec fn outcome(calls: [Call], move: Move, retry: pure fn([Call]) -> Trouble) ->
   retry(try moved(calls, move))
 }
 
+// The same, but it's also none if the move doesn't hold up.
+spec fn sound_outcome(
+  calls: [Call],
+  move: Move,
+  retry: pure fn([Call]) -> Trouble,
+  holds_up: pure fn([Call]) -> Bool,
+) -> Trouble? {
+  new_calls = try moved(calls, move)
+  if holds_up(new_calls) { retry(new_calls) } else { none }
+}
+
 spec fn is_best_of(
   best: Try?,
   calls: [Call],
   trouble: Trouble,
   moves: [Move],
   retry: pure fn([Call]) -> Trouble,
+  holds_up: pure fn([Call]) -> Bool,
 ) -> Bool {
   (every move in moves {
-    if outcome(calls, move, retry) is some(other) { (best?.trouble else trouble) <= other }
+    if sound_outcome(calls, move, retry, holds_up) is some(other) {
+      (best?.trouble else trouble) <= other
+    }
   })
     and if best is some(found) {
       found.trouble < trouble
         and moved(calls, found.move) == found.calls
         and retry(found.calls) == found.trouble
+        and holds_up(found.calls)
         and any index, move in moves {
           move == found.move and every earlier in 0..index {
-            if outcome(calls, moves[earlier], retry) is some(other) { found.trouble < other }
+            if sound_outcome(calls, moves[earlier], retry, holds_up) is some(other) {
+              found.trouble < other
+            }
           }
         }
     } else {

@@ -26,12 +26,17 @@ test "a call can land on the launch or on another call, but can't pass it" {
 }
 
 // The timing of one call at 5,000 ms, in a run that hits 5 rocks unless `rocks_by_time` has its
-// time.
-fn timing_with(rocks_by_time: List<(Int, Size)>) -> Timing {
+// time. It holds up at any time that isn't `unsound`.
+fn timing_with(rocks_by_time: List<(Int, Size)>, unsound: List<Int> = []) -> Timing {
   rocks = Map.of_pairs(rocks_by_time)
-  timing_of(calls_at([5000]), Trouble { rocks_hit: 5 }, 0, :alone, calls => {
-    Trouble { rocks_hit: rocks.get(calls[0].at_ms) else 5 }
-  })
+  timing_of(
+    calls_at([5000]),
+    Trouble { rocks_hit: 5 },
+    0,
+    :alone,
+    calls => Trouble { rocks_hit: rocks.get(calls[0].at_ms) else 5 },
+    calls => not unsound.has(calls[0].at_ms),
+  )
 }
 
 test "a call is late by the smallest move that gives the best trouble, even beyond worse ones" {
@@ -39,6 +44,16 @@ test "a call is late by the smallest move that gives the best trouble, even beyo
     == Lateness { by_ms: 1000, trouble: Trouble { rocks_hit: 2 } }
   expect timing_with([(2000, 4), (1900, 0)]).late?.by_ms == 3000
   expect timing_with([(4900, 6), (5100, 0)]).late is none
+}
+
+test "an earlier move counts only if it holds up, and a later one needn't" {
+  expect timing_with([(4900, 0), (4800, 3), (4700, 2)], unsound: [4900, 5100]) == Timing {
+    late: Lateness { by_ms: 300, trouble: Trouble { rocks_hit: 2 } },
+    spare_ms: 3000,
+    is_worse_after: false,
+  }
+
+  expect timing_with([(4900, 0)], unsound: [4900]).late is none
 }
 
 test "the time to spare ends at the first try that's worse than the real run" {
@@ -52,9 +67,12 @@ test "the time to spare ends at the first try that's worse than the real run" {
 // has their times.
 fn lesson_with(rocks_by_times: List<((Int, Int), Size)>) -> (Int, Way, Int)? {
   rocks = Map.of_pairs(rocks_by_times)
-  lesson = try lesson_of(calls_at([4000, 8000]), Trouble { rocks_hit: 5 }, calls => {
-    Trouble { rocks_hit: rocks.get((calls[0].at_ms, calls[1].at_ms)) else 5 }
-  })
+  lesson = try lesson_of(
+    calls_at([4000, 8000]),
+    Trouble { rocks_hit: 5 },
+    calls => Trouble { rocks_hit: rocks.get((calls[0].at_ms, calls[1].at_ms)) else 5 },
+    _ => true,
+  )
 
   (lesson.call.number, lesson.way, lesson.late_ms)
 }

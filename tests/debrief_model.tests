@@ -35,14 +35,22 @@ fn all_tries(calls: [Call], number: Int, way: Way, play: fn([Call]) -> Trouble) 
   tries
 }
 
-// Returns each call's timing, alone and then onward, and the lesson.
-fn model(calls: [Call], play: fn([Call]) -> Trouble) -> (List<Timing>, Lesson?) {
-  real = rank(play(calls))
+// Returns each call's timing, alone and then onward, and the lesson. `play` gives a run's trouble
+// at the clock, and `play_on` gives it 30 s later.
+fn model(
+  calls: [Call],
+  play: fn([Call]) -> Trouble,
+  play_on: fn([Call]) -> Trouble,
+) -> (List<Timing>, Lesson?) {
+  (real, real_later) = (rank(play(calls)), rank(play_on(calls)))
   var timings = List<Timing>(), lessons = List<Lesson>()
   for call in calls {
     for way in Way.all {
       tries = all_tries(calls, call.number, way, play)
-      better = tries.filter(tried => tried.by_ms < 0 and rank(tried.trouble) < real)
+      better = tries.filter(tried => {
+        tried.by_ms < 0 and rank(tried.trouble) < real and rank(play_on(tried.calls)) <= real_later
+      })
+
       var late: Lateness? = none
       if better.min_by(tried => (rank(tried.trouble), -tried.by_ms)) is some(best) {
         late = Lateness { by_ms: -best.by_ms, trouble: best.trouble }
@@ -92,17 +100,35 @@ fn made_up_trouble(calls: [Call], odds: Int) -> Trouble {
   }
 }
 
+// Trouble after the clock, which has nothing to do with that.
+fn made_up_later(calls: [Call]) -> Trouble {
+  var rng = random.new(u64(calls.sum(call => call.at_ms * (7 + 2003 * call.number))))
+  Trouble { rocks_hit: rng.below(3) }
+}
+
 test "the search agrees with the model, whatever trouble the tries have" {
   var rng = random.new(1)
   for _ in 0..500 {
     (count, odds) = (rng.below(5), [1, 2, 3, 20, 200][rng.below(5)])
     calls = draw_calls(edit rng, count, 4000)
-    trouble = made_up_trouble(calls, odds)
-    (timings, lesson) = model(calls, moved => made_up_trouble(moved, odds))
-    expect lesson_of(calls, trouble, moved => made_up_trouble(moved, odds)) == lesson
+    (trouble, later) = (made_up_trouble(calls, odds), made_up_later(calls))
+    (timings, lesson) = model(calls, moved => made_up_trouble(moved, odds), made_up_later)
+    expect lesson_of(
+      calls,
+      trouble,
+      moved => made_up_trouble(moved, odds),
+      moved => made_up_later(moved) <= later,
+    ) == lesson
     for index, timing in timings {
       (number, way) = (index / 2, Way.all[index % 2])
-      expect timing_of(calls, trouble, number, way, moved => made_up_trouble(moved, odds)) == timing
+      expect timing_of(
+        calls,
+        trouble,
+        number,
+        way,
+        moved => made_up_trouble(moved, odds),
+        moved => made_up_later(moved) <= later,
+      ) == timing
     }
   }
 }
@@ -152,6 +178,12 @@ fn Trip.play(self, calls: [Call], frame_ms: Int = 10_000) -> Run {
   run
 }
 
+// The trouble of a new run at the clock, and 30 s later.
+fn Trip.troubles(self, calls: [Call]) -> (Trouble, Trouble) {
+  run = @play(calls)
+  (run.trouble(), run_to(run, @clock_ms + 30_000).trouble())
+}
+
 fn play_to(edit run: Run, time_ms: Int, frame_ms: Int) {
   while run.now_ms() < time_ms { run.advance_to(min(run.now_ms() + frame_ms, time_ms)) }
 }
@@ -175,7 +207,8 @@ fn expect_true_debriefs(run_count: Int, drill_count: Int) -> (Int, Int) {
     var trip = draw_trip(edit rng)
     calls = draw_calls(edit rng, 2, 1800)
     for _ in 0..drill_count { trip.draw_drill(edit rng, calls) }
-    (timings, lesson) = model(calls, moved => trip.play(moved).trouble())
+    (timings, lesson) =
+      model(calls, moved => trip.play(moved).trouble(), moved => trip.troubles(moved).1)
 
     var run = trip.play(calls, rng.between(1, 50)), unasked = trip.play(calls)
     expect run.trouble() == unasked.trouble() and run.falls() == unasked.falls()
@@ -230,12 +263,6 @@ fn draw_stalling_trip(edit rng: Rng) -> (Trip, List<Call>) {
   var run = trip.play(calls)
   while run.trouble() == Trouble {} and run.now_ms() < 10_000 { run.advance_to(run.now_ms() + 100) }
   (Trip { ..trip, clock_ms: run.now_ms() + rng.below(1000) }, calls)
-}
-
-// The trouble of a new run at the clock, and 30 s later.
-fn Trip.troubles(self, calls: [Call]) -> (Trouble, Trouble) {
-  run = @play(calls)
-  (run.trouble(), run_to(run, @clock_ms + 30_000).trouble())
 }
 
 test "a guide who calls earlier as they're told is better off, and no worse off 30 s later" {
