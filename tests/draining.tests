@@ -1,0 +1,45 @@
+// A self-bailing raft that a wave has swamped empties again on the flat water below it.
+import /rapid { Launch, Run }
+import /src/boat { Boat }
+import /src/person { Person }
+import /src/plane { vec }
+import /src/river { River, Wave }
+import /src/samples { paddle_raft, six_alike, steady }
+import ./wave_runs { run_to }
+
+const wide_raft = Boat { ..paddle_raft, length: 4.9, width: 2.3, mass: 80.0 }
+
+// Drifts toward a wave at x = 20, in a current of 4 m/s.
+fn above_wave(boat: Boat, height: F64, heading: F64, people: List<Person> = six_alike()) -> Run {
+  wave = Wave { start: vec(20.0, -60.0), end: vec(20.0, 60.0), height, reach: 3.0 }
+  launch = Launch { position: vec(0.0, 0.0), heading }
+  Run.new(River { ..steady(4.0), waves: [wave] }, boat, people, launch, 1)
+}
+
+fn has_drained(run: Run) -> Bool {
+  run.timeline(0).any(event => event.what == :raft(:drained))
+    and run.condition().water == 0.0
+    and not run.condition().is_flipped
+}
+
+test "a swamped raft with nobody in it drains and levels out" {
+  (boat, time_ms) = each(
+    (wide_raft, 120_000),
+    (Boat { ..paddle_raft, length: 8.0, width: 3.0, rows: 8, mass: 200.0 }, 180_000),
+    (Boat { ..paddle_raft, drain: 2.0 }, 900_000),
+  )
+
+  run = run_to(above_wave(boat, 2.0, 0.3), time_ms)
+  expect has_drained(run) and run.motion().tilt.abs() < 0.01
+}
+
+test "a raft that isn't self-bailing stays swamped" {
+  run = run_to(above_wave(Boat { ..paddle_raft, drain: 0.0 }, 2.0, 0.3), 900_000)
+  expect run.condition().is_swamped
+}
+
+test "a swamped raft drains with three people left on one side" {
+  run = run_to(above_wave(wide_raft, 1.5, 1.57), 120_000)
+  expect run.members().filter_map(member => member.seat?.side) == [:left, :left, :left]
+  expect has_drained(run)
+}
