@@ -21,6 +21,7 @@
 15. A drill puts just the person who's named in the water, and nobody gets back aboard without being pulled in.
 16. A run with no drill plays as it would if there were no such thing, and no slower.
 17. A guide who follows a lesson is better off at the clock, and no worse off 30 s later.
+18. Within the limit in README.md, a self-bailing raft that's drifting upright on flat water always drains.
 
 ## Other rules
 - The model moves in ticks of 10 ms. A paddler responds on the first tick after the call at which their delay has passed. A run may last 24 hours.
@@ -44,6 +45,7 @@
 - A raft that the current wedges in a narrowing gap is held too. One that sticks just past the narrowest point isn't, since it's the squeeze that keeps it there.
 - A rock is hit again only after the raft has been 0.3 m clear of it.
 - The raft is swamped from when it's half full until it has drained to a quarter.
+- The water aboard can't sink a tube by itself. It only lets more in where a wave or the current stands against the tube.
 - Past 60 degrees of tilt the raft flips for good, and everyone goes in. If everyone aboard is braced, they hold it at 60 degrees, unless it would go over even without the wave's slope. A flipped raft holds no water.
 - The trainer decides where a run ends, and any score.
 - The river has no banks unless the trainer builds them of rocks. Beyond the map, the current is that of its nearest edge.

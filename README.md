@@ -134,6 +134,17 @@ These hold for the usual raft with up to six paddlers of 70 to 150 N, at any hea
 - A single wave up to 2 m high, whose reach is at least ten times its height, never swamps the raft. A steeper one breaks gradually more, and breaks fully once its reach is down to three times its height.
 - A single wave up to 0.3 m high throws nobody, whatever its reach, though it still lifts the raft. A higher one jolts the crew gradually more, and fully from 0.66 m.
 
+## Draining
+A self-bailing raft of any size that's drifting upright on flat water, in a steady current, empties as fast as its floor lets it, and comes back to the tilt that it has when it's dry. The limit is that it mustn't be overloaded, or heeled by its crew, so far that a tube would be under even with no water aboard. So this has to be less than 0.5:
+
+    load / 750 + (width / 2 - 0.25) * sin(tilt)
+
+Here `load` is the mass of the raft and the people in it, in kg for each square meter of its length times its width. `tilt` is how far they tip it, either way, when it's dry and on still water. These are all inside the limit:
+
+- any raft that its crew keeps level, with a load of less than 375;
+- any raft with a load of up to 80, wherever its crew sits, so long as they aren't leaning or reaching out;
+- the usual raft with up to 1,000 kg of people, wherever they sit and however they lean.
+
 ## What's proved
 The proofs are about the library's decisions. The measurements that those rest on are only tested: where the raft and the people are, how fast they're moving, which rocks and waves are near and how near, and what the current is there.
 
@@ -177,6 +188,7 @@ The proofs are about the library's decisions. The measurements that those rest o
 - The rule on paddling through a wave, on at least 600 random crews and waves inside its limits, in steady currents. That a wave with no height helps nobody, on 200 eddy lines.
 - That a graze loses nobody from a crew that paddled square, on 200 random runs, and that a brace saves nobody from a hard strike, on 300.
 - That a swell never swamps the raft, on 300 random crews and waves inside the limits, and that a small wave throws nobody, on 400.
+- That a full raft drains on flat water, on at least 250 random rafts and crews inside the limit.
 - That the rules on paddling through a wave and on easy water hold for whoever a drill leaves aboard, on at least 600 square waves, 150 swells and 150 small waves.
 - How often a paddler hears, how the river's noise and the seed change that, and that one who heard responds within 10 ms of their delay.
 - That the raft never goes through a rock or comes apart, on 300 random rivers, rafts and crews, and on 150 fast runs into cliffs, funnels, sieves and posts. The 300 also try the frame rate, and that the timeline agrees with `members()` and `condition()`. So do 150 more that have drills.

@@ -2,7 +2,7 @@
 // each other, since a low tube lets water in, and that water runs to the low side.
 import math { pi }
 
-import ./boat { tube_radius }
+import ./boat { Boat, tube_radius }
 import ./hull { Bilge, Hull, Load, Section }
 import ./river { River }
 import ./tick { tick_seconds }
@@ -31,6 +31,10 @@ const slosh_tilt = 0.4
 const pile_up = 0.6
 const wave_splash = 0.8
 
+// The water aboard can't sink a tube by itself, or a full raft would fill as fast as it drained. It
+// only holds one down against water that stands at it, by up to this many times that height.
+const hold_down = 5.0
+
 // The flow over a meter of tube, in kg/s, when water stands a meter above it.
 const weir_flow = 850.0
 
@@ -43,6 +47,9 @@ const drained_share = 0.25
 
 // `tilt` is in radians, and is positive when the left tube is down. `rate` is in rad/s.
 type Roll { tilt: F64 = 0.0, rate: F64 = 0.0 }
+
+// The raft's whole mass, and its tilt against the surface of the water.
+type Trim { mass: F64, heel: F64 }
 
 // `water` is in kg. `flat_roll` is how the raft would be rolling if waves had no slope.
 pub type Balance {
@@ -77,14 +84,18 @@ pub fn Balance.update(edit self, hull: Hull, river: River, loads: [Load], is_bra
 
   if @is_flipped { return }
 
-  var mass = hull.boat.mass + @water, leverage = @water * @bilge().across
+  var dry_mass = hull.boat.mass, dry_leverage = 0.0
   for load in loads {
-    mass += load.mass
-    leverage += load.mass * load.across
+    dry_mass += load.mass
+    dry_leverage += load.mass * load.across
   }
 
+  mass = dry_mass + @water
+  load_tilt = weight_tilt * (dry_leverage + @water * @bilge().across) / mass
+  water_tilt = load_tilt - weight_tilt * dry_leverage / dry_mass
+
   slope = wave_tilt(hull)
-  flat_tilt = weight_tilt * leverage / mass + current_tilt(hull, river, @tilt() - slope)
+  flat_tilt = load_tilt + current_tilt(hull, river, @tilt() - slope)
   @roll = @roll.toward(slope + flat_tilt)
   @flat_roll = @flat_roll.toward(flat_tilt)
 
@@ -94,7 +105,8 @@ pub fn Balance.update(edit self, hull: Hull, river: River, loads: [Load], is_bra
     @roll = Roll { tilt: flip_tilt.copysign(@tilt()), rate: @flat_roll.rate }
   }
 
-  @ship_water(hull, river, mass, @tilt() - slope)
+  heel = @tilt() - slope
+  @ship_water(hull, river, Trim { mass, heel }, Trim { mass: dry_mass, heel: heel - water_tilt })
   if @tilt().abs() > flip_tilt {
     self = Balance { roll: Roll { tilt: pi.copysign(@tilt()) }, is_flipped: true }
   }
@@ -129,21 +141,28 @@ fn current_tilt(hull: Hull, river: River, heel: F64) -> F64 {
   trip_tilt / hull.boat.width * total / F64(hull.sections.size)
 }
 
-fn Balance.ship_water(edit self, hull: Hull, river: River, mass: F64, heel: F64) {
+// `dry_trim` is how the raft would sit with no water aboard.
+fn Balance.ship_water(edit self, hull: Hull, river: River, trim: Trim, dry_trim: Trim) {
   boat = hull.boat
-  draft = mass / (water_density * boat.waterline_area())
   tube_length = boat.length / F64(boat.rows)
 
   var inflow = 0.0
   for section in hull.sections {
-    freeboard = 2.0 * tube_radius - draft - section.rest.y * heel.sin()
-    spill = max(water_height(hull, river, section) - freeboard, 0.0)
+    height = water_height(hull, river, section)
+    least_freeboard = dry_trim.freeboard(boat, section) - hold_down * height
+    spill = max(height - max(trim.freeboard(boat, section), least_freeboard), 0.0)
     inflow += weir_flow * tube_length * spill * spill.sqrt()
   }
 
   capacity = water_density * full_depth * boat.length * boat.width
   @water = (@water + (inflow - boat.drain) * tick_seconds).clamp(0.0, capacity)
   @is_swamped = @water >= capacity * if @is_swamped { drained_share } else { swamped_share }
+}
+
+// How far the top of a section is above the surface.
+fn Trim.freeboard(self, boat: Boat, section: Section) -> F64 {
+  draft = @mass / (water_density * boat.waterline_area())
+  2.0 * tube_radius - draft - section.rest.y * @heel.sin()
 }
 
 // How high the river stands against the outside of a section.
