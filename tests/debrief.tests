@@ -79,6 +79,19 @@ test "a call that's held up by the one before it" {
     == Lesson { call: stop, way: :onward, late_ms: 800, trouble: Trouble {}, calls }
 }
 
+test "a harmless call isn't blamed for a late one that comes after it" {
+  var run = run_to(start(wave_river(5.0, 0.8), 0.0, none, slower_aft()), 1000)
+  harmless = each(Command.stop, Command.pull_in)
+  if harmless == :pull_in { run.drill(3) }
+  expect with_calls(run, [(harmless, 1000), (:get_down, 7500)], 20_000).lesson() == Lesson {
+    call: get_down_at(7500, 1),
+    way: :alone,
+    late_ms: 800,
+    trouble: Trouble {},
+    calls: [Call { number: 0, command: harmless, at_ms: 1000 }, get_down_at(6700, 1)],
+  }
+}
+
 test "a call that one person misses" {
   var people = slower_aft()
   people[5].attention = 0.0
