@@ -129,7 +129,7 @@ pub fn lesson_of(
         some(lesson) => lesson.trouble < other
           or (lesson.trouble == other and any number, call in calls {
             call == lesson.call
-              and not wins_tie(move, Move { number, way: lesson.way, by_ms: -lesson.late_ms })
+              and not wins_tie(move, Move { number, way: lesson.way, by_ms: -lesson.late_ms }, calls.size)
           })
         none => trouble <= other
       }
@@ -147,7 +147,7 @@ pub fn lesson_of(
 // Each earlier move of each call, in the order that settles a tie.
 fn earlier_moves(call_count: Size) -> List<Move> {
   claim every move: Move { result.has(move) == is_earlier_move(move, call_count) }
-  claim is_in_tie_order(result)
+  claim is_in_tie_order(result, call_count)
 
   var moves = List<Move>()
   for step in 1..move_count + 1 {
@@ -282,21 +282,28 @@ spec fn is_earlier_move(move: Move, call_count: Int) -> Bool {
   0 <= move.number < call_count and is_move_size(-move.by_ms)
 }
 
-// A tie between earlier moves goes to the smaller, then the lower call number, then alone.
-spec fn wins_tie(a: Move, b: Move) -> Bool {
+// A tie between earlier moves goes to the smaller, then the one that shifts the fewest calls, then
+// the lower call number, then alone.
+spec fn wins_tie(a: Move, b: Move, call_count: Int) -> Bool {
+  (a_shifts, b_shifts) = (shifted_count(a, call_count), shifted_count(b, call_count))
   if a.by_ms != b.by_ms { return a.by_ms > b.by_ms }
+  if a_shifts != b_shifts { return a_shifts < b_shifts }
   if a.number != b.number { return a.number < b.number }
   a.way == :alone and b.way == :onward
 }
 
-spec fn is_in_tie_order(moves: [Move]) -> Bool {
+spec fn shifted_count(move: Move, call_count: Int) -> Int {
+  if move.way == :alone { 1 } else { call_count - move.number }
+}
+
+spec fn is_in_tie_order(moves: [Move], call_count: Int) -> Bool {
   every j, later in moves {
-    every i in 0..j { wins_tie(moves[i], later) }
+    every i in 0..j { wins_tie(moves[i], later, call_count) }
   }
 }
 
 spec fn has_moves_before(moves: [Move], next: Move, call_count: Int) -> Bool {
-  is_in_tie_order(moves) and every move: Move {
-    moves.has(move) == (is_earlier_move(move, call_count) and wins_tie(move, next))
+  is_in_tie_order(moves, call_count) and every move: Move {
+    moves.has(move) == (is_earlier_move(move, call_count) and wins_tie(move, next, call_count))
   }
 }

@@ -70,7 +70,8 @@ fn model(
   }
 
   lesson = lessons.min_by(lesson => {
-    (rank(lesson.trouble), lesson.late_ms, lesson.call.number, lesson.way == :onward)
+    shifted = calls.count(call => call != lesson.calls[call.number])
+    (rank(lesson.trouble), lesson.late_ms, shifted, lesson.call.number, lesson.way == :onward)
   })
 
   (timings, lesson)
@@ -131,6 +132,30 @@ test "the search agrees with the model, whatever trouble the tries have" {
       ) == timing
     }
   }
+}
+
+// Only one call's time matters, and it would be on time if it were `late_ms` earlier.
+test "the lesson names the one call that matters, unless the call before it is in the way" {
+  var rng = random.new(2), named = 0
+  for _ in 0..500 {
+    count = rng.between(2, 6)
+    calls = draw_calls(edit rng, count, 4000)
+    (number, late_ms) = (rng.between(1, count - 1), 100 * rng.between(1, 30))
+    on_time_ms = calls[number].at_ms - late_ms
+    if calls[number - 1].at_ms > on_time_ms { continue }
+
+    lesson = lesson_of(
+      calls,
+      Trouble { rocks_hit: 1 },
+      moved => Trouble { rocks_hit: if moved[number].at_ms <= on_time_ms { 0 } else { 1 } },
+      _ => true,
+    )
+
+    expect lesson?.call == calls[number] and lesson?.way == :alone and lesson?.late_ms == late_ms
+    named += 1
+  }
+
+  expect named >= 150
 }
 
 data Drill { at_ms: Int, paddler: Int }
