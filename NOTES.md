@@ -56,5 +56,5 @@
 - A try has the real run's drills, at their own times. A drill never moves, even with calls that move onward, and a call may be moved past one. If a try already has that person in the water, the drill is refused, as it would be in a new run, and the try goes on. A drill that the real run refused is in no try.
 - An earlier move counts only if it holds up: with its try and the real run each played on for 30 s past the clock, or to the 24-hour limit, with no further calls or drills, the try is no worse. Moves that count are ranked by their trouble at the clock, and that's the trouble given. A later move is judged only at the clock.
 - A call is late by the smallest of the earlier moves that count and give the best trouble, if that's better than the real run's. Its time to spare is the last of the later moves before one that's worse or isn't tried, or else 3,000 ms.
-- The lesson is the late call, moved either way, that gives the best trouble. Ties go to the smaller move, then the lower call number, then alone.
+- The lesson is the late call, moved either way, that gives the best trouble. Ties go to the smaller move, then the one that shifts the fewest calls, then the lower call number, then alone.
 - A fall is put down to the last call before it in the timeline, so a call in the very millisecond of a fall comes too late to count. Someone who forgot that call in an earlier fall or a drill has missed it. Someone whose delay ran out during the tick of their fall was waiting, with 0 ms left.

@@ -129,7 +129,11 @@ pub fn lesson_of(
         some(lesson) => lesson.trouble < other
           or (lesson.trouble == other and any number, call in calls {
             call == lesson.call
-              and not wins_tie(move, Move { number, way: lesson.way, by_ms: -lesson.late_ms }, calls.size)
+              and not wins_tie(
+                move,
+                Move { number, way: lesson.way, by_ms: -lesson.late_ms },
+                calls.size,
+              )
           })
         none => trouble <= other
       }
@@ -153,9 +157,15 @@ fn earlier_moves(call_count: Size) -> List<Move> {
   for step in 1..move_count + 1 {
     by_ms = -step * move_step_ms
     for number in 0..call_count {
-      invariant has_moves_before(moves, Move { number, way: :alone, by_ms }, call_count)
+      invariant has_moves_so_far(moves, call_count, by_ms, number, call_count)
 
       moves.push(Move { number, way: :alone, by_ms })
+    }
+
+    // The later the call, the fewer move onward with it.
+    for number in reverse 0..call_count {
+      invariant has_moves_so_far(moves, call_count, by_ms, call_count, number)
+
       moves.push(Move { number, way: :onward, by_ms })
     }
   }
@@ -302,8 +312,24 @@ spec fn is_in_tie_order(moves: [Move], call_count: Int) -> Bool {
   }
 }
 
-spec fn has_moves_before(moves: [Move], next: Move, call_count: Int) -> Bool {
+// The list has each move that's smaller than `by_ms`. Of that size, it has those alone of the calls
+// before `alone_end`, and those onward from `onward_start` and later calls.
+spec fn has_moves_so_far(
+  moves: [Move],
+  call_count: Int,
+  by_ms: Int,
+  alone_end: Int,
+  onward_start: Int,
+) -> Bool {
   is_in_tie_order(moves, call_count) and every move: Move {
-    moves.has(move) == (is_earlier_move(move, call_count) and wins_tie(move, next, call_count))
+    is_reached = if move.way == :alone {
+      move.number < alone_end
+    } else {
+      move.number >= onward_start
+    }
+
+    moves.has(move)
+      == (is_earlier_move(move, call_count)
+        and (move.by_ms > by_ms or (move.by_ms == by_ms and is_reached)))
   }
 }

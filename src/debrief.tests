@@ -82,10 +82,11 @@ test "the lesson has the best trouble, however large its move" {
   expect lesson_with([((3900, 8000), 6), ((4100, 8000), 0), ((900, 8000), 0)]) is none
 }
 
-test "a tie goes to the smaller move, then the lower call number, then alone" {
+test "a tie goes to the smaller move, then the fewest calls, then the lower call number, then alone" {
   rocks = each(0, 1)
   expect lesson_with([((3700, 8000), rocks), ((4000, 7800), rocks)]) == (1, :alone, 200)
   expect lesson_with([((3700, 8000), rocks), ((3800, 7800), rocks)]) == (0, :onward, 200)
-  expect lesson_with([((3800, 7800), rocks), ((4000, 7800), rocks)]) == (0, :onward, 200)
+  expect lesson_with([((3800, 7800), rocks), ((4000, 7800), rocks)]) == (1, :alone, 200)
+  expect lesson_with([((3800, 8000), rocks), ((4000, 7800), rocks)]) == (0, :alone, 200)
   expect lesson_with([((3800, 7800), rocks), ((3800, 8000), rocks)]) == (0, :alone, 200)
 }
