@@ -3,6 +3,7 @@
 #include <cmath>
 #include <cstdio>
 #include <cstdlib>
+#include <ctime>
 #include <string>
 
 #include "rapid.hpp"
@@ -206,6 +207,41 @@ void test_a_lesson_reaches_the_trainer() {
   EXPECT(lesson->calls.size() == 1 && lesson->calls[0].at_ms == 7600);
 }
 
+// This counts the processor's time, so that a busy machine makes little difference.
+template <class Action>
+double seconds_for(Action action) {
+  const std::clock_t start = std::clock();
+  action();
+  return double(std::clock() - start) / CLOCKS_PER_SEC;
+}
+
+// Six paddlers who take 500 ms in row 0, 1,000 ms in row 1 and 1,500 ms in row 2.
+std::vector<rapid::Person> slower_aft() {
+  std::vector<rapid::Person> people;
+  for (int i = 0; i < 6; i++) {
+    people.push_back({{i / 2, static_cast<rapid_Side>(i % 2)}, 75, 100, 1.0, 500 + i / 2 * 500});
+  }
+  return people;
+}
+
+// The raft touches the rock at 3,650 ms, and the first of 71 calls is at 7,000.
+void test_a_long_run_that_no_call_could_have_helped() {
+  rapid::River river = steady(5);
+  river.rocks = {{{20, 1.3}, 0.5}};
+  river.waves = {{{40, -60}, {40, 60}, 0.8, 2}};
+  rapid::Run run(river, paddle_raft, slower_aft(), bow_first, 1);
+  run.advance_to(7000);
+  run.call(rapid_Command_get_down);
+  for (int turn = 0; turn < 70; turn++) {
+    run.advance_to(20000 + 4000 * turn);
+    run.call(turn % 2 ? rapid_Command_stop : rapid_Command_forward);
+  }
+  run.advance_to(300000);
+
+  EXPECT(run.trouble().rocks_hit == 1 && run.trouble().people_overboard == 0);
+  EXPECT(seconds_for([&] { EXPECT(!run.lesson()); }) < 2);
+}
+
 // The largest raft with every seat taken, and everyone hearing every call.
 rapid::Run start_largest(const rapid::River &river) {
   std::vector<rapid::Person> people;
@@ -271,6 +307,7 @@ int main() {
   test_falls_reach_the_trainer();
   test_a_timing_reaches_the_trainer_and_a_bad_one_is_refused();
   test_a_lesson_reaches_the_trainer();
+  test_a_long_run_that_no_call_could_have_helped();
   test_a_large_river_at_60_frames_a_second();
   test_the_longest_run();
   test_many_drills();
