@@ -4,6 +4,7 @@
 #include <cstdio>
 #include <cstdlib>
 #include <ctime>
+#include <random>
 #include <string>
 
 #include "rapid.hpp"
@@ -242,6 +243,46 @@ void test_a_long_run_that_no_call_could_have_helped() {
   EXPECT(seconds_for([&] { EXPECT(!run.lesson()); }) < 2);
 }
 
+// The first of three waves swamps the raft, and the others do it again, which is no new trouble.
+// From 12,000 ms, "get down" is repeated every `gap_ms`.
+rapid::Run through_wave_train(int64_t first_call_ms, int64_t gap_ms) {
+  rapid::River river = steady(3.5);
+  for (double x : {15, 75, 135}) river.waves.push_back({{x, -60}, {x, 60}, 1.1, 2});
+  rapid::Run run(river, {4.3, 2.0, 4, 70, 0.7, 100}, slower_aft(), bow_first, 1);
+  run.advance_to(first_call_ms);
+  run.call(rapid_Command_get_down);
+  for (int64_t at_ms = 12000; at_ms < 50000; at_ms += gap_ms) {
+    run.advance_to(at_ms);
+    run.call(rapid_Command_get_down);
+  }
+  run.advance_to(50000);
+  return run;
+}
+
+void test_calls_long_after_the_last_new_trouble_add_next_to_no_time() {
+  std::mt19937 rng(1);
+  int lessons = 0;
+  for (int draw = 0; draw < 8; draw++) {
+    const int64_t first_call_ms = rng() % 4000, gap_ms = 100 + rng() % 1500;
+    rapid::Run quiet = through_wave_train(first_call_ms, 50000);
+    rapid::Run chatty = through_wave_train(first_call_ms, gap_ms);
+    std::vector<rapid::Event> events = chatty.timeline();
+    EXPECT(std::count_if(events.begin(), events.end(), [](const rapid::Event &event) {
+             return event.what.kind == rapid_Happening_raft &&
+                    event.what.raft.kind == rapid_Incident_swamped;
+           }) == 3);
+
+    std::optional<rapid::Lesson> plain, lesson;
+    const double plain_seconds = seconds_for([&] { plain = quiet.lesson(); });
+    EXPECT(seconds_for([&] { lesson = chatty.lesson(); }) < 3 * plain_seconds + 0.1);
+    EXPECT(lesson.has_value() == plain.has_value());
+    if (!lesson) continue;
+    EXPECT(lesson->call.number == 0 && lesson->late_ms == plain->late_ms);
+    lessons++;
+  }
+  EXPECT(0 < lessons && lessons < 8);
+}
+
 // The largest raft with every seat taken, and everyone hearing every call.
 rapid::Run start_largest(const rapid::River &river) {
   std::vector<rapid::Person> people;
@@ -307,6 +348,7 @@ int main() {
   test_falls_reach_the_trainer();
   test_a_timing_reaches_the_trainer_and_a_bad_one_is_refused();
   test_a_lesson_reaches_the_trainer();
+  test_calls_long_after_the_last_new_trouble_add_next_to_no_time();
   test_a_long_run_that_no_call_could_have_helped();
   test_a_large_river_at_60_frames_a_second();
   test_the_longest_run();
