@@ -109,12 +109,14 @@ An earlier move counts only if it holds up. Its try and the real run are each pl
 
 **Trouble that's put off for longer than 30 s isn't seen, so ask once the raft is through the rapid.** Before then, a move that only puts off the real run's own trouble can also look as if it avoids it. Likewise, someone whom a drill has left in the water can't fall, so a move that cuts their rescue short can look better.
 
-`trouble()` and `falls()` only read the timeline, and typically take under a millisecond. Each try takes as long to work out as the whole run did. A timing takes up to 60 tries. The lesson takes up to 60 for each call, but stops at a try with no trouble, and takes none if the run had none. So don't ask for those two in the middle of a frame.
+`trouble()` and `falls()` only read the timeline, and typically take under a millisecond. Each try takes as long to work out as the whole run did, and one that would be the best so far is run again and played on. A timing takes up to 60 tries. The lesson takes up to 60 for each call, but stops at a try with no trouble. It takes none for a call that came 3 s or more after the run's last new trouble, and none at all if the run had no trouble. So don't ask for those two in the middle of a frame.
 
 | Run | One timing | The lesson |
 |-|-|-|
 | The small trainer's, with 5 calls | about 0.2 s | up to 2 s |
 | A minute in the largest raft, with 10 calls, on an open river | about 1.5 s | about 15 s |
+| Five minutes with 71 calls, whose only trouble came before them | about 3 s | under a millisecond |
+| Five minutes with 71 calls, whose trouble comes at its end | about 3 s | 3 to 5 minutes |
 | A minute on the river with 10,000 rocks | up to about a minute | up to about a minute for each call |
 
 ## Paddling through a wave
@@ -177,9 +179,9 @@ The proofs are about the library's decisions. The measurements that those rest o
 **The debrief**
 - A run's trouble has a flip, a pin, a swamping, someone overboard or a rock hit just when its timeline shows one. A drill is none of those. That the timeline records each of them, the counts of people and rocks, and which figure outweighs which, are only tested.
 - A move changes only the times of the calls that it names. It's tried just when it keeps the calls in order, and puts none before the launch.
-- A late call, or a lesson, gives the trouble of its own try, which is better than the real run's, and its move holds up. No other earlier move that's allowed and holds up does better, ties go as NOTES.md says, and there's a lesson if any such move helps.
+- A late call, or a lesson, gives the trouble of its own try, which is better than the real run's, and its move holds up. No other earlier move that's allowed and holds up does better, ties go as NOTES.md says, and there's a lesson if any such move helps. For the lesson, that covers the moves that put a call before the run's last new trouble. That no other move could help is only tested.
 - No later move within the time to spare is worse than the real run. Unless that time is 3,000 ms, the next move is worse or isn't tried, and the answer says which.
-- Those last two rules are proved of the search that picks among the tries. That `timing()` and `lesson()` give it the right run and call, and return what it finds, is only tested.
+- Those last two rules are proved of the search that picks among the tries. That `timing()` and `lesson()` give it the right run, call and time of trouble, and return what it finds, is only tested.
 - A lesson's try is better than the real run at the clock, and no worse once both are played on for 30 s, or to the 24-hour limit.
 - A try ends at the run's own clock. That it starts from the same launch, makes its calls and the run's drills on time, and comes out as a new run would, is only tested.
 
@@ -198,6 +200,7 @@ The proofs are about the library's decisions. The measurements that those rest o
 - That a debrief's timings and lesson are those that new runs give, at any frame rate, and that the run goes on as if nobody had asked, on 24 random runs, and on 40 with drills. Asking can't change a run, since the compiler only lets it read one.
 - That a guide who follows a lesson, or makes a late call on time, is no worse off 30 s later, on 20 more runs at waves that stall the raft.
 - What each person who fell had made of the last call, and that no drill is among the falls, on the 450 random rivers.
+- That calls long after the last new trouble add next to no time to a lesson, on nine timed runs.
 - The C++ wrapper and the trainer, by test/hosts.sh.
 
 ## What's checked at run time

@@ -13,7 +13,7 @@ import ./src/plane { Vec, is_on_earth }
 import ./src/river { River }
 import ./src/tick { tick_ms }
 import ./src/timeline { Call, Command, Event, Incident }
-import ./src/trouble { Trouble }
+import ./src/trouble { Trouble, last_new_trouble_ms }
 
 // Where the raft begins, drifting with the current, and which way its bow points.
 pub data Launch { position: Vec, heading: F64 } where is_on_earth(position), heading.abs() <= 1000.0
@@ -348,7 +348,7 @@ export fn Run.timing(self, number: Int, way: Way) -> Timing fails TimingError {
 }
 
 // The late call that it would have helped most to make earlier, if any was late. It takes up to 60
-// tries for each call, and none if the run has had no trouble.
+// tries for each call, and none for a call that came 3 s or more after the last new trouble.
 export fn Run.lesson(self) -> Lesson? {
   // **A debrief tells the truth.** The run has that trouble when it's retried with those calls.
   claim if result is some(lesson) {
@@ -360,7 +360,13 @@ export fn Run.lesson(self) -> Lesson? {
     @retried(lesson.calls).played_on().trouble() <= @played_on().trouble()
   }
 
-  lesson_of(@calls(), @trouble(), calls => @retried(calls).trouble(), calls => @holds_up(calls))
+  lesson_of(
+    @calls(),
+    @trouble(),
+    last_new_trouble_ms(@crew.timeline),
+    calls => @retried(calls).trouble(),
+    calls => @holds_up(calls),
+  )
 }
 
 // Whether a try with these calls is no worse than the run itself, once both are played on.

@@ -101,10 +101,13 @@ pub fn timing_of(
   Timing { late, spare_ms: move_count * move_step_ms, is_worse_after: false }
 }
 
-// Of all the late calls, moved either way, the one that gives the best trouble.
+// Of all the late calls, moved either way, the one that gives the best trouble. A move that leaves
+// its call at `last_trouble_ms` or later isn't tried. Its try would be the real run up to then, so
+// it would have all of the same trouble.
 pub fn lesson_of(
   calls: [Call],
   trouble: Trouble,
+  last_trouble_ms: Size,
   retry: pure fn([Call]) -> Trouble,
   holds_up: pure fn([Call]) -> Bool,
 ) -> Lesson? {
@@ -121,9 +124,10 @@ pub fn lesson_of(
       }
   }
 
-  // No earlier move of any call that holds up is better, or is as good and wins the tie.
+  // No earlier move of any call that comes in time and holds up is better, or is as good and wins
+  // the tie.
   claim every move: Move {
-    if is_earlier_move(move, calls.size)
+    if is_timely_move(move, calls, last_trouble_ms)
         and sound_outcome(calls, move, retry, holds_up) is some(other) {
       match result {
         some(lesson) => lesson.trouble < other
@@ -140,33 +144,30 @@ pub fn lesson_of(
     }
   }
 
-  // Nothing is better than no trouble, and a long run's moves would take a lot of memory to list.
-  if trouble == Trouble {} { return none }
-
-  best = try best_try(calls, trouble, earlier_moves(calls.size), retry, holds_up)
+  best = try best_try(calls, trouble, earlier_moves(calls, last_trouble_ms), retry, holds_up)
   Move { number, way, by_ms } = best.move
   Lesson { call: calls[number], way, late_ms: -by_ms, trouble: best.trouble, calls: best.calls }
 }
 
-// Each earlier move of each call, in the order that settles a tie.
-fn earlier_moves(call_count: Size) -> List<Move> {
-  claim every move: Move { result.has(move) == is_earlier_move(move, call_count) }
-  claim is_in_tie_order(result, call_count)
+// Each earlier move that puts a call before `end_ms`, in the order that settles a tie.
+fn earlier_moves(calls: [Call], end_ms: Size) -> List<Move> {
+  claim every move: Move { result.has(move) == is_timely_move(move, calls, end_ms) }
+  claim is_in_tie_order(result, calls.size)
 
   var moves = List<Move>()
   for step in 1..move_count + 1 {
     by_ms = -step * move_step_ms
-    for number in 0..call_count {
-      invariant has_moves_so_far(moves, call_count, by_ms, number, call_count)
+    for number in 0..calls.size {
+      invariant has_moves_so_far(moves, calls, end_ms, by_ms, number, calls.size)
 
-      moves.push(Move { number, way: :alone, by_ms })
+      if calls[number].at_ms + by_ms < end_ms { moves.push(Move { number, way: :alone, by_ms }) }
     }
 
     // The later the call, the fewer move onward with it.
-    for number in reverse 0..call_count {
-      invariant has_moves_so_far(moves, call_count, by_ms, call_count, number)
+    for number in reverse 0..calls.size {
+      invariant has_moves_so_far(moves, calls, end_ms, by_ms, calls.size, number)
 
-      moves.push(Move { number, way: :onward, by_ms })
+      if calls[number].at_ms + by_ms < end_ms { moves.push(Move { number, way: :onward, by_ms }) }
     }
   }
 
@@ -288,8 +289,11 @@ spec fn is_best_of(
     }
 }
 
-spec fn is_earlier_move(move: Move, call_count: Int) -> Bool {
-  0 <= move.number < call_count and is_move_size(-move.by_ms)
+// An earlier move that puts its call before `end_ms`.
+spec fn is_timely_move(move: Move, calls: [Call], end_ms: Int) -> Bool {
+  0 <= move.number < calls.size
+    and is_move_size(-move.by_ms)
+    and time_after(calls, move, move.number) < end_ms
 }
 
 // A tie between earlier moves goes to the smaller, then the one that shifts the fewest calls, then
@@ -312,16 +316,17 @@ spec fn is_in_tie_order(moves: [Move], call_count: Int) -> Bool {
   }
 }
 
-// The list has each move that's smaller than `by_ms`. Of that size, it has those alone of the calls
-// before `alone_end`, and those onward from `onward_start` and later calls.
+// The list has each timely move that's smaller than `by_ms`. Of that size, it has those alone of
+// the calls before `alone_end`, and those onward from `onward_start` and later calls.
 spec fn has_moves_so_far(
   moves: [Move],
-  call_count: Int,
+  calls: [Call],
+  end_ms: Int,
   by_ms: Int,
   alone_end: Int,
   onward_start: Int,
 ) -> Bool {
-  is_in_tie_order(moves, call_count) and every move: Move {
+  is_in_tie_order(moves, calls.size) and every move: Move {
     is_reached = if move.way == :alone {
       move.number < alone_end
     } else {
@@ -329,7 +334,7 @@ spec fn has_moves_so_far(
     }
 
     moves.has(move)
-      == (is_earlier_move(move, call_count)
+      == (is_timely_move(move, calls, end_ms)
         and (move.by_ms > by_ms or (move.by_ms == by_ms and is_reached)))
   }
 }

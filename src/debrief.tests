@@ -70,6 +70,7 @@ fn lesson_with(rocks_by_times: List<((Int, Int), Size)>) -> (Int, Way, Int)? {
   lesson = try lesson_of(
     calls_at([4000, 8000]),
     Trouble { rocks_hit: 5 },
+    10_000,
     calls => Trouble { rocks_hit: rocks.get((calls[0].at_ms, calls[1].at_ms)) else 5 },
     _ => true,
   )

@@ -36,3 +36,29 @@ pub fn Trouble.of(timeline: [Event]) -> Trouble {
 
   Trouble { ..trouble, people_overboard: people.size, rocks_hit: rocks.size }
 }
+
+// When the trouble last got worse, or 0 if there's none. Trouble that only repeats isn't new.
+pub fn last_new_trouble_ms(timeline: [Event]) -> Size {
+  // The event at that time completes the run's trouble.
+  claim Trouble.of(timeline) == Trouble {} or any index, event in timeline {
+    event.at_ms == result
+      and (index == 0 or Trouble.of(timeline[..index]) != Trouble.of(timeline))
+      and Trouble.of(timeline[..index + 1]) == Trouble.of(timeline)
+  }
+
+  whole = Trouble.of(timeline)
+  if whole == Trouble {} { return 0 }
+
+  // Trouble only grows, so this can halve its way to the fewest events that hold all of it.
+  var too_few = 0, enough = timeline.size
+  while enough - too_few > 1 {
+    invariant 0 <= too_few < enough <= timeline.size
+    invariant too_few == 0 or Trouble.of(timeline[..too_few]) != whole
+    invariant Trouble.of(timeline[..enough]) == whole
+
+    middle = (too_few + enough) / 2
+    if Trouble.of(timeline[..middle]) == whole { enough = middle } else { too_few = middle }
+  }
+
+  timeline[too_few].at_ms
+}

@@ -37,3 +37,19 @@ test "each figure outweighs all of those after it" {
     for j, b in best_first { expect (a < b) == (i < j) }
   }
 }
+
+// The events are 10 ms apart, from 10 ms.
+fn last_new_ms(happenings: List<Happening>) -> Size {
+  last_new_trouble_ms(List.filled_by(happenings.size, i => Event {
+    at_ms: 10 * (i + 1),
+    what: happenings[i],
+  }))
+}
+
+test "trouble is new unless it only repeats what has happened" {
+  expect last_new_ms([]) == 0 and last_new_ms([:drill(0), :pulled_in(0)]) == 0
+  expect last_new_ms([:overboard(3), :pulled_in(3), :overboard(3)]) == 10
+  expect last_new_ms([:overboard(3), :pulled_in(3), :overboard(1), :drill(3)]) == 30
+  expect last_new_ms([:raft(:pinned(0)), :raft(:freed), :raft(:pinned(1))]) == 10
+  expect last_new_ms([:raft(:flipped), :raft(:hit_rock(7)), :raft(:hit_rock(7))]) == 20
+}

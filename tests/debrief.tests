@@ -101,6 +101,16 @@ test "a call that one person misses" {
   expect run.lesson() is none
 }
 
+test "a call is still the lesson if it came nearly 3 s after the only fall" {
+  quick: List<Person> = [paddler(0, :left, 75.0, 100.0, 0)]
+  fell_ms = wave_run([], quick).falls()[0].at_ms
+  expect wave_run([(:get_down, fell_ms + 2989)], quick).lesson()?.late_ms == 3000
+
+  // Moved 3 s earlier, this one would be responded to in the very tick of the fall.
+  run = wave_run([(:get_down, fell_ms + 2990)], quick)
+  expect run.lesson() is none and run.timing(0, :alone).late is none
+}
+
 test "a run with no calls" {
   run = wave_run([])
   expect run.falls()

@@ -88,6 +88,9 @@ fn draw_calls(edit rng: Rng, count: Int, longest_gap_ms: Int) -> List<Call> {
   })
 }
 
+// Made-up trouble comes at this time, which is after every call.
+const made_up_trouble_ms = 60_000
+
 // Trouble that jumps about with the calls' times. A figure is zero one time in `odds`.
 fn made_up_trouble(calls: [Call], odds: Int) -> Trouble {
   var rng = random.new(u64(calls.sum(call => call.at_ms * (1 + 1009 * call.number))))
@@ -117,6 +120,7 @@ test "the search agrees with the model, whatever trouble the tries have" {
     expect lesson_of(
       calls,
       trouble,
+      made_up_trouble_ms,
       moved => made_up_trouble(moved, odds),
       moved => made_up_later(moved) <= later,
     ) == lesson
@@ -147,6 +151,7 @@ test "the lesson names the one call that matters, unless the call before it is i
     lesson = lesson_of(
       calls,
       Trouble { rocks_hit: 1 },
+      on_time_ms + 1,
       moved => Trouble { rocks_hit: if moved[number].at_ms <= on_time_ms { 0 } else { 1 } },
       _ => true,
     )

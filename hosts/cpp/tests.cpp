@@ -246,8 +246,8 @@ void test_a_long_run_that_no_call_could_have_helped() {
 // The first of three waves swamps the raft, and the others do it again, which is no new trouble.
 // From 12,000 ms, "get down" is repeated every `gap_ms`.
 rapid::Run through_wave_train(int64_t first_call_ms, int64_t gap_ms) {
-  rapid::River river = steady(3.5);
-  for (double x : {15, 75, 135}) river.waves.push_back({{x, -60}, {x, 60}, 1.1, 2});
+  rapid::River river = steady(4);
+  for (double x : {15, 75, 135}) river.waves.push_back({{x, -60}, {x, 60}, 1.3, 2});
   rapid::Run run(river, {4.3, 2.0, 4, 70, 0.7, 100}, slower_aft(), bow_first, 1);
   run.advance_to(first_call_ms);
   run.call(rapid_Command_get_down);
