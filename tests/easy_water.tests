@@ -3,6 +3,7 @@ import random { Rng }
 
 import /rapid { Run }
 import /src/boat { Side }
+import /src/person { Person }
 import /src/plane { vec }
 import /src/river { River, Wave }
 import /src/samples { draw, steady }
@@ -91,6 +92,27 @@ test "a tiny wave that's as steep as it can be throws nobody, and nor does a big
 
 test "a small wave that's paddled into at a slant throws nobody" {
   expect fallen(run_to(start(wave_river(3.0, 0.3, reach: 0.6), 45.0, :forward))) == []
+}
+
+// Four people on the left, from bow to stern, with these masses and strengths.
+fn on_the_left(figures: List<(F64, F64)>) -> List<Person> {
+  List.filled_by(4, row => paddler(row, :left, figures[row].0, figures[row].1))
+}
+
+test "the most lopsided crew is safe in a small wave, and in a swell" {
+  people = on_the_left(List.filled(4, (130.0, 150.0))) + [paddler(2, :right, 40.0, 70.0)]
+  (x, height, reach) = each((11.0, 0.3, 0.3), (23.0, 2.0, 20.0))
+  wave = Wave { start: vec(x, -60.0), end: vec(x, 60.0), height, reach }
+  river = River { ..steady(2.2), waves: [wave] }
+  run = run_to(start(river, (-2.1).to_degrees(), :forward, people), 90_000)
+  expect fallen(run) == [] and not was_swamped(run)
+}
+
+test "a short, steep wave doesn't throw the weakest of a crew that's all on one side" {
+  people = on_the_left([(65.0, 150.0), (105.0, 150.0), (130.0, 70.0), (40.0, 100.0)])
+  wave = Wave { start: vec(14.5, 1.0), end: vec(170.0, 120.0), height: 0.3, reach: 0.3 }
+  run = start(River { ..steady(3.5), waves: [wave] }, 2.7.to_degrees(), :forward, people)
+  expect fallen(run_to(run)) == []
 }
 
 test "within the limits, a small wave never throws anyone" {
