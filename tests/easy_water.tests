@@ -1,12 +1,15 @@
 // Water that looks easy is easy, whatever the crew does, and danger sets in gradually beyond it.
 import random { Rng }
+import vectors { Vec3 }
 
 import /rapid { Run }
-import /src/boat { Side }
+import /src/boat { Side, section_index }
 import /src/person { Person }
 import /src/plane { vec }
 import /src/river { River, Wave }
 import /src/samples { draw, steady }
+import /src/sitter { Sitter }
+import /src/timeline { Call }
 import ./wave_runs {
   direction, draw_people, drill_anyone, fallen, is_on_wave, paddler, run_to, start, wave_river,
 }
@@ -18,9 +21,7 @@ test "a gentle swell doesn't swamp a drifting raft" {
   expect not was_swamped(run) and fallen(run) == []
 }
 
-// Launches the usual raft on a wave of this size or just above it, at any heading, drifting or
-// paddling, in a current of up to 3.5 m/s. Some crews are the worst that there is: heavy, and all
-// on one side.
+// These crews go beyond the limit on weights, and some are far too heavy and all on one side.
 fn draw_run(edit rng: Rng, height: F64, reach: F64) -> Run {
   people = if rng.chance(0.8) {
     draw_people(edit rng)
@@ -29,6 +30,26 @@ fn draw_run(edit rng: Rng, height: F64, reach: F64) -> Run {
     List.filled_by(4, row => paddler(row, side, 250.0, strength))
   }
 
+  draw_launch(edit rng, people, height, reach)
+}
+
+// Four paddlers on one side, who are mostly strong, and up to two of the lightest and weakest on
+// the other.
+fn draw_lopsided(edit rng: Rng) -> List<Person> {
+  (side, first_row) = (rng.below(2), rng.below(4))
+  heavy = List.filled_by(4, row => {
+    strength = if rng.chance(0.7) { 150.0 } else { draw(edit rng, 70.0, 150.0) }
+    paddler(row, Side.all[side], draw(edit rng, 40.0, 130.0), strength, rng.below(1500))
+  })
+
+  light_count = if rng.chance(0.6) { 0 } else { rng.between(1, 2) }
+  heavy
+    + List.filled_by(light_count, i => paddler((first_row + i) % 4, Side.all[1 - side], 40.0, 70.0))
+}
+
+// Launches the usual raft on a wave of this size or just above it, at any heading, drifting or
+// paddling, in a current of up to 3.5 m/s.
+fn draw_launch(edit rng: Rng, people: List<Person>, height: F64, reach: F64) -> Run {
   // Some crests lie at a slant to the current, and some end in the raft's path.
   middle = vec(if rng.chance(0.8) { reach + 3.0 } else { draw(edit rng, -reach, reach) }, 0.0)
   along = direction(if rng.chance(0.7) { 90.0 } else { draw(edit rng, 10.0, 170.0) })
@@ -127,6 +148,51 @@ test "within the limits, a small wave never throws anyone" {
   }
 
   expect lifted >= 270
+}
+
+test "both promises hold for lopsided crews inside the limit on weights" {
+  set_time_limit(120s)
+  var rng = random.new(4), lifted = 0
+  for _ in 0..150 {
+    (people, height) = (draw_lopsided(edit rng), draw(edit rng, 0.1, 2.0))
+    var swell = draw_launch(edit rng, people, height, 10.0 * height)
+    var small = draw_launch(edit rng, people, 0.3, draw(edit rng, 0.3, 2.0))
+    if ride_out(edit swell) { lifted += 1 }
+    if ride_out(edit small) { lifted += 1 }
+    expect not was_swamped(swell) and fallen(small) == []
+  }
+
+  expect lifted >= 200
+}
+
+// Carries a run on for 10 s, and expects that even a paddler with no strength and no brace would
+// have held on in each seat that's taken. That's a fifth less grip than the limits allow.
+fn expect_grip_to_spare(edit run: Run, people: [Person]) {
+  forward = Call { number: 0, command: :forward, at_ms: 0 }
+  var sitters = people.map(person => Sitter { ..Sitter.new(person.seat.side), doing: forward })
+  var before = run.sections()
+  for ms in 10..=10_000 by 10 {
+    run.advance_to(ms)
+    (after, tilt) = (run.sections(), run.motion().tilt)
+    for index, edit sitter in sitters {
+      tube = section_index(people[index].seat.row, people[index].seat.side)
+      velocity = (after[tube].position - before[tube].position) / 0.01
+      expect sitter.hold_on(Vec3.of(velocity, 0.0), tilt, 0.0, 0.0)
+    }
+
+    before = after
+  }
+}
+
+// Too few runs end in a fall for random ones to find it, but far more come near to one.
+test "the steepest small waves leave a lopsided crew grip to spare" {
+  set_time_limit(120s)
+  var rng = random.new(5)
+  for _ in 0..1500 {
+    (people, size) = (draw_lopsided(edit rng), draw(edit rng, 0.15, 0.3))
+    var run = draw_launch(edit rng, people, size, size)
+    expect_grip_to_spare(edit run, people)
+  }
 }
 
 test "drills don't make a swell swamp the raft, or a small wave throw anyone" {
