@@ -49,6 +49,7 @@
 - Past 60 degrees of tilt the raft flips for good, and everyone goes in. If everyone aboard is braced, they hold it at 60 degrees, unless it would go over even without the wave's slope. A flipped raft holds no water.
 - The trainer decides where a run ends, and any score.
 - The river has no banks unless the trainer builds them of rocks. Beyond the map, the current is that of its nearest edge.
+- A wave whose reach is under 0.66 m pushes the raft less than its slope would, in proportion to its reach, since a tube bridges it. It lifts and splashes in full.
 - Where waves overlap, the highest counts.
 - A debrief covers the launch up to the run's clock. A rescue, coming free or draining undoes none of its trouble.
 - A try is the same run again from its launch, up to the same clock, with a call moved earlier or later by 100, 200 and so on up to 3,000 ms. The call moves alone, or onward, which moves all later calls equally.

@@ -131,7 +131,7 @@ These limits are inclusive. A current that changes sharply at the wave can still
 What keeps a crew aboard in a wave is their brace, and a rock ends it in only two ways: a tube strikes the rock at 2 m/s or more, measured straight toward it, or the raft is pinned. A gentler touch shows in the timeline as a hit, and costs no brace.
 
 ## Easy water
-These hold for the usual raft with up to six paddlers of 70 to 150 N, at any heading, drifting or paddling forward, in a steady current of up to 3.5 m/s. The limits are inclusive.
+These hold for the usual raft with up to six paddlers, each of 40 to 130 kg and 70 to 150 N, in any seats. It may be at any heading, drifting or paddling forward, in a steady current of up to 3.5 m/s. The limits are inclusive. Other crews are accepted, but have neither promise.
 
 - A single wave up to 2 m high, whose reach is at least ten times its height, never swamps the raft. A steeper one breaks gradually more, and breaks fully once its reach is down to three times its height.
 - A single wave up to 0.3 m high throws nobody, whatever its reach, though it still lifts the raft. A higher one jolts the crew gradually more, and fully from 0.66 m.
@@ -189,7 +189,7 @@ The proofs are about the library's decisions. The measurements that those rest o
 - All of the physics: drift, spin, bending, strokes, waves, tipping, swamping, falls and swimming. Its numbers are tuned to look right, and not measured.
 - The rule on paddling through a wave, on at least 600 random crews and waves inside its limits, in steady currents. That a wave with no height helps nobody, on 200 eddy lines.
 - That a graze loses nobody from a crew that paddled square, on 200 random runs, and that a brace saves nobody from a hard strike, on 300.
-- That a swell never swamps the raft, on 300 random crews and waves inside the limits, and that a small wave throws nobody, on 400.
+- That a swell never swamps the raft, on 300 random crews and waves, and that a small wave throws nobody, on 400. Those crews go beyond the limit on weights. Both are also tried on 150 lopsided crews inside it, and 1,500 more have to have grip to spare on the steepest small waves.
 - That a full raft drains on flat water, on at least 250 random rafts and crews inside the limit.
 - That the rules on paddling through a wave and on easy water hold for whoever a drill leaves aboard, on at least 600 square waves, 150 swells and 150 small waves.
 - How often a paddler hears, how the river's noise and the seed change that, and that one who heard responds within 10 ms of their delay.

@@ -230,7 +230,7 @@ fn Section.ride(edit self, surface: Surface) {
   @lift = surface.height
   @splash = surface.splash
   @climb = surface.slope.dot(@velocity) * surface.jolt
-  @velocity -= surface.slope * (wave_slide * tick_seconds)
+  @velocity -= surface.slope * (surface.push * wave_slide * tick_seconds)
 }
 
 // Dividing by the drag, and not subtracting it, means that it can never overshoot the current.

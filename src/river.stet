@@ -35,10 +35,15 @@ const breaking_steepness = 0.33
 const soaked_height = 0.3
 const jolting_height = 0.66
 
+// A tube bridges a short wave, and so isn't pushed by all of its slope until its reach is this
+// long. Otherwise a steep ripple could catch one heavy section, and whip the raft around it.
+const pushing_reach = 0.66
+
 // The water's height above the level of the river, and the direction in which it rises. `splash` is
 // how much of that height is breaking, and so can come aboard. `jolt` is the share of its rise and
-// fall that gets through the tubes to the seats.
-pub data Surface { height: F64, slope: Vec, splash: F64 = 0.0, jolt: F64 = 0.0 }
+// fall that gets through the tubes to the seats, and `push` is the share of its slope that a tube
+// slides down.
+pub data Surface { height: F64, slope: Vec, splash: F64 = 0.0, jolt: F64 = 0.0, push: F64 = 1.0 }
 
 pub data River { currents: CurrentMap, rocks: List<Rock> = [], waves: List<Wave> = [] }
 
@@ -90,6 +95,7 @@ fn Wave.surface_at(self, point: Vec) -> Surface? {
     slope: offset * (-4.0 * @height * rise / (@reach * @reach)),
     splash: height * ease(@height / @reach, swell_steepness, breaking_steepness),
     jolt: ease(@height, soaked_height, jolting_height),
+    push: min(@reach / pushing_reach, 1.0),
   }
 }
 

@@ -74,3 +74,9 @@ test "a wave of up to 0.3 m gives no jolt, and one from two thirds of a meter gi
   expect jolts[..2] == [0.0, 0.0] and jolts[4..] == [1.0, 1.0]
   expect 0.0 < jolts[2] < 0.01 and 0.3 < jolts[3] < 0.7
 }
+
+test "a wave pushes with all of its slope, unless its reach is under 0.66 m" {
+  (reach, push) = each((0.165, 0.25), (0.33, 0.5), (0.66, 1.0), (2.0, 1.0))
+  wave = Wave { start: vec(0.0, -5.0), end: vec(0.0, 5.0), height: 0.1, reach }
+  expect wave.surface_at(vec(0.05, 0.0))?.push == push
+}
