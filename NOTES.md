@@ -1,7 +1,7 @@
 # Notes
 
 ## Open questions
-- Should a try count as better if it only leaves a drill's swimmer in the water? A drill isn't trouble, and a swimmer can't fall, so today it does. In a run where person 3 is sent and `pull_in` is called at 1,000 ms, `stop` is called at 6,000, and a wave then throws all six, the lesson is that `stop` was 700 ms late. That cuts the rescue short, so only five fall. The answer is true by rule 12, but it's poor advice. Changing it would take a new rule for comparing tries.
+None.
 
 ## Rules that must always hold
 1. A paddler acts only on a command that they heard, and only after their own delay.

@@ -107,7 +107,7 @@ A timing and the lesson come from tries. A try is the same run again, with a cal
 
 An earlier move counts only if it holds up. Its try and the real run are each played on for 30 s past the clock, or to the 24-hour limit, with no further calls or drills, and the try must then be no worse. The trouble that's given is still the trouble at the clock, and time to spare is judged only up to the clock.
 
-**Trouble that's put off for longer than 30 s isn't seen, so ask once the raft is through the rapid.** Before then, a move that only puts off the real run's own trouble can also look as if it avoids it. Likewise, someone whom a drill has left in the water can't fall, so a move that cuts their rescue short can look better.
+**Trouble that's put off for longer than 30 s isn't seen, so ask once the raft is through the rapid.** Before then, a move that only puts off the real run's own trouble can also look as if it avoids it.
 
 `trouble()` and `falls()` only read the timeline, and typically take under a millisecond. Each try takes as long to work out as the whole run did, and one that would be the best so far is run again and played on. A timing takes up to 60 tries. The lesson takes up to 60 for each call, but stops at a try with no trouble. It takes none for a call that came 3 s or more after the run's last new trouble, and none at all if the run had no trouble. So don't ask for those two in the middle of a frame.
 
@@ -146,6 +146,12 @@ Here `load` is the mass of the raft and the people in it, in kg for each square 
 - any raft that its crew keeps level, with a load of less than 375;
 - any raft with a load of up to 80, wherever its crew sits, so long as they aren't leaning or reaching out;
 - the usual raft with up to 1,000 kg of people, wherever they sit and however they lean.
+
+## Answers that may surprise you
+- **A lesson may cut a drill's rescue short,** since that's sometimes what saves the others. Someone whom a drill has left in the water can't fall, so it can also look better just for that.
+- **Each piece of a crest is its own wave.** A raft that slides from one piece to the next meets it anew, and may lose its brace. So give a straight crest in one piece.
+- **A raft that's stuck just past a gap's narrowest point isn't pinned,** since the squeeze holds it and not the current. One that slides around a rock slowly enough is pinned, even if it never stops, which is common in slow water.
+- **A fall is put down to the last call, even if that repeats the one before.** So someone who was already down can be shown as waiting on a second `get_down`.
 
 ## What's proved
 The proofs are about the library's decisions. The measurements that those rest on are only tested: where the raft and the people are, how fast they're moving, which rocks and waves are near and how near, and what the current is there.

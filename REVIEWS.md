@@ -1,4 +1,5 @@
 # Reviews
+The bugs below have since been fixed, and the owner has settled the questions. README.md says what holds today.
 
 ## 2027-01-09, of commit 6874793
 Everything was run from C++, through rapid.hpp. Unless a case says otherwise, it has the usual raft (`{4.3, 2.0, 4, 70, 0.7, 30}`), launched at (0, 0) with a heading of 0 and a seed of 1, in a steady current along +x. Six paddlers fill rows 0 to 2, left before right, each of 75 kg and 100 N. Everyone has an attention of 1 and a delay of 500 ms.

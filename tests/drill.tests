@@ -190,7 +190,7 @@ test "a try goes on if the person that a drill names has already fallen in" {
   expect run.timing(0, :alone) == Timing { late: none, spare_ms: 1700, is_worse_after: true }
 }
 
-// NOTES.md asks whether it should.
+// The owner has chosen to keep this, since it's sometimes what saves the others.
 test "a try that cuts a drill's rescue short counts as better if that person then can't fall" {
   rescuing = call_at(send_at(above_wave(), 1000), 1000, :pull_in)
   run = run_to(call_at(rescuing, 6000, :stop), 20_000)
