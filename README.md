@@ -184,11 +184,11 @@ The proofs are about the library's decisions. The measurements that those rest o
 
 **The debrief**
 - A run's trouble has a flip, a pin, a swamping, someone overboard or a rock hit just when its timeline shows one. A drill is none of those. That the timeline records each of them, the counts of people and rocks, and which figure outweighs which, are only tested.
-- A move changes only the times of the calls that it names. It's tried just when it keeps the calls in order, and puts none before the launch.
+- A move changes only the times of the calls that it names. It's allowed just when it keeps the calls in order, and puts none before the launch.
 - A late call, or a lesson, gives the trouble of its own try, which is better than the real run's, and its move holds up. No other earlier move that's allowed and holds up does better, ties go as NOTES.md says, and there's a lesson if any such move helps. For the lesson, that covers the moves that put a call before the run's last new trouble. That no other move could help is only tested.
 - No later move within the time to spare is worse than the real run. Unless that time is 3,000 ms, the next move is worse or isn't tried, and the answer says which.
 - Those last two rules are proved of the search that picks among the tries. That `timing()` and `lesson()` give it the right run, call and time of trouble, and return what it finds, is only tested.
-- A lesson's try is better than the real run at the clock, and no worse once both are played on for 30 s, or to the 24-hour limit.
+- A lesson's try is better than the real run at the clock, and no worse once both are played on for 30 s, or to the 24-hour limit. That a run which is played on comes out as a new run would is only tested.
 - A try ends at the run's own clock. That it starts from the same launch, makes its calls and the run's drills on time, and comes out as a new run would, is only tested.
 
 ## What's only tested

@@ -157,6 +157,9 @@ fn earlier_moves(calls: [Call], end_ms: Size) -> List<Move> {
   var moves = List<Move>()
   for step in 1..move_count + 1 {
     by_ms = -step * move_step_ms
+
+    // A move alone shifts just one call, so those come first. The prover could find this invariant
+    // by itself, but it shows a reader what the next loop begins with.
     for number in 0..calls.size {
       invariant has_moves_so_far(moves, calls, end_ms, by_ms, number, calls.size)
 

@@ -52,7 +52,6 @@ pub fn last_new_trouble_ms(timeline: [Event]) -> Size {
   // Trouble only grows, so this can halve its way to the fewest events that hold all of it.
   var too_few = 0, enough = timeline.size
   while enough - too_few > 1 {
-    invariant 0 <= too_few < enough <= timeline.size
     invariant too_few == 0 or Trouble.of(timeline[..too_few]) != whole
     invariant Trouble.of(timeline[..enough]) == whole
 
