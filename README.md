@@ -103,7 +103,7 @@ Add this to the end of the example's `main`:
   std::printf("Call 0 had %d ms to spare.\n", int(run.timing(0, rapid_Way_alone).spare_ms));
 ```
 
-A timing and the lesson come from tries. A try is the same run again, with a call moved by 100, 200 and so on up to 3,000 ms, and any drills at their own times. NOTES.md says which moves are tried, and how one is picked.
+A timing and the lesson come from tries. A try is the same run again, with a call moved by 100, 200 and so on up to 3,000 ms, and any drills at their own times. NOTES.md has the finer points, such as how a tie is settled.
 
 An earlier move counts only if it holds up. Its try and the real run are each played on for 30 s past the clock, or to the 24-hour limit, with no further calls or drills, and the try must then be no worse. The trouble that's given is still the trouble at the clock, and time to spare is judged only up to the clock.
 

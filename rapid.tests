@@ -468,7 +468,7 @@ test "a flipped raft can be pinned, and the guide can still call" {
   expect run.swimmer_count() == 4
 }
 
-// Rule 9 is about grip, and doesn't promise the best outcome.
+// Rule 8 is about grip, and doesn't promise the best outcome.
 test "getting down is no help against a flip that leaning toward the rock would prevent" {
   expect broadside_on_rock(:get_down, 1000).condition().is_flipped
 }
