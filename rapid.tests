@@ -4,7 +4,7 @@ import ./src/boat { Side }
 import ./src/plane { vec }
 import ./src/river { Rock }
 import ./src/samples {
-  eddy_line, four_amidships, one_rock, one_wave, paddle_raft, person, six_alike, steady,
+  eddy_line, four_amidships, one_rock, one_wave, paddle_raft, person_at, six_alike, steady,
 }
 import ./src/timeline { Answer, Incident }
 
@@ -168,7 +168,7 @@ fn Run.hearing(edit self, who: Int, command: Command = :stop) -> List<Bool> {
   })
 }
 
-fn distracted(row: Int) -> Person { Person { ..person(row, :left), attention: 0.5 } }
+fn distracted(row: Int) -> Person { Person { ..person_at(row, :left), attention: 0.5 } }
 
 fn heard_at(river: River, x: F64) -> Int {
   var run = start(river, Launch { position: vec(x, 0.0), heading: 0.0 }, [distracted(1)])
@@ -179,10 +179,10 @@ fn heard_at(river: River, x: F64) -> Int {
 test "fast water and waves make a paddler miss calls" {
   expect 450 < heard_at(steady(0.0), 15.0) < 550
   expect 210 < heard_at(steady(5.0), 15.0) < 290
-  expect 210 < heard_at(one_wave(0.0, 0.5), 15.0) < 290
-  expect 95 < heard_at(one_wave(5.0, 0.5), 15.0) < 155
-  expect 15 < heard_at(one_wave(10.0, 1.0), 15.0) < 50
-  expect heard_at(one_wave(0.0, 0.5), 0.0) == heard_at(steady(0.0), 0.0)
+  expect 210 < heard_at(one_wave(0.0, 0.5, x: 15.0), 15.0) < 290
+  expect 95 < heard_at(one_wave(5.0, 0.5, x: 15.0), 15.0) < 155
+  expect 15 < heard_at(one_wave(10.0, 1.0, x: 15.0), 15.0) < 50
+  expect heard_at(one_wave(0.0, 0.5, x: 15.0), 0.0) == heard_at(steady(0.0), 0.0)
 }
 
 test "the seed and a call's number fix a paddler's luck" {
@@ -202,7 +202,7 @@ test "one person's fall doesn't change what another hears" {
       Person { ..distracted(2), strength: 300.0 },
     ]
 
-    var run = start(one_wave(5.0, 0.7), people: people)
+    var run = start(one_wave(5.0, 0.7, x: 15.0), people: people)
     run.advance_to(6000)
     expect run.members().map(member => member.seat is none) == [strength == 20.0, false]
     run.hearing(1)
@@ -335,13 +335,14 @@ test "a raft that's on one rock can hit another" {
 }
 
 test "a wave lifts the bow before the stern" {
-  var run = start(one_wave(3.0, 0.4))
+  var run = start(one_wave(3.0, 0.4, x: 15.0))
   run.advance_to(4300)
   expect run.sections()[0].lift > 0.3 and run.sections()[7].lift == 0.0
 }
 
 test "a wave that stalls a drifting raft lets a paddled one through" {
-  var drifting = start(one_wave(1.2, 0.6), broadside), paddled = start(one_wave(1.2, 0.6))
+  var drifting = start(one_wave(1.2, 0.6, x: 15.0), broadside)
+  var paddled = start(one_wave(1.2, 0.6, x: 15.0))
   _ = paddled.call(:forward)
   drifting.advance_to(30_000)
   paddled.advance_to(15_000)
@@ -380,21 +381,22 @@ test "a big wave throws the weak before the strong" {
     Person { ..person, strength: if person.seat.side == :left { 20.0 } else { 300.0 } }
   })
 
-  var run = start(one_wave(5.0, 0.7), people: people)
+  var run = start(one_wave(5.0, 0.7, x: 15.0), people: people)
   run.advance_to(6000)
   expect run.members().map(member => member.seat is none) == [true, false, true, false, true, false]
 }
 
 test "someone who's thrown goes over their own side" {
   side = each(Side.all)
-  var run = start(one_wave(5.0, 0.7), people: [Person { ..person(1, side), strength: 20.0 }])
+  var run =
+    start(one_wave(5.0, 0.7, x: 15.0), people: [Person { ..person_at(1, side), strength: 20.0 }])
   while run.swimmer_count() == 0 and run.now_ms() < 6000 { run.advance_to(run.now_ms() + 10) }
   run.advance_to(run.now_ms() + 500)
   expect (run.members()[0].position - run.motion().position).y * side.across > 1.0
 }
 
 test "a swimmer drops what they were told, misses new calls and takes no strokes" {
-  var run = start(one_rock(4.0), people: [person(0, :left)])
+  var run = start(one_rock(4.0), people: [person_at(0, :left)])
   _ = run.call(:forward)
   run.advance_to(1000)
   _ = run.call(:back)
@@ -418,7 +420,7 @@ test "a lean tips the raft that way, and ships nothing on still water" {
 
 test "a heavier person tips the raft further" {
   tilts = [40.0, 120.0].map(mass => {
-    people: List<Person> = [Person { ..person(1, :left), mass }, person(1, :right)]
+    people: List<Person> = [Person { ..person_at(1, :left), mass }, person_at(1, :right)]
     after_call(:stop, 5000, people).motion().tilt
   })
 
@@ -474,7 +476,8 @@ test "getting down is no help against a flip that leaning toward the rock would 
 }
 
 fn through_big_wave(drain: F64) -> Run {
-  var run = Run.new(one_wave(3.5, 1.1), Boat { ..paddle_raft, drain }, six_alike(), bow_first, 1)
+  var run =
+    Run.new(one_wave(3.5, 1.1, x: 15.0), Boat { ..paddle_raft, drain }, six_alike(), bow_first, 1)
   _ = run.call(:get_down)
   run.advance_to(60_000)
   run
@@ -488,7 +491,7 @@ test "a big wave swamps a raft, and only a self-bailing one drains" {
 
 test "a raft is swamped from when it's half full until it has drained to a quarter" {
   full = 1290.0  // 15 cm of water, over 4.3 m by 2 m.
-  var run = start(one_wave(3.5, 1.1)), is_swamped = false
+  var run = start(one_wave(3.5, 1.1, x: 15.0)), is_swamped = false
   _ = run.call(:get_down)
   for ms in 10..=60_000 by 10 {
     run.advance_to(ms)
@@ -514,7 +517,7 @@ test "a swamped raft is slower to paddle" {
 
 test "a wave ships more water from the side than over the bow" {
   shipped = [bow_first, broadside].map(launch => {
-    var run = start(one_wave(3.5, 0.7), launch)
+    var run = start(one_wave(3.5, 0.7, x: 15.0), launch)
     run.advance_to(6000)
     run.condition().water
   })
@@ -526,11 +529,11 @@ test "a wave ships more water from the side than over the bow" {
 // person 1, who is strong.
 fn after_losing_one(helper_attention: F64 = 1.0) -> Run {
   people: List<Person> = [
-    Person { ..person(1, :left), strength: 20.0 },
-    Person { ..person(1, :right), strength: 300.0, attention: helper_attention },
+    Person { ..person_at(1, :left), strength: 20.0 },
+    Person { ..person_at(1, :right), strength: 300.0, attention: helper_attention },
   ]
 
-  var run = start(one_wave(5.0, 0.7), people: people)
+  var run = start(one_wave(5.0, 0.7, x: 15.0), people: people)
   _ = run.call(:forward)
   run.advance_to(1000)
   _ = run.call(:stop)
@@ -547,7 +550,9 @@ test "a swimmer is pulled into their own seat, and then sits until the next call
 
   expect run.timeline(0).last()?.what == :pulled_in(0)
   member = run.members()[0]
-  expect member.seat == person(1, :left).seat and member.doing is none and member.strokes == strokes
+  expect member.seat == person_at(1, :left).seat
+    and member.doing is none
+    and member.strokes == strokes
 
   _ = run.call(:forward)
   run.advance_to(41_000)
@@ -572,7 +577,8 @@ test "nobody helps a swimmer, or stops helping, until their delay has passed" {
 
 test "a run that's retried with its own calls comes out the same" (gaps: List<(u8, Command)>) {
   people = six_alike().map(person => Person { ..person, attention: 0.8 })
-  var run = start(River { ..one_wave(3.5, 1.1), rocks: one_rock(3.5).rocks }, people: people)
+  var run =
+    start(River { ..one_wave(3.5, 1.1, x: 15.0), rocks: one_rock(3.5).rocks }, people: people)
   for (gap_ms, command) in gaps {
     run.advance_to(run.now_ms() + gap_ms)
     _ = run.call(command)

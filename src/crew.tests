@@ -1,4 +1,4 @@
-import ./samples { paddle_raft, person }
+import ./samples { paddle_raft, person_at }
 
 fn Crew.wait_until(edit self, time_ms: Size) {
   @set_clock(time_ms)
@@ -8,7 +8,7 @@ fn Crew.wait_until(edit self, time_ms: Size) {
 fn Crew.commands(self) -> List<Command?> { @paddlers.map(paddler => paddler.doing()?.command) }
 
 test "each paddler acts after their own delay, and not before" {
-  people = [person(0, :left, delay_ms: 300), person(0, :right, delay_ms: 900)]
+  people = [person_at(0, :left, delay_ms: 300), person_at(0, :right, delay_ms: 900)]
   var crew = Crew.new(people, paddle_raft, 1)
   crew.wait_until(1000)
   _ = crew.call(:forward, 0.0)
@@ -22,7 +22,7 @@ test "each paddler acts after their own delay, and not before" {
 }
 
 test "a slow paddler goes through a quick run of calls in order" {
-  var crew = Crew.new([person(0, :left, delay_ms: 1000)], paddle_raft, 1)
+  var crew = Crew.new([person_at(0, :left, delay_ms: 1000)], paddle_raft, 1)
   _ = crew.call(:forward, 0.0)
   crew.wait_until(200)
   _ = crew.call(:back, 0.0)
@@ -35,7 +35,7 @@ test "a slow paddler goes through a quick run of calls in order" {
 }
 
 test "the timeline says who heard a call, who missed it, and when they responded" {
-  people = [Person { ..person(0, :left), attention: 0.0 }, person(1, :left, delay_ms: 400)]
+  people = [Person { ..person_at(0, :left), attention: 0.0 }, person_at(1, :left, delay_ms: 400)]
   var crew = Crew.new(people, paddle_raft, 1)
   crew.wait_until(50)
   call = crew.call(:back, 0.0)
@@ -53,7 +53,7 @@ test "the timeline says who heard a call, who missed it, and when they responded
 }
 
 fn heard_of_a_thousand(attention: F64, noise: F64) -> Int {
-  var crew = Crew.new([Person { ..person(0, :left), attention }], paddle_raft, 7)
+  var crew = Crew.new([Person { ..person_at(0, :left), attention }], paddle_raft, 7)
   for _ in 0..1000 { _ = crew.call(:stop, noise) }
   crew.timeline.count(event => event.what is :heard(_))
 }
@@ -66,9 +66,9 @@ test "how much a paddler hears depends on their attention and on the noise" {
 }
 
 test "everyone needs a seat of their own" {
-  expect Crew.new([person(0, :left), person(4, :left)], paddle_raft, 1) fails :no_such_seat(1)
-  expect Crew.new([person(-1, :left)], paddle_raft, 1) fails :no_such_seat(0)
+  expect Crew.new([person_at(0, :left), person_at(4, :left)], paddle_raft, 1) fails :no_such_seat(1)
+  expect Crew.new([person_at(-1, :left)], paddle_raft, 1) fails :no_such_seat(0)
 
-  people = [person(2, :left), person(2, :right), person(2, :left)]
+  people = [person_at(2, :left), person_at(2, :right), person_at(2, :left)]
   expect Crew.new(people, paddle_raft, 1) fails :seat_taken(2)
 }

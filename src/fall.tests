@@ -1,4 +1,4 @@
-import ./samples { person }
+import ./samples { person_at }
 import ./timeline { Answer, Happening }
 
 const first = Call { number: 0, command: :forward, at_ms: 100 }
@@ -16,7 +16,8 @@ fn responded(paddler: Size, call: Call) -> List<Happening> {
 // What person 0, whose delay is 500 ms, had made of the last call if they fell at 700 ms.
 fn uptake_after(story: List<Happening>) -> Uptake? {
   timeline = (story + [:overboard(0)]).map(what => Event { at_ms: 700, what })
-  falls_in(timeline, [person(0, :left), person(0, :right, 0)]).last()?.last_call?.uptake
+  falls_in(timeline, [person_at(0, :left), person_at(0, :right, delay_ms: 0)])
+    .last()?.last_call?.uptake
 }
 
 test "someone who's acting on one call can be waiting on the next, or have missed it" {

@@ -1,5 +1,5 @@
 import math { pi }
-import ./samples { eddy_line, paddle_raft, steady }
+import ./samples { direction, eddy_line, paddle_raft, steady }
 import ./tick { tick_ms }
 
 fn Hull.drift(edit self, river: River, ms: Int) {
@@ -114,7 +114,7 @@ fn Hull.count_strikes(edit self, river: River, loads: [Load] = []) -> Int {
 test "a tube strikes a rock from 2 m/s, measured straight toward it before it's slowed" {
   (speed, degrees, is_strike) =
     each((2.01, 0.0, true), (1.99, 0.0, false), (4.02, 60.0, true), (3.98, 60.0, false))
-  toward = vec(degrees.to_radians().cos(), degrees.to_radians().sin())
+  toward = direction(degrees)
   cliff = Rock { center: toward * (10_004.0 + F64(each(0..5)) * 0.004), radius: 10_000.0 }
   river = River { ..steady(speed), rocks: [cliff] }
 

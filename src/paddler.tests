@@ -1,9 +1,9 @@
 import ./plane { vec }
-import ./samples { paddle_raft, person, steady }
+import ./samples { paddle_raft, person_at, steady }
 
 fn swimming_at(position: Vec) -> Paddler {
   swimmer = Swimmer { position, velocity: vec(0.0, 0.0) }
-  Paddler { person: person(1, :left), state: :swimming(swimmer) }
+  Paddler { person: person_at(1, :left), state: :swimming(swimmer) }
 }
 
 // Returns whether one helper, at this distance, got them in within the time.

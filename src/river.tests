@@ -35,15 +35,15 @@ test "a map of one point is a steady river" (x: i32, y: i32) {
 }
 
 test "a wave is highest at its crest, and the river is level beyond its reach" {
-  river = samples.one_wave(1.0, 0.8)
+  river = samples.one_wave(1.0, 0.8, x: 15.0)
   expect river.surface_at(vec(15.0, 3.0))
     == Surface { height: 0.8, slope: vec(0.0, 0.0), splash: 0.8, jolt: 1.0 }
-  expect river.surface_at(each(vec(13.0, 0.0), vec(17.0, 0.0), vec(15.0, 52.0))).height == 0.0
+  expect river.surface_at(each(vec(13.0, 0.0), vec(17.0, 0.0), vec(15.0, 62.0))).height == 0.0
   expect river.noise_at(vec(15.0, 0.0)) > river.noise_at(vec(0.0, 0.0))
 }
 
 test "a wave's slope is the rate at which its height changes" {
-  river = samples.one_wave(1.0, 0.8)
+  river = samples.one_wave(1.0, 0.8, x: 15.0)
   x = each(13.5, 14.9, 16.0)
   rise = river.surface_at(vec(x + 1e-6, 0.0)).height - river.surface_at(vec(x, 0.0)).height
   expect river.surface_at(vec(x, 0.0)).slope.x.is_near(rise / 1e-6, 1e-4)

@@ -2,7 +2,7 @@ import math { tau }
 import random
 
 import ./river { CurrentMap }
-import ./samples { draw, one_rock, steady }
+import ./samples { direction, draw, one_rock, steady }
 
 fn after_20_seconds(river: River) -> Swimmer {
   var swimmer = Swimmer { position: vec(0.0, 0.1), velocity: vec(0.0, 0.0) }
@@ -42,7 +42,7 @@ test "a current that runs in toward a bank of rocks carries a swimmer along it" 
 }
 
 fn slanting(speed: F64, degrees: F64) -> River {
-  velocities: List<Vec> = [vec(degrees.to_radians().cos(), degrees.to_radians().sin()) * speed]
+  velocities: List<Vec> = [direction(degrees) * speed]
   River { currents: CurrentMap { origin: vec(0.0, 0.0), spacing: 1.0, columns: 1, velocities } }
 }
 

@@ -5,10 +5,10 @@ import /src/fall { Fall, LastCall, Uptake }
 import /src/person { Person }
 import /src/plane { vec }
 import /src/river { CurrentMap, River, Rock, Wave }
-import /src/samples { paddle_raft, steady }
+import /src/samples { crest_at, one_wave, paddle_raft, person_at, slower_aft, steady, trainer_crew }
 import /src/timeline { Call, Command }
 import /src/trouble { Trouble }
-import ./wave_runs { paddler, run_to, slower_aft, start, wave_river }
+import ./wave_runs { run_to, start }
 
 // A run toward a wave that throws anyone who isn't down, from about 7,800 ms.
 fn wave_run(
@@ -16,7 +16,7 @@ fn wave_run(
   people: List<Person> = slower_aft(),
   until_ms: Int = 20_000,
 ) -> Run {
-  with_calls(start(wave_river(5.0, 0.8), 0.0, none, people), calls, until_ms)
+  with_calls(start(one_wave(5.0, 0.8), 0.0, none, people), calls, until_ms)
 }
 
 fn with_calls(take run: Run, calls: [(Command, Int)], until_ms: Int) -> Run {
@@ -80,7 +80,7 @@ test "a call that's held up by the one before it" {
 }
 
 test "a harmless call isn't blamed for a late one that comes after it" {
-  var run = run_to(start(wave_river(5.0, 0.8), 0.0, none, slower_aft()), 1000)
+  var run = run_to(start(one_wave(5.0, 0.8), 0.0, none, slower_aft()), 1000)
   harmless = each(Command.stop, Command.pull_in)
   if harmless == :pull_in { run.drill(3) }
   expect with_calls(run, [(harmless, 1000), (:get_down, 7500)], 20_000).lesson() == Lesson {
@@ -102,7 +102,7 @@ test "a call that one person misses" {
 }
 
 test "a call is still the lesson if it came nearly 3 s after the only fall" {
-  quick: List<Person> = [paddler(0, :left, 75.0, 100.0, 0)]
+  quick: List<Person> = [person_at(0, :left, delay_ms: 0)]
   fell_ms = wave_run([], quick).falls()[0].at_ms
   expect wave_run([(:get_down, fell_ms + 2989)], quick).lesson()?.late_ms == 3000
 
@@ -141,8 +141,7 @@ test "a try is judged only up to the clock, and may move a call past it" {
 
 // The raft is swamped, loses nobody, and is well past the wave by 28,000 ms.
 fn backed_through_wave(early_ms: Int, until_ms: Int) -> Run {
-  wave = Wave { start: vec(30.0, -60.0), end: vec(30.0, 60.0), height: 1.2, reach: 2.0 }
-  run = start(River { ..steady(2.0), waves: [wave] }, 0.0, none)
+  run = start(one_wave(2.0, 1.2, x: 30.0), 0.0, none)
   with_calls(run, [(:lean_left, 8000 - early_ms), (:back, 14_000 - early_ms)], until_ms)
 }
 
@@ -159,9 +158,8 @@ test "a move that only puts off a flip is no lesson" {
 }
 
 test "a move still counts if what follows the clock is no worse than in the real run" {
-  river = wave_river(5.0, 0.8)
-  second = Wave { ..river.waves[0], start: vec(100.0, -60.0), end: vec(100.0, 60.0) }
-  launched = start(River { ..river, waves: river.waves + [second] }, 0.0, none, slower_aft())
+  river = River { ..steady(5.0), waves: [crest_at(40.0, 0.8), crest_at(100.0, 0.8)] }
+  launched = start(river, 0.0, none, slower_aft())
   run = with_calls(launched, [(:get_down, 7500), (:stop, 11_000)], 12_000)
   expect run.trouble() == Trouble { people_overboard: 6 }
 
@@ -198,15 +196,6 @@ fn late_boulder_drop() -> Run {
     waves: [Wave { start: vec(62.0, -9.0), end: vec(62.0, 9.0), height: 0.8, reach: 2.0 }],
   }
 
-  people = [
-    Person { ..paddler(0, :left, 82.0, 140.0, 400), attention: 0.98 },
-    Person { ..paddler(0, :right, 70.0, 110.0, 600), attention: 0.95 },
-    Person { ..paddler(1, :left, 58.0, 70.0, 900), attention: 0.9 },
-    Person { ..paddler(2, :right, 95.0, 130.0, 1400), attention: 0.7 },
-    Person { ..paddler(3, :left, 64.0, 90.0, 700), attention: 0.95 },
-    Person { ..paddler(3, :right, 76.0, 100.0, 1100), attention: 0.85 },
-  ]
-
   calls: List<(Command, Int)> = [
     (:turn_left, 2500),
     (:forward, 4500),
@@ -214,7 +203,13 @@ fn late_boulder_drop() -> Run {
     (:stop, 13_000),
     (:get_down, 20_000),
   ]
-  run = Run.new(river, paddle_raft, people, Launch { position: vec(2.0, 0.0), heading: 0.0 }, 1)
+  run = Run.new(
+    river,
+    paddle_raft,
+    trainer_crew(),
+    Launch { position: vec(2.0, 0.0), heading: 0.0 },
+    1,
+  )
   with_calls(run, calls, 32_000)
 }
 

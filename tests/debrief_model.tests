@@ -5,11 +5,11 @@ import /rapid { Launch, Run }
 import /src/debrief { Lateness, Lesson, Timing, Way, lesson_of, timing_of }
 import /src/person { Person }
 import /src/plane { vec }
-import /src/river { River, Rock, Wave }
-import /src/samples { draw, paddle_raft, six_alike, steady }
+import /src/river { River, Rock }
+import /src/samples { crest_at, draw, draw_usual_crew, one_wave, paddle_raft, six_alike, steady }
 import /src/timeline { Call, Command }
 import /src/trouble { Trouble }
-import ./wave_runs { draw_people, run_to }
+import ./wave_runs { run_to }
 
 data Tried { by_ms: Int, calls: List<Call>, trouble: Trouble }
 
@@ -178,12 +178,11 @@ data Trip {
 fn draw_trip(edit rng: Rng) -> Trip {
   speed = draw(edit rng, 3.5, 5.0)
   (wave_x, rock_x) = (speed * draw(edit rng, 2.0, 3.0), speed * draw(edit rng, 2.0, 3.5))
-  height = draw(edit rng, 0.6, 0.9)
-  wave = Wave { start: vec(wave_x, -60.0), end: vec(wave_x, 60.0), height, reach: 2.0 }
+  wave = crest_at(wave_x, draw(edit rng, 0.6, 0.9))
   rock = Rock { center: vec(rock_x, draw(edit rng, 0.0, 3.0)), radius: 1.0 }
   Trip {
     river: River { ..steady(speed), rocks: [rock], waves: [wave] },
-    people: draw_people(edit rng).map(person => Person { ..person, attention: 0.9 }),
+    people: draw_usual_crew(edit rng).map(person => Person { ..person, attention: 0.9 }),
     launch: Launch { position: vec(0.0, 0.0), heading: draw(edit rng, 0.0, 0.8) },
     seed: u64(rng.below(1000)),
     clock_ms: rng.between(3600, 4500),
@@ -276,9 +275,8 @@ test "so does the debrief of a run with drills" {
 fn draw_stalling_trip(edit rng: Rng) -> (Trip, List<Call>) {
   speed = draw(edit rng, 1.8, 2.6)
   (x, height) = (speed * draw(edit rng, 4.0, 6.0), draw(edit rng, 1.1, 1.5))
-  wave = Wave { start: vec(x, -60.0), end: vec(x, 60.0), height, reach: 2.0 }
   var trip = Trip {
-    river: River { ..steady(speed), waves: [wave] },
+    river: one_wave(speed, height, x: x),
     people: six_alike(),
     launch: Launch { position: vec(0.0, 0.0), heading: draw(edit rng, 0.0, 0.3) },
     seed: 1,

@@ -3,17 +3,15 @@ import /rapid { Launch, Run }
 import /src/boat { Boat }
 import /src/person { Person }
 import /src/plane { vec }
-import /src/river { River, Wave }
-import /src/samples { paddle_raft, six_alike, steady }
+import /src/samples { one_wave, paddle_raft, six_alike }
 import ./wave_runs { run_to }
 
 const wide_raft = Boat { ..paddle_raft, length: 4.9, width: 2.3, mass: 80.0 }
 
 // Drifts toward a wave at x = 20, in a current of 4 m/s.
 fn above_wave(boat: Boat, height: F64, heading: F64, people: List<Person> = six_alike()) -> Run {
-  wave = Wave { start: vec(20.0, -60.0), end: vec(20.0, 60.0), height, reach: 3.0 }
   launch = Launch { position: vec(0.0, 0.0), heading }
-  Run.new(River { ..steady(4.0), waves: [wave] }, boat, people, launch, 1)
+  Run.new(one_wave(4.0, height, reach: 3.0, x: 20.0), boat, people, launch, 1)
 }
 
 fn has_drained(run: Run) -> Bool {

@@ -3,10 +3,10 @@ import /rapid { Run }
 import /src/debrief { Lateness, Timing, Way }
 import /src/fall { LastCall }
 import /src/person { Person }
-import /src/samples { six_alike, steady }
+import /src/samples { one_wave, six_alike, slower_aft, steady }
 import /src/timeline { Answer, Command, Event, Happening }
 import /src/trouble { Trouble }
-import ./wave_runs { run_to, slower_aft, start, wave_river }
+import ./wave_runs { run_to, start }
 
 fn open_river(people: List<Person> = six_alike()) -> Run { start(steady(2.0), 0.0, none, people) }
 
@@ -132,7 +132,7 @@ test "the whole crew can be sent, and then there's nobody to pull them in" {
 
 // The wave throws anyone who isn't down, from about 7,800 ms.
 fn above_wave(people: List<Person> = slower_aft()) -> Run {
-  start(wave_river(5.0, 0.8), 0.0, none, people)
+  start(one_wave(5.0, 0.8), 0.0, none, people)
 }
 
 test "a drill isn't trouble, and isn't among the falls" {

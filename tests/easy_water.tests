@@ -7,27 +7,25 @@ import /src/boat { Side, section_index }
 import /src/person { Person }
 import /src/plane { vec }
 import /src/river { River, Wave }
-import /src/samples { draw, steady }
+import /src/samples { direction, draw, draw_usual_crew, one_wave, person_at, steady }
 import /src/sitter { Sitter }
 import /src/timeline { Call }
-import ./wave_runs {
-  direction, draw_people, drill_anyone, fallen, is_on_wave, paddler, run_to, start, wave_river,
-}
+import ./wave_runs { drill_anyone, fallen, is_on_wave, run_to, start }
 
 fn was_swamped(run: Run) -> Bool { run.timeline(0).any(event => event.what == :raft(:swamped)) }
 
 test "a gentle swell doesn't swamp a drifting raft" {
-  run = run_to(start(wave_river(3.0, 0.8, reach: 8.0), each(0.0, 90.0), none))
+  run = run_to(start(one_wave(3.0, 0.8, reach: 8.0), each(0.0, 90.0), none))
   expect not was_swamped(run) and fallen(run) == []
 }
 
 // These crews go beyond the limit on weights, and some are far too heavy and all on one side.
 fn draw_run(edit rng: Rng, height: F64, reach: F64) -> Run {
   people = if rng.chance(0.8) {
-    draw_people(edit rng)
+    draw_usual_crew(edit rng)
   } else {
     (side, strength) = (Side.all[rng.below(2)], draw(edit rng, 70.0, 150.0))
-    List.filled_by(4, row => paddler(row, side, 250.0, strength))
+    List.filled_by(4, row => person_at(row, side, 250.0, strength))
   }
 
   draw_launch(edit rng, people, height, reach)
@@ -39,12 +37,14 @@ fn draw_lopsided(edit rng: Rng) -> List<Person> {
   (side, first_row) = (rng.below(2), rng.below(4))
   heavy = List.filled_by(4, row => {
     strength = if rng.chance(0.7) { 150.0 } else { draw(edit rng, 70.0, 150.0) }
-    paddler(row, Side.all[side], draw(edit rng, 40.0, 130.0), strength, rng.below(1500))
+    person_at(row, Side.all[side], draw(edit rng, 40.0, 130.0), strength, rng.below(1500))
   })
 
   light_count = if rng.chance(0.6) { 0 } else { rng.between(1, 2) }
-  heavy
-    + List.filled_by(light_count, i => paddler((first_row + i) % 4, Side.all[1 - side], 40.0, 70.0))
+  heavy + List.filled_by(
+    light_count,
+    i => person_at((first_row + i) % 4, Side.all[1 - side], 40.0, 70.0),
+  )
 }
 
 // Launches the usual raft on a wave of this size or just above it, at any heading, drifting or
@@ -87,7 +87,7 @@ test "within the limits, a swell never swamps the raft" {
 
 // The most water that the raft holds, as it drifts over a wave at 3 m/s.
 fn most_water(height: F64, reach: F64, degrees: F64) -> F64 {
-  var run = start(wave_river(3.0, height, reach), degrees, none), most = 0.0
+  var run = start(one_wave(3.0, height, reach), degrees, none), most = 0.0
   for ms in 10..=25_000 by 10 {
     run.advance_to(ms)
     most = max(most, run.condition().water)
@@ -108,23 +108,22 @@ test "a steep wave ships a fifth of a raftful over the bow" {
 
 test "a tiny wave that's as steep as it can be throws nobody, and nor does a big one" {
   size = each(0.1, 2.0)
-  expect fallen(run_to(start(wave_river(2.0, size, size), 0.0, none))) == []
+  expect fallen(run_to(start(one_wave(2.0, size, size), 0.0, none))) == []
 }
 
 test "a small wave that's paddled into at a slant throws nobody" {
-  expect fallen(run_to(start(wave_river(3.0, 0.3, reach: 0.6), 45.0, :forward))) == []
+  expect fallen(run_to(start(one_wave(3.0, 0.3, reach: 0.6), 45.0, :forward))) == []
 }
 
 // Four people on the left, from bow to stern, with these masses and strengths.
 fn on_the_left(figures: List<(F64, F64)>) -> List<Person> {
-  List.filled_by(4, row => paddler(row, :left, figures[row].0, figures[row].1))
+  List.filled_by(4, row => person_at(row, :left, figures[row].0, figures[row].1))
 }
 
 test "the most lopsided crew is safe in a small wave, and in a swell" {
-  people = on_the_left(List.filled(4, (130.0, 150.0))) + [paddler(2, :right, 40.0, 70.0)]
+  people = on_the_left(List.filled(4, (130.0, 150.0))) + [person_at(2, :right, 40.0, 70.0)]
   (x, height, reach) = each((11.0, 0.3, 0.3), (23.0, 2.0, 20.0))
-  wave = Wave { start: vec(x, -60.0), end: vec(x, 60.0), height, reach }
-  river = River { ..steady(2.2), waves: [wave] }
+  river = one_wave(2.2, height, reach, x)
   run = run_to(start(river, (-2.1).to_degrees(), :forward, people), 90_000)
   expect fallen(run) == [] and not was_swamped(run)
 }
@@ -220,7 +219,7 @@ fn with_drills(take run: Run, edit rng: Rng) -> Run {
 
 test "a short wave still lifts the raft" {
   size = each(0.1, 0.3)
-  var run = start(wave_river(2.0, size, size), 0.0, none), highest = 0.0
+  var run = start(one_wave(2.0, size, size), 0.0, none), highest = 0.0
   for ms in 10..=25_000 by 10 {
     run.advance_to(ms)
     highest = max(highest, run.sections()[0].lift)
@@ -230,9 +229,9 @@ test "a short wave still lifts the raft" {
 }
 
 test "the higher that a short wave is, the stronger the people that it throws" {
-  people = List.filled_by(6, i => paddler(i / 2, Side.all[i % 2], 75.0, 70.0 + 80.0 * F64(i)))
+  people = List.filled_by(6, i => person_at(i / 2, Side.all[i % 2], 75.0, 70.0 + 80.0 * F64(i)))
   lost = [0.33, 0.36, 0.4, 0.45, 0.5, 0.66].map(size => {
-    fallen(run_to(start(wave_river(3.5, size, size), 0.0, none, people))).size
+    fallen(run_to(start(one_wave(3.5, size, size), 0.0, none, people))).size
   })
 
   expect lost.is_sorted() and lost[1] == 0 and lost[5] == 6

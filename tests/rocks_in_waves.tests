@@ -6,9 +6,9 @@ import /rapid { Run }
 import /src/person { Person }
 import /src/plane { vec }
 import /src/river { River, Rock, Wave }
-import /src/samples { draw, six_alike, steady }
+import /src/samples { crest_at, draw, one_wave, six_alike, steady }
 import /src/timeline { Command }
-import ./wave_runs { fallen, is_on_wave, run_to, start, wave_river }
+import ./wave_runs { fallen, is_on_wave, run_to, start }
 
 fn has_hit_rock(run: Run) -> Bool {
   run.timeline(0).any(event => event.what is :raft(:hit_rock(_)))
@@ -17,7 +17,7 @@ fn has_hit_rock(run: Run) -> Bool {
 // The usual crew paddles square into an ordinary wave, which has a rock on its crest.
 fn past_rock_at(y: F64) -> Run {
   rock = Rock { center: vec(40.0, y), radius: 1.0 }
-  run_to(start(River { ..wave_river(3.0, 0.8), rocks: [rock] }, 0.0, :forward))
+  run_to(start(River { ..one_wave(3.0, 0.8), rocks: [rock] }, 0.0, :forward))
 }
 
 test "grazing a rock in a wave shows as a hit, and loses nobody" {
@@ -46,7 +46,7 @@ test "a graze before, in or after a wave never costs a crew that paddled square"
     y = (1.0 + radius + draw(edit rng, -0.1, 0.015)) * if rng.chance(0.5) { 1.0 } else { -1.0 }
     rock = Rock { center: vec(draw(edit rng, 35.0, 43.0), y), radius }
 
-    river = River { ..wave_river(speed, height), rocks: [rock] }
+    river = River { ..one_wave(speed, height), rocks: [rock] }
     run = run_to(start(river, 0.0, :forward, draw_even_crew(edit rng)), 20_000)
     if has_hit_rock(run) { grazes += 1 }
     expect fallen(run) == []
@@ -56,9 +56,7 @@ test "a graze before, in or after a wave never costs a crew that paddled square"
 }
 
 // The very foot of this swell hardly moves the raft, but it's high enough to earn a full brace.
-fn swell_from(x: F64) -> Wave {
-  Wave { start: vec(x + 100.0, -60.0), end: vec(x + 100.0, 60.0), height: 1.0, reach: 100.0 }
-}
+fn swell_from(x: F64) -> Wave { crest_at(x + 100.0, 1.0, reach: 100.0) }
 
 test "a brace saves nobody from a hard strike, whether it's earned just before it or just after" {
   set_time_limit(120s)

@@ -48,7 +48,7 @@ fn draw_boat(edit rng: Rng) -> Boat {
   }
 }
 
-fn draw_people(edit rng: Rng, boat: Boat) -> List<Person> {
+fn draw_any_crew(edit rng: Rng, boat: Boat) -> List<Person> {
   var people = List<Person>()
   for index in 0..boat.rows * 2 {
     if rng.chance(0.3) { continue }
@@ -277,7 +277,7 @@ fn run_rough_water(seed: u64, has_drills: Bool = false) -> List<Event> {
   var rng = random.new(seed)
   river = draw_river(edit rng)
   boat = draw_boat(edit rng)
-  people = draw_people(edit rng, boat)
+  people = draw_any_crew(edit rng, boat)
   launch = Launch { position: vec(0.0, 0.0), heading: draw(edit rng, 0.0, pi / 2.0) }
 
   var run = Run.new(river, boat, people, launch, seed)
@@ -384,7 +384,7 @@ fn run_into_trap(seed: u64) -> Bool {
   river = draw_trap(edit rng, origin)
   boat = draw_boat(edit rng)
   launch = Launch { position: origin, heading: draw(edit rng, 0.0, pi / 2.0) }
-  var run = Run.new(river, boat, draw_people(edit rng, boat), launch, seed)
+  var run = Run.new(river, boat, draw_any_crew(edit rng, boat), launch, seed)
   at_launch = outline(run)
   for ms in 10..=10_000 by 10 {
     run.advance_to(ms)
@@ -415,7 +415,7 @@ test "a raft that a steady current has stopped on rocks is pinned" {
     river = River { ..steady(draw(edit rng, 0.8, 5.0)), rocks }
     boat = draw_boat(edit rng)
     launch = Launch { position: vec(0.0, 0.0), heading: draw(edit rng, 0.0, pi / 2.0) }
-    var run = Run.new(river, boat, draw_people(edit rng, boat), launch, 1), still_ms = 0
+    var run = Run.new(river, boat, draw_any_crew(edit rng, boat), launch, 1), still_ms = 0
     while run.now_ms() < 40_000 and still_ms < 3000 {
       run.advance_to(run.now_ms() + 50)
       expect_true_pin(run, river)

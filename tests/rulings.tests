@@ -2,12 +2,12 @@
 import /src/person { Person }
 import /src/plane { vec }
 import /src/river { River, Rock, Wave }
-import /src/samples { steady }
-import ./wave_runs { fallen, paddler, run_to, start }
+import /src/samples { crest_at, person_at, steady }
+import ./wave_runs { fallen, run_to, start }
 
 test "each piece of a crest is its own wave" {
-  pair: List<Person> = [paddler(0, :left, 75.0, 70.0), paddler(0, :right, 75.0, 70.0)]
-  whole = Wave { start: vec(8.0, -60.0), end: vec(8.0, 60.0), height: 1.0, reach: 2.0 }
+  pair: List<Person> = [person_at(0, :left, strength: 70.0), person_at(0, :right, strength: 70.0)]
+  whole = crest_at(8.0, 1.0)
   expect fallen(run_to(start(River { ..steady(1.3), waves: [whole] }, 10.0, :forward, pair))) == []
 
   waves: List<Wave> = [Wave { ..whole, end: vec(8.0, 0.0) }, Wave { ..whole, start: vec(8.0, 0.0) }]

@@ -5,48 +5,41 @@ import /rapid { Launch, Run }
 import /src/person { Person }
 import /src/plane { Vec, vec }
 import /src/river { CurrentMap, River, Rock, Wave }
-import /src/samples { draw, eddy_line, one_rock, paddle_raft, six_alike, steady }
-import /src/timeline { Command }
-import ./wave_runs {
-  direction, draw_people, drill_anyone, fallen, is_on_wave, paddler, run_to, start, wave_river,
+import /src/samples {
+  crest_at, direction, draw, draw_usual_crew, eddy_line, one_rock, one_wave, paddle_raft, person_at,
+  six_alike, steady, trainer_crew,
 }
+import /src/timeline { Command }
+import ./wave_runs { drill_anyone, fallen, is_on_wave, run_to, start }
 
 test "paddling square into an ordinary wave keeps the crew aboard" {
   (speed, height) = each((3.0, 0.8), (3.5, 1.0))
-  run = run_to(start(wave_river(speed, height), 0.0, :forward))
+  run = run_to(start(one_wave(speed, height), 0.0, :forward))
   expect fallen(run) == [] and run.motion().position.x > 45.0
 }
 
 test "it keeps the small trainer's uneven crew aboard too" {
-  people: List<Person> = [
-    paddler(0, :left, 82.0, 140.0, 400),
-    paddler(0, :right, 70.0, 110.0, 600),
-    paddler(1, :left, 58.0, 70.0, 900),
-    paddler(2, :right, 95.0, 130.0, 1400),
-    paddler(3, :left, 64.0, 90.0, 700),
-    paddler(3, :right, 76.0, 100.0, 1100),
-  ]
-
-  expect fallen(run_to(start(wave_river(2.8, 0.8), 0.0, :forward, people))) == []
+  people = trainer_crew().map(one => Person { ..one, attention: 1.0 })
+  expect fallen(run_to(start(one_wave(2.8, 0.8), 0.0, :forward, people))) == []
 }
 
 // Rule 7 is for a steady current only.
 test "a current that turns hard just behind a wave can throw a crew that paddled square" {
   velocities: List<Vec> = [vec(3.5, 0.0), vec(0.0, 3.5)]
   currents = CurrentMap { origin: vec(42.0, 0.0), spacing: 0.5, columns: 2, velocities }
-  expect fallen(run_to(start(River { ..wave_river(3.5, 1.0), currents }, 0.0, :forward))).size == 2
+  expect fallen(run_to(start(River { ..one_wave(3.5, 1.0), currents }, 0.0, :forward))).size == 2
 }
 
 test "a big, fast wave throws people who paddle square into it" {
-  expect not fallen(run_to(start(wave_river(5.0, 2.0), 0.0, :forward))).is_empty()
+  expect not fallen(run_to(start(one_wave(5.0, 2.0), 0.0, :forward))).is_empty()
 }
 
 test "a raft that drifts sideways into a big wave flips" {
-  expect run_to(start(wave_river(3.0, 1.5, reach: 3.0), 90.0, none)).condition().is_flipped
+  expect run_to(start(one_wave(3.0, 1.5, reach: 3.0), 90.0, none)).condition().is_flipped
 }
 
 test "a raft that drifts sideways into an ordinary wave is swamped, and loses nobody" {
-  run = run_to(start(wave_river(3.0, 0.8), 90.0, none))
+  run = run_to(start(one_wave(3.0, 0.8), 90.0, none))
   expect run.timeline(0).any(event => event.what == :raft(:swamped)) and fallen(run) == []
 }
 
@@ -57,14 +50,17 @@ test "paddling into a rock throws the whole crew out" {
 // The wave stops two weak paddlers, swings them sideways and tips them as they slide back.
 test "a raft that's paddled square into a wave and stalls there keeps its crew" {
   (degrees, left_mass, right_mass) = each((15.0, 75.0, 75.0), (9.0, 80.0, 60.0))
-  pair: List<Person> = [paddler(0, :left, left_mass, 70.0), paddler(0, :right, right_mass, 70.0)]
-  expect fallen(run_to(start(wave_river(1.0, 1.0), degrees, :forward, pair))) == []
+  pair: List<Person> = [
+    person_at(0, :left, left_mass, 70.0),
+    person_at(0, :right, right_mass, 70.0),
+  ]
+  expect fallen(run_to(start(one_wave(1.0, 1.0), degrees, :forward, pair))) == []
 }
 
 // A lone paddler goes in circles. This one comes around to meet the wave 2 degrees off square, at
 // about 26,700 ms.
 fn circling_alone(height: F64) -> Run {
-  start(wave_river(1.3, height), 30.0, :forward, [paddler(2, :left, 75.0, 100.0)])
+  start(one_wave(1.3, height), 30.0, :forward, [person_at(2, :left)])
 }
 
 test "a raft that's paddled square into a wave and stalls there doesn't flip" {
@@ -83,7 +79,7 @@ test "it does flip if its crew stops paddling" {
 fn stalled_with(one: Person) -> Run {
   var people = six_alike().map(person => Person { ..person, strength: 500.0 })
   people[2] = Person { ..one, strength: 500.0 }
-  run_to(start(wave_river(2.0, 1.5, reach: 3.0), 15.0, :get_down, people))
+  run_to(start(one_wave(2.0, 1.5, reach: 3.0), 15.0, :get_down, people))
 }
 
 test "it takes everyone aboard to hold a raft up" {
@@ -95,28 +91,28 @@ test "it takes everyone aboard to hold a raft up" {
 }
 
 test "a crew can't hold up a raft that met the wave sideways" {
-  expect run_to(start(wave_river(3.0, 1.5), 90.0, :get_down)).condition().is_flipped
+  expect run_to(start(one_wave(3.0, 1.5), 90.0, :get_down)).condition().is_flipped
 }
 
 test "a big enough wave overpowers a braced crew" {
-  expect run_to(start(wave_river(4.0, 5.0, reach: 5.0), 15.0, :get_down)).condition().is_flipped
+  expect run_to(start(one_wave(4.0, 5.0, reach: 5.0), 15.0, :get_down)).condition().is_flipped
 }
 
 test "paddling doesn't help someone who missed the call, or whose delay hasn't passed" {
   var people = six_alike()
   people[2] = Person { ..people[2], attention: 0.0 }
   people[3] = Person { ..people[3], delay_ms: 20_000 }
-  expect fallen(run_to(start(wave_river(3.5, 1.0), 0.0, :forward, people))).sorted() == [2, 3]
+  expect fallen(run_to(start(one_wave(3.5, 1.0), 0.0, :forward, people))).sorted() == [2, 3]
 }
 
 test "paddling doesn't help a raft that meets a wave at a slant, sideways or stern first" {
   (speed, degrees, lost) = each((3.5, 45.0, 6), (3.5, -45.0, 6), (3.5, 90.0, 4), (6.0, 180.0, 6))
-  expect fallen(run_to(start(wave_river(speed, 1.0), degrees, :forward))).size == lost
+  expect fallen(run_to(start(one_wave(speed, 1.0), degrees, :forward))).size == lost
 }
 
 test "meeting one wave square doesn't help with the next, which is met at a slant" {
   slanted = Wave { start: vec(26.0, -20.0), end: vec(66.0, 20.0), height: 1.2, reach: 2.0 }
-  river = wave_river(3.5, 0.2, reach: 6.0)
+  river = one_wave(3.5, 0.2, reach: 6.0)
   run = run_to(start(River { ..river, waves: river.waves + [slanted] }, 0.0, :forward))
   expect not fallen(run).is_empty()
 }
@@ -138,8 +134,7 @@ test "a crest that's a single point is met square by a raft that's going bow fir
 }
 
 test "a ripple that's met square doesn't soften a rock that's in it or just behind it" {
-  x = each(3.0, 6.0)
-  ripple = Wave { start: vec(x, -60.0), end: vec(x, 60.0), height: 0.001, reach: 1.0 }
+  ripple = crest_at(each(3.0, 6.0), 0.001, reach: 1.0)
   plain = run_to(start(one_rock(3.5), 0.0, :forward), 5000)
   rippled = run_to(start(River { ..one_rock(3.5), waves: [ripple] }, 0.0, :forward), 5000)
   expect rippled.timeline(0) == plain.timeline(0)
@@ -148,7 +143,7 @@ test "a ripple that's met square doesn't soften a rock that's in it or just behi
 // The raft is launched 1.5 cm from a bank, which has curved away to 8 cm by the wave.
 test "a raft that brushed a bank long before a wave keeps its crew" {
   bank = Rock { center: vec(0.0, 10_001.015), radius: 10_000.0 }
-  run = run_to(start(River { ..wave_river(3.0, 0.8), rocks: [bank] }, 0.0, :forward))
+  run = run_to(start(River { ..one_wave(3.0, 0.8), rocks: [bank] }, 0.0, :forward))
   expect run.timeline(0).any(event => event.what == :raft(:hit_rock(0)))
   expect fallen(run) == []
 }
@@ -191,7 +186,7 @@ test "a ripple that's met square doesn't stop an eddy line from flipping the raf
 
 // The crew paddles until the wave is 3 m ahead of the bow, so they meet it at nearly full speed.
 test "getting down for a wave loses no more people than paddling through it" {
-  river = wave_river(each(3.5, 4.5, 5.5), each(1.0, 1.25, 1.5, 1.75, 2.0))
+  river = one_wave(each(3.5, 4.5, 5.5), each(1.0, 1.25, 1.5, 1.75, 2.0))
   var paddling = start(river, each(0.0, 15.0), :forward)
   while paddling.motion().position.x < 33.0 { paddling.advance_to(paddling.now_ms() + 10) }
 
@@ -201,7 +196,7 @@ test "getting down for a wave loses no more people than paddling through it" {
 }
 
 test "being braced doesn't change the raft's speed, or the water that it ships" {
-  run = run_to(start(wave_river(1.5, 0.8), 0.0, :forward), 16_000)
+  run = run_to(start(one_wave(1.5, 0.8), 0.0, :forward), 16_000)
   expect run.motion().velocity.x.is_near(3.004398, 1e-6)
   expect run.condition().water.is_near(269.338874, 1e-6)
 }
@@ -210,7 +205,7 @@ test "being braced doesn't change the raft's speed, or the water that it ships" 
 // square to its crest. An uneven crew veers, so trial runs find how to launch them and where to put
 // the wave.
 fn draw_approach(edit rng: Rng) -> (Run, Vec) {
-  people = draw_people(edit rng)
+  people = draw_usual_crew(edit rng)
   calm = steady(if rng.chance(0.4) { draw(edit rng, 0.7, 1.5) } else { draw(edit rng, 0.0, 3.5) })
   run_up_ms = rng.between(1500, 10_000)
   veer = run_to(start(calm, 0.0, :forward, people), run_up_ms).motion().heading.to_degrees()
@@ -279,7 +274,7 @@ test "a wave with no height to speak of changes nothing that happens to a crew" 
   var rng = random.new(1), flips = 0
   for _ in 0..200 {
     river = eddy_line(draw(edit rng, 5.0, 10.0), draw(edit rng, -5.0, 0.0))
-    (degrees, people) = (draw(edit rng, 65.0, 115.0), draw_people(edit rng))
+    (degrees, people) = (draw(edit rng, 65.0, 115.0), draw_usual_crew(edit rng))
     command = if rng.chance(0.6) { :get_down } else { Command.all[rng.below(Command.all.size)] }
 
     flat = across_eddy_line(river, degrees, command, people)
