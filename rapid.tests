@@ -6,25 +6,13 @@ import ./src/river { Rock }
 import ./src/samples {
   eddy_line, four_amidships, one_rock, one_wave, paddle_raft, person_at, six_alike, steady,
 }
-import ./src/timeline { Answer, Incident }
-
-const bow_first = Launch { position: vec(0.0, 0.0), heading: 0.0 }
-const broadside = Launch { position: vec(0.0, 0.0), heading: pi / 2.0 }
-
-fn start(river: River, launch: Launch = bow_first, people: List<Person> = six_alike()) -> Run {
-  Run.new(river, paddle_raft, people, launch, 1)
+import ./src/timeline { Answer }
+import ./tests/runs {
+  angled, bow_first, broadside, incidents, on_still_water, run_to, start, swimmers, with_calls,
 }
 
 fn Run.snapshot(self) -> (Int, Motion, Condition, List<Section>, List<Member>, List<Event>) {
   (@now_ms(), @motion(), @condition(), @sections(), @members(), @timeline(0))
-}
-
-// A run on still water, some time after one call.
-fn after_call(command: Command, time_ms: Int, people: List<Person> = six_alike()) -> Run {
-  var run = start(steady(0.0), people: people)
-  _ = run.call(command)
-  run.advance_to(time_ms)
-  run
 }
 
 test "the motion is that of a raft on the current" {
@@ -68,8 +56,8 @@ test "a bad time is refused, and changes nothing" {
 test "nothing moves until the crew's delay has passed" {
   var uncalled = start(steady(0.0))
   uncalled.advance_to(500)
-  expect after_call(:forward, 500).motion() == uncalled.motion()
-  expect after_call(:forward, 600).motion().velocity.x > 0.0
+  expect on_still_water(:forward, 500).motion() == uncalled.motion()
+  expect on_still_water(:forward, 600).motion().velocity.x > 0.0
 }
 
 // Makes a call, and expects the run to look as it would without it until the 500 ms are up.
@@ -85,20 +73,20 @@ fn Run.expect_no_head_start(self, command: Command) {
 }
 
 test "a crew keeps to one call until their delay for the next has passed" {
-  after_call(each(Command.all), 700).expect_no_head_start(each(Command.all))
+  on_still_water(each(Command.all), 700).expect_no_head_start(each(Command.all))
 }
 
 test "a crew paddles straight ahead or astern, at a walking pace" {
   for (command, direction) in [(Command.forward, 1.0), (Command.back, -1.0)] {
-    motion = after_call(command, 20_000).motion()
+    motion = on_still_water(command, 20_000).motion()
     expect 1.2 < motion.velocity.x * direction < 2.0
     expect motion.position.y.abs() < 0.01
   }
 }
 
 test "a turn spins the raft the way that was called" {
-  expect 1.0 < after_call(:turn_left, 4000).motion().heading < 2.5
-  expect -2.5 < after_call(:turn_right, 4000).motion().heading < -1.0
+  expect 1.0 < on_still_water(:turn_left, 4000).motion().heading < 2.5
+  expect -2.5 < on_still_water(:turn_right, 4000).motion().heading < -1.0
 }
 
 test "a raft veers toward its weaker side" {
@@ -106,11 +94,11 @@ test "a raft veers toward its weaker side" {
     Person { ..person, strength: if person.seat.side == :left { 50.0 } else { 150.0 } }
   })
 
-  expect after_call(:forward, 4000, people).motion().heading > 0.3
+  expect on_still_water(:forward, 4000, people).motion().heading > 0.3
 }
 
 test "a crew that's told to stop takes no more strokes" {
-  var run = after_call(:forward, 3000)
+  var run = on_still_water(:forward, 3000)
   _ = run.call(:stop)
   run.advance_to(30_000)
   expect run.members().all(member => member.strokes == 3)
@@ -119,13 +107,13 @@ test "a crew that's told to stop takes no more strokes" {
 
 test "a stroke takes 1.1 s" {
   strokes =
-    [500, 510, 1600, 1610, 2700, 2710].map(ms => after_call(:forward, ms).members()[0].strokes)
+    [500, 510, 1600, 1610, 2700, 2710].map(ms => on_still_water(:forward, ms).members()[0].strokes)
   expect strokes == [0, 1, 1, 2, 2, 3]
 }
 
 test "a paddler who has heard a call pulls as hard whatever their attention" {
   vague = six_alike().map(person => Person { ..person, attention: 0.999 })
-  expect after_call(:forward, 5000, vague).motion() == after_call(:forward, 5000).motion()
+  expect on_still_water(:forward, 5000, vague).motion() == on_still_water(:forward, 5000).motion()
 }
 
 test "repeating a call adds no power" {
@@ -135,26 +123,26 @@ test "repeating a call adds no power" {
     nagged.advance_to(time_ms)
   }
 
-  expect nagged.motion() == after_call(:forward, 5000).motion()
+  expect nagged.motion() == on_still_water(:forward, 5000).motion()
 }
 
 test "the crew shifts when it's told to lean, paddle or get down" {
-  sitting = after_call(:stop, 2000).members()[2].position.y
-  expect after_call(:forward, 2000).members()[2].position.y > sitting + 0.1
-  expect after_call(:get_down, 2000).members()[2].position.y < sitting - 0.1
+  sitting = on_still_water(:stop, 2000).members()[2].position.y
+  expect on_still_water(:forward, 2000).members()[2].position.y > sitting + 0.1
+  expect on_still_water(:get_down, 2000).members()[2].position.y < sitting - 0.1
 
-  expect after_call(:lean_left, 2000).members().all(member => member.position.y > 0.1)
-  expect after_call(:lean_right, 2000).members().all(member => member.position.y < -0.1)
+  expect on_still_water(:lean_left, 2000).members().all(member => member.position.y > 0.1)
+  expect on_still_water(:lean_right, 2000).members().all(member => member.position.y < -0.1)
 }
 
 test "each person is shown in their own row, and takes time to move across it" {
-  run = after_call(:stop, 0)
+  run = on_still_water(:stop, 0)
   for index, member in run.members() {
     tube = run.sections()[index].position
     expect member.position.x.is_near(tube.x, 1e-9) and 0.5 < member.position.y / tube.y < 1.0
   }
 
-  across = [600, 900, 1200].map(ms => after_call(:lean_right, ms).members()[2].position.y)
+  across = [600, 900, 1200].map(ms => on_still_water(:lean_right, ms).members()[2].position.y)
   expect across[0] > 0.0 > across[1] > across[2]
 }
 
@@ -171,7 +159,7 @@ fn Run.hearing(edit self, who: Int, command: Command = :stop) -> List<Bool> {
 fn distracted(row: Int) -> Person { Person { ..person_at(row, :left), attention: 0.5 } }
 
 fn heard_at(river: River, x: F64) -> Int {
-  var run = start(river, Launch { position: vec(x, 0.0), heading: 0.0 }, [distracted(1)])
+  var run = start(river, Launch { position: vec(x, 0.0), heading: 0.0 }, people: [distracted(1)])
   run.hearing(0).count(has_heard => has_heard)
 }
 
@@ -212,32 +200,28 @@ test "one person's fall doesn't change what another hears" {
 }
 
 test "a trainer can skip the events that it has seen" {
-  run = after_call(:forward, 1000)
+  run = on_still_water(:forward, 1000)
   expect run.timeline(0).size == 13
   expect run.timeline(7) == run.timeline(0)[7..]
   expect run.timeline(each(13, 99)).is_empty()
 }
 
-fn Run.incidents(self) -> List<Incident> {
-  @timeline(0).filter_map(event => if event.what is :raft(incident) { incident } else { none })
-}
-
 test "a raft that misses a rock is left alone" {
   var run = start(one_rock(2.0), Launch { position: vec(0.0, 2.1), heading: 0.0 })
   run.advance_to(10_000)
-  expect run.incidents() == []
+  expect incidents(run) == []
   expect (run.motion().position - vec(20.0, 2.1)).length() < 1e-6
 }
 
 test "a glancing blow turns the raft, which goes on past the rock" {
   var run = start(one_rock(2.0), Launch { position: vec(0.0, 1.4), heading: 0.0 })
   run.advance_to(15_000)
-  expect run.incidents() == [:hit_rock(0)]
+  expect incidents(run) == [:hit_rock(0)]
   expect run.motion().position.x > 20.0 and run.motion().heading.abs() > 0.2
 }
 
 test "a raft wraps around a rock that it meets broadside" {
-  var run = start(one_rock(2.0, each(0.1, 1.0)), broadside, four_amidships())
+  var run = start(one_rock(2.0, each(0.1, 1.0)), broadside, people: four_amidships())
   run.advance_to(8000)
   expect run.motion().position.x < 7.5 and run.motion().velocity.length() < 0.05
 
@@ -247,7 +231,7 @@ test "a raft wraps around a rock that it meets broadside" {
 }
 
 test "a raft with its weight in the bow pivots off the same rock" {
-  var run = start(one_rock(2.0, 0.1), broadside, six_alike())
+  var run = start(one_rock(2.0, 0.1), broadside)
   run.advance_to(15_000)
   expect run.motion().position.x > 10.0
 }
@@ -266,16 +250,16 @@ test "a wide raft can't be launched over a small rock that's just inside a tube"
 }
 
 test "a raft that the current holds on a rock is pinned, until the crew works it off" {
-  var run = start(one_rock(1.5), broadside, four_amidships())
+  var run = start(one_rock(1.5), broadside, people: four_amidships())
   run.advance_to(5000)
-  expect run.incidents() == [:hit_rock(0)] and run.condition().pinned_on is none
+  expect incidents(run) == [:hit_rock(0)] and run.condition().pinned_on is none
   run.advance_to(10_000)
   expect run.condition().pinned_on == 0
 
   _ = run.call(:forward)
   run.advance_to(25_000)
   expect run.condition().pinned_on is none and run.motion().position.x > 10.0
-  expect run.incidents() == [:hit_rock(0), :pinned(0), :freed]
+  expect incidents(run) == [:hit_rock(0), :pinned(0), :freed]
 }
 
 test "a raft that's paddled against a rock isn't pinned, in still water or from downstream" {
@@ -283,7 +267,7 @@ test "a raft that's paddled against a rock isn't pinned, in still water or from 
   _ = run.call(:forward)
   run.advance_to(30_000)
   expect run.hull.approaches(run.river.rocks[0]).any(tube => tube.gap < 0.1)
-  expect run.incidents().all(incident => incident == :hit_rock(0))
+  expect incidents(run).all(incident => incident == :hit_rock(0))
 }
 
 test "a raft that's wedged between two rocks is pinned once" {
@@ -291,7 +275,7 @@ test "a raft that's wedged between two rocks is pinned once" {
   var run = start(River { ..steady(1.5), rocks }, broadside)
   run.advance_to(60_000)
   expect run.condition().pinned_on is not none
-  expect run.incidents().count(incident => incident is :pinned(_)) == 1
+  expect incidents(run).count(incident => incident is :pinned(_)) == 1
 }
 
 // Two boulders at x = 20. The raft is 2 m wide.
@@ -307,7 +291,7 @@ test "a raft that the current jams bow first in a narrow gap is pinned" {
   run.advance_to(60_000)
   expect run.motion().position.x < 20.0 and run.motion().velocity.length() < 0.001
   expect run.condition().pinned_on is not none
-  expect run.incidents().count(incident => incident is :pinned(_)) == 1
+  expect incidents(run).count(incident => incident is :pinned(_)) == 1
 }
 
 test "a raft that's paddled into a narrow gap isn't pinned, in slack water or from downstream" {
@@ -315,8 +299,8 @@ test "a raft that's paddled into a narrow gap isn't pinned, in slack water or fr
   _ = run.call(:forward)
   run.advance_to(60_000)
   expect run.motion().position.x < 20.0 and run.motion().velocity.length() < 0.3
-  expect run.incidents().has(:hit_rock(0)) and run.incidents().has(:hit_rock(1))
-  expect run.incidents().all(incident => incident is :hit_rock(_))
+  expect incidents(run).has(:hit_rock(0)) and incidents(run).has(:hit_rock(1))
+  expect incidents(run).all(incident => incident is :hit_rock(_))
 }
 
 test "a raft that creeps upstream through a gap that it just fits isn't pinned" {
@@ -324,14 +308,14 @@ test "a raft that creeps upstream through a gap that it just fits isn't pinned" 
   _ = run.call(:forward)
   run.advance_to(120_000)
   expect run.motion().position.x > 23.0
-  expect run.incidents() == [:hit_rock(0), :hit_rock(1)]
+  expect incidents(run) == [:hit_rock(0), :hit_rock(1)]
 }
 
 test "a raft that's on one rock can hit another" {
   rocks: List<Rock> = [vec(8.0, -1.4), vec(8.3, 1.4)].map(center => Rock { center, radius: 0.6 })
   var run = start(River { ..steady(1.5), rocks }, broadside)
   run.advance_to(10_000)
-  expect run.incidents()[..2] == [:hit_rock(0), :hit_rock(1)]
+  expect incidents(run)[..2] == [:hit_rock(0), :hit_rock(1)]
 }
 
 test "a wave lifts the bow before the stern" {
@@ -349,15 +333,13 @@ test "a wave that stalls a drifting raft lets a paddled one through" {
   expect drifting.motion().position.x < 15.0 and paddled.motion().position.x > 20.0
 }
 
-fn Run.swimmer_count(self) -> Int { @members().count(member => member.seat is none) }
-
 test "a hard hit throws people out, and a soft one doesn't" {
   var soft = start(one_rock(2.0)), hard = start(one_rock(3.5))
   soft.advance_to(5000)
   hard.advance_to(5000)
-  expect soft.incidents().has(:hit_rock(0)) and soft.swimmer_count() == 0
+  expect incidents(soft).has(:hit_rock(0)) and swimmers(soft) == []
 
-  expect hard.swimmer_count() > 0
+  expect swimmers(hard).size > 0
   for index, member in hard.members() {
     expect (member.seat is none) == hard.timeline(0).any(event => event.what == :overboard(index))
   }
@@ -365,15 +347,11 @@ test "a hard hit throws people out, and a soft one doesn't" {
 
 // The bow meets the rock after about 1,390 ms, and the crew takes 500 ms to respond.
 test "getting down saves the crew, but only if it's called early enough" {
-  swimmers = [800, 1000].map(call_ms => {
-    var run = start(one_rock(3.5))
-    run.advance_to(call_ms)
-    _ = run.call(:get_down)
-    run.advance_to(3000)
-    run.swimmer_count()
+  lost = [800, 1000].map(call_ms => {
+    swimmers(run_to(with_calls(start(one_rock(3.5)), [(:get_down, call_ms)]), 3000)).size
   })
 
-  expect swimmers[0] == 0 and swimmers[1] > 0
+  expect lost[0] == 0 and lost[1] > 0
 }
 
 test "a big wave throws the weak before the strong" {
@@ -390,7 +368,7 @@ test "someone who's thrown goes over their own side" {
   side = each(Side.all)
   var run =
     start(one_wave(5.0, 0.7, x: 15.0), people: [Person { ..person_at(1, side), strength: 20.0 }])
-  while run.swimmer_count() == 0 and run.now_ms() < 6000 { run.advance_to(run.now_ms() + 10) }
+  while swimmers(run) == [] and run.now_ms() < 6000 { run.advance_to(run.now_ms() + 10) }
   run.advance_to(run.now_ms() + 500)
   expect (run.members()[0].position - run.motion().position).y * side.across > 1.0
 }
@@ -401,7 +379,7 @@ test "a swimmer drops what they were told, misses new calls and takes no strokes
   run.advance_to(1000)
   _ = run.call(:back)
   run.advance_to(2000)
-  expect run.swimmer_count() == 1
+  expect swimmers(run).size == 1
 
   seen = run.timeline(0).size
   call = run.call(:forward)
@@ -413,15 +391,15 @@ test "a swimmer drops what they were told, misses new calls and takes no strokes
 }
 
 test "a lean tips the raft that way, and ships nothing on still water" {
-  left = after_call(:lean_left, 5000)
+  left = on_still_water(:lean_left, 5000)
   expect 0.2 < left.motion().tilt < 0.35 and left.condition().water == 0.0
-  expect after_call(:lean_right, 5000).motion().tilt.is_near(-left.motion().tilt, 1e-9)
+  expect on_still_water(:lean_right, 5000).motion().tilt.is_near(-left.motion().tilt, 1e-9)
 }
 
 test "a heavier person tips the raft further" {
   tilts = [40.0, 120.0].map(mass => {
     people: List<Person> = [Person { ..person_at(1, :left), mass }, person_at(1, :right)]
-    after_call(:stop, 5000, people).motion().tilt
+    on_still_water(:stop, 5000, people).motion().tilt
   })
 
   expect tilts[0] < -0.02 and tilts[1] > 0.02
@@ -429,32 +407,27 @@ test "a heavier person tips the raft further" {
 
 // The raft meets the rock with its right side after about 2,400 ms.
 fn broadside_on_rock(command: Command, call_ms: Int) -> Run {
-  var run = start(one_rock(2.5), broadside, four_amidships())
-  run.advance_to(call_ms)
-  _ = run.call(command)
-  run.advance_to(25_000)
-  run
+  launched = start(one_rock(2.5), broadside, people: four_amidships())
+  run_to(with_calls(launched, [(command, call_ms)]), 25_000)
 }
 
 test "leaning toward a rock in time keeps a pinned raft dry, and its crew aboard" {
   run = broadside_on_rock(:lean_right, 1000)
-  expect run.incidents() == [:hit_rock(0), :pinned(0)]
-  expect run.condition().water == 0.0 and run.swimmer_count() == 0
-  expect broadside_on_rock(:lean_right, 2400).swimmer_count() > 0
+  expect incidents(run) == [:hit_rock(0), :pinned(0)]
+  expect run.condition().water == 0.0 and swimmers(run) == []
+  expect swimmers(broadside_on_rock(:lean_right, 2400)).size > 0
 }
 
 test "leaning away from the rock flips the raft, and a flip leaves nobody aboard" {
   run = broadside_on_rock(:lean_left, 1000)
   expect run.condition().is_flipped and run.motion().tilt == pi
-  expect run.incidents().count(incident => incident == :flipped) == 1
-  expect run.swimmer_count() == 4
+  expect incidents(run).count(incident => incident == :flipped) == 1
+  expect swimmers(run).size == 4
 }
 
 test "a raft that flips to its right has a tilt of -pi" {
-  var run = start(one_rock(2.5), Launch { ..broadside, heading: -pi / 2.0 }, four_amidships())
-  run.advance_to(1000)
-  _ = run.call(:lean_right)
-  run.advance_to(25_000)
+  launched = start(one_rock(2.5), angled(-90.0), people: four_amidships())
+  run = run_to(with_calls(launched, [(:lean_right, 1000)]), 25_000)
   expect run.condition().is_flipped and run.motion().tilt == -pi
 }
 
@@ -467,7 +440,7 @@ test "a flipped raft can be pinned, and the guide can still call" {
   _ = run.call(:pull_in)
   run.advance_to(40_000)
   expect run.timeline(seen).count(event => event.what is :missed(_)) == 4
-  expect run.swimmer_count() == 4
+  expect swimmers(run).size == 4
 }
 
 // Rule 8 is about grip, and doesn't promise the best outcome.
@@ -476,17 +449,14 @@ test "getting down is no help against a flip that leaning toward the rock would 
 }
 
 fn through_big_wave(drain: F64) -> Run {
-  var run =
-    Run.new(one_wave(3.5, 1.1, x: 15.0), Boat { ..paddle_raft, drain }, six_alike(), bow_first, 1)
-  _ = run.call(:get_down)
-  run.advance_to(60_000)
-  run
+  boat = Boat { ..paddle_raft, drain }
+  run_to(start(one_wave(3.5, 1.1, x: 15.0), bow_first, :get_down, boat: boat), 60_000)
 }
 
 test "a big wave swamps a raft, and only a self-bailing one drains" {
-  expect through_big_wave(30.0).incidents() == [:swamped, :drained]
+  expect incidents(through_big_wave(30.0)) == [:swamped, :drained]
   expect through_big_wave(30.0).condition().water == 0.0
-  expect through_big_wave(0.0).incidents() == [:swamped]
+  expect incidents(through_big_wave(0.0)) == [:swamped]
 }
 
 test "a raft is swamped from when it's half full until it has drained to a quarter" {
@@ -501,7 +471,7 @@ test "a raft is swamped from when it's half full until it has drained to a quart
     expect water <= full and run.condition().is_swamped == is_swamped
   }
 
-  expect run.incidents() == [:swamped, :drained]
+  expect incidents(run) == [:swamped, :drained]
 }
 
 test "a swamped raft is slower to paddle" {
@@ -533,11 +503,8 @@ fn after_losing_one(helper_attention: F64 = 1.0) -> Run {
     Person { ..person_at(1, :right), strength: 300.0, attention: helper_attention },
   ]
 
-  var run = start(one_wave(5.0, 0.7, x: 15.0), people: people)
-  _ = run.call(:forward)
-  run.advance_to(1000)
-  _ = run.call(:stop)
-  run.advance_to(5000)
+  launched = start(one_wave(5.0, 0.7, x: 15.0), people: people)
+  run = run_to(with_calls(launched, [(:forward, 0), (:stop, 1000)]), 5000)
   expect run.members().map(member => member.seat is none) == [true, false]
   run
 }
@@ -564,7 +531,7 @@ test "a swimmer stays in the water unless someone has heard the call to pull the
   _ = unheard.call(:pull_in)
   uncalled.advance_to(40_000)
   unheard.advance_to(40_000)
-  expect uncalled.swimmer_count() == 1 and unheard.swimmer_count() == 1
+  expect swimmers(uncalled).size == 1 and swimmers(unheard).size == 1
 }
 
 test "nobody helps a swimmer, or stops helping, until their delay has passed" {
@@ -590,7 +557,7 @@ test "a run that's retried with its own calls comes out the same" (gaps: List<(u
 }
 
 test "a try makes a call that's at the clock, and never one that's past it" {
-  run = after_call(:forward, 1005)
+  run = on_still_water(:forward, 1005)
   calls = [
     Call { number: 0, command: :back, at_ms: 1005 },
     Call { number: 1, command: :stop, at_ms: 1006 },
@@ -619,8 +586,8 @@ test "a try has each drill at its own time, up to one that's at the clock" {
 }
 
 test "a run is played on for 30 s, or up to the 24-hour limit" {
-  var run = after_call(:forward, 1005)
-  expect run.played_on().snapshot() == after_call(:forward, 31_005).snapshot()
+  var run = on_still_water(:forward, 1005)
+  expect run.played_on().snapshot() == on_still_water(:forward, 31_005).snapshot()
 
   run.crew.set_clock(longest_run_ms - each(0, 1, 29_999, 30_000))
   expect run.played_on().now_ms() == longest_run_ms

@@ -5,27 +5,17 @@ import /src/fall { Fall, LastCall, Uptake }
 import /src/person { Person }
 import /src/plane { vec }
 import /src/river { CurrentMap, River, Rock, Wave }
-import /src/samples { crest_at, one_wave, paddle_raft, person_at, slower_aft, steady, trainer_crew }
+import /src/samples { crest_at, one_wave, person_at, slower_aft, steady, trainer_crew }
 import /src/timeline { Call, Command }
 import /src/trouble { Trouble }
-import ./wave_runs { run_to, start }
+import ./runs { on_fast_river, run_to, start, with_calls }
 
-// A run toward a wave that throws anyone who isn't down, from about 7,800 ms.
-fn wave_run(
+fn fast_run(
   calls: List<(Command, Int)>,
   people: List<Person> = slower_aft(),
   until_ms: Int = 20_000,
 ) -> Run {
-  with_calls(start(one_wave(5.0, 0.8), 0.0, none, people), calls, until_ms)
-}
-
-fn with_calls(take run: Run, calls: [(Command, Int)], until_ms: Int) -> Run {
-  for (command, at_ms) in calls {
-    run.advance_to(at_ms)
-    _ = run.call(command)
-  }
-
-  run_to(run, until_ms)
+  run_to(with_calls(on_fast_river(people), calls), until_ms)
 }
 
 fn get_down_at(at_ms: Size, number: Size = 0) -> Call { Call { number, command: :get_down, at_ms } }
@@ -38,7 +28,7 @@ fn fall_after(call: Call, at_ms: Size, paddler: Size, uptake: Uptake) -> Fall {
 const thrown_ms: List<Size> = [7760, 8040, 8310]
 
 test "a call that's too late for everyone" {
-  run = wave_run([(:get_down, 7500)])
+  run = fast_run([(:get_down, 7500)])
   expect run.trouble() == Trouble { people_overboard: 6 }
   expect run.falls() == List.filled_by(6, i => {
     fall_after(get_down_at(7500), thrown_ms[i / 2], i, :waiting([240, 460, 690][i / 2]))
@@ -46,7 +36,7 @@ test "a call that's too late for everyone" {
 
   late = Lateness { by_ms: 800, trouble: Trouble {} }
   expect run.timing(0, each(Way.all)) == Timing { late, spare_ms: 3000, is_worse_after: false }
-  expect wave_run([(:get_down, 7200)]).trouble() == Trouble { people_overboard: 4 }
+  expect fast_run([(:get_down, 7200)]).trouble() == Trouble { people_overboard: 4 }
 
   expect run.lesson() == Lesson {
     call: get_down_at(7500),
@@ -58,13 +48,13 @@ test "a call that's too late for everyone" {
 }
 
 test "a call that's in time" {
-  run = wave_run([(:get_down, 5000)])
+  run = fast_run([(:get_down, 5000)])
   expect run.trouble() == Trouble {} and run.falls() == [] and run.lesson() is none
   expect run.timing(0, each(Way.all)) == Timing { late: none, spare_ms: 1700, is_worse_after: true }
 }
 
 test "a call that's held up by the one before it" {
-  run = wave_run([(:stop, 7200), (:get_down, 7500)])
+  run = fast_run([(:stop, 7200), (:get_down, 7500)])
   for way in Way.all {
     expect run.timing(1, way).late
       == Lateness { by_ms: 300, trouble: Trouble { people_overboard: 4 } }
@@ -80,10 +70,11 @@ test "a call that's held up by the one before it" {
 }
 
 test "a harmless call isn't blamed for a late one that comes after it" {
-  var run = run_to(start(one_wave(5.0, 0.8), 0.0, none, slower_aft()), 1000)
+  var run = run_to(on_fast_river(), 1000)
   harmless = each(Command.stop, Command.pull_in)
   if harmless == :pull_in { run.drill(3) }
-  expect with_calls(run, [(harmless, 1000), (:get_down, 7500)], 20_000).lesson() == Lesson {
+  run = run_to(with_calls(run, [(harmless, 1000), (:get_down, 7500)]), 20_000)
+  expect run.lesson() == Lesson {
     call: get_down_at(7500, 1),
     way: :alone,
     late_ms: 800,
@@ -95,7 +86,7 @@ test "a harmless call isn't blamed for a late one that comes after it" {
 test "a call that one person misses" {
   var people = slower_aft()
   people[5].attention = 0.0
-  run = wave_run([(:get_down, 5000)], people)
+  run = fast_run([(:get_down, 5000)], people)
   expect run.trouble() == Trouble { people_overboard: 1 }
   expect run.falls() == [fall_after(get_down_at(5000), 8280, 5, :missed)]
   expect run.lesson() is none
@@ -103,16 +94,16 @@ test "a call that one person misses" {
 
 test "a call is still the lesson if it came nearly 3 s after the only fall" {
   quick: List<Person> = [person_at(0, :left, delay_ms: 0)]
-  fell_ms = wave_run([], quick).falls()[0].at_ms
-  expect wave_run([(:get_down, fell_ms + 2989)], quick).lesson()?.late_ms == 3000
+  fell_ms = fast_run([], quick).falls()[0].at_ms
+  expect fast_run([(:get_down, fell_ms + 2989)], quick).lesson()?.late_ms == 3000
 
   // Moved 3 s earlier, this one would be responded to in the very tick of the fall.
-  run = wave_run([(:get_down, fell_ms + 2990)], quick)
+  run = fast_run([(:get_down, fell_ms + 2990)], quick)
   expect run.lesson() is none and run.timing(0, :alone).late is none
 }
 
 test "a run with no calls" {
-  run = wave_run([])
+  run = fast_run([])
   expect run.falls()
     == List.filled_by(6, i => Fall { at_ms: thrown_ms[i / 2], paddler: i, last_call: none })
 
@@ -122,12 +113,12 @@ test "a run with no calls" {
 }
 
 test "asking partway changes nothing, then or later" {
-  var asked = wave_run([(:get_down, 7500)], until_ms: 7600)
+  var asked = fast_run([(:get_down, 7500)], until_ms: 7600)
   expect asked.trouble() == Trouble {} and asked.falls() == [] and asked.lesson() is none
   expect Way.all.all(way => asked.timing(0, way).late is none)
 
   asked.advance_to(20_000)
-  run = wave_run([(:get_down, 7500)])
+  run = fast_run([(:get_down, 7500)])
   expect asked.motion() == run.motion() and asked.timeline(0) == run.timeline(0)
   expect asked.trouble() == run.trouble() and asked.falls() == run.falls()
   expect asked.lesson() == run.lesson()
@@ -135,14 +126,14 @@ test "asking partway changes nothing, then or later" {
 }
 
 test "a try is judged only up to the clock, and may move a call past it" {
-  timing = wave_run([(:get_down, 5000)], until_ms: 7700).timing(0, :alone)
+  timing = fast_run([(:get_down, 5000)], until_ms: 7700).timing(0, :alone)
   expect timing == Timing { late: none, spare_ms: 3000, is_worse_after: false }
 }
 
 // The raft is swamped, loses nobody, and is well past the wave by 28,000 ms.
 fn backed_through_wave(early_ms: Int, until_ms: Int) -> Run {
-  run = start(one_wave(2.0, 1.2, x: 30.0), 0.0, none)
-  with_calls(run, [(:lean_left, 8000 - early_ms), (:back, 14_000 - early_ms)], until_ms)
+  run = start(one_wave(2.0, 1.2, x: 30.0))
+  run_to(with_calls(run, [(:lean_left, 8000 - early_ms), (:back, 14_000 - early_ms)]), until_ms)
 }
 
 test "a move that only puts off a flip is no lesson" {
@@ -159,25 +150,25 @@ test "a move that only puts off a flip is no lesson" {
 
 test "a move still counts if what follows the clock is no worse than in the real run" {
   river = River { ..steady(5.0), waves: [crest_at(40.0, 0.8), crest_at(100.0, 0.8)] }
-  launched = start(river, 0.0, none, slower_aft())
-  run = with_calls(launched, [(:get_down, 7500), (:stop, 11_000)], 12_000)
+  launched = start(river, people: slower_aft())
+  run = run_to(with_calls(launched, [(:get_down, 7500), (:stop, 11_000)]), 12_000)
   expect run.trouble() == Trouble { people_overboard: 6 }
 
   lesson = run.lesson() else panic("the call was late")
   expect lesson.call == get_down_at(7500) and lesson.way == :alone and lesson.late_ms == 800
   expect lesson.trouble == Trouble {}
-  expect with_calls(launched, [(:get_down, 6700), (:stop, 11_000)], 42_000).trouble()
+  expect run_to(with_calls(launched, [(:get_down, 6700), (:stop, 11_000)]), 42_000).trouble()
     == Trouble { people_overboard: 6 }
 }
 
 test "a delay that runs out during the tick of a fall has 0 ms left" {
   at_ms = each(7251, 7260)
-  expect wave_run([(:get_down, at_ms)]).falls()[0]
+  expect fast_run([(:get_down, at_ms)]).falls()[0]
     == fall_after(get_down_at(at_ms), 7760, 0, :waiting(0))
 }
 
 test "a call in the very millisecond of a fall comes after it" {
-  falls = wave_run([(:get_down, 7760)]).falls()
+  falls = fast_run([(:get_down, 7760)]).falls()
   expect falls[1].last_call is none
   expect falls[2] == fall_after(get_down_at(7760), 8040, 2, :waiting(720))
 }
@@ -203,14 +194,8 @@ fn late_boulder_drop() -> Run {
     (:stop, 13_000),
     (:get_down, 20_000),
   ]
-  run = Run.new(
-    river,
-    paddle_raft,
-    trainer_crew(),
-    Launch { position: vec(2.0, 0.0), heading: 0.0 },
-    1,
-  )
-  with_calls(run, calls, 32_000)
+  run = start(river, Launch { position: vec(2.0, 0.0), heading: 0.0 }, people: trainer_crew())
+  run_to(with_calls(run, calls), 32_000)
 }
 
 test "the small trainer's first call is later onward than alone" {

@@ -9,7 +9,7 @@ import /src/river { River, Rock }
 import /src/samples { crest_at, draw, draw_usual_crew, one_wave, paddle_raft, six_alike, steady }
 import /src/timeline { Call, Command }
 import /src/trouble { Trouble }
-import ./wave_runs { run_to }
+import ./runs { run_to }
 
 data Tried { by_ms: Int, calls: List<Call>, trouble: Trouble }
 

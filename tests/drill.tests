@@ -3,28 +3,17 @@ import /rapid { Run }
 import /src/debrief { Lateness, Timing, Way }
 import /src/fall { LastCall }
 import /src/person { Person }
-import /src/samples { one_wave, six_alike, slower_aft, steady }
-import /src/timeline { Answer, Command, Event, Happening }
+import /src/samples { six_alike, slower_aft, steady }
+import /src/timeline { Answer, Event, Happening }
 import /src/trouble { Trouble }
-import ./wave_runs { run_to, start }
+import ./runs { angled, on_fast_river, run_to, start, swimmers, with_calls }
 
-fn open_river(people: List<Person> = six_alike()) -> Run { start(steady(2.0), 0.0, none, people) }
+fn open_river(people: List<Person> = six_alike()) -> Run { start(steady(2.0), people: people) }
 
 fn send_at(take run: Run, at_ms: Int, paddler: Int = 3) -> Run {
   run.advance_to(at_ms)
   run.drill(paddler)
   run
-}
-
-fn call_at(take run: Run, at_ms: Int, command: Command) -> Run {
-  run.advance_to(at_ms)
-  _ = run.call(command)
-  run
-}
-
-fn swimmers(run: Run) -> List<Int> {
-  members = run.members()
-  List.filled_by(members.size, index => index).filter(index => members[index].seat is none)
 }
 
 fn story(run: Run) -> List<Happening> { run.timeline(0).map(event => event.what) }
@@ -48,7 +37,7 @@ test "a drill puts one person in the water at once, and they stay there" {
 
 test "whoever is sent goes over their own side, whichever way the raft is pointing" {
   (who, degrees) = (each(0..6), each(0.0, 100.0, 180.0))
-  run = run_to(send_at(start(steady(2.0), degrees, none), 2005, who), 2500)
+  run = run_to(send_at(start(steady(2.0), angled(degrees)), 2005, who), 2500)
   tubes = run.sections().map(section => section.position)
   outward = (tubes[who] - tubes[who ^ 1]).normalize_or_zero()
   expect swimmers(run) == [who] and (run.members()[who].position - tubes[who]).dot(outward) > 0.5
@@ -73,10 +62,8 @@ test "someone who's sent forgets a call, and the raft turns for want of their st
 test "the raft goes on as if someone who's sent had never been in it" {
   var five = six_alike()
   _ = five.remove(3)
-  runs = [send_at(open_river(), 0), open_river(five)].map(launched => {
-    var run = launched
-    _ = run.call(:forward)
-    run_to(run, 5000)
+  runs = [send_at(open_river(), 0), open_river(five)].map(run => {
+    run_to(with_calls(run, [(:forward, 0)]), 5000)
   })
 
   expect runs[0].motion() == runs[1].motion()
@@ -130,13 +117,8 @@ test "the whole crew can be sent, and then there's nobody to pull them in" {
   expect swimmers(run_to(run)).size == 6
 }
 
-// The wave throws anyone who isn't down, from about 7,800 ms.
-fn above_wave(people: List<Person> = slower_aft()) -> Run {
-  start(one_wave(5.0, 0.8), 0.0, none, people)
-}
-
 test "a drill isn't trouble, and isn't among the falls" {
-  run = run_to(send_at(above_wave(), 2000), 20_000)
+  run = run_to(send_at(on_fast_river(), 2000), 20_000)
   expect swimmers(run).size == 6 and run.trouble() == Trouble { people_overboard: 5 }
   expect run.falls().map(fall => fall.paddler).sorted() == [0, 1, 2, 4, 5]
 }
@@ -144,7 +126,7 @@ test "a drill isn't trouble, and isn't among the falls" {
 // Person 3 is pulled in before the wave, and has missed the call or forgotten it.
 test "a real fall after a drill counts, and the last call before the drill is missed" {
   (call_ms, is_call_first) = each((1000, false), (1000, true), (0, true))
-  var run = run_to(above_wave(), call_ms)
+  var run = run_to(on_fast_river(), call_ms)
   if not is_call_first { run = send_at(run, 1000) }
   call = run.call(:pull_in)
   if is_call_first { run = send_at(run, 1000) }
@@ -162,7 +144,7 @@ test "a real fall after a drill counts, and the last call before the drill is mi
 fn without_the_deaf_one(get_down_ms: Int) -> Run {
   var people = slower_aft()
   people[5].attention = 0.0
-  run_to(call_at(send_at(above_wave(people), 2000, 5), get_down_ms, :get_down), 20_000)
+  run_to(with_calls(send_at(on_fast_river(people), 2000, 5), [(:get_down, get_down_ms)]), 20_000)
 }
 
 test "a try has the run's drills" {
@@ -178,22 +160,22 @@ test "a try has the run's drills" {
 
 // The drill at 7,700 ms only just beats the wave to person 0.
 test "a drill keeps its time while a call is moved past it" {
-  run = run_to(send_at(call_at(above_wave(), 7600, :stop), 7700, 0), 20_000)
+  run = run_to(send_at(with_calls(on_fast_river(), [(:stop, 7600)]), 7700, 0), 20_000)
   expect run.trouble() == Trouble { people_overboard: 5 }
   expect run.timing(0, each(Way.all))
     == Timing { late: none, spare_ms: 3000, is_worse_after: false }
 }
 
 test "a try goes on if the person that a drill names has already fallen in" {
-  run = run_to(send_at(call_at(above_wave(), 5000, :get_down), 12_000), 20_000)
+  run = run_to(send_at(with_calls(on_fast_river(), [(:get_down, 5000)]), 12_000), 20_000)
   expect run.trouble() == Trouble {}
   expect run.timing(0, :alone) == Timing { late: none, spare_ms: 1700, is_worse_after: true }
 }
 
 // The owner has chosen to keep this, since it's sometimes what saves the others.
 test "a try that cuts a drill's rescue short counts as better if that person then can't fall" {
-  rescuing = call_at(send_at(above_wave(), 1000), 1000, :pull_in)
-  run = run_to(call_at(rescuing, 6000, :stop), 20_000)
+  sent = send_at(on_fast_river(), 1000)
+  run = run_to(with_calls(sent, [(:pull_in, 1000), (:stop, 6000)]), 20_000)
   expect run.trouble() == Trouble { people_overboard: 6 }
   expect run.timing(1, :alone).late
     == Lateness { by_ms: 700, trouble: Trouble { people_overboard: 5 } }

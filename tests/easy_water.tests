@@ -10,13 +10,11 @@ import /src/river { River, Wave }
 import /src/samples { direction, draw, draw_usual_crew, one_wave, person_at, steady }
 import /src/sitter { Sitter }
 import /src/timeline { Call }
-import ./wave_runs { drill_anyone, fallen, is_on_wave, run_to, start }
-
-fn was_swamped(run: Run) -> Bool { run.timeline(0).any(event => event.what == :raft(:swamped)) }
+import ./runs { angled, drill_anyone, fallen, is_on_wave, run_to, start }
 
 test "a gentle swell doesn't swamp a drifting raft" {
-  run = run_to(start(one_wave(3.0, 0.8, reach: 8.0), each(0.0, 90.0), none))
-  expect not was_swamped(run) and fallen(run) == []
+  run = run_to(start(one_wave(3.0, 0.8, reach: 8.0), angled(each(0.0, 90.0))))
+  expect not run.trouble().was_swamped and fallen(run) == []
 }
 
 // These crews go beyond the limit on weights, and some are far too heavy and all on one side.
@@ -57,7 +55,7 @@ fn draw_launch(edit rng: Rng, people: List<Person>, height: F64, reach: F64) -> 
   wave = Wave { start: middle + along * crest_start, end: middle + along * 200.0, height, reach }
 
   river = River { ..steady(draw(edit rng, 0.0, 3.5)), waves: [wave] }
-  start(river, 360.0 * rng.float(), if rng.chance(0.6) { :forward } else { none }, people)
+  start(river, angled(360.0 * rng.float()), if rng.chance(0.6) { :forward } else { none }, people)
 }
 
 // Carries a run on for 30 s, and returns whether a wave lifted the raft.
@@ -79,7 +77,7 @@ test "within the limits, a swell never swamps the raft" {
     reach = if rng.chance(0.7) { 10.0 * height } else { draw(edit rng, 10.0 * height, 100.0) }
     var run = draw_run(edit rng, height, reach)
     if ride_out(edit run) { lifted += 1 }
-    expect not was_swamped(run)
+    expect not run.trouble().was_swamped
   }
 
   expect lifted >= 200
@@ -87,7 +85,7 @@ test "within the limits, a swell never swamps the raft" {
 
 // The most water that the raft holds, as it drifts over a wave at 3 m/s.
 fn most_water(height: F64, reach: F64, degrees: F64) -> F64 {
-  var run = start(one_wave(3.0, height, reach), degrees, none), most = 0.0
+  var run = start(one_wave(3.0, height, reach), angled(degrees)), most = 0.0
   for ms in 10..=25_000 by 10 {
     run.advance_to(ms)
     most = max(most, run.condition().water)
@@ -108,11 +106,11 @@ test "a steep wave ships a fifth of a raftful over the bow" {
 
 test "a tiny wave that's as steep as it can be throws nobody, and nor does a big one" {
   size = each(0.1, 2.0)
-  expect fallen(run_to(start(one_wave(2.0, size, size), 0.0, none))) == []
+  expect fallen(run_to(start(one_wave(2.0, size, size)))) == []
 }
 
 test "a small wave that's paddled into at a slant throws nobody" {
-  expect fallen(run_to(start(one_wave(3.0, 0.3, reach: 0.6), 45.0, :forward))) == []
+  expect fallen(run_to(start(one_wave(3.0, 0.3, reach: 0.6), angled(45.0), :forward))) == []
 }
 
 // Four people on the left, from bow to stern, with these masses and strengths.
@@ -124,14 +122,15 @@ test "the most lopsided crew is safe in a small wave, and in a swell" {
   people = on_the_left(List.filled(4, (130.0, 150.0))) + [person_at(2, :right, 40.0, 70.0)]
   (x, height, reach) = each((11.0, 0.3, 0.3), (23.0, 2.0, 20.0))
   river = one_wave(2.2, height, reach, x)
-  run = run_to(start(river, (-2.1).to_degrees(), :forward, people), 90_000)
-  expect fallen(run) == [] and not was_swamped(run)
+  run = run_to(start(river, angled((-2.1).to_degrees()), :forward, people), 90_000)
+  expect fallen(run) == [] and not run.trouble().was_swamped
 }
 
 test "a short, steep wave doesn't throw the weakest of a crew that's all on one side" {
   people = on_the_left([(65.0, 150.0), (105.0, 150.0), (130.0, 70.0), (40.0, 100.0)])
   wave = Wave { start: vec(14.5, 1.0), end: vec(170.0, 120.0), height: 0.3, reach: 0.3 }
-  run = start(River { ..steady(3.5), waves: [wave] }, 2.7.to_degrees(), :forward, people)
+  river = River { ..steady(3.5), waves: [wave] }
+  run = start(river, angled(2.7.to_degrees()), :forward, people)
   expect fallen(run_to(run)) == []
 }
 
@@ -158,7 +157,7 @@ test "both promises hold for lopsided crews inside the limit on weights" {
     var small = draw_launch(edit rng, people, 0.3, draw(edit rng, 0.3, 2.0))
     if ride_out(edit swell) { lifted += 1 }
     if ride_out(edit small) { lifted += 1 }
-    expect not was_swamped(swell) and fallen(small) == []
+    expect not swell.trouble().was_swamped and fallen(small) == []
   }
 
   expect lifted >= 200
@@ -200,7 +199,7 @@ test "drills don't make a swell swamp the raft, or a small wave throw anyone" {
   for _ in 0..150 {
     height = draw(edit rng, 0.1, 2.0)
     swell = with_drills(draw_run(edit rng, height, 10.0 * height), edit rng)
-    expect not was_swamped(swell)
+    expect not swell.trouble().was_swamped
 
     reach = draw(edit rng, 0.3, 1.0)
     expect fallen(with_drills(draw_run(edit rng, 0.3, reach), edit rng)) == []
@@ -219,7 +218,7 @@ fn with_drills(take run: Run, edit rng: Rng) -> Run {
 
 test "a short wave still lifts the raft" {
   size = each(0.1, 0.3)
-  var run = start(one_wave(2.0, size, size), 0.0, none), highest = 0.0
+  var run = start(one_wave(2.0, size, size)), highest = 0.0
   for ms in 10..=25_000 by 10 {
     run.advance_to(ms)
     highest = max(highest, run.sections()[0].lift)
@@ -231,7 +230,7 @@ test "a short wave still lifts the raft" {
 test "the higher that a short wave is, the stronger the people that it throws" {
   people = List.filled_by(6, i => person_at(i / 2, Side.all[i % 2], 75.0, 70.0 + 80.0 * F64(i)))
   lost = [0.33, 0.36, 0.4, 0.45, 0.5, 0.66].map(size => {
-    fallen(run_to(start(one_wave(3.5, size, size), 0.0, none, people))).size
+    fallen(run_to(start(one_wave(3.5, size, size), people: people))).size
   })
 
   expect lost.is_sorted() and lost[1] == 0 and lost[5] == 6

@@ -8,21 +8,17 @@ import /src/plane { vec }
 import /src/river { River, Rock, Wave }
 import /src/samples { crest_at, draw, one_wave, six_alike, steady }
 import /src/timeline { Command }
-import ./wave_runs { fallen, is_on_wave, run_to, start }
-
-fn has_hit_rock(run: Run) -> Bool {
-  run.timeline(0).any(event => event.what is :raft(:hit_rock(_)))
-}
+import ./runs { bow_first, fallen, is_on_wave, run_to, start }
 
 // The usual crew paddles square into an ordinary wave, which has a rock on its crest.
 fn past_rock_at(y: F64) -> Run {
   rock = Rock { center: vec(40.0, y), radius: 1.0 }
-  run_to(start(River { ..one_wave(3.0, 0.8), rocks: [rock] }, 0.0, :forward))
+  run_to(start(River { ..one_wave(3.0, 0.8), rocks: [rock] }, bow_first, :forward))
 }
 
 test "grazing a rock in a wave shows as a hit, and loses nobody" {
   run = past_rock_at(each(1.99, 1.95, 1.9))
-  expect has_hit_rock(run) and fallen(run) == []
+  expect run.trouble().rocks_hit > 0 and fallen(run) == []
 }
 
 test "striking a rock in a wave head on loses everyone" {
@@ -47,8 +43,8 @@ test "a graze before, in or after a wave never costs a crew that paddled square"
     rock = Rock { center: vec(draw(edit rng, 35.0, 43.0), y), radius }
 
     river = River { ..one_wave(speed, height), rocks: [rock] }
-    run = run_to(start(river, 0.0, :forward, draw_even_crew(edit rng)), 20_000)
-    if has_hit_rock(run) { grazes += 1 }
+    run = run_to(start(river, bow_first, :forward, draw_even_crew(edit rng)), 20_000)
+    if run.trouble().rocks_hit > 0 { grazes += 1 }
     expect fallen(run) == []
   }
 
@@ -69,12 +65,12 @@ test "a brace saves nobody from a hard strike, whether it's earned just before i
     (people, command) =
       (draw_even_crew(edit rng), if rng.chance(0.7) { Command.forward } else { :get_down })
 
-    var run = start(river, 0.0, command, people)
-    while not has_hit_rock(run) { run.advance_to(run.now_ms() + 10) }
+    var run = start(river, bow_first, command, people)
+    while run.trouble().rocks_hit == 0 { run.advance_to(run.now_ms() + 10) }
     is_before = is_on_wave(run)
     run.advance_to(run.now_ms() + 1000)
 
-    lost = fallen(run_to(start(flat, 0.0, command, people), run.now_ms())).sorted()
+    lost = fallen(run_to(start(flat, bow_first, command, people), run.now_ms())).sorted()
     expect fallen(run).sorted() == lost
     if is_before { lost_before += lost.size } else if is_on_wave(run) { lost_after += lost.size }
   }

@@ -392,7 +392,7 @@ fn run_into_trap(seed: u64) -> Bool {
     expect_true_pin(run, river)
   }
 
-  run.timeline(0).any(event => event.what is :raft(:hit_rock(_)))
+  run.trouble().rocks_hit > 0
 }
 
 test "the raft stays whole, and out of the rock, at a cliff, a funnel, a sieve or a post" {

@@ -10,41 +10,44 @@ import /src/samples {
   six_alike, steady, trainer_crew,
 }
 import /src/timeline { Command }
-import ./wave_runs { drill_anyone, fallen, is_on_wave, run_to, start }
+import ./runs {
+  angled, bow_first, broadside, drill_anyone, fallen, is_on_wave, run_to, start, with_calls,
+}
 
 test "paddling square into an ordinary wave keeps the crew aboard" {
   (speed, height) = each((3.0, 0.8), (3.5, 1.0))
-  run = run_to(start(one_wave(speed, height), 0.0, :forward))
+  run = run_to(start(one_wave(speed, height), bow_first, :forward))
   expect fallen(run) == [] and run.motion().position.x > 45.0
 }
 
 test "it keeps the small trainer's uneven crew aboard too" {
   people = trainer_crew().map(one => Person { ..one, attention: 1.0 })
-  expect fallen(run_to(start(one_wave(2.8, 0.8), 0.0, :forward, people))) == []
+  expect fallen(run_to(start(one_wave(2.8, 0.8), bow_first, :forward, people))) == []
 }
 
 // Rule 7 is for a steady current only.
 test "a current that turns hard just behind a wave can throw a crew that paddled square" {
   velocities: List<Vec> = [vec(3.5, 0.0), vec(0.0, 3.5)]
   currents = CurrentMap { origin: vec(42.0, 0.0), spacing: 0.5, columns: 2, velocities }
-  expect fallen(run_to(start(River { ..one_wave(3.5, 1.0), currents }, 0.0, :forward))).size == 2
+  expect fallen(run_to(start(River { ..one_wave(3.5, 1.0), currents }, bow_first, :forward))).size
+    == 2
 }
 
 test "a big, fast wave throws people who paddle square into it" {
-  expect not fallen(run_to(start(one_wave(5.0, 2.0), 0.0, :forward))).is_empty()
+  expect not fallen(run_to(start(one_wave(5.0, 2.0), bow_first, :forward))).is_empty()
 }
 
 test "a raft that drifts sideways into a big wave flips" {
-  expect run_to(start(one_wave(3.0, 1.5, reach: 3.0), 90.0, none)).condition().is_flipped
+  expect run_to(start(one_wave(3.0, 1.5, reach: 3.0), broadside)).condition().is_flipped
 }
 
 test "a raft that drifts sideways into an ordinary wave is swamped, and loses nobody" {
-  run = run_to(start(one_wave(3.0, 0.8), 90.0, none))
-  expect run.timeline(0).any(event => event.what == :raft(:swamped)) and fallen(run) == []
+  run = run_to(start(one_wave(3.0, 0.8), broadside))
+  expect run.trouble().was_swamped and fallen(run) == []
 }
 
 test "paddling into a rock throws the whole crew out" {
-  expect fallen(run_to(start(one_rock(3.5), 0.0, :forward), 5000)).size == 6
+  expect fallen(run_to(start(one_rock(3.5), bow_first, :forward), 5000)).size == 6
 }
 
 // The wave stops two weak paddlers, swings them sideways and tips them as they slide back.
@@ -54,13 +57,13 @@ test "a raft that's paddled square into a wave and stalls there keeps its crew" 
     person_at(0, :left, left_mass, 70.0),
     person_at(0, :right, right_mass, 70.0),
   ]
-  expect fallen(run_to(start(one_wave(1.0, 1.0), degrees, :forward, pair))) == []
+  expect fallen(run_to(start(one_wave(1.0, 1.0), angled(degrees), :forward, pair))) == []
 }
 
 // A lone paddler goes in circles. This one comes around to meet the wave 2 degrees off square, at
 // about 26,700 ms.
 fn circling_alone(height: F64) -> Run {
-  start(one_wave(1.3, height), 30.0, :forward, [person_at(2, :left)])
+  start(one_wave(1.3, height), angled(30.0), :forward, [person_at(2, :left)])
 }
 
 test "a raft that's paddled square into a wave and stalls there doesn't flip" {
@@ -69,9 +72,7 @@ test "a raft that's paddled square into a wave and stalls there doesn't flip" {
 }
 
 test "it does flip if its crew stops paddling" {
-  var run = run_to(circling_alone(1.0), 29_000)
-  _ = run.call(:stop)
-  expect run_to(run).condition().is_flipped
+  expect run_to(with_calls(circling_alone(1.0), [(:stop, 29_000)])).condition().is_flipped
 }
 
 // The wave stalls the raft and swings it sideways. They're strong enough that only a flip throws
@@ -79,7 +80,7 @@ test "it does flip if its crew stops paddling" {
 fn stalled_with(one: Person) -> Run {
   var people = six_alike().map(person => Person { ..person, strength: 500.0 })
   people[2] = Person { ..one, strength: 500.0 }
-  run_to(start(one_wave(2.0, 1.5, reach: 3.0), 15.0, :get_down, people))
+  run_to(start(one_wave(2.0, 1.5, reach: 3.0), angled(15.0), :get_down, people))
 }
 
 test "it takes everyone aboard to hold a raft up" {
@@ -91,29 +92,30 @@ test "it takes everyone aboard to hold a raft up" {
 }
 
 test "a crew can't hold up a raft that met the wave sideways" {
-  expect run_to(start(one_wave(3.0, 1.5), 90.0, :get_down)).condition().is_flipped
+  expect run_to(start(one_wave(3.0, 1.5), broadside, :get_down)).condition().is_flipped
 }
 
 test "a big enough wave overpowers a braced crew" {
-  expect run_to(start(one_wave(4.0, 5.0, reach: 5.0), 15.0, :get_down)).condition().is_flipped
+  expect run_to(start(one_wave(4.0, 5.0, reach: 5.0), angled(15.0), :get_down))
+    .condition().is_flipped
 }
 
 test "paddling doesn't help someone who missed the call, or whose delay hasn't passed" {
   var people = six_alike()
   people[2] = Person { ..people[2], attention: 0.0 }
   people[3] = Person { ..people[3], delay_ms: 20_000 }
-  expect fallen(run_to(start(one_wave(3.5, 1.0), 0.0, :forward, people))).sorted() == [2, 3]
+  expect fallen(run_to(start(one_wave(3.5, 1.0), bow_first, :forward, people))).sorted() == [2, 3]
 }
 
 test "paddling doesn't help a raft that meets a wave at a slant, sideways or stern first" {
   (speed, degrees, lost) = each((3.5, 45.0, 6), (3.5, -45.0, 6), (3.5, 90.0, 4), (6.0, 180.0, 6))
-  expect fallen(run_to(start(one_wave(speed, 1.0), degrees, :forward))).size == lost
+  expect fallen(run_to(start(one_wave(speed, 1.0), angled(degrees), :forward))).size == lost
 }
 
 test "meeting one wave square doesn't help with the next, which is met at a slant" {
   slanted = Wave { start: vec(26.0, -20.0), end: vec(66.0, 20.0), height: 1.2, reach: 2.0 }
   river = one_wave(3.5, 0.2, reach: 6.0)
-  run = run_to(start(River { ..river, waves: river.waves + [slanted] }, 0.0, :forward))
+  run = run_to(start(River { ..river, waves: river.waves + [slanted] }, bow_first, :forward))
   expect not fallen(run).is_empty()
 }
 
@@ -122,29 +124,27 @@ test "a brace ends once the raft is clear of its wave" {
   wave = Wave { start: vec(2.6, -12.0), end: vec(60.0, -12.0), height: 1.0, reach: 2.0 }
   river = River { ..eddy_line(0.0, 9.0), waves: [wave] }
   launch = Launch { position: vec(0.0, -30.0), heading: 90.0.to_radians() }
-  var run = Run.new(river, paddle_raft, six_alike(), launch, 1)
-  _ = run.call(:forward)
-  expect not fallen(run_to(run)).is_empty()
+  expect not fallen(run_to(start(river, launch, :forward))).is_empty()
 }
 
 test "a crest that's a single point is met square by a raft that's going bow first" {
   center = vec(40.0, each(0.0, 1.0))
   mound = Wave { start: center, end: center, height: 1.0, reach: 2.0 }
-  expect fallen(run_to(start(River { ..steady(3.5), waves: [mound] }, 0.0, :forward))) == []
+  expect fallen(run_to(start(River { ..steady(3.5), waves: [mound] }, bow_first, :forward))) == []
 }
 
 test "a ripple that's met square doesn't soften a rock that's in it or just behind it" {
   ripple = crest_at(each(3.0, 6.0), 0.001, reach: 1.0)
-  plain = run_to(start(one_rock(3.5), 0.0, :forward), 5000)
-  rippled = run_to(start(River { ..one_rock(3.5), waves: [ripple] }, 0.0, :forward), 5000)
+  plain = run_to(start(one_rock(3.5), bow_first, :forward), 5000)
+  rippled = run_to(start(River { ..one_rock(3.5), waves: [ripple] }, bow_first, :forward), 5000)
   expect rippled.timeline(0) == plain.timeline(0)
 }
 
 // The raft is launched 1.5 cm from a bank, which has curved away to 8 cm by the wave.
 test "a raft that brushed a bank long before a wave keeps its crew" {
   bank = Rock { center: vec(0.0, 10_001.015), radius: 10_000.0 }
-  run = run_to(start(River { ..one_wave(3.0, 0.8), rocks: [bank] }, 0.0, :forward))
-  expect run.timeline(0).any(event => event.what == :raft(:hit_rock(0)))
+  run = run_to(start(River { ..one_wave(3.0, 0.8), rocks: [bank] }, bow_first, :forward))
+  expect run.trouble().rocks_hit == 1
   expect fallen(run) == []
 }
 
@@ -152,9 +152,7 @@ test "a ripple that's met square doesn't see a crew through an eddy line" {
   river = eddy_line(each(6.0, 8.0), -2.0)
   launch = Launch { position: vec(0.0, -8.0), heading: 70.0.to_radians() }
   outcomes = [river, with_ripple(river, 0.001)].map(water => {
-    var run = Run.new(water, paddle_raft, six_alike(), launch, 1)
-    _ = run.call(:forward)
-    run.advance_to(20_000)
+    run = run_to(start(water, launch, :forward), 20_000)
     (fallen(run), run.condition().is_flipped)
   })
 
@@ -164,8 +162,7 @@ test "a ripple that's met square doesn't see a crew through an eddy line" {
 // The crew paddles up to the eddy line at y = 0, and is given another call 3 m short of it.
 fn across_eddy_line(river: River, degrees: F64, command: Command, people: List<Person>) -> Run {
   launch = Launch { position: vec(0.0, -8.0), heading: degrees.to_radians() }
-  var run = Run.new(river, paddle_raft, people, launch, 1)
-  _ = run.call(:forward)
+  var run = start(river, launch, :forward, people)
   while run.motion().position.y < -3.0 and run.now_ms() < 10_000 {
     run.advance_to(run.now_ms() + 10)
   }
@@ -187,7 +184,7 @@ test "a ripple that's met square doesn't stop an eddy line from flipping the raf
 // The crew paddles until the wave is 3 m ahead of the bow, so they meet it at nearly full speed.
 test "getting down for a wave loses no more people than paddling through it" {
   river = one_wave(each(3.5, 4.5, 5.5), each(1.0, 1.25, 1.5, 1.75, 2.0))
-  var paddling = start(river, each(0.0, 15.0), :forward)
+  var paddling = start(river, angled(each(0.0, 15.0)), :forward)
   while paddling.motion().position.x < 33.0 { paddling.advance_to(paddling.now_ms() + 10) }
 
   var down = copy paddling
@@ -196,7 +193,7 @@ test "getting down for a wave loses no more people than paddling through it" {
 }
 
 test "being braced doesn't change the raft's speed, or the water that it ships" {
-  run = run_to(start(one_wave(1.5, 0.8), 0.0, :forward), 16_000)
+  run = run_to(start(one_wave(1.5, 0.8), bow_first, :forward), 16_000)
   expect run.motion().velocity.x.is_near(3.004398, 1e-6)
   expect run.condition().water.is_near(269.338874, 1e-6)
 }
@@ -208,7 +205,7 @@ fn draw_approach(edit rng: Rng) -> (Run, Vec) {
   people = draw_usual_crew(edit rng)
   calm = steady(if rng.chance(0.4) { draw(edit rng, 0.7, 1.5) } else { draw(edit rng, 0.0, 3.5) })
   run_up_ms = rng.between(1500, 10_000)
-  veer = run_to(start(calm, 0.0, :forward, people), run_up_ms).motion().heading.to_degrees()
+  veer = run_to(start(calm, bow_first, :forward, people), run_up_ms).motion().heading.to_degrees()
 
   // Some crests lie at a slant to the current, and some end in the raft's path.
   slant = if rng.chance(0.25) { draw(edit rng, -80.0, 80.0) } else { 0.0 }
@@ -217,12 +214,12 @@ fn draw_approach(edit rng: Rng) -> (Run, Vec) {
   reach = if rng.chance(0.7) { 2.0 } else { draw(edit rng, 2.0, 6.0) }
 
   degrees = slant + draw(edit rng, -15.0, 15.0) - veer
-  arrival = run_to(start(calm, degrees, :forward, people), run_up_ms)
+  arrival = run_to(start(calm, angled(degrees), :forward, people), run_up_ms)
   square = direction(slant)
   middle = arrival.motion().position + square * (paddle_raft.length / 2.0 + reach)
   along = square.perpendicular()
   wave = Wave { start: middle + along * crest_start, end: middle + along * 60.0, height, reach }
-  (start(River { ..calm, waves: [wave] }, degrees, :forward, people), square)
+  (start(River { ..calm, waves: [wave] }, angled(degrees), :forward, people), square)
 }
 
 // Follows a drawn approach until the raft has been off the wave for 2 s, or has surfed it for long
