@@ -5,10 +5,10 @@ import /src/fall { Fall, LastCall, Uptake }
 import /src/person { Person }
 import /src/plane { vec }
 import /src/river { CurrentMap, River, Rock, Wave }
-import /src/samples { crest_at, one_wave, person_at, slower_aft, steady, trainer_crew }
-import /src/timeline { Call, Command }
+import /src/samples { crest_at, one_rock, one_wave, person_at, slower_aft, steady, trainer_crew }
+import /src/timeline { Call, Command, Event }
 import /src/trouble { Trouble }
-import ./runs { on_fast_river, run_to, start, with_calls }
+import ./runs { broadside, on_fast_river, run_to, start, with_calls }
 
 fn fast_run(
   calls: List<(Command, Int)>,
@@ -83,6 +83,19 @@ test "a harmless call isn't blamed for a late one that comes after it" {
   }
 }
 
+test "of two calls that are as late onward, the lesson names the one that shifts fewer" {
+  run = fast_run([(:stop, 1000), (:stop, 7200), (:get_down, 7500)])
+  for number in [0, 1] {
+    expect run.timing(number, :onward).late == Lateness { by_ms: 800, trouble: Trouble {} }
+  }
+
+  first = Call { number: 0, command: :stop, at_ms: 1000 }
+  second = Call { number: 1, command: :stop, at_ms: 7200 }
+  calls: List<Call> = [first, Call { ..second, at_ms: 6400 }, get_down_at(6700, 2)]
+  expect run.lesson()
+    == Lesson { call: second, way: :onward, late_ms: 800, trouble: Trouble {}, calls }
+}
+
 test "a call that one person misses" {
   var people = slower_aft()
   people[5].attention = 0.0
@@ -110,6 +123,21 @@ test "a run with no calls" {
   expect run.lesson() is none
   expect run.timing(0, :alone) fails :no_such_call
   expect run_to(run, 21_000).now_ms() == 21_000
+}
+
+test "a run with no crew" {
+  var run =
+    run_to(with_calls(start(one_rock(2.0), broadside, people: []), [(:forward, 1000)]), 10_000)
+  expect run.timeline(0) == [
+    Event { at_ms: 1000, what: :called(Call { number: 0, command: :forward, at_ms: 1000 }) },
+    Event { at_ms: 2990, what: :raft(:hit_rock(0)) },
+    Event { at_ms: 4110, what: :raft(:pinned(0)) },
+  ]
+
+  expect run.trouble() == Trouble { was_pinned: true, rocks_hit: 1 }
+  expect run.falls() == [] and run.lesson() is none
+  expect run.timing(0, :alone) == Timing { late: none, spare_ms: 3000, is_worse_after: false }
+  expect run.drill(0) fails :no_such_person
 }
 
 test "asking partway changes nothing, then or later" {

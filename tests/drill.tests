@@ -172,6 +172,14 @@ test "a try goes on if the person that a drill names has already fallen in" {
   expect run.timing(0, :alone) == Timing { late: none, spare_ms: 1700, is_worse_after: true }
 }
 
+// With `pull_in` 100 ms later, the second drill is refused, and the try still has to get down.
+test "a try makes the calls that come after a drill which it refuses" {
+  rescuing = with_calls(send_at(on_fast_river(), 500), [(:pull_in, 500)])
+  run = run_to(with_calls(send_at(rescuing, 5400), [(:get_down, 5500)]), 20_000)
+  expect times_of(run, :pulled_in(3)) == [5360] and run.trouble() == Trouble {}
+  expect run.timing(0, :alone) == Timing { late: none, spare_ms: 100, is_worse_after: true }
+}
+
 // The owner has chosen to keep this, since it's sometimes what saves the others.
 test "a try that cuts a drill's rescue short counts as better if that person then can't fall" {
   sent = send_at(on_fast_river(), 1000)
