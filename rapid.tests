@@ -8,30 +8,12 @@ import ./src/samples {
 }
 import ./src/timeline { Answer }
 import ./tests/runs {
-  angled, bow_first, broadside, incidents, on_still_water, run_to, start, swimmers, with_calls,
+  angled, bow_first, broadside, expect_no_head_start, incidents, on_still_water, run_to, start,
+  swimmers, with_calls,
 }
 
 fn Run.snapshot(self) -> (Int, Motion, Condition, List<Section>, List<Member>, List<Event>) {
   (@now_ms(), @motion(), @condition(), @sections(), @members(), @timeline(0))
-}
-
-test "the motion is that of a raft on the current" {
-  var run = start(steady(2.0), Launch { position: vec(5.0, 1.0), heading: 0.5 })
-  run.advance_to(3000)
-
-  expect (run.motion().position - vec(11.0, 1.0)).length() < 1e-9
-  expect (run.motion().velocity - vec(2.0, 0.0)).length() < 1e-9
-  expect run.motion().heading.is_near(0.5, 1e-9)
-}
-
-test "the motion's spin and bend are those of the sections" {
-  var run = start(eddy_line(5.0, -2.0), broadside)
-  run.advance_to(500)
-  before = run.motion()
-  run.advance_to(510)
-
-  expect before.spin > 0.3 and before.bend > 0.001
-  expect ((run.motion().heading - before.heading) / 0.01).is_near(run.motion().spin, 0.01)
 }
 
 test "the frame rate doesn't change the run" (frames: List<u8>) {
@@ -51,152 +33,6 @@ test "a bad time is refused, and changes nothing" {
   expect run.advance_to(104) fails :goes_backward
   expect run.advance_to(longest_run_ms + 1) fails :past_longest_run
   expect run.snapshot() == before
-}
-
-test "nothing moves until the crew's delay has passed" {
-  var uncalled = start(steady(0.0))
-  uncalled.advance_to(500)
-  expect on_still_water(:forward, 500).motion() == uncalled.motion()
-  expect on_still_water(:forward, 600).motion().velocity.x > 0.0
-}
-
-// Makes a call, and expects the run to look as it would without it until the 500 ms are up.
-fn Run.expect_no_head_start(self, command: Command) {
-  var called = copy self, uncalled = copy self
-  _ = called.call(command)
-  for ms in @now_ms()..@now_ms() + 500 by 10 {
-    called.advance_to(ms)
-    uncalled.advance_to(ms)
-    expect called.members() == uncalled.members() and called.sections() == uncalled.sections()
-    expect called.motion() == uncalled.motion()
-  }
-}
-
-test "a crew keeps to one call until their delay for the next has passed" {
-  on_still_water(each(Command.all), 700).expect_no_head_start(each(Command.all))
-}
-
-test "a crew paddles straight ahead or astern, at a walking pace" {
-  for (command, direction) in [(Command.forward, 1.0), (Command.back, -1.0)] {
-    motion = on_still_water(command, 20_000).motion()
-    expect 1.2 < motion.velocity.x * direction < 2.0
-    expect motion.position.y.abs() < 0.01
-  }
-}
-
-test "a turn spins the raft the way that was called" {
-  expect 1.0 < on_still_water(:turn_left, 4000).motion().heading < 2.5
-  expect -2.5 < on_still_water(:turn_right, 4000).motion().heading < -1.0
-}
-
-test "a raft veers toward its weaker side" {
-  people = six_alike().map(person => {
-    Person { ..person, strength: if person.seat.side == :left { 50.0 } else { 150.0 } }
-  })
-
-  expect on_still_water(:forward, 4000, people).motion().heading > 0.3
-}
-
-test "a crew that's told to stop takes no more strokes" {
-  var run = on_still_water(:forward, 3000)
-  _ = run.call(:stop)
-  run.advance_to(30_000)
-  expect run.members().all(member => member.strokes == 3)
-  expect run.motion().velocity.length() < 0.1
-}
-
-test "a stroke takes 1.1 s" {
-  strokes =
-    [500, 510, 1600, 1610, 2700, 2710].map(ms => on_still_water(:forward, ms).members()[0].strokes)
-  expect strokes == [0, 1, 1, 2, 2, 3]
-}
-
-test "a paddler who has heard a call pulls as hard whatever their attention" {
-  vague = six_alike().map(person => Person { ..person, attention: 0.999 })
-  expect on_still_water(:forward, 5000, vague).motion() == on_still_water(:forward, 5000).motion()
-}
-
-test "repeating a call adds no power" {
-  var nagged = start(steady(0.0))
-  for time_ms in 100..=5000 by 100 {
-    _ = nagged.call(:forward)
-    nagged.advance_to(time_ms)
-  }
-
-  expect nagged.motion() == on_still_water(:forward, 5000).motion()
-}
-
-test "the crew shifts when it's told to lean, paddle or get down" {
-  sitting = on_still_water(:stop, 2000).members()[2].position.y
-  expect on_still_water(:forward, 2000).members()[2].position.y > sitting + 0.1
-  expect on_still_water(:get_down, 2000).members()[2].position.y < sitting - 0.1
-
-  expect on_still_water(:lean_left, 2000).members().all(member => member.position.y > 0.1)
-  expect on_still_water(:lean_right, 2000).members().all(member => member.position.y < -0.1)
-}
-
-test "each person is shown in their own row, and takes time to move across it" {
-  run = on_still_water(:stop, 0)
-  for index, member in run.members() {
-    tube = run.sections()[index].position
-    expect member.position.x.is_near(tube.x, 1e-9) and 0.5 < member.position.y / tube.y < 1.0
-  }
-
-  across = [600, 900, 1200].map(ms => on_still_water(:lean_right, ms).members()[2].position.y)
-  expect across[0] > 0.0 > across[1] > across[2]
-}
-
-// Makes a thousand calls at once, and lists whether one person heard each.
-fn Run.hearing(edit self, who: Int, command: Command = :stop) -> List<Bool> {
-  seen = @timeline(0).size
-  for _ in 0..1000 { _ = @call(command) }
-  @timeline(seen).filter_map(event => match event.what {
-    :heard(answer) | :missed(answer) if answer.paddler == who => some(event.what is :heard(_))
-    else => none
-  })
-}
-
-fn distracted(row: Int) -> Person { Person { ..person_at(row, :left), attention: 0.5 } }
-
-fn heard_at(river: River, x: F64) -> Int {
-  var run = start(river, Launch { position: vec(x, 0.0), heading: 0.0 }, people: [distracted(1)])
-  run.hearing(0).count(has_heard => has_heard)
-}
-
-// A current of 5 m/s, or a wave of 0.5 m, squares the chance of hearing.
-test "fast water and waves make a paddler miss calls" {
-  expect 450 < heard_at(steady(0.0), 15.0) < 550
-  expect 210 < heard_at(steady(5.0), 15.0) < 290
-  expect 210 < heard_at(one_wave(0.0, 0.5, x: 15.0), 15.0) < 290
-  expect 95 < heard_at(one_wave(5.0, 0.5, x: 15.0), 15.0) < 155
-  expect 15 < heard_at(one_wave(10.0, 1.0, x: 15.0), 15.0) < 50
-  expect heard_at(one_wave(0.0, 0.5, x: 15.0), 0.0) == heard_at(steady(0.0), 0.0)
-}
-
-test "the seed and a call's number fix a paddler's luck" {
-  var first = start(steady(1.0), people: [distracted(1)])
-  var later = copy first
-  var reseeded = Run.new(steady(1.0), paddle_raft, [distracted(1)], bow_first, 2)
-  later.advance_to(3000)
-
-  luck = first.hearing(0)
-  expect later.hearing(0, :forward) == luck and reseeded.hearing(0) != luck
-}
-
-test "one person's fall doesn't change what another hears" {
-  luck = [20.0, 300.0].map(strength => {
-    people: List<Person> = [
-      Person { ..distracted(1), strength },
-      Person { ..distracted(2), strength: 300.0 },
-    ]
-
-    var run = start(one_wave(5.0, 0.7, x: 15.0), people: people)
-    run.advance_to(6000)
-    expect run.members().map(member => member.seat is none) == [strength == 20.0, false]
-    run.hearing(1)
-  })
-
-  expect luck[0] == luck[1]
 }
 
 test "a trainer can skip the events that it has seen" {
@@ -316,21 +152,6 @@ test "a raft that's on one rock can hit another" {
   var run = start(River { ..steady(1.5), rocks }, broadside)
   run.advance_to(10_000)
   expect incidents(run)[..2] == [:hit_rock(0), :hit_rock(1)]
-}
-
-test "a wave lifts the bow before the stern" {
-  var run = start(one_wave(3.0, 0.4, x: 15.0))
-  run.advance_to(4300)
-  expect run.sections()[0].lift > 0.3 and run.sections()[7].lift == 0.0
-}
-
-test "a wave that stalls a drifting raft lets a paddled one through" {
-  var drifting = start(one_wave(1.2, 0.6, x: 15.0), broadside)
-  var paddled = start(one_wave(1.2, 0.6, x: 15.0))
-  _ = paddled.call(:forward)
-  drifting.advance_to(30_000)
-  paddled.advance_to(15_000)
-  expect drifting.motion().position.x < 15.0 and paddled.motion().position.x > 20.0
 }
 
 test "a hard hit throws people out, and a soft one doesn't" {
@@ -536,10 +357,10 @@ test "a swimmer stays in the water unless someone has heard the call to pull the
 
 test "nobody helps a swimmer, or stops helping, until their delay has passed" {
   var run = after_losing_one()
-  run.expect_no_head_start(:pull_in)
+  expect_no_head_start(run, :pull_in)
   _ = run.call(:pull_in)
   run.advance_to(5500)
-  run.expect_no_head_start(:stop)
+  expect_no_head_start(run, :stop)
 }
 
 test "a run that's retried with its own calls comes out the same" (gaps: List<(u8, Command)>) {

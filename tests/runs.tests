@@ -79,3 +79,15 @@ pub fn incidents(run: Run) -> List<Incident> {
 }
 
 pub fn is_on_wave(run: Run) -> Bool { run.sections().any(section => section.lift > 0.0) }
+
+// Makes a call, and expects the run to look as it would without it until the 500 ms are up.
+pub fn expect_no_head_start(run: Run, command: Command) {
+  var called = copy run, uncalled = copy run
+  _ = called.call(command)
+  for ms in run.now_ms()..run.now_ms() + 500 by 10 {
+    called.advance_to(ms)
+    uncalled.advance_to(ms)
+    expect called.members() == uncalled.members() and called.sections() == uncalled.sections()
+    expect called.motion() == uncalled.motion()
+  }
+}
