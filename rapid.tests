@@ -1,8 +1,6 @@
 import math { pi }
 
 import ./src/boat { Side }
-import ./src/plane { vec }
-import ./src/river { Rock }
 import ./src/samples {
   eddy_line, four_amidships, one_rock, one_wave, paddle_raft, person_at, six_alike, steady,
 }
@@ -10,6 +8,11 @@ import ./src/timeline { Answer }
 import ./tests/runs {
   angled, bow_first, broadside, expect_no_head_start, incidents, on_still_water, run_to, start,
   swimmers, with_calls,
+}
+
+// How far each tube is from a rock. A trainer can't see this, so it's here for those in tests/.
+pub fn gaps_to_rock(run: Run, rock: Int) -> List<F64> {
+  run.hull.approaches(run.river.rocks[rock]).map(tube => tube.gap)
 }
 
 fn Run.snapshot(self) -> (Int, Motion, Condition, List<Section>, List<Member>, List<Event>) {
@@ -40,118 +43,6 @@ test "a trainer can skip the events that it has seen" {
   expect run.timeline(0).size == 13
   expect run.timeline(7) == run.timeline(0)[7..]
   expect run.timeline(each(13, 99)).is_empty()
-}
-
-test "a raft that misses a rock is left alone" {
-  var run = start(one_rock(2.0), Launch { position: vec(0.0, 2.1), heading: 0.0 })
-  run.advance_to(10_000)
-  expect incidents(run) == []
-  expect (run.motion().position - vec(20.0, 2.1)).length() < 1e-6
-}
-
-test "a glancing blow turns the raft, which goes on past the rock" {
-  var run = start(one_rock(2.0), Launch { position: vec(0.0, 1.4), heading: 0.0 })
-  run.advance_to(15_000)
-  expect incidents(run) == [:hit_rock(0)]
-  expect run.motion().position.x > 20.0 and run.motion().heading.abs() > 0.2
-}
-
-test "a raft wraps around a rock that it meets broadside" {
-  var run = start(one_rock(2.0, each(0.1, 1.0)), broadside, people: four_amidships())
-  run.advance_to(8000)
-  expect run.motion().position.x < 7.5 and run.motion().velocity.length() < 0.05
-
-  // The ends have gone further downstream than the middle.
-  sections = run.sections().map(section => section.position)
-  expect sections[0].x + sections[1].x > sections[2].x + sections[3].x + 0.02
-}
-
-test "a raft with its weight in the bow pivots off the same rock" {
-  var run = start(one_rock(2.0, 0.1), broadside)
-  run.advance_to(15_000)
-  expect run.motion().position.x > 10.0
-}
-
-test "a raft can't be launched on a rock" {
-  for center in [vec(0.0, 0.0), vec(0.0, 1.05), vec(2.2, 0.0)] {
-    rocks: List<Rock> = [Rock { center: vec(9.0, 9.0), radius: 1.0 }, Rock { center, radius: 0.1 }]
-    expect start(River { ..steady(1.0), rocks }) fails :on_rock(1)
-  }
-}
-
-test "a wide raft can't be launched over a small rock that's just inside a tube" {
-  wide = Boat { ..paddle_raft, length: 6.0, width: 3.0 }
-  rock = Rock { center: vec(0.0, each(0.85, -0.85)), radius: 0.1 }
-  expect Run.new(River { ..steady(2.0), rocks: [rock] }, wide, [], bow_first, 1) fails :on_rock(0)
-}
-
-test "a raft that the current holds on a rock is pinned, until the crew works it off" {
-  var run = start(one_rock(1.5), broadside, people: four_amidships())
-  run.advance_to(5000)
-  expect incidents(run) == [:hit_rock(0)] and run.condition().pinned_on is none
-  run.advance_to(10_000)
-  expect run.condition().pinned_on == 0
-
-  _ = run.call(:forward)
-  run.advance_to(25_000)
-  expect run.condition().pinned_on is none and run.motion().position.x > 10.0
-  expect incidents(run) == [:hit_rock(0), :pinned(0), :freed]
-}
-
-test "a raft that's paddled against a rock isn't pinned, in still water or from downstream" {
-  var run = start(one_rock(each(0.0, -0.7), 3.0))
-  _ = run.call(:forward)
-  run.advance_to(30_000)
-  expect run.hull.approaches(run.river.rocks[0]).any(tube => tube.gap < 0.1)
-  expect incidents(run).all(incident => incident == :hit_rock(0))
-}
-
-test "a raft that's wedged between two rocks is pinned once" {
-  rocks: List<Rock> = [-1.4, 1.4].map(y => Rock { center: vec(8.0, y), radius: 0.6 })
-  var run = start(River { ..steady(1.5), rocks }, broadside)
-  run.advance_to(60_000)
-  expect run.condition().pinned_on is not none
-  expect incidents(run).count(incident => incident is :pinned(_)) == 1
-}
-
-// Two boulders at x = 20. The raft is 2 m wide.
-fn narrows(speed: F64, gap: F64) -> River {
-  rocks: List<Rock> =
-    [-1.0, 1.0].map(side => Rock { center: vec(20.0, side * (3.0 + gap / 2.0)), radius: 3.0 })
-
-  River { ..steady(speed), rocks }
-}
-
-test "a raft that the current jams bow first in a narrow gap is pinned" {
-  var run = start(narrows(3.0, 1.85))
-  run.advance_to(60_000)
-  expect run.motion().position.x < 20.0 and run.motion().velocity.length() < 0.001
-  expect run.condition().pinned_on is not none
-  expect incidents(run).count(incident => incident is :pinned(_)) == 1
-}
-
-test "a raft that's paddled into a narrow gap isn't pinned, in slack water or from downstream" {
-  var run = start(narrows(each(0.0, 0.49, -0.7), each(1.5, 1.85)))
-  _ = run.call(:forward)
-  run.advance_to(60_000)
-  expect run.motion().position.x < 20.0 and run.motion().velocity.length() < 0.3
-  expect incidents(run).has(:hit_rock(0)) and incidents(run).has(:hit_rock(1))
-  expect incidents(run).all(incident => incident is :hit_rock(_))
-}
-
-test "a raft that creeps upstream through a gap that it just fits isn't pinned" {
-  var run = start(narrows(-1.35, 2.01), Launch { position: vec(17.0, 0.0), heading: 0.0 })
-  _ = run.call(:forward)
-  run.advance_to(120_000)
-  expect run.motion().position.x > 23.0
-  expect incidents(run) == [:hit_rock(0), :hit_rock(1)]
-}
-
-test "a raft that's on one rock can hit another" {
-  rocks: List<Rock> = [vec(8.0, -1.4), vec(8.3, 1.4)].map(center => Rock { center, radius: 0.6 })
-  var run = start(River { ..steady(1.5), rocks }, broadside)
-  run.advance_to(10_000)
-  expect incidents(run)[..2] == [:hit_rock(0), :hit_rock(1)]
 }
 
 test "a hard hit throws people out, and a soft one doesn't" {
