@@ -1,16 +1,9 @@
-import math { pi }
+import ./src/samples { eddy_line, one_rock, one_wave, paddle_raft, six_alike, steady }
+import ./tests/runs { bow_first, broadside, incidents, on_still_water, run_to, start }
 
-import ./src/boat { Side }
-import ./src/samples {
-  eddy_line, four_amidships, one_rock, one_wave, paddle_raft, person_at, six_alike, steady,
-}
-import ./src/timeline { Answer }
-import ./tests/runs {
-  angled, bow_first, broadside, expect_no_head_start, incidents, on_still_water, run_to, start,
-  swimmers, with_calls,
-}
+// These two show the tests in tests/ what a trainer can't see.
+pub fn crew_loads(run: Run) -> List<Load> { run.crew.loads() }
 
-// How far each tube is from a rock. A trainer can't see this, so it's here for those in tests/.
 pub fn gaps_to_rock(run: Run, rock: Int) -> List<F64> {
   run.hull.approaches(run.river.rocks[rock]).map(tube => tube.gap)
 }
@@ -43,121 +36,6 @@ test "a trainer can skip the events that it has seen" {
   expect run.timeline(0).size == 13
   expect run.timeline(7) == run.timeline(0)[7..]
   expect run.timeline(each(13, 99)).is_empty()
-}
-
-test "a hard hit throws people out, and a soft one doesn't" {
-  var soft = start(one_rock(2.0)), hard = start(one_rock(3.5))
-  soft.advance_to(5000)
-  hard.advance_to(5000)
-  expect incidents(soft).has(:hit_rock(0)) and swimmers(soft) == []
-
-  expect swimmers(hard).size > 0
-  for index, member in hard.members() {
-    expect (member.seat is none) == hard.timeline(0).any(event => event.what == :overboard(index))
-  }
-}
-
-// The bow meets the rock after about 1,390 ms, and the crew takes 500 ms to respond.
-test "getting down saves the crew, but only if it's called early enough" {
-  lost = [800, 1000].map(call_ms => {
-    swimmers(run_to(with_calls(start(one_rock(3.5)), [(:get_down, call_ms)]), 3000)).size
-  })
-
-  expect lost[0] == 0 and lost[1] > 0
-}
-
-test "a big wave throws the weak before the strong" {
-  people = six_alike().map(person => {
-    Person { ..person, strength: if person.seat.side == :left { 20.0 } else { 300.0 } }
-  })
-
-  var run = start(one_wave(5.0, 0.7, x: 15.0), people: people)
-  run.advance_to(6000)
-  expect run.members().map(member => member.seat is none) == [true, false, true, false, true, false]
-}
-
-test "someone who's thrown goes over their own side" {
-  side = each(Side.all)
-  var run =
-    start(one_wave(5.0, 0.7, x: 15.0), people: [Person { ..person_at(1, side), strength: 20.0 }])
-  while swimmers(run) == [] and run.now_ms() < 6000 { run.advance_to(run.now_ms() + 10) }
-  run.advance_to(run.now_ms() + 500)
-  expect (run.members()[0].position - run.motion().position).y * side.across > 1.0
-}
-
-test "a swimmer drops what they were told, misses new calls and takes no strokes" {
-  var run = start(one_rock(4.0), people: [person_at(0, :left)])
-  _ = run.call(:forward)
-  run.advance_to(1000)
-  _ = run.call(:back)
-  run.advance_to(2000)
-  expect swimmers(run).size == 1
-
-  seen = run.timeline(0).size
-  call = run.call(:forward)
-  run.advance_to(20_000)
-  expect run.timeline(seen)[1].what == :missed(Answer { paddler: 0, call })
-  expect run.timeline(0).count(event => event.what is :responded(_)) == 1
-  expect run.members()[0].strokes == 1 and run.members()[0].doing is none
-  expect run.crew.loads().is_empty()
-}
-
-test "a lean tips the raft that way, and ships nothing on still water" {
-  left = on_still_water(:lean_left, 5000)
-  expect 0.2 < left.motion().tilt < 0.35 and left.condition().water == 0.0
-  expect on_still_water(:lean_right, 5000).motion().tilt.is_near(-left.motion().tilt, 1e-9)
-}
-
-test "a heavier person tips the raft further" {
-  tilts = [40.0, 120.0].map(mass => {
-    people: List<Person> = [Person { ..person_at(1, :left), mass }, person_at(1, :right)]
-    on_still_water(:stop, 5000, people).motion().tilt
-  })
-
-  expect tilts[0] < -0.02 and tilts[1] > 0.02
-}
-
-// The raft meets the rock with its right side after about 2,400 ms.
-fn broadside_on_rock(command: Command, call_ms: Int) -> Run {
-  launched = start(one_rock(2.5), broadside, people: four_amidships())
-  run_to(with_calls(launched, [(command, call_ms)]), 25_000)
-}
-
-test "leaning toward a rock in time keeps a pinned raft dry, and its crew aboard" {
-  run = broadside_on_rock(:lean_right, 1000)
-  expect incidents(run) == [:hit_rock(0), :pinned(0)]
-  expect run.condition().water == 0.0 and swimmers(run) == []
-  expect swimmers(broadside_on_rock(:lean_right, 2400)).size > 0
-}
-
-test "leaning away from the rock flips the raft, and a flip leaves nobody aboard" {
-  run = broadside_on_rock(:lean_left, 1000)
-  expect run.condition().is_flipped and run.motion().tilt == pi
-  expect incidents(run).count(incident => incident == :flipped) == 1
-  expect swimmers(run).size == 4
-}
-
-test "a raft that flips to its right has a tilt of -pi" {
-  launched = start(one_rock(2.5), angled(-90.0), people: four_amidships())
-  run = run_to(with_calls(launched, [(:lean_right, 1000)]), 25_000)
-  expect run.condition().is_flipped and run.motion().tilt == -pi
-}
-
-test "a flipped raft can be pinned, and the guide can still call" {
-  var run = broadside_on_rock(:lean_left, 1000)
-  expect run.condition()
-    == Condition { pinned_on: 0, water: 0.0, is_swamped: false, is_flipped: true }
-
-  seen = run.timeline(0).size
-  _ = run.call(:pull_in)
-  run.advance_to(40_000)
-  expect run.timeline(seen).count(event => event.what is :missed(_)) == 4
-  expect swimmers(run).size == 4
-}
-
-// Rule 8 is about grip, and doesn't promise the best outcome.
-test "getting down is no help against a flip that leaning toward the rock would prevent" {
-  expect broadside_on_rock(:get_down, 1000).condition().is_flipped
 }
 
 fn through_big_wave(drain: F64) -> Run {
@@ -205,53 +83,6 @@ test "a wave ships more water from the side than over the bow" {
   })
 
   expect shipped[1] > shipped[0] + 200.0
-}
-
-// They stopped paddling short of a wave, which has thrown out person 0, who is weak, and left
-// person 1, who is strong.
-fn after_losing_one(helper_attention: F64 = 1.0) -> Run {
-  people: List<Person> = [
-    Person { ..person_at(1, :left), strength: 20.0 },
-    Person { ..person_at(1, :right), strength: 300.0, attention: helper_attention },
-  ]
-
-  launched = start(one_wave(5.0, 0.7, x: 15.0), people: people)
-  run = run_to(with_calls(launched, [(:forward, 0), (:stop, 1000)]), 5000)
-  expect run.members().map(member => member.seat is none) == [true, false]
-  run
-}
-
-test "a swimmer is pulled into their own seat, and then sits until the next call" {
-  var run = after_losing_one()
-  strokes = run.members()[0].strokes
-  _ = run.call(:pull_in)
-  run.advance_to(40_000)
-
-  expect run.timeline(0).last()?.what == :pulled_in(0)
-  member = run.members()[0]
-  expect member.seat == person_at(1, :left).seat
-    and member.doing is none
-    and member.strokes == strokes
-
-  _ = run.call(:forward)
-  run.advance_to(41_000)
-  expect run.members()[0].strokes == strokes + 1
-}
-
-test "a swimmer stays in the water unless someone has heard the call to pull them in" {
-  var uncalled = after_losing_one(), unheard = after_losing_one(helper_attention: 0.0)
-  _ = unheard.call(:pull_in)
-  uncalled.advance_to(40_000)
-  unheard.advance_to(40_000)
-  expect swimmers(uncalled).size == 1 and swimmers(unheard).size == 1
-}
-
-test "nobody helps a swimmer, or stops helping, until their delay has passed" {
-  var run = after_losing_one()
-  expect_no_head_start(run, :pull_in)
-  _ = run.call(:pull_in)
-  run.advance_to(5500)
-  expect_no_head_start(run, :stop)
 }
 
 test "a run that's retried with its own calls comes out the same" (gaps: List<(u8, Command)>) {
