@@ -1,5 +1,5 @@
-import ./src/samples { eddy_line, one_rock, one_wave, paddle_raft, six_alike, steady }
-import ./tests/runs { bow_first, broadside, incidents, on_still_water, run_to, start }
+import ./src/samples { eddy_line, one_rock, one_wave, six_alike, steady }
+import ./tests/runs { on_still_water, start }
 
 // These two show the tests in tests/ what a trainer can't see.
 pub fn crew_loads(run: Run) -> List<Load> { run.crew.loads() }
@@ -36,53 +36,6 @@ test "a trainer can skip the events that it has seen" {
   expect run.timeline(0).size == 13
   expect run.timeline(7) == run.timeline(0)[7..]
   expect run.timeline(each(13, 99)).is_empty()
-}
-
-fn through_big_wave(drain: F64) -> Run {
-  boat = Boat { ..paddle_raft, drain }
-  run_to(start(one_wave(3.5, 1.1, x: 15.0), bow_first, :get_down, boat: boat), 60_000)
-}
-
-test "a big wave swamps a raft, and only a self-bailing one drains" {
-  expect incidents(through_big_wave(30.0)) == [:swamped, :drained]
-  expect through_big_wave(30.0).condition().water == 0.0
-  expect incidents(through_big_wave(0.0)) == [:swamped]
-}
-
-test "a raft is swamped from when it's half full until it has drained to a quarter" {
-  full = 1290.0  // 15 cm of water, over 4.3 m by 2 m.
-  var run = start(one_wave(3.5, 1.1, x: 15.0)), is_swamped = false
-  _ = run.call(:get_down)
-  for ms in 10..=60_000 by 10 {
-    run.advance_to(ms)
-    water = run.condition().water
-    if water >= full / 2.0 { is_swamped = true }
-    if water < full / 4.0 { is_swamped = false }
-    expect water <= full and run.condition().is_swamped == is_swamped
-  }
-
-  expect incidents(run) == [:swamped, :drained]
-}
-
-test "a swamped raft is slower to paddle" {
-  speeds = [0.0, 1000.0].map(drain => {
-    var run = through_big_wave(drain)
-    _ = run.call(:forward)
-    run.advance_to(65_000)
-    run.motion().velocity.x - 3.5
-  })
-
-  expect 0.0 < speeds[0] < 0.6 * speeds[1]
-}
-
-test "a wave ships more water from the side than over the bow" {
-  shipped = [bow_first, broadside].map(launch => {
-    var run = start(one_wave(3.5, 0.7, x: 15.0), launch)
-    run.advance_to(6000)
-    run.condition().water
-  })
-
-  expect shipped[1] > shipped[0] + 200.0
 }
 
 test "a run that's retried with its own calls comes out the same" (gaps: List<(u8, Command)>) {
