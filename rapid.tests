@@ -1,3 +1,4 @@
+// A run's clock and timeline, and the making of tries. The rules of the river are tested in tests/.
 import ./src/samples { eddy_line, one_rock, one_wave, six_alike, steady }
 import ./tests/runs { on_still_water, start }
 

@@ -8,7 +8,7 @@ import /src/river { CurrentMap, River, Rock, Wave }
 import /src/samples { crest_at, one_rock, one_wave, person_at, slower_aft, steady, trainer_crew }
 import /src/timeline { Call, Command, Event }
 import /src/trouble { Trouble }
-import ./runs { broadside, on_fast_river, run_to, start, with_calls }
+import ./runs { bow_first, broadside, on_fast_river, run_to, start, with_calls }
 
 fn fast_run(
   calls: List<(Command, Int)>,
@@ -199,6 +199,18 @@ test "a call in the very millisecond of a fall comes after it" {
   falls = fast_run([(:get_down, 7760)]).falls()
   expect falls[1].last_call is none
   expect falls[2] == fall_after(get_down_at(7760), 8040, 2, :waiting(720))
+}
+
+// This may surprise a trainer, but the owner has chosen to keep it.
+test "a fall is put down to the last call, even if that repeats the one before" {
+  rock = Rock { center: vec(40.0, 0.0), radius: 2.0 }
+  var run = run_to(start(River { ..steady(6.0), rocks: [rock] }, bow_first, :get_down), 5900)
+  repeat = run.call(:get_down)
+  falls = run_to(run, 7000).falls()
+  expect falls.size == 6
+  for fall in falls {
+    expect fall.last_call?.call == repeat and fall.last_call?.uptake is some(:waiting(_))
+  }
 }
 
 // The small trainer's run, 2,000 ms late. test/hosts.sh checks what the trainer prints of it.

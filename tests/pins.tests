@@ -3,7 +3,7 @@ import /rapid { Launch, gaps_to_rock }
 import /src/plane { vec }
 import /src/river { River, Rock }
 import /src/samples { four_amidships, one_rock, steady }
-import ./runs { broadside, incidents, start }
+import ./runs { broadside, incidents, run_to, start }
 
 test "a raft that the current holds on a rock is pinned, until the crew works it off" {
   var run = start(one_rock(1.5), broadside, people: four_amidships())
@@ -65,4 +65,17 @@ test "a raft that creeps upstream through a gap that it just fits isn't pinned" 
   run.advance_to(120_000)
   expect run.motion().position.x > 23.0
   expect incidents(run) == [:hit_rock(0), :hit_rock(1)]
+}
+
+// These two may surprise a trainer, but the owner has chosen to keep them.
+test "a raft that's stuck just past a gap's narrowest point isn't pinned" {
+  rocks: List<Rock> = [1.4875, -1.4875].map(y => Rock { center: vec(12.0, y), radius: 0.5 })
+  run = run_to(start(River { ..steady(3.0), rocks }))
+  expect run.motion().velocity.length() < 0.01 and not run.trouble().was_pinned
+}
+
+test "a raft that slides around a rock slowly enough is pinned" {
+  rock = Rock { center: vec(10.0, 1.5), radius: 2.0 }
+  run = run_to(start(River { ..steady(1.0), rocks: [rock] }))
+  expect run.trouble().was_pinned and run.motion().position.x > 20.0
 }

@@ -119,6 +119,19 @@ test "meeting one wave square doesn't help with the next, which is met at a slan
   expect not fallen(run).is_empty()
 }
 
+// This may surprise a trainer, but the owner has chosen to keep it.
+test "each piece of a crest is its own wave" {
+  pair: List<Person> = [person_at(0, :left, strength: 70.0), person_at(0, :right, strength: 70.0)]
+  whole = crest_at(8.0, 1.0)
+  expect fallen(
+    run_to(start(River { ..steady(1.3), waves: [whole] }, angled(10.0), :forward, pair))
+  ) == []
+
+  waves: List<Wave> = [Wave { ..whole, end: vec(8.0, 0.0) }, Wave { ..whole, start: vec(8.0, 0.0) }]
+  expect run_to(start(River { ..steady(1.3), waves }, angled(10.0), :forward, pair))
+    .condition().is_flipped
+}
+
 // The raft brushes the end of the wave, and then crosses an eddy line.
 test "a brace ends once the raft is clear of its wave" {
   wave = Wave { start: vec(2.6, -12.0), end: vec(60.0, -12.0), height: 1.0, reach: 2.0 }
