@@ -3,7 +3,7 @@
 import ./src/balance { Balance }
 import ./src/boat { Boat, Seat }
 import ./src/crew { Crew, DrillError, SeatingError, has_heard }
-import ./src/debrief { Lesson, Timing, TimingError, Way, lesson_of, timing_of }
+import ./src/debrief { Debrief, Lesson, Retriable, Timing, TimingError, Way }
 import ./src/fall { Fall, falls_in }
 import ./src/hull { Hull, Load }
 import ./src/meeting { Meeting }
@@ -337,14 +337,7 @@ fn Run.people(self) -> List<Person> { @crew.paddlers.map(paddler => paddler.pers
 export fn Run.timing(self, number: Int, way: Way) -> Timing fails TimingError {
   claim succeeds == (0 <= number < @calls().size)
 
-  timing_of(
-    @calls(),
-    @trouble(),
-    number,
-    way,
-    calls => @retried(calls).trouble(),
-    calls => @holds_up(calls),
-  )
+  @debrief().timing(number, way)
 }
 
 // The late call that it would have helped most to make earlier, if any was late. It takes up to 60
@@ -360,18 +353,17 @@ export fn Run.lesson(self) -> Lesson? {
     @retried(lesson.calls).played_on().trouble() <= @played_on().trouble()
   }
 
-  lesson_of(
-    @calls(),
-    @trouble(),
-    last_new_trouble_ms(@crew.timeline),
-    calls => @retried(calls).trouble(),
-    calls => @holds_up(calls),
-  )
+  @debrief().lesson(last_new_trouble_ms(@crew.timeline))
 }
 
-// Whether a try with these calls is no worse than the run itself, once both are played on.
-fn Run.holds_up(self, calls: [Call]) -> Bool {
-  @retried(calls).played_on().trouble() <= @played_on().trouble()
+fn Run.debrief(self) -> Debrief<Run> { Debrief { run: self, calls: @calls(), trouble: @trouble() } }
+
+Run is Retriable {
+  fn trouble_with(self, calls: [Call]) -> Trouble { @retried(calls).trouble() }
+
+  fn holds_up(self, calls: [Call]) -> Bool {
+    @retried(calls).played_on().trouble() <= @played_on().trouble()
+  }
 }
 
 // The run as it would be 30 s from now, or at the 24-hour limit, with no further calls or drills.

@@ -30,35 +30,37 @@ data Move { number: Int, way: Way, by_ms: Int }
 // A move that was tried, and the calls and the trouble that it gave.
 data Try { move: Move, calls: List<Call>, trouble: Trouble }
 
-// `calls` and `trouble` are the real run's, and `retry` gives its trouble with other calls. An
-// earlier move counts only if `holds_up` is true of its calls.
-pub fn timing_of(
-  calls: [Call],
-  trouble: Trouble,
-  number: Int,
-  way: Way,
-  retry: pure fn([Call]) -> Trouble,
-  holds_up: pure fn([Call]) -> Bool,
-) -> Timing fails TimingError {
-  claim succeeds == (0 <= number < calls.size)
+// A run that can be tried again with other calls.
+pub trait Retriable {
+  // The trouble that a try with these calls has at the run's clock.
+  trouble_with(self, calls: [Call]) -> Trouble uses nothing
+
+  // Whether that try is no worse than the run itself, once both are played on for 30 s. An earlier
+  // move counts only if it holds up in this way.
+  holds_up(self, calls: [Call]) -> Bool uses nothing
+}
+
+// The real run, with the calls that it made and the trouble that it had.
+pub data Debrief<R: Retriable> { run: read R, calls: List<Call>, trouble: Trouble }
+
+pub fn Debrief.timing(self, number: Int, way: Way) -> Timing fails TimingError {
+  claim succeeds == (0 <= number < @calls.size)
 
   // **Late by.** The move holds up and gives just that trouble, which is better than the real
   // run's.
   claim if succeeds and result.late is some(late) {
     is_move_size(late.by_ms)
-      and late.trouble < trouble
-      and sound_outcome(calls, Move { number, way, by_ms: -late.by_ms }, retry, holds_up)
-        == late.trouble
+      and late.trouble < @trouble
+      and @outcome_that_holds_up(Move { number, way, by_ms: -late.by_ms }) == late.trouble
   }
 
   // No earlier move that holds up is better, and no smaller one is as good.
   claim if succeeds {
     every step in 1..=30 {
-      if sound_outcome(calls, Move { number, way, by_ms: -100 * step }, retry, holds_up)
-          is some(other) {
+      if @outcome_that_holds_up(Move { number, way, by_ms: -100 * step }) is some(other) {
         match result.late {
           some(late) => late.trouble < other or (late.trouble == other and late.by_ms <= 100 * step)
-          none => trouble <= other
+          none => @trouble <= other
         }
       }
     }
@@ -68,8 +70,7 @@ pub fn timing_of(
   claim if succeeds {
     (result.spare_ms == 0 or is_move_size(result.spare_ms))
       and every step in 1..=result.spare_ms / 100 {
-        outcome(calls, Move { number, way, by_ms: 100 * step }, retry) is some(other)
-          and other <= trouble
+        @outcome(Move { number, way, by_ms: 100 * step }) is some(other) and other <= @trouble
       }
   }
 
@@ -78,24 +79,26 @@ pub fn timing_of(
     if result.spare_ms == 3000 {
       not result.is_worse_after
     } else {
-      match outcome(calls, Move { number, way, by_ms: result.spare_ms + 100 }, retry) {
-        some(other) => result.is_worse_after and other > trouble
+      match @outcome(Move { number, way, by_ms: result.spare_ms + 100 }) {
+        some(other) => result.is_worse_after and other > @trouble
         none => not result.is_worse_after
       }
     }
   }
 
-  if not 0 <= number < calls.size { fail :no_such_call }
+  if not 0 <= number < @calls.size { fail :no_such_call }
 
   earlier = List.filled_by(move_count, i => Move { number, way, by_ms: -(i + 1) * move_step_ms })
-  best = best_try(calls, trouble, earlier, retry, holds_up)
+  best = @best_try(earlier)
   late = best.map(found => Lateness { by_ms: -found.move.by_ms, trouble: found.trouble })
 
   for step in 0..move_count {
     spare_ms = step * move_step_ms
-    later = moved(calls, Move { number, way, by_ms: spare_ms + move_step_ms })
+    later = moved(@calls, Move { number, way, by_ms: spare_ms + move_step_ms })
       else return Timing { late, spare_ms, is_worse_after: false }
-    if retry(later) > trouble { return Timing { late, spare_ms, is_worse_after: true } }
+    if @run.trouble_with(later) > @trouble {
+      return Timing { late, spare_ms, is_worse_after: true }
+    }
   }
 
   Timing { late, spare_ms: move_count * move_step_ms, is_worse_after: false }
@@ -104,49 +107,64 @@ pub fn timing_of(
 // Of all the late calls, moved either way, the one that gives the best trouble. A move that leaves
 // its call at `last_trouble_ms` or later isn't tried. Its try would be the real run up to then, so
 // it would have all of the same trouble.
-pub fn lesson_of(
-  calls: [Call],
-  trouble: Trouble,
-  last_trouble_ms: Size,
-  retry: pure fn([Call]) -> Trouble,
-  holds_up: pure fn([Call]) -> Bool,
-) -> Lesson? {
+pub fn Debrief.lesson(self, last_trouble_ms: Size) -> Lesson? {
   // **The lesson.** Its calls are those of its move. They hold up, and give just that trouble,
   // which is better.
   claim if result is some(lesson) {
-    lesson.trouble < trouble
-      and retry(lesson.calls) == lesson.trouble
-      and holds_up(lesson.calls)
+    lesson.trouble < @trouble
+      and @run.trouble_with(lesson.calls) == lesson.trouble
+      and @run.holds_up(lesson.calls)
       and is_move_size(lesson.late_ms)
-      and any number, call in calls {
+      and any number, call in @calls {
         call == lesson.call
-          and moved(calls, Move { number, way: lesson.way, by_ms: -lesson.late_ms }) == lesson.calls
+          and moved(@calls, Move { number, way: lesson.way, by_ms: -lesson.late_ms })
+            == lesson.calls
       }
   }
 
   // No earlier move of any call that comes in time and holds up is better, or is as good and wins
   // the tie.
   claim every move: Move {
-    if is_timely_move(move, calls, last_trouble_ms)
-        and sound_outcome(calls, move, retry, holds_up) is some(other) {
+    if is_timely_move(move, @calls, last_trouble_ms)
+        and @outcome_that_holds_up(move) is some(other) {
       match result {
         some(lesson) => lesson.trouble < other
-          or (lesson.trouble == other and any number, call in calls {
+          or (lesson.trouble == other and any number, call in @calls {
             call == lesson.call
               and not wins_tie(
                 move,
                 Move { number, way: lesson.way, by_ms: -lesson.late_ms },
-                calls.size,
+                @calls.size,
               )
           })
-        none => trouble <= other
+        none => @trouble <= other
       }
     }
   }
 
-  best = try best_try(calls, trouble, earlier_moves(calls, last_trouble_ms), retry, holds_up)
+  best = try @best_try(earlier_moves(@calls, last_trouble_ms))
   Move { number, way, by_ms } = best.move
-  Lesson { call: calls[number], way, late_ms: -by_ms, trouble: best.trouble, calls: best.calls }
+  Lesson { call: @calls[number], way, late_ms: -by_ms, trouble: best.trouble, calls: best.calls }
+}
+
+// The first of the moves that hold up and give the best trouble, if that's better than the real
+// run's.
+fn Debrief.best_try(self, moves: [Move]) -> Try? {
+  require every move in moves { 0 <= move.number < @calls.size }
+
+  claim @is_best_of(result, moves)
+
+  var best: Try? = none
+  for move in moves {
+    to_beat = best?.trouble else @trouble
+    if to_beat == Trouble {} { break }
+
+    calls = moved(@calls, move) else continue
+    trouble = @run.trouble_with(calls)
+    if trouble < to_beat and @run.holds_up(calls) { best = Try { move, calls, trouble } }
+  }
+
+  best
 }
 
 // Each earlier move that puts a call before `end_ms`, in the order that settles a tie.
@@ -175,34 +193,6 @@ fn earlier_moves(calls: [Call], end_ms: Size) -> List<Move> {
   }
 
   moves
-}
-
-// The first of the moves that hold up and give the best trouble, if that's better than the real
-// run's.
-fn best_try(
-  calls: [Call],
-  trouble: Trouble,
-  moves: [Move],
-  retry: pure fn([Call]) -> Trouble,
-  holds_up: pure fn([Call]) -> Bool,
-) -> Try? {
-  require every move in moves { 0 <= move.number < calls.size }
-
-  claim is_best_of(result, calls, trouble, moves, retry, holds_up)
-
-  var best: Try? = none
-  for move in moves {
-    to_beat = best?.trouble else trouble
-    if to_beat == Trouble {} { break }
-
-    new_calls = moved(calls, move) else continue
-    new_trouble = retry(new_calls)
-    if new_trouble < to_beat and holds_up(new_calls) {
-      best = Try { move, calls: new_calls, trouble: new_trouble }
-    }
-  }
-
-  best
 }
 
 // The calls after a move, or none if it would put one before the launch, or past one that isn't
@@ -247,44 +237,26 @@ spec fn time_after(calls: [Call], move: Move, index: Int) -> Int {
 spec fn is_move_size(ms: Int) -> Bool { 100 <= ms <= 3000 and ms % 100 == 0 }
 
 // The trouble that a move gives, or none if it isn't tried.
-spec fn outcome(calls: [Call], move: Move, retry: pure fn([Call]) -> Trouble) -> Trouble? {
-  retry(try moved(calls, move))
-}
+spec fn Debrief.outcome(self, move: Move) -> Trouble? { @run.trouble_with(try moved(@calls, move)) }
 
 // The same, but it's also none if the move doesn't hold up.
-spec fn sound_outcome(
-  calls: [Call],
-  move: Move,
-  retry: pure fn([Call]) -> Trouble,
-  holds_up: pure fn([Call]) -> Bool,
-) -> Trouble? {
-  new_calls = try moved(calls, move)
-  if holds_up(new_calls) { retry(new_calls) } else { none }
+spec fn Debrief.outcome_that_holds_up(self, move: Move) -> Trouble? {
+  calls = try moved(@calls, move)
+  if @run.holds_up(calls) { @run.trouble_with(calls) } else { none }
 }
 
-spec fn is_best_of(
-  best: Try?,
-  calls: [Call],
-  trouble: Trouble,
-  moves: [Move],
-  retry: pure fn([Call]) -> Trouble,
-  holds_up: pure fn([Call]) -> Bool,
-) -> Bool {
+spec fn Debrief.is_best_of(self, best: Try?, moves: [Move]) -> Bool {
   (every move in moves {
-    if sound_outcome(calls, move, retry, holds_up) is some(other) {
-      (best?.trouble else trouble) <= other
-    }
+    if @outcome_that_holds_up(move) is some(other) { (best?.trouble else @trouble) <= other }
   })
     and if best is some(found) {
-      found.trouble < trouble
-        and moved(calls, found.move) == found.calls
-        and retry(found.calls) == found.trouble
-        and holds_up(found.calls)
+      found.trouble < @trouble
+        and moved(@calls, found.move) == found.calls
+        and @run.trouble_with(found.calls) == found.trouble
+        and @run.holds_up(found.calls)
         and any index, move in moves {
           move == found.move and every earlier in 0..index {
-            if sound_outcome(calls, moves[earlier], retry, holds_up) is some(other) {
-              found.trouble < other
-            }
+            if @outcome_that_holds_up(moves[earlier]) is some(other) { found.trouble < other }
           }
         }
     } else {

@@ -25,18 +25,23 @@ test "a call can land on the launch or on another call, but can't pass it" {
   expect times_after(1, :alone, 401) is none
 }
 
-// The timing of one call at 5,000 ms, in a run that hits 5 rocks unless `rocks_by_time` has its
-// time. It holds up at any time that isn't `unsound`.
-fn timing_with(rocks_by_time: List<(Int, Size)>, unsound: List<Int> = []) -> Timing {
-  rocks = Map.of_pairs(rocks_by_time)
-  timing_of(
-    calls_at([5000]),
-    Trouble { rocks_hit: 5 },
-    0,
-    :alone,
-    calls => Trouble { rocks_hit: rocks.get(calls[0].at_ms) else 5 },
-    calls => not unsound.has(calls[0].at_ms),
-  )
+// A run that hits 5 rocks, unless `rocks_by_times` has the times of its calls. It holds up unless
+// its first call is at a time that's `worse_later`.
+type FakeRun { rocks_by_times: Map<List<Int>, Size>, worse_later: List<Int> = [] }
+
+FakeRun is Retriable {
+  fn trouble_with(self, calls: [Call]) -> Trouble {
+    Trouble { rocks_hit: @rocks_by_times.get(calls.map(call => Int(call.at_ms))) else 5 }
+  }
+
+  fn holds_up(self, calls: [Call]) -> Bool { not @worse_later.has(calls[0].at_ms) }
+}
+
+// The timing of one call at 5,000 ms.
+fn timing_with(rocks_by_time: List<(Int, Size)>, worse_later: List<Int> = []) -> Timing {
+  rocks_by_times = Map.of(rocks_by_time, ((at_ms, rocks)) => ([at_ms].list(), rocks))
+  run = FakeRun { rocks_by_times, worse_later }
+  Debrief { run, calls: calls_at([5000]), trouble: Trouble { rocks_hit: 5 } }.timing(0, :alone)
 }
 
 test "a call is late by the smallest move that gives the best trouble, even beyond worse ones" {
@@ -47,13 +52,13 @@ test "a call is late by the smallest move that gives the best trouble, even beyo
 }
 
 test "an earlier move counts only if it holds up, and a later one needn't" {
-  expect timing_with([(4900, 0), (4800, 3), (4700, 2)], unsound: [4900, 5100]) == Timing {
+  expect timing_with([(4900, 0), (4800, 3), (4700, 2)], worse_later: [4900, 5100]) == Timing {
     late: Lateness { by_ms: 300, trouble: Trouble { rocks_hit: 2 } },
     spare_ms: 3000,
     is_worse_after: false,
   }
 
-  expect timing_with([(4900, 0)], unsound: [4900]).late is none
+  expect timing_with([(4900, 0)], worse_later: [4900]).late is none
 }
 
 test "the time to spare ends at the first try that's worse than the real run" {
@@ -63,31 +68,24 @@ test "the time to spare ends at the first try that's worse than the real run" {
   expect timing_with([(8100, 6)]) == Timing { late: none, spare_ms: 3000, is_worse_after: false }
 }
 
-// The lesson from calls at 4,000 and 8,000 ms, in a run that hits 5 rocks unless `rocks_by_times`
-// has their times.
-fn lesson_with(rocks_by_times: List<((Int, Int), Size)>) -> (Int, Way, Int)? {
-  rocks = Map.of_pairs(rocks_by_times)
-  lesson = try lesson_of(
-    calls_at([4000, 8000]),
-    Trouble { rocks_hit: 5 },
-    10_000,
-    calls => Trouble { rocks_hit: rocks.get((calls[0].at_ms, calls[1].at_ms)) else 5 },
-    _ => true,
-  )
-
+// The lesson from calls at 4,000 and 8,000 ms.
+fn lesson_with(rocks_by_times: List<(List<Int>, Size)>) -> (Int, Way, Int)? {
+  run = FakeRun { rocks_by_times: Map.of_pairs(rocks_by_times) }
+  debrief = Debrief { run, calls: calls_at([4000, 8000]), trouble: Trouble { rocks_hit: 5 } }
+  lesson = try debrief.lesson(10_000)
   (lesson.call.number, lesson.way, lesson.late_ms)
 }
 
 test "the lesson has the best trouble, however large its move" {
-  expect lesson_with([((3900, 8000), 2), ((1000, 5000), 1)]) == (0, :onward, 3000)
-  expect lesson_with([((3900, 8000), 6), ((4100, 8000), 0), ((900, 8000), 0)]) is none
+  expect lesson_with([([3900, 8000], 2), ([1000, 5000], 1)]) == (0, :onward, 3000)
+  expect lesson_with([([3900, 8000], 6), ([4100, 8000], 0), ([900, 8000], 0)]) is none
 }
 
 test "a tie goes to the smaller move, then the fewest calls, then the lower call number, then alone" {
   rocks = each(0, 1)
-  expect lesson_with([((3700, 8000), rocks), ((4000, 7800), rocks)]) == (1, :alone, 200)
-  expect lesson_with([((3700, 8000), rocks), ((3800, 7800), rocks)]) == (0, :onward, 200)
-  expect lesson_with([((3800, 7800), rocks), ((4000, 7800), rocks)]) == (1, :alone, 200)
-  expect lesson_with([((3800, 8000), rocks), ((4000, 7800), rocks)]) == (0, :alone, 200)
-  expect lesson_with([((3800, 7800), rocks), ((3800, 8000), rocks)]) == (0, :alone, 200)
+  expect lesson_with([([3700, 8000], rocks), ([4000, 7800], rocks)]) == (1, :alone, 200)
+  expect lesson_with([([3700, 8000], rocks), ([3800, 7800], rocks)]) == (0, :onward, 200)
+  expect lesson_with([([3800, 7800], rocks), ([4000, 7800], rocks)]) == (1, :alone, 200)
+  expect lesson_with([([3800, 8000], rocks), ([4000, 7800], rocks)]) == (0, :alone, 200)
+  expect lesson_with([([3800, 7800], rocks), ([3800, 8000], rocks)]) == (0, :alone, 200)
 }

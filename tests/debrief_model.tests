@@ -2,7 +2,7 @@
 import random { Rng }
 
 import /rapid { Launch, Run }
-import /src/debrief { Lateness, Lesson, Timing, Way, lesson_of, timing_of }
+import /src/debrief { Debrief, Lateness, Lesson, Retriable, Timing, Way }
 import /src/person { Person }
 import /src/plane { vec }
 import /src/river { River, Rock }
@@ -110,35 +110,41 @@ fn made_up_later(calls: [Call]) -> Trouble {
   Trouble { rocks_hit: rng.below(3) }
 }
 
+// `later` is the real run's own trouble after the clock.
+type MadeUpRun { odds: Int, later: Trouble }
+
+MadeUpRun is Retriable {
+  fn trouble_with(self, calls: [Call]) -> Trouble { made_up_trouble(calls, @odds) }
+
+  fn holds_up(self, calls: [Call]) -> Bool { made_up_later(calls) <= @later }
+}
+
 test "the search agrees with the model, whatever trouble the tries have" {
   var rng = random.new(1)
   for _ in 0..500 {
     (count, odds) = (rng.below(5), [1, 2, 3, 20, 200][rng.below(5)])
     calls = draw_calls(edit rng, count, 4000)
-    (trouble, later) = (made_up_trouble(calls, odds), made_up_later(calls))
     (timings, lesson) = model(calls, moved => made_up_trouble(moved, odds), made_up_later)
-    expect lesson_of(
-      calls,
-      trouble,
-      made_up_trouble_ms,
-      moved => made_up_trouble(moved, odds),
-      moved => made_up_later(moved) <= later,
-    ) == lesson
+    run = MadeUpRun { odds, later: made_up_later(calls) }
+    debrief = Debrief { run, calls, trouble: made_up_trouble(calls, odds) }
+    expect debrief.lesson(made_up_trouble_ms) == lesson
     for index, timing in timings {
-      (number, way) = (index / 2, Way.all[index % 2])
-      expect timing_of(
-        calls,
-        trouble,
-        number,
-        way,
-        moved => made_up_trouble(moved, odds),
-        moved => made_up_later(moved) <= later,
-      ) == timing
+      expect debrief.timing(index / 2, Way.all[index % 2]) == timing
     }
   }
 }
 
-// Only one call's time matters, and it would be on time if it were `late_ms` earlier.
+// A run that hits a rock unless the call with this `number` is made by `on_time_ms`.
+type OneCallMatters { number: Int, on_time_ms: Int }
+
+OneCallMatters is Retriable {
+  fn trouble_with(self, calls: [Call]) -> Trouble {
+    Trouble { rocks_hit: if calls[@number].at_ms <= @on_time_ms { 0 } else { 1 } }
+  }
+
+  fn holds_up(self, _calls: [Call]) -> Bool { true }
+}
+
 test "the lesson names the one call that matters, unless the call before it is in the way" {
   var rng = random.new(2), named = 0
   for _ in 0..500 {
@@ -148,14 +154,8 @@ test "the lesson names the one call that matters, unless the call before it is i
     on_time_ms = calls[number].at_ms - late_ms
     if calls[number - 1].at_ms > on_time_ms { continue }
 
-    lesson = lesson_of(
-      calls,
-      Trouble { rocks_hit: 1 },
-      on_time_ms + 1,
-      moved => Trouble { rocks_hit: if moved[number].at_ms <= on_time_ms { 0 } else { 1 } },
-      _ => true,
-    )
-
+    run = OneCallMatters { number, on_time_ms }
+    lesson = Debrief { run, calls, trouble: Trouble { rocks_hit: 1 } }.lesson(on_time_ms + 1)
     expect lesson?.call == calls[number] and lesson?.way == :alone and lesson?.late_ms == late_ms
     named += 1
   }
