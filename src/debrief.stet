@@ -30,6 +30,9 @@ data Move { number: Int, way: Way, by_ms: Int }
 // A move that was tried, and the calls and the trouble that it gave.
 data Try { move: Move, calls: List<Call>, trouble: Trouble }
 
+// The part of a Timing that comes from later moves.
+data Margin { spare_ms: Size, is_worse_after: Bool }
+
 // A run that can be tried again with other calls.
 pub trait Retriable {
   // The trouble that a try with these calls has at the run's clock.
@@ -45,63 +48,73 @@ pub data Debrief<R: Retriable> { run: read R, calls: List<Call>, trouble: Troubl
 
 pub fn Debrief.timing(self, number: Int, way: Way) -> Timing fails TimingError {
   claim succeeds == (0 <= number < @calls.size)
+  claim if succeeds {
+    result.late == @lateness(number, way)
+      and Margin { spare_ms: result.spare_ms, is_worse_after: result.is_worse_after }
+        == @margin(number, way)
+  }
+
+  if not 0 <= number < @calls.size { fail :no_such_call }
+
+  Margin { spare_ms, is_worse_after } = @margin(number, way)
+  Timing { late: @lateness(number, way), spare_ms, is_worse_after }
+}
+
+// Tries a call earlier, to find whether it was late.
+fn Debrief.lateness(self, number: Int, way: Way) -> Lateness? {
+  require 0 <= number < @calls.size
 
   // **Late by.** The move holds up and gives just that trouble, which is better than the real
   // run's.
-  claim if succeeds and result.late is some(late) {
+  claim if result is some(late) {
     is_move_size(late.by_ms)
       and late.trouble < @trouble
       and @outcome_that_holds_up(Move { number, way, by_ms: -late.by_ms }) == late.trouble
   }
 
   // No earlier move that holds up is better, and no smaller one is as good.
-  claim if succeeds {
-    every step in 1..=30 {
-      if @outcome_that_holds_up(Move { number, way, by_ms: -100 * step }) is some(other) {
-        match result.late {
-          some(late) => late.trouble < other or (late.trouble == other and late.by_ms <= 100 * step)
-          none => @trouble <= other
-        }
+  claim every step in 1..=30 {
+    if @outcome_that_holds_up(Move { number, way, by_ms: -100 * step }) is some(other) {
+      match result {
+        some(late) => late.trouble < other or (late.trouble == other and late.by_ms <= 100 * step)
+        none => @trouble <= other
       }
     }
   }
 
+  moves = List.filled_by(move_count, i => Move { number, way, by_ms: -(i + 1) * move_step_ms })
+  best = try @best_try(moves)
+  Lateness { by_ms: -best.move.by_ms, trouble: best.trouble }
+}
+
+// Tries a call later, to find how much time it had to spare.
+fn Debrief.margin(self, number: Int, way: Way) -> Margin {
+  require 0 <= number < @calls.size
+
   // **To spare.** Each later move up to there is tried, and none is worse than the real run.
-  claim if succeeds {
-    (result.spare_ms == 0 or is_move_size(result.spare_ms))
-      and every step in 1..=result.spare_ms / 100 {
-        @outcome(Move { number, way, by_ms: 100 * step }) is some(other) and other <= @trouble
-      }
+  claim result.spare_ms == 0 or is_move_size(result.spare_ms)
+  claim every step in 1..=result.spare_ms / 100 {
+    @outcome(Move { number, way, by_ms: 100 * step }) is some(other) and other <= @trouble
   }
 
   // The next one is worse, or isn't tried, and the answer says which.
-  claim if succeeds {
-    if result.spare_ms == 3000 {
-      not result.is_worse_after
-    } else {
-      match @outcome(Move { number, way, by_ms: result.spare_ms + 100 }) {
-        some(other) => result.is_worse_after and other > @trouble
-        none => not result.is_worse_after
-      }
+  claim if result.spare_ms == 3000 {
+    not result.is_worse_after
+  } else {
+    match @outcome(Move { number, way, by_ms: result.spare_ms + 100 }) {
+      some(other) => result.is_worse_after and other > @trouble
+      none => not result.is_worse_after
     }
   }
-
-  if not 0 <= number < @calls.size { fail :no_such_call }
-
-  earlier = List.filled_by(move_count, i => Move { number, way, by_ms: -(i + 1) * move_step_ms })
-  best = @best_try(earlier)
-  late = best.map(found => Lateness { by_ms: -found.move.by_ms, trouble: found.trouble })
 
   for step in 0..move_count {
     spare_ms = step * move_step_ms
     later = moved(@calls, Move { number, way, by_ms: spare_ms + move_step_ms })
-      else return Timing { late, spare_ms, is_worse_after: false }
-    if @run.trouble_with(later) > @trouble {
-      return Timing { late, spare_ms, is_worse_after: true }
-    }
+      else return Margin { spare_ms, is_worse_after: false }
+    if @run.trouble_with(later) > @trouble { return Margin { spare_ms, is_worse_after: true } }
   }
 
-  Timing { late, spare_ms: move_count * move_step_ms, is_worse_after: false }
+  Margin { spare_ms: move_count * move_step_ms, is_worse_after: false }
 }
 
 // Of all the late calls, moved either way, the one that gives the best trouble. A move that leaves
