@@ -345,7 +345,7 @@ export fn Run.timing(self, number: Int, way: Way) -> Timing fails TimingError {
 export fn Run.lesson(self) -> Lesson? {
   // **A debrief tells the truth.** The run has that trouble when it's retried with those calls.
   claim if result is some(lesson) {
-    @retried(lesson.calls).trouble() == lesson.trouble and lesson.trouble < @trouble()
+    @trouble_with(lesson.calls) == lesson.trouble and lesson.trouble < @trouble()
   }
 
   // **No worse off later.** Following it doesn't just put off something worse.
@@ -359,7 +359,11 @@ export fn Run.lesson(self) -> Lesson? {
 fn Run.debrief(self) -> Debrief<Run> { Debrief { run: self, calls: @calls(), trouble: @trouble() } }
 
 Run is Retriable {
-  fn trouble_with(self, calls: [Call]) -> Trouble { @retried(calls).trouble() }
+  fn trouble_with(self, calls: [Call]) -> Trouble {
+    claim result == @retried(calls).trouble()
+
+    @retried(calls).trouble()
+  }
 
   fn holds_up(self, calls: [Call]) -> Bool {
     @retried(calls).played_on().trouble() <= @played_on().trouble()

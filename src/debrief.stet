@@ -180,29 +180,56 @@ fn Debrief.best_try(self, moves: [Move]) -> Try? {
   best
 }
 
-// Each earlier move that puts a call before `end_ms`, in the order that settles a tie.
-fn earlier_moves(calls: [Call], end_ms: Size) -> List<Move> {
-  claim every move: Move { result.has(move) == is_timely_move(move, calls, end_ms) }
+// Each earlier move that puts a call before `last_trouble_ms`, in the order that settles a tie.
+fn earlier_moves(calls: [Call], last_trouble_ms: Size) -> List<Move> {
+  claim every move: Move {
+    result.has(move) == is_timely_move(move, calls, last_trouble_ms)
+  }
+
   claim is_in_tie_order(result, calls.size)
 
   var moves = List<Move>()
   for step in 1..move_count + 1 {
-    by_ms = -step * move_step_ms
-
-    // A move alone shifts just one call, so those come first. The prover could find this invariant
-    // by itself, but it shows a reader what the next loop begins with.
-    for number in 0..calls.size {
-      invariant has_moves_so_far(moves, calls, end_ms, by_ms, number, calls.size)
-
-      if calls[number].at_ms + by_ms < end_ms { moves.push(Move { number, way: :alone, by_ms }) }
+    invariant is_in_tie_order(moves, calls.size)
+    invariant every move: Move {
+      moves.has(move) == (is_timely_move(move, calls, last_trouble_ms) and -move.by_ms < 100 * step)
     }
 
-    // The later the call, the fewer move onward with it.
-    for number in reverse 0..calls.size {
-      invariant has_moves_so_far(moves, calls, end_ms, by_ms, calls.size, number)
+    moves.append(moves_by(-step * move_step_ms, calls, last_trouble_ms))
+  }
 
-      if calls[number].at_ms + by_ms < end_ms { moves.push(Move { number, way: :onward, by_ms }) }
+  moves
+}
+
+// Those of them that are of one size.
+fn moves_by(by_ms: Int, calls: [Call], last_trouble_ms: Size) -> List<Move> {
+  proved require is_move_size(-by_ms)
+
+  claim every move: Move {
+    result.has(move) == (move.by_ms == by_ms and is_timely_move(move, calls, last_trouble_ms))
+  }
+
+  claim is_in_tie_order(result, calls.size)
+
+  // A move alone shifts just one call, so those come first.
+  var moves = List<Move>()
+  for number, call in calls {
+    invariant every move: Move {
+      is_reached = move.by_ms == by_ms and move.way == :alone and move.number < number
+      moves.has(move) == (is_reached and is_timely_move(move, calls, last_trouble_ms))
     }
+
+    if call.at_ms + by_ms < last_trouble_ms { moves.push(Move { number, way: :alone, by_ms }) }
+  }
+
+  // The later the call, the fewer move onward with it.
+  for number, call in reverse calls {
+    invariant every move: Move {
+      is_reached = move.by_ms == by_ms and (move.way == :alone or move.number >= number)
+      moves.has(move) == (is_reached and is_timely_move(move, calls, last_trouble_ms))
+    }
+
+    if call.at_ms + by_ms < last_trouble_ms { moves.push(Move { number, way: :onward, by_ms }) }
   }
 
   moves
@@ -277,11 +304,11 @@ spec fn Debrief.is_best_of(self, best: Try?, moves: [Move]) -> Bool {
     }
 }
 
-// An earlier move that puts its call before `end_ms`.
-spec fn is_timely_move(move: Move, calls: [Call], end_ms: Int) -> Bool {
+// An earlier move that puts its call before `last_trouble_ms`.
+spec fn is_timely_move(move: Move, calls: [Call], last_trouble_ms: Int) -> Bool {
   0 <= move.number < calls.size
     and is_move_size(-move.by_ms)
-    and time_after(calls, move, move.number) < end_ms
+    and time_after(calls, move, move.number) < last_trouble_ms
 }
 
 // A tie between earlier moves goes to the smaller, then the one that shifts the fewest calls, then
@@ -301,28 +328,5 @@ spec fn shifted_count(move: Move, call_count: Int) -> Int {
 spec fn is_in_tie_order(moves: [Move], call_count: Int) -> Bool {
   every j, later in moves {
     every i in 0..j { wins_tie(moves[i], later, call_count) }
-  }
-}
-
-// The list has each timely move that's smaller than `by_ms`. Of that size, it has those alone of
-// the calls before `alone_end`, and those onward from `onward_start` and later calls.
-spec fn has_moves_so_far(
-  moves: [Move],
-  calls: [Call],
-  end_ms: Int,
-  by_ms: Int,
-  alone_end: Int,
-  onward_start: Int,
-) -> Bool {
-  is_in_tie_order(moves, calls.size) and every move: Move {
-    is_reached = if move.way == :alone {
-      move.number < alone_end
-    } else {
-      move.number >= onward_start
-    }
-
-    moves.has(move)
-      == (is_timely_move(move, calls, end_ms)
-        and (move.by_ms > by_ms or (move.by_ms == by_ms and is_reached)))
   }
 }
