@@ -1,6 +1,6 @@
 // Carries a flexible raft through a rapid, while its crew answers the guide late and unevenly.
 // Lengths are in meters, masses in kg, and angles in radians, counterclockwise from +x.
-part src/tries
+part src/step, src/tries
 
 import ./src/balance { Balance }
 import ./src/boat { Boat, Seat }
@@ -106,112 +106,6 @@ export fn Run.advance_to(edit self, time_ms: Int) fails ClockError {
 
   for tick in @crew.now_ms / tick_ms..time_ms / tick_ms { @step((tick + 1) * tick_ms) }
   @crew.set_clock(time_ms)
-}
-
-// Works out the tick that ends at `end_ms`. The crew responds last, so that no part of the tick is
-// moved by a call whose delay only ran out at its end.
-fn Run.step(edit self, end_ms: Size) {
-  claim @now_ms() == end_ms and @is_empty_if_flipped()
-
-  // The raft feels just the weights and strokes of the crew as it was when the tick began.
-  claim before Crew.move(crew, _, _) { identical(crew, old @crew) }
-  claim before Crew.loads(crew) {
-    any Crew.move(moved, _, _) returned _ { identical(crew, moved) }
-  }
-
-  claim before Hull.step(_, _, given, _) { is_crews_load(given) }
-  claim before Balance.update(_, _, _, given, _) { is_crews_load(given) }
-
-  // A response comes too late to keep anyone aboard, or to help a swimmer, in its own tick.
-  claim before Crew.ride(_, _, _, _) { not Crew.respond called }
-  claim before Crew.rescue(_, _) { not Crew.respond called }
-  claim Crew.move.calls.size == 1 and Crew.ride.calls.size == 1 and Crew.rescue.calls.size == 1
-
-  // **No way back but a rescue.** No other part of the tick puts a swimmer in their seat.
-  claim before Crew.rescue(crew, _) { crew.keeps_swimmers_of(old @crew) }
-  claim any Crew.rescue(rescued, _) returned _ { @crew.keeps_swimmers_of(rescued) }
-
-  // Nobody dawdles past the first tick by which their delay has passed.
-  claim every paddler in @crew.paddlers {
-    if paddler.waiting().first() is some(call) { end_ms < call.at_ms + paddler.person.delay_ms }
-  }
-
-  // **Holding the raft up is earned.** It takes a wave that was met square, and everyone aboard.
-  claim before Balance.update(_, _, _, _, is_braced) {
-    any Meeting.update(meeting, _, _, _) returned _ {
-      is_braced == (meeting.brace() > 0.0 and (old @crew).is_bracing())
-    }
-  }
-
-  // The raft moves and rolls once.
-  claim Hull.step.calls.size == 1 and Balance.update.calls.size == 1
-
-  // A pin and a meeting with a wave each carry on from the last tick, and are judged once, by where
-  // the hull ends up.
-  claim Pin.update.calls.size == 1 and Meeting.update.calls.size == 1
-  claim before Pin.update(pin, _, _) { identical(pin, old @pin) }
-  claim any Pin.update(pin, hull, _) returned _ { identical(pin, @pin) and identical(hull, @hull) }
-  claim before Meeting.update(meeting, _, _, _) { identical(meeting, old @meeting) }
-  claim any Meeting.update(meeting, hull, _, _) returned _ {
-    identical(meeting, @meeting) and identical(hull, @hull)
-  }
-
-  // The meeting is told of a pin just when the raft is pinned.
-  claim before Meeting.update(_, _, _, is_pinned) {
-    any Pin.update(pin, _, _) returned _ { is_pinned == (pin.rock is not none) }
-  }
-
-  // **No brace against a rock.** It's gone in the very tick of a strike or a pin.
-  claim before Crew.ride(_, hull, _, brace) { brace == 0.0 or not hull.has_struck }
-  claim before Balance.update(_, hull, _, _, is_braced) { not (is_braced and hull.has_struck) }
-  claim if @pin.rock is not none { @meeting.brace() == 0.0 }
-
-  // Nobody is given more of a brace than this tick's meeting with the wave allows, or less.
-  claim before Crew.ride(_, _, _, brace) {
-    any Meeting.update(meeting, _, _, _) returned _ { brace == meeting.brace() }
-  }
-
-  before = @condition()
-  rocks_touched = @hull.rocks_touched
-  @crew.move(@river, @hull)
-  loads = @crew.loads()
-  @hull.step(@river, loads, @balance.bilge())
-  @pin.update(@hull, @river)
-  @meeting.update(@hull, @river, @pin.rock is not none)
-  @balance.update(@hull, @river, loads, @meeting.brace() > 0.0 and @crew.is_bracing())
-
-  @crew.set_clock(end_ms)
-  for rock in @hull.rocks_touched {
-    if not rocks_touched.has(rock) { @crew.note(:hit_rock(rock)) }
-  }
-
-  for incident in incidents_between(before, @condition()) { @crew.note(incident) }
-  @crew.ride(@hull, @balance, @meeting.brace())
-  @crew.rescue(@hull)
-  @crew.respond()
-}
-
-spec fn is_crews_load(given: [Load]) -> Bool {
-  last Crew.loads returned loads and identical(given, loads)
-}
-
-fn incidents_between(before: Condition, after: Condition) -> List<Incident> {
-  claim every incident in result {
-    if incident is :pinned(rock) { after.pinned_on == rock }
-  }
-
-  var incidents = List<Incident>()
-  if after.pinned_on != before.pinned_on {
-    incidents.push(if after.pinned_on is some(rock) { :pinned(rock) } else { :freed })
-  }
-
-  if after.is_flipped != before.is_flipped {
-    incidents.push(:flipped)
-  } else if after.is_swamped != before.is_swamped {
-    incidents.push(if after.is_swamped { :swamped } else { :drained })
-  }
-
-  incidents
 }
 
 // Shouts a command at the time that the run's clock shows, so advance the run first.
