@@ -31,8 +31,8 @@ const slosh_tilt = 0.4
 const pile_up = 0.6
 const wave_splash = 0.8
 
-// The water aboard can't sink a tube by itself, or a full raft would fill as fast as it drained. It
-// only holds one down against water that stands at it, by up to this many times that height.
+// The water aboard holds a tube down by at most this many times the height of the river that
+// stands against it.
 const hold_down = 5.0
 
 // The flow over a meter of tube, in kg/s, when water stands a meter above it.
@@ -48,8 +48,16 @@ const drained_share = 0.25
 // `tilt` is in radians, and is positive when the left tube is down. `rate` is in rad/s.
 type Roll { tilt: F64 = 0.0, rate: F64 = 0.0 }
 
-// The raft's whole mass, and its tilt against the surface of the water.
-type Trim { mass: F64, heel: F64 }
+// `leverage` adds up each mass times its place across the raft, from -1 over the right tube to 1
+// over the left.
+type Weight { mass: F64, leverage: F64 }
+
+// How the raft sits in the river, and how it would with no water aboard. A `draft` is how deep it
+// floats, and a `heel` is its tilt against the surface.
+type Trim { wet_draft: F64, wet_heel: F64, dry_draft: F64, dry_heel: F64 }
+
+// How far the top of a section is above the surface, and how far it would be in a dry raft.
+type Freeboard { wet: F64, dry: F64 }
 
 // `water` is in kg. `flat_roll` is how the raft would be rolling if waves had no slope.
 pub type Balance {
@@ -84,33 +92,34 @@ pub fn Balance.update(edit self, hull: Hull, river: River, loads: [Load], is_bra
 
   if @is_flipped { return }
 
-  var dry_mass = hull.boat.mass, dry_leverage = 0.0
-  for load in loads {
-    dry_mass += load.mass
-    dry_leverage += load.mass * load.across
-  }
-
-  mass = dry_mass + @water
-  load_tilt = weight_tilt * (dry_leverage + @water * @bilge().across) / mass
-  water_tilt = load_tilt - weight_tilt * dry_leverage / dry_mass
-
+  dry = Weight.of(hull.boat, loads)
+  wet = dry.with_water(@bilge())
   slope = wave_tilt(hull)
-  flat_tilt = load_tilt + current_tilt(hull, river, @tilt() - slope)
-  @roll = @roll.toward(slope + flat_tilt)
-  @flat_roll = @flat_roll.toward(flat_tilt)
+  @roll_on(slope, flat_tilt: wet.tilt() + current_tilt(hull, river, @tilt() - slope))
+  if is_braced { @hold_on_brink() }
 
-  // A braced crew holds the raft on the brink, unless it would go over without the wave's slope.
-  // They take only the wave's share out of its swing.
-  if is_braced and @tilt().abs() > flip_tilt and @flat_roll.tilt.abs() <= flip_tilt {
-    @roll = Roll { tilt: flip_tilt.copysign(@tilt()), rate: @flat_roll.rate }
-  }
-
-  heel = @tilt() - slope
-  @ship_water(hull, river, Trim { mass, heel }, Trim { mass: dry_mass, heel: heel - water_tilt })
-  if @tilt().abs() > flip_tilt {
+  trim = Trim.of(hull.boat, wet, dry, heel: @tilt() - slope)
+  @ship_water(hull.boat, trim.inflow(hull, river))
+  if @roll.is_past_brink() {
     self = Balance { roll: Roll { tilt: pi.copysign(@tilt()) }, is_flipped: true }
   }
 }
+
+// Rolls for one tick. `flat_tilt` is where the raft would come to rest without the wave's `slope`.
+fn Balance.roll_on(edit self, slope: F64, flat_tilt: F64) {
+  @roll = @roll.toward(slope + flat_tilt)
+  @flat_roll = @flat_roll.toward(flat_tilt)
+}
+
+// A braced crew holds the raft on the brink, unless it would go over without the wave's slope. They
+// take only the wave's share out of its swing.
+fn Balance.hold_on_brink(edit self) {
+  if @roll.is_past_brink() and not @flat_roll.is_past_brink() {
+    @roll = Roll { tilt: flip_tilt.copysign(@tilt()), rate: @flat_roll.rate }
+  }
+}
+
+fn Roll.is_past_brink(self) -> Bool { @tilt.abs() > flip_tilt }
 
 // The roll one tick later.
 fn Roll.toward(self, resting_tilt: F64) -> Roll {
@@ -118,6 +127,26 @@ fn Roll.toward(self, resting_tilt: F64) -> Roll {
   rate = @rate + acceleration * tick_seconds
   Roll { tilt: @tilt + rate * tick_seconds, rate }
 }
+
+// The raft and the people in it, with no water aboard.
+fn Weight.of(boat: Boat, loads: [Load]) -> Weight {
+  var mass = boat.mass, leverage = 0.0
+  for load in loads {
+    mass += load.mass
+    leverage += load.mass * load.across
+  }
+
+  Weight { mass, leverage }
+}
+
+fn Weight.with_water(self, bilge: Bilge) -> Weight {
+  Weight { mass: @mass + bilge.mass, leverage: @leverage + bilge.mass * bilge.across }
+}
+
+// How far it tips the raft on still water.
+fn Weight.tilt(self) -> F64 { weight_tilt * @leverage / @mass }
+
+fn Weight.draft(self, boat: Boat) -> F64 { @mass / (water_density * boat.waterline_area()) }
 
 // The slope of the water from one side of the raft to the other.
 fn wave_tilt(hull: Hull) -> F64 {
@@ -141,28 +170,47 @@ fn current_tilt(hull: Hull, river: River, heel: F64) -> F64 {
   trip_tilt / hull.boat.width * total / F64(hull.sections.size)
 }
 
-// `dry_trim` is how the raft would sit with no water aboard.
-fn Balance.ship_water(edit self, hull: Hull, river: River, trim: Trim, dry_trim: Trim) {
-  boat = hull.boat
-  tube_length = boat.length / F64(boat.rows)
-
-  var inflow = 0.0
-  for section in hull.sections {
-    height = water_height(hull, river, section)
-    least_freeboard = dry_trim.freeboard(boat, section) - hold_down * height
-    spill = max(height - max(trim.freeboard(boat, section), least_freeboard), 0.0)
-    inflow += weir_flow * tube_length * spill * spill.sqrt()
-  }
-
+// Takes in one tick of the `inflow`, and lets out what the floor drains.
+fn Balance.ship_water(edit self, boat: Boat, inflow: F64) {
   capacity = water_density * full_depth * boat.length * boat.width
   @water = (@water + (inflow - boat.drain) * tick_seconds).clamp(0.0, capacity)
   @is_swamped = @water >= capacity * if @is_swamped { drained_share } else { swamped_share }
 }
 
-// How far the top of a section is above the surface.
-fn Trim.freeboard(self, boat: Boat, section: Section) -> F64 {
-  draft = @mass / (water_density * boat.waterline_area())
-  2.0 * tube_radius - draft - section.rest.y * @heel.sin()
+// The water that's spilling in over the tubes, in kg/s.
+inline fn Trim.inflow(self, hull: Hull, river: River) -> F64 {
+  tube_length = hull.boat.length / F64(hull.boat.rows)
+  var inflow = 0.0
+  for section in hull.sections {
+    spill = @freeboard(section).spill(water_height(hull, river, section))
+    inflow += weir_flow * tube_length * spill * spill.sqrt()
+  }
+
+  inflow
+}
+
+// How deep the river runs in over a tube that it stands `height` against.
+//
+// The water aboard lowers a tube from `dry` to `wet`. If that always counted, a full raft would
+// fill as fast as it drained. So it counts only as far as the river's height holds the tube down.
+// On flat water that's not at all, so nothing comes in and the raft drains. A big wave holds it all
+// the way down, so each liter that comes in lets in more, and the raft swamps.
+fn Freeboard.spill(self, height: F64) -> F64 {
+  tube_top = max(@wet, @dry - hold_down * height)
+  max(height - tube_top, 0.0)
+}
+
+fn Trim.of(boat: Boat, wet: Weight, dry: Weight, heel: F64) -> Trim {
+  // A dry raft would be tipped by its crew, and not by water that has run to the low side.
+  dry_heel = heel - (wet.tilt() - dry.tilt())
+  Trim { wet_draft: wet.draft(boat), wet_heel: heel, dry_draft: dry.draft(boat), dry_heel }
+}
+
+fn Trim.freeboard(self, section: Section) -> Freeboard {
+  Freeboard {
+    wet: 2.0 * tube_radius - @wet_draft - section.rest.y * @wet_heel.sin(),
+    dry: 2.0 * tube_radius - @dry_draft - section.rest.y * @dry_heel.sin(),
+  }
 }
 
 // How high the river stands against the outside of a section.
