@@ -77,14 +77,15 @@ pub fn Balance.bilge(self) -> Bilge {
 }
 
 // Follows the hull through the tick that it has just had. A raft that flips stays upside down.
-pub fn Balance.update(edit self, hull: Hull, river: River, loads: [Load], is_braced: Bool) {
+// The crew `can_resist_flip` if they're all braced, in a wave that they met square.
+pub fn Balance.update(edit self, hull: Hull, river: River, loads: [Load], can_resist_flip: Bool) {
   claim if old @is_flipped { identical(self, old self) }
   claim if @tilt().abs() > pi / 3.0 { @is_flipped }
   claim if @is_flipped and not old @is_flipped { @water == 0.0 and not @is_swamped }
 
-  // Nothing stops the raft from rolling as far as the water takes it, unless the crew is braced and
-  // it would stay up without the wave's slope.
-  claim if not @is_flipped and (not is_braced or @flat_roll.tilt.abs() > pi / 3.0) {
+  // Nothing stops the raft from rolling as far as the water takes it, unless the crew can resist
+  // and it would stay up without the wave's slope.
+  claim if not @is_flipped and (not can_resist_flip or @flat_roll.tilt.abs() > pi / 3.0) {
     any Roll.toward(from, _) returned rolled {
       identical(from, old @roll) and identical(@roll, rolled)
     }
@@ -96,7 +97,7 @@ pub fn Balance.update(edit self, hull: Hull, river: River, loads: [Load], is_bra
   wet = dry.with_water(@bilge())
   slope = wave_tilt(hull)
   @roll_on(slope, flat_tilt: wet.tilt() + current_tilt(hull, river, @tilt() - slope))
-  if is_braced { @hold_on_brink() }
+  if can_resist_flip { @hold_on_brink() }
 
   trim = Trim.of(hull.boat, wet, dry, heel: @tilt() - slope)
   @ship_water(hull.boat, trim.inflow(hull, river))

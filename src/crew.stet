@@ -191,7 +191,7 @@ pub fn Crew.move(edit self, river: River, hull: Hull) {
       and (@paddlers[index].state is :seated(_)) == (before.state is :seated(_))
   }
 
-  claim @is_bracing() == (old self).is_bracing()
+  claim @is_everyone_aboard_bracing() == (old self).is_everyone_aboard_bracing()
 
   helpers = @helpers(hull)
   for edit paddler in @paddlers { paddler.move(river, hull, helpers) }
@@ -260,9 +260,9 @@ pub fn Crew.drill(edit self, index: Int, hull: Hull) fails DrillError {
   @timeline.push(Event { at_ms: @now_ms, what: :drill(index) })
 }
 
-// Whether the crew can hold the raft against a wave. It takes everyone aboard, so that nobody is
-// saved by a call that only the others are acting on.
-pub fn Crew.is_bracing(self) -> Bool {
+// Whether someone is aboard, and all who are aboard are acting on a call that braces them. That
+// says nothing of the wave, which also has to have been met square.
+pub fn Crew.is_everyone_aboard_bracing(self) -> Bool {
   claim result
     == ((any paddler in @paddlers { paddler.state is :seated(_) })
       and every index, paddler in @paddlers {

@@ -68,7 +68,7 @@ pub fn Meeting.update(edit self, hull: Hull, river: River, is_pinned: Bool) {
   }
 
   under = wave_under(hull, river)
-  if under is some(index) and (under != @wave or (not @is_on_wave and @earned == 0.0)) {
+  if under is some(index) and @is_new_with(index) {
     @earned = brace_against(river.waves[index], hull.frame)
     @wave = under
   }
@@ -78,6 +78,15 @@ pub fn Meeting.update(edit self, hull: Hull, river: River, is_pinned: Bool) {
     @wave is some(last) and river.waves[last].gap_to(hull.frame.position) > hull.boat.length
   if is_clear or hull.has_struck or is_pinned { @earned = 0.0 }
   @reeling_ms = if hull.has_struck { reel_ms } else { max(@reeling_ms - tick_ms, 0) }
+}
+
+// Whether being on this wave is a new meeting, which is judged afresh. Coming back onto the last
+// wave is one only for a raft with no brace. A braced raft that was washed just off it may come
+// back sideways, and would lose its brace if it were judged again.
+fn Meeting.is_new_with(self, wave: Size) -> Bool {
+  is_another_wave = @wave != wave
+  is_back_without_brace = not @is_on_wave and @earned == 0.0
+  is_another_wave or is_back_without_brace
 }
 
 fn brace_against(wave: Wave, frame: Frame) -> Brace {

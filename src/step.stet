@@ -28,13 +28,13 @@ fn Run.step(edit self, end_ms: Size) {
   claim before Meeting.update(_, _, _, is_pinned) { agrees_with_pin(is_pinned) }
   claim are_judged_by(@pin, @meeting, @hull)
 
-  // **A brace is earned,** by this tick's meeting. Holding the raft up takes everyone aboard too.
+  // **A brace is earned,** by this tick's meeting. Resisting a flip takes everyone aboard too.
   claim before Crew.ride(_, _, _, brace) { is_meetings_brace(brace) }
-  claim before Balance.update(_, _, _, _, is_braced) { agrees_with_brace(is_braced, old @crew) }
+  claim before Balance.update(_, _, _, _, can_resist) { agrees_with_brace(can_resist, old @crew) }
 
   // **No brace against a rock.** It's gone in the very tick of a strike or a pin.
   claim before Crew.ride(_, hull, _, brace) { brace == 0.0 or not hull.has_struck }
-  claim before Balance.update(_, hull, _, _, is_braced) { not (is_braced and hull.has_struck) }
+  claim before Balance.update(_, hull, _, _, can_resist) { not (can_resist and hull.has_struck) }
   claim if @pin.rock is not none { @meeting.brace() == 0.0 }
 
   before = @condition()
@@ -44,7 +44,10 @@ fn Run.step(edit self, end_ms: Size) {
   @hull.step(@river, loads, @balance.bilge())
   @pin.update(@hull, @river)
   @meeting.update(@hull, @river, @pin.rock is not none)
-  @balance.update(@hull, @river, loads, @meeting.brace() > 0.0 and @crew.is_bracing())
+
+  // It takes everyone aboard, so that nobody is saved by a call that only the others are acting on.
+  can_resist_flip = @meeting.brace() > 0.0 and @crew.is_everyone_aboard_bracing()
+  @balance.update(@hull, @river, loads, can_resist_flip)
 
   @crew.set_clock(end_ms)
   for rock in @hull.rocks_touched {
@@ -119,9 +122,9 @@ spec fn is_meetings_brace(brace: F64) -> Bool {
   any Meeting.update(meeting, _, _, _) returned _ { brace == meeting.brace() }
 }
 
-// Holding the raft up takes a wave that was met square, and everyone aboard.
-spec fn agrees_with_brace(is_braced: Bool, crew: Crew) -> Bool {
+// Resisting a flip takes a wave that was met square, and everyone aboard.
+spec fn agrees_with_brace(can_resist_flip: Bool, crew: Crew) -> Bool {
   any Meeting.update(meeting, _, _, _) returned _ {
-    is_braced == (meeting.brace() > 0.0 and crew.is_bracing())
+    can_resist_flip == (meeting.brace() > 0.0 and crew.is_everyone_aboard_bracing())
   }
 }

@@ -6,6 +6,7 @@
 #include <cmath>
 #include <cstdio>
 #include <cstdlib>
+#include <stdexcept>
 #include <string>
 
 #include "rapid.hpp"
@@ -69,7 +70,7 @@ std::string describe(const rapid_Incident &incident) {
   }
 }
 
-// Returns nothing for a call that was heard, since the response to it is shown.
+// Returns nothing for a happening that gets no line.
 std::string describe(const rapid_Happening &what) {
   auto name = [](int64_t paddler) { return std::string("  ") + names[paddler]; };
   switch (what.kind) {
@@ -82,8 +83,10 @@ std::string describe(const rapid_Happening &what) {
     case rapid_Happening_overboard: return name(what.overboard) + " is OVERBOARD";
     case rapid_Happening_pulled_in: return name(what.pulled_in) + " is back aboard";
     case rapid_Happening_raft: return describe(what.raft);
-    default: return "";
+    case rapid_Happening_heard: return "";  // The response to the call is shown instead.
+    case rapid_Happening_drill: return "";  // This trainer runs no drills.
   }
+  throw std::logic_error("a happening of an unknown kind");
 }
 
 std::string quoted(rapid::Command command) {
