@@ -50,7 +50,7 @@ These are the rules that neither SPEC.md nor README.md gives.
 
 ### Falls and swimmers
 - A lurch or a tilt throws out whoever can't hold on. Strength helps, leaning helps more, and getting down helps most. There's no luck in it.
-- A person goes overboard on their own side, and forgets every call. A swimmer drifts, slides around rocks and along banks, and swims at 0.5 m/s for the nearest helper, or else for the raft. They don't collide with it.
+- Someone who goes into the water forgets every call. A swimmer drifts, slides around rocks, and swims at 0.5 m/s for the nearest helper, or else for the raft. They don't collide with it.
 - Someone who's pulled in sits still until they respond to a new call.
 - If a drill comes partway through a tick, that person is a swimmer for all of the tick.
 

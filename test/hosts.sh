@@ -6,13 +6,21 @@ stet build --lib c rapid.stet -o dist/c
 (cd dist/c && cc -O2 -c rapid_rt.c rapid_try.c && ar rs librapid.a rapid_rt.o rapid_try.o)
 
 compile() {
-  c++ -std=c++17 -O2 -Wall -Wextra -Werror -Idist/c "hosts/cpp/$1.cpp" dist/c/librapid.a -pthread -o "dist/$1"
+  c++ -std=c++17 -O2 -Wall -Wextra -Werror -Idist/c -Ihosts/cpp "$1" dist/c/librapid.a -pthread -o "$2"
 }
 
-compile tests
+compile hosts/cpp/tests.cpp dist/tests
 dist/tests
 
-compile trainer
+# README.md's example runs as it's shown there, and prints what README.md says.
+readme_block() { sed -n "/^\`\`\`$1\$/,/^\`\`\`\$/p" README.md | sed '1d;$d'; }
+
+readme_block cpp > dist/example.cpp
+compile dist/example.cpp dist/example
+dist/example > dist/example.txt
+readme_block text | diff - dist/example.txt
+
+compile hosts/cpp/trainer.cpp dist/trainer
 
 # The same calls get through cleanly when they're early enough, and cost swimmers when they aren't.
 dist/trainer > dist/on_time.txt
