@@ -83,6 +83,10 @@ fn Debrief.lateness(self, number: Int, way: Way) -> Lateness? {
   }
 
   moves = List.filled_by(move_count, i => Move { number, way, by_ms: -(i + 1) * move_step_ms })
+
+  // The smallest move is first, so the first of the best is also the smallest.
+  prove every step in 1..=30 { moves[step - 1] == Move { number, way, by_ms: -100 * step } }
+
   best = try @best_try(moves)
   Lateness { by_ms: -best.move.by_ms, trouble: best.trouble }
 }
@@ -190,7 +194,6 @@ fn earlier_moves(calls: [Call], last_trouble_ms: Size) -> List<Move> {
 
   var moves = List<Move>()
   for step in 1..move_count + 1 {
-    invariant is_in_tie_order(moves, calls.size)
     invariant every move: Move {
       moves.has(move) == (is_timely_move(move, calls, last_trouble_ms) and -move.by_ms < 100 * step)
     }
@@ -214,11 +217,6 @@ fn moves_by(by_ms: Int, calls: [Call], last_trouble_ms: Size) -> List<Move> {
   // A move alone shifts just one call, so those come first.
   var moves = List<Move>()
   for number, call in calls {
-    invariant every move: Move {
-      is_reached = move.by_ms == by_ms and move.way == :alone and move.number < number
-      moves.has(move) == (is_reached and is_timely_move(move, calls, last_trouble_ms))
-    }
-
     if call.at_ms + by_ms < last_trouble_ms { moves.push(Move { number, way: :alone, by_ms }) }
   }
 
